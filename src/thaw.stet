@@ -71,3 +71,100 @@ pub fn tally(readings: [Reading]) -> List<Tally> {
 
   tallies
 }
+
+// ## Restrictions
+
+pub type Fraction = Decimal(3) where 0 < it <= 1
+pub type RecoveryDays = Int where 1 <= it <= 365
+
+pub data Rule is Row { thaw_fraction: Fraction, recovery_days: RecoveryDays }
+
+// It's in force on `starts_on`, and no longer on `lifts_on`.
+pub data Restriction is Json, Row { starts_on: Date, lifts_on: Date }
+
+pub fn Restriction.covers(self, day: Date) -> Bool { @starts_on <= day < @lifts_on }
+
+// Says whether the thawing index is at the fraction or over it, after the first `count` readings.
+spec fn is_thawed(readings: [Reading], count: Int, rule: Rule) -> Bool {
+  0 <= count <= readings.size
+    and freezing_of(readings[..count]) > 0
+    and thawing_of(readings[..count]) * 1000
+      >= rule.thaw_fraction.units * freezing_of(readings[..count])
+}
+
+spec fn thaws_at(readings: [Reading], at: Int, rule: Rule) -> Bool {
+  is_thawed(readings, at + 1, rule) and not is_thawed(readings, at, rule)
+}
+
+// Returns the restrictions that one winter's readings call for, in order. There's only more than
+// one if the ground freezes again, so that an early thaw doesn't leave the real one unposted.
+pub fn restrictions(readings: [Reading], rule: Rule) -> List<Restriction> {
+  require every i in 1..readings.size { readings[i - 1].day < readings[i].day }
+
+  // Each starts on a day when the thawing index reaches the fraction, and lasts for the set period.
+  claim every found in result {
+    any at in 0..readings.size {
+      readings[at].day == found.starts_on and thaws_at(readings, at, rule)
+    }
+  }
+
+  claim every found in result {
+    time.days_between(found.starts_on, found.lifts_on) == rule.recovery_days
+  }
+
+  // None starts while another is in force, and the first starts on the first day that it can.
+  claim every i in 1..result.size { result[i - 1].lifts_on <= result[i].starts_on }
+  claim every at in 0..readings.size {
+    if is_thawed(readings, at + 1, rule) {
+      result.size > 0 and result[0].starts_on <= readings[at].day
+    }
+  }
+
+  // No thaw begins with the zone unrestricted, even if it's the winter's second.
+  claim every at in 0..readings.size {
+    if thaws_at(readings, at, rule) {
+      any found in result { found.covers(readings[at].day) }
+    }
+  }
+
+  var declared = List<Restriction>(), was_thawed = false
+  for done, sums in tally(readings) {
+    invariant was_thawed == is_thawed(readings, done, rule)
+    invariant every found in declared {
+      any at in 0..done {
+        readings[at].day == found.starts_on and thaws_at(readings, at, rule)
+      }
+    }
+
+    invariant every i in 1..declared.size { declared[i - 1].lifts_on <= declared[i].starts_on }
+    invariant if declared.last() is some(latest) {
+      done > 0 and latest.starts_on <= readings[done - 1].day
+    }
+
+    invariant if done > 0 and declared.size > 0 { declared[0].starts_on <= readings[done - 1].day }
+    invariant every at in 0..done {
+      if is_thawed(readings, at + 1, rule) {
+        declared.size > 0 and declared[0].starts_on <= readings[at].day
+      }
+    }
+
+    invariant every at in 0..done {
+      if thaws_at(readings, at, rule) {
+        any found in declared { found.covers(readings[at].day) }
+      }
+    }
+
+    has_thawed = sums.freezing_index > 0
+      and sums.thawing_index.units * 1000 >= rule.thaw_fraction.units * sums.freezing_index.units
+    prove has_thawed == is_thawed(readings, done + 1, rule)
+    is_restricted = declared.last() is some(latest) and latest.covers(sums.day)
+    if has_thawed and not was_thawed and not is_restricted {
+      lifts_on = sums.day.plus_days(rule.recovery_days) else panic("no reading is in the future")
+      declared.push(Restriction { starts_on: sums.day, lifts_on })
+    }
+
+    was_thawed = has_thawed
+  }
+
+  declared
+}

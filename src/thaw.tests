@@ -35,3 +35,41 @@ test "thawing counts from 1 January" {
 test "thawing doesn't count before anything has frozen" {
   expect sums(daily("2027-01-01", [5, -1, 2])) == "0.00/0.00 1.00/0.00 1.00/2.00"
 }
+
+// Under this rule, 10 degree-days of freezing take 3 of thawing.
+fn periods(first: Str, means: [Temperature]) -> Text {
+  restrictions(daily(first, means), Rule { thaw_fraction: 0.3, recovery_days: 3 })
+    .map(found => "{found.starts_on}..{found.lifts_on}")
+    .join(" ")
+}
+
+test "a restriction starts when the fraction is reached exactly, and not a tenth sooner" {
+  expect periods("2027-03-01", [-10, 2.9]) == ""
+  expect periods("2027-03-01", [-10, 2.9, 0.1, 8, 8, 8, 8]) == "2027-03-03..2027-03-06"
+}
+
+test "nothing is restricted without a winter" {
+  expect periods("2027-03-01", []) == ""
+  expect periods("2027-03-01", [0, 5, 9]) == ""
+  expect periods("2026-10-01", [-1, 12, 12]) == ""
+}
+
+test "a restriction's days count 29 February" {
+  expect periods("2028-02-27", [-10, 3]) == "2028-02-28..2028-03-02"
+}
+
+test "a cold snap during a restriction doesn't move it" {
+  expect periods("2027-03-01", [-10, 3, -10, 3, 5, 5]) == "2027-03-02..2027-03-05"
+}
+
+test "an early thaw doesn't leave the real one unrestricted" {
+  expect periods("2027-01-01", [-10, 3, -20, -20, 12])
+    == "2027-01-02..2027-01-05 2027-01-05..2027-01-08"
+}
+
+test "no restriction starts on a day that's at or below freezing" (means: List<Temperature>) {
+  readings = daily("2026-12-28", means)
+  for found in restrictions(readings, Rule { thaw_fraction: 0.3, recovery_days: 3 }) {
+    expect readings.any(reading => reading.day == found.starts_on and reading.high > 0)
+  }
+}

@@ -5,11 +5,9 @@ import server/db { Tx }
 import server/http { Created, Staff }
 import server/verbs { Verbs }
 import ./api { Added, Name }
+import ./thaw { Fraction, RecoveryDays }
 
 pub fn add_routes(edit router: http.Router<Text>) { router.change("POST /zones", add_zone) }
-
-type Fraction = Decimal(3) where 0 < it <= 1
-type RecoveryDays = Int where 1 <= it <= 365
 
 data NewZone is Json { name: Name, thaw_fraction: Fraction, recovery_days: RecoveryDays }
 
