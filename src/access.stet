@@ -39,7 +39,7 @@ pub fn sign_in(request: http.SignInRequest, admin_token: keys.Key) -> auth.SignI
 // ## Tables
 
 // These belong to the agency, and have nothing of a hauler's in them. Any statement may name them.
-pub const agency_tables = tables.plain(["zone"])
+pub const agency_tables = tables.plain(["zone", "reading"])
 
 pub type Accounts {}
 

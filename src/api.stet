@@ -1,7 +1,11 @@
 // What several routes take or return.
 import json { Json }
 import sql { Row }
+import server/owned
 
 pub type Name = Text where 1 <= it.char_count() <= 100 and not it.is_blank()
 
 pub data Added is Json, Row { id: Int }
+
+// Reads a list's `after` and `limit` from the query string.
+pub type Paging = owned.Wanted<100>

@@ -37,6 +37,18 @@ pub Migrations is db.Schema {
           recovery_days integer not null check (recovery_days between 1 and 365))
         """,
     ),
+    db.step(
+      "create_reading",
+      """
+        create table reading (
+          zone_id bigint not null references zone,
+          winter integer not null check (winter = extract(year from day + interval '6 months')),
+          day date not null,
+          high numeric(3, 1) not null,
+          low numeric(3, 1) not null check (low <= high),
+          primary key (zone_id, winter, day))
+        """,
+    ),
   ]
 
   plain = access.agency_tables

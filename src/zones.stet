@@ -1,13 +1,30 @@
 // Climate zones, each with its own rule for when restrictions start and lift.
 import error
 import json { Json }
-import server/db { Tx }
+import sql { Row }
+import server/db { Page, Tx }
 import server/http { Created, Staff }
 import server/verbs { Verbs }
-import ./api { Added, Name }
+import ./api { Added, Name, Paging }
 import ./thaw { Fraction, RecoveryDays }
 
-pub fn add_routes(edit router: http.Router<Text>) { router.change("POST /zones", add_zone) }
+pub fn add_routes(edit router: http.Router<Text>) {
+  router.read("GET /zones", list_zones)
+  router.change("POST /zones", add_zone)
+}
+
+data Zone is Json, Row { id: Int, name: Text, thaw_fraction: Fraction, recovery_days: RecoveryDays }
+
+fn list_zones(_: Staff<Text>, paging: Paging) -> Page<Zone> {
+  zones: sql.Rows<Zone> = "select * from zone"
+  db.page<Zone>(zones, "id", paging.page())
+}
+
+// Fails with 404 if there's no such zone.
+pub fn require_zone(edit tx: Tx, id: Int) {
+  _ = tx.one<Int>("select id from zone where id = {id}")
+    else fail error.not_found("there's no such zone")
+}
 
 data NewZone is Json { name: Name, thaw_fraction: Fraction, recovery_days: RecoveryDays }
 

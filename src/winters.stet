@@ -1,0 +1,51 @@
+// A zone's daily temperatures, and what they add up to each winter.
+import error
+import json { Json }
+import time { Date }
+import server/db { Tx }
+import server/http { Staff }
+import server/verbs { Verbs }
+import ./calendar
+import ./thaw { Reading, Tally, Temperature }
+import ./zones
+
+pub fn add_routes(edit router: http.Router<Text>) {
+  router.change("PUT /zones/:zone_id/readings/:day", enter_reading)
+  router.query("GET /zones/:zone_id/winters/:year", show_winter)
+}
+
+data Temperatures is Json { high: Temperature, low: Temperature }
+
+// Entering a day again corrects it.
+fn enter_reading(_: Staff<Text>, edit tx: Tx, zone_id: Int, day: Date, new: Temperatures) {
+  zones.require_zone(edit tx, zone_id)
+  error.check(new.low <= new.high, "the low is above the high")
+  error.check(day <= calendar.today(edit tx), "that day hasn't come yet")
+  tx.execute("""
+    insert into reading (zone_id, winter, day, high, low)
+    values ({zone_id}, {thaw.winter_of(day)}, {day}, {new.high}, {new.low})
+    on conflict (zone_id, winter, day) do update set high = excluded.high, low = excluded.low
+    """)
+}
+
+fn readings_of(edit tx: Tx, zone_id: Int, year: Int) -> List<Reading> {
+  tx.all<Reading>(
+    "select day, high, low from reading where zone_id = {zone_id} and winter = {year} order by day"
+  )
+}
+
+data WinterReport is Json { days: List<Tally>, missing_days: List<Date> }
+
+fn show_winter(_: Staff<Text>, edit tx: Tx, zone_id: Int, year: time.Year) -> WinterReport {
+  zones.require_zone(edit tx, zone_id)
+  readings = readings_of(edit tx, zone_id, year)
+  WinterReport { days: thaw.tally(readings), missing_days: missing_days(readings) }
+}
+
+// Returns the days between the first reading and the last that have none.
+fn missing_days(readings: [Reading]) -> List<Date> {
+  first = readings.first() else return []
+  last = readings.last() else return []
+  entered = Set.of(readings.map(reading => reading.day))
+  first.day.through(last.day).filter(day => not entered.has(day))
+}
