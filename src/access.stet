@@ -6,6 +6,7 @@ import keys
 import sql { Row }
 import server/auth
 import server/http { MaybeStaff, SignedIn, Staff }
+import server/jobs_sql
 import server/tables
 
 // ## Callers
@@ -39,7 +40,11 @@ pub fn sign_in(request: http.SignInRequest, admin_token: keys.Key) -> auth.SignI
 // ## Tables
 
 // These belong to the agency, and have nothing of a hauler's in them. Any statement may name them.
-pub const agency_tables = tables.plain(["zone", "reading"])
+pub const agency_tables = tables.plain(["zone", "reading", "restriction", "untallied_winter"])
+
+// The winters whose readings or rule have changed since they were last tallied.
+pub type UntalliedWinters {}
+UntalliedWinters is tables.Shared { name = "untallied_winter" }
 
 pub type Accounts {}
 
@@ -50,4 +55,8 @@ Accounts is tables.OfMember {
 
 pub fn accounts_for_staff(staff: Staff<Text>) -> sql.Writable<Accounts, sql.Everyone> {
   Accounts.whole().for_staff(staff)
+}
+
+pub fn tally_times() -> jobs_sql.Times<UntalliedWinters, tables.Nobody> {
+  jobs_sql.times(UntalliedWinters.whole(), "tally_at", key: "id")
 }

@@ -6,16 +6,19 @@ import zone
 import server/db { Tx }
 import server/row
 
-pub data Calendar { time_zone: zone.Zone }
+pub data Calendar { time_zone: zone.Zone, tally_hour: time.Hour }
 
 pub fn from_settings() -> Calendar {
   Calendar {
-    time_zone: settings.parsed("TIME_ZONE", tzdata.load, "a name such as America/Winnipeg")
+    time_zone: settings.parsed("TIME_ZONE", tzdata.load, "a name such as America/Chicago")
       else zone.Zone.new_utc(),
+    tally_hour: settings.int("TALLY_HOUR", 0, 23) else 10,
   }
 }
 
+pub fn get() -> Calendar { settings.Given<Calendar>.get() }
+
 pub fn today(edit tx: Tx) -> Date {
   now = row.required(tx.one<Moment>("select now()"))
-  settings.Given<Calendar>.get().time_zone.to_local(now).date
+  get().time_zone.to_local(now).date
 }

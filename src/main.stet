@@ -12,6 +12,7 @@ import ./access { Role }
 import ./accounts
 import ./calendar
 import ./database
+import ./tally
 import ./winters
 import ./zones
 
@@ -19,6 +20,7 @@ fn add_routes(edit router: http.Router<Text>) {
   accounts.add_routes(edit router)
   zones.add_routes(edit router)
   winters.add_routes(edit router)
+  tally.add_routes(edit router)
   router.health("/healthz", () => true)
 }
 

@@ -3,7 +3,10 @@
 import json
 import keys { FakeKeys }
 import server/db { Schema }
-import server/scenarios { Reply, TestClient, anonymous, as_user }
+import server/scenarios {
+  Reply, TestClient, anonymous, as_user, becomes_true, consistently, day, kill, move_clock, start,
+  wait,
+}
 import server/test_db
 
 with scenarios
@@ -130,5 +133,87 @@ test "today is the agency's today" {
     zone = add_zone("Aleutians")
     expect put_reading(zone, "2027-02-28", "1", "1").status() == 204
     expect put_reading(zone, "2027-03-01", "1", "1").status() == 400
+  })
+}
+
+// ## The tally
+
+fn tally_now(zone: Int) {
+  expect admin().post("/zones/{zone}/tally", "").status() == 204
+}
+
+// Enters readings that call for a restriction from 25 February through 10 March.
+fn enter_thaw(zone: Int) {
+  enter(zone, "2027-01-15", "-10")
+  enter(zone, "2027-02-24", "2.9")
+  enter(zone, "2027-02-25", "0.1")
+}
+
+fn declared(zone: Int, year: Int = 2027) -> Text { winter(zone, year).json_at("restrictions") }
+
+const usual_restriction: Str = `[{"starts_on":"2027-02-25","lifts_on":"2027-03-11"}]`
+
+test "the tally runs by itself, each day at the set local hour" {
+  with_settings(["TIME_ZONE=America/Chicago", "TALLY_HOUR=6"], () => {
+    (north, south) = (add_zone("North"), add_zone("South"))
+    enter_thaw(north)
+    move_clock(2h + 55m)
+    expect consistently(30s, () => declared(north) == "[]")
+    expect winter(north).json_at("awaits_tally") == "true"
+    move_clock(5m)
+    expect becomes_true(30s, () => declared(north) == usual_restriction)
+    expect winter(north).json_at("awaits_tally") == "false" and declared(south) == "[]"
+
+    enter_thaw(south)
+    expect consistently(30s, () => declared(south) == "[]")
+    move_clock(day)
+    expect becomes_true(30s, () => declared(south) == usual_restriction)
+  })
+}
+
+test "a tally that was missed runs when the server comes back" {
+  with_server(() => {
+    zone = add_zone("North")
+    enter_thaw(zone)
+    wait(30s)
+    kill()
+    wait(day * 3)
+    start([])
+    expect becomes_true(30s, () => declared(zone) == usual_restriction)
+  })
+}
+
+test "a late or corrected reading moves or withdraws a restriction" {
+  with_server(() => {
+    zone = add_zone("North")
+    enter_thaw(zone)
+    tally_now(zone)
+    expect declared(zone) == usual_restriction
+
+    enter(zone, "2027-02-20", "0.1")
+    tally_now(zone)
+    expect declared(zone) == `[{"starts_on":"2027-02-24","lifts_on":"2027-03-10"}]`
+
+    enter(zone, "2027-02-24", "-2.9")
+    tally_now(zone)
+    expect declared(zone) == "[]"
+  })
+}
+
+test "a new rule changes this winter's restriction, and not one that's over" {
+  with_server(() => {
+    zone = add_zone("North")
+    enter(zone, "2026-01-15", "-10")
+    enter(zone, "2026-03-01", "3")
+    enter_thaw(zone)
+    tally_now(zone)
+
+    expect admin().put("/zones/{zone}", zone_json("North", "0.29", 20)).status() == 204
+    tally_now(zone)
+    expect declared(zone) == `[{"starts_on":"2027-02-24","lifts_on":"2027-03-16"}]`
+    expect declared(zone, 2026) == `[{"starts_on":"2026-03-01","lifts_on":"2026-03-15"}]`
+
+    expect admin().put("/zones/{zone + 1}", zone_json("South")).status() == 404
+    expect admin().put("/zones/{add_zone("South")}", zone_json("North")).status() == 409
   })
 }

@@ -6,7 +6,7 @@ import server/db { Tx }
 import server/http { Staff }
 import server/verbs { Verbs }
 import ./calendar
-import ./thaw { Reading, Tally, Temperature }
+import ./thaw { Reading, Restriction, Tally, Temperature }
 import ./zones
 
 pub fn add_routes(edit router: http.Router<Text>) {
@@ -26,20 +26,41 @@ fn enter_reading(_: Staff<Text>, edit tx: Tx, zone_id: Int, day: Date, new: Temp
     values ({zone_id}, {thaw.winter_of(day)}, {day}, {new.high}, {new.low})
     on conflict (zone_id, winter, day) do update set high = excluded.high, low = excluded.low
     """)
+  zones.await_tally(edit tx, zone_id, thaw.winter_of(day))
 }
 
-fn readings_of(edit tx: Tx, zone_id: Int, year: Int) -> List<Reading> {
+pub fn readings_of(edit tx: Tx, zone_id: Int, year: Int) -> List<Reading> {
   tx.all<Reading>(
     "select day, high, low from reading where zone_id = {zone_id} and winter = {year} order by day"
   )
 }
 
-data WinterReport is Json { days: List<Tally>, missing_days: List<Date> }
+pub fn restrictions_of(edit tx: Tx, zone_id: Int, year: Int) -> List<Restriction> {
+  tx.all<Restriction>("""
+    select starts_on, lifts_on from restriction
+    where zone_id = {zone_id} and winter = {year} order by starts_on
+    """)
+}
+
+// `days` has every reading so far, and `restrictions` is what the last tally declared.
+data WinterReport is Json {
+  restrictions: List<Restriction>,
+  awaits_tally: Bool,
+  missing_days: List<Date>,
+  days: List<Tally>,
+}
 
 fn show_winter(_: Staff<Text>, edit tx: Tx, zone_id: Int, year: time.Year) -> WinterReport {
   zones.require_zone(edit tx, zone_id)
   readings = readings_of(edit tx, zone_id, year)
-  WinterReport { days: thaw.tally(readings), missing_days: missing_days(readings) }
+  untallied =
+    tx.one<Int>("select id from untallied_winter where zone_id = {zone_id} and year = {year}")
+  WinterReport {
+    restrictions: restrictions_of(edit tx, zone_id, year),
+    awaits_tally: untallied is not none,
+    missing_days: missing_days(readings),
+    days: thaw.tally(readings),
+  }
 }
 
 // Returns the days between the first reading and the last that have none.

@@ -6,11 +6,13 @@ import server/db { Page, Tx }
 import server/http { Created, Staff }
 import server/verbs { Verbs }
 import ./api { Added, Name, Paging }
+import ./calendar
 import ./thaw { Fraction, RecoveryDays }
 
 pub fn add_routes(edit router: http.Router<Text>) {
   router.read("GET /zones", list_zones)
   router.change("POST /zones", add_zone)
+  router.change("PUT /zones/:id", change_zone)
 }
 
 data Zone is Json, Row { id: Int, name: Text, thaw_fraction: Fraction, recovery_days: RecoveryDays }
@@ -36,5 +38,26 @@ fn add_zone(_: Staff<Text>, edit tx: Tx, new: NewZone) -> Created<Added> {
       on conflict (name) do nothing returning id
       """)
       else fail error.conflict("another zone has that name", code: "name_taken")
+  )
+}
+
+// A new rule applies to this winter, and to a restriction that's still in force from the last.
+fn change_zone(_: Staff<Text>, edit tx: Tx, id: Int, new: NewZone) {
+  tx.must_change("""
+    update zone
+    set name = {new.name}, thaw_fraction = {new.thaw_fraction}, recovery_days = {new.recovery_days}
+    where id = {id}
+    """)
+
+  today = calendar.today(edit tx)
+  years = tx.all<Int>("select winter from restriction where zone_id = {id} and lifts_on > {today}")
+  for year in years { await_tally(edit tx, id, year) }
+  await_tally(edit tx, id, thaw.winter_of(today))
+}
+
+// Has the next tally take up this winter.
+pub fn await_tally(edit tx: Tx, zone_id: Int, year: Int) {
+  tx.execute(
+    "insert into untallied_winter (zone_id, year) values ({zone_id}, {year}) on conflict do nothing"
   )
 }
