@@ -40,7 +40,8 @@ pub fn sign_in(request: http.SignInRequest, admin_token: keys.Key) -> auth.SignI
 // ## Tables
 
 // These belong to the agency, and have nothing of a hauler's in them. Any statement may name them.
-pub const agency_tables = tables.plain(["zone", "reading", "restriction", "untallied_winter"])
+pub const agency_tables =
+  tables.plain(["zone", "reading", "restriction", "untallied_winter", "structure"])
 
 // The winters whose readings or rule have changed since they were last tallied.
 pub type UntalliedWinters {}

@@ -67,6 +67,19 @@ pub Migrations is db.Schema {
         create index untallied_winter_due on untallied_winter (tally_at, id) where tally_at is not null
         """,
     ),
+    db.step(
+      "create_structure",
+      """
+        create table structure (
+          id bigserial primary key,
+          zone_id bigint not null references zone,
+          name text not null,
+          kind text not null check (kind in ('culvert', 'bridge')),
+          road text not null,
+          posted_limit_kg integer not null check (posted_limit_kg > 0));
+        create index structure_by_zone on structure (zone_id)
+        """,
+    ),
   ]
 
   plain = access.agency_tables

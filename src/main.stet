@@ -12,6 +12,8 @@ import ./access { Role }
 import ./accounts
 import ./calendar
 import ./database
+import ./public_page
+import ./structures
 import ./tally
 import ./winters
 import ./zones
@@ -21,6 +23,8 @@ fn add_routes(edit router: http.Router<Text>) {
   zones.add_routes(edit router)
   winters.add_routes(edit router)
   tally.add_routes(edit router)
+  structures.add_routes(edit router)
+  public_page.add_routes(edit router)
   router.health("/healthz", () => true)
 }
 

@@ -217,3 +217,53 @@ test "a new rule changes this winter's restriction, and not one that's over" {
     expect admin().put("/zones/{add_zone("South")}", zone_json("North")).status() == 409
   })
 }
+
+// ## Structures, and the public page
+
+fn structure_json(zone: Int, name: Str, limit_kg: Int) -> Text {
+  json.object()
+    .int("zone_id", zone)
+    .text("name", name)
+    .text("kind", "bridge")
+    .text("road", "Highway 6")
+    .int("posted_limit_kg", limit_kg)
+    .finish()
+}
+
+fn add_structure(zone: Int, name: Str, limit_kg: Int) -> Int {
+  admin().post("/structures", structure_json(zone, name, limit_kg)).int_at("id")
+}
+
+test "a structure needs a zone and a limit" {
+  with_server(() => {
+    zone = add_zone("North")
+    expect admin().post("/structures", structure_json(zone + 1, "Mill Creek", 9000)).status() == 404
+    expect admin().post("/structures", structure_json(zone, "Mill Creek", 0)).status() == 400
+    _ = add_structure(zone, "Mill Creek", 9000)
+    expect admin().get("/structures").json_at("items")
+      == `[{"id":1,"zone_id":1,"name":"Mill Creek","kind":"bridge","road":"Highway 6","posted_limit_kg":9000}]`
+  })
+}
+
+fn public_page_has(text: Str) -> Bool { anonymous().get("/").body.contains(text) }
+
+test "the public page lists a restriction from its first day through its last" {
+  with_server(() => {
+    (north, south) = (add_zone("North"), add_zone("South"))
+    _ = add_structure(north, "<b>Mill</b> Creek", 18_000)
+    _ = add_structure(south, "Otter Run", 9000)
+    enter(north, "2027-01-15", "-10")
+    enter(north, "2027-03-01", "3")
+    expect public_page_has("No restrictions are in force")
+
+    tally_now(north)
+    expect public_page_has("From 1 March 2027 through 14 March 2027")
+    expect public_page_has("<td>Highway 6<td>&lt;b&gt;Mill&lt;/b&gt; Creek<td>bridge<td>18,000 kg")
+    expect not public_page_has("Otter Run") and not public_page_has("No restrictions")
+
+    move_clock(day * 13 + 14h + 58m)
+    expect public_page_has("Creek")
+    move_clock(2m)
+    expect public_page_has("No restrictions are in force") and not public_page_has("Creek")
+  })
+}

@@ -1,0 +1,12 @@
+<style>
+  body { font: 1rem/1.5 system-ui, sans-serif; color: #1d2530; max-width: 48rem; margin: 2rem auto; padding: 0 1rem }
+  h1 { line-height: 1.2; margin-bottom: 0 }
+  h2 { margin: 2rem 0 0; padding-left: .6rem; border-left: .4rem solid #e0a100 }
+  p { margin: .3rem 0 .8rem; color: #4c5866 }
+  .clear { margin-top: 2rem; padding: 1rem; background: #e7f4ea; color: #17502a }
+  table { width: 100%; border-collapse: collapse; table-layout: fixed }
+  th, td { padding: .4rem .6rem; border-bottom: 1px solid #d5dae0; text-align: left; overflow-wrap: anywhere }
+  th { background: #f1f3f6 }
+  th:nth-child(3) { width: 3.5rem }
+  tr > :last-child { width: 5.5rem; text-align: right; font-weight: 600 }
+</style>
