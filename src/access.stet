@@ -40,8 +40,9 @@ pub fn sign_in(request: http.SignInRequest, admin_token: keys.Key) -> auth.SignI
 // ## Tables
 
 // These belong to the agency, and have nothing of a hauler's in them. Any statement may name them.
-pub const agency_tables =
-  tables.plain(["zone", "reading", "restriction", "untallied_winter", "structure"])
+pub const agency_tables = tables.plain([
+  "zone", "reading", "restriction", "untallied_winter", "structure", "route", "route_structure",
+])
 
 // The winters whose readings or rule have changed since they were last tallied.
 pub type UntalliedWinters {}
@@ -54,8 +55,25 @@ Accounts is tables.OfMember {
   member_column = "id"
 }
 
+pub type Permits {}
+
+Permits is tables.OfMember {
+  name = "permit"
+  member_column = "hauler_id"
+}
+
 pub fn accounts_for_staff(staff: Staff<Text>) -> sql.Writable<Accounts, sql.Everyone> {
   Accounts.whole().for_staff(staff)
+}
+
+pub fn permits_for_staff(staff: Staff<Text>) -> sql.Writable<Permits, sql.Everyone> {
+  Permits.whole().for_staff(staff)
+}
+
+// Staff see every permit, and a hauler only their own.
+pub fn visible_permits(user: MaybeStaff<Text>) -> sql.Rows<Permits> {
+  if user.staff is some(staff) { return Permits.whole().for_staff(staff).read_only() }
+  Permits.readable(user.caller.owner())
 }
 
 pub fn tally_times() -> jobs_sql.Times<UntalliedWinters, tables.Nobody> {

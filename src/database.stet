@@ -80,6 +80,30 @@ pub Migrations is db.Schema {
         create index structure_by_zone on structure (zone_id)
         """,
     ),
+    db.step(
+      "create_route",
+      """
+        create table route (id bigserial primary key, name text not null);
+        create table route_structure (
+          route_id bigint not null references route,
+          structure_id bigint not null references structure,
+          primary key (route_id, structure_id));
+        create index route_structure_by_structure on route_structure (structure_id)
+        """,
+    ),
+    db.step(
+      "create_permit",
+      """
+        create table permit (
+          id bigserial primary key,
+          hauler_id bigint not null references account,
+          route_id bigint not null references route,
+          travel_on date not null,
+          weight_kg integer not null check (weight_kg > 0));
+        create index permit_by_hauler on permit (hauler_id, id);
+        create index permit_by_trip on permit (route_id, travel_on)
+        """,
+    ),
   ]
 
   plain = access.agency_tables

@@ -12,6 +12,8 @@ import ./access { Role }
 import ./accounts
 import ./calendar
 import ./database
+import ./haul_routes
+import ./permits
 import ./public_page
 import ./structures
 import ./tally
@@ -24,6 +26,8 @@ fn add_routes(edit router: http.Router<Text>) {
   winters.add_routes(edit router)
   tally.add_routes(edit router)
   structures.add_routes(edit router)
+  haul_routes.add_routes(edit router)
+  permits.add_routes(edit router)
   public_page.add_routes(edit router)
   router.health("/healthz", () => true)
 }

@@ -2,6 +2,7 @@
 // clock starts just after 09:00 UTC on 2027-03-01.
 import json
 import keys { FakeKeys }
+import server/access_test { Customer }
 import server/db { Schema }
 import server/scenarios {
   Reply, TestClient, anonymous, as_user, becomes_true, consistently, day, kill, move_clock, start,
@@ -266,4 +267,96 @@ test "the public page lists a restriction from its first day through its last" {
     move_clock(2m)
     expect public_page_has("No restrictions are in force") and not public_page_has("Creek")
   })
+}
+
+// ## Routes and permits
+
+fn route_json(name: Str, structures: List<Int>) -> Text {
+  json.object().text("name", name).put("structure_ids", structures).finish()
+}
+
+fn add_route(structures: List<Int>) -> Int {
+  admin().post("/routes", route_json("Mine road", structures)).int_at("id")
+}
+
+fn permit_json(hauler: Int, route: Int, travel_on: Str, weight_kg: Int = 60_000) -> Text {
+  json.object()
+    .int("hauler_id", hauler)
+    .int("route_id", route)
+    .text("travel_on", travel_on)
+    .int("weight_kg", weight_kg)
+    .finish()
+}
+
+fn issue(hauler: Hauler, route: Int, travel_on: Str, weight_kg: Int = 60_000) -> Int {
+  admin().post("/permits", permit_json(hauler.id, route, travel_on, weight_kg)).int_at("id")
+}
+
+test "a route is refused if any of its structures is unknown" {
+  with_server(() => {
+    bridge = add_structure(add_zone("North"), "Mill Creek", 9000)
+    expect admin().post("/routes", route_json("Mine road", [bridge, bridge + 1])).status() == 404
+    _ = add_route([bridge, bridge])
+    expect admin().get("/routes").int_at("items.size") == 1
+    expect admin().get("/routes").json_at("items.0.structure_ids") == "[{bridge}]"
+  })
+}
+
+test "a permit needs a hauler, a route and a weight" {
+  with_server(() => {
+    (ann, route) = (add_hauler("ann"), add_route([]))
+    expect admin().post("/permits", permit_json(1, route, "2027-03-02")).status() == 404
+    expect admin().post("/permits", permit_json(ann.id, route + 1, "2027-03-02")).status() == 404
+    expect admin().post("/permits", permit_json(ann.id, route, "2027-03-02", 0)).status() == 400
+    expect admin().post("/permits", permit_json(ann.id, route, "0000-03-02")).status() == 400
+    expect admin().get("/permits").int_at("items.size") == 0
+  })
+}
+
+test "staff see and cancel any permit, and a hauler only sees their own" {
+  with_server(() => {
+    (ann, bo) = (add_hauler("ann"), add_hauler("bo"))
+    path = "/permits/{issue(ann, add_route([]), "2027-03-02")}"
+    expect ann.client.get(path).int_at("weight_kg") == 60_000
+    expect admin().get("/permits").int_at("items.size") == 1
+    expect bo.client.get("/permits").int_at("items.size") == 0
+    expect bo.client.get(path).status() == 404
+    expect ann.client.delete(path).status() == 403
+    expect admin().delete(path).status() == 204
+    expect ann.client.get(path).status() == 404
+  })
+}
+
+fn set_up_hauler(name: Str) -> Customer {
+  (hauler, zone) = (add_hauler(name), add_zone("Zone {admin().get("/zones").int_at("items.size")}"))
+  route = add_route([add_structure(zone, "Mill Creek", 9000)])
+  enter_thaw(zone)
+  tally_now(zone)
+  for travel_on in ["2027-03-02", "2027-03-03"] {
+    _ = hauler.client.get("/permits/{issue(hauler, route, travel_on)}")
+  }
+
+  _ = hauler.client.get("/permits?after={hauler.client.get("/permits?limit=1").text_at("next")}")
+  Customer {
+    people: [hauler.client],
+    staff: [admin()],
+    staff_only: [
+      "/accounts/*",
+      "/zones/*",
+      "/structures/*",
+      "POST PUT /routes/*",
+      "POST DELETE /permits/*",
+    ],
+    refused: [(hauler.client, "POST PUT PATCH DELETE /*")],
+  }
+}
+
+// This finds each route by itself, including any that's added later.
+test "each route keeps haulers apart, and lets them change nothing" {
+  set_time_limit(5m)
+  access_test.run(with_server, set_up_hauler, [
+    :shared_reply("GET /"),
+    :shared_reply("GET /routes"),
+    :untested("POST /accounts/:id/token"),  // It would sign the haulers out. It has a scene above.
+  ])
 }

@@ -1,0 +1,56 @@
+// Overweight permits. Staff issue each to a hauler, for one route on one day.
+import error
+import json { Json }
+import sql { Row }
+import time { Date }
+import server/db { Page, Tx }
+import server/http { Created, MaybeStaff, Staff }
+import server/row
+import server/verbs { Verbs }
+import ./access { Role }
+import ./api { Paging }
+import ./haul_routes
+import ./limits { Kilograms }
+
+pub fn add_routes(edit router: http.Router<Text>) {
+  router.read("GET /permits", list_permits)
+  router.read("GET /permits/:id", show_permit)
+  router.change("POST /permits", issue_permit)
+  router.change("DELETE /permits/:id", cancel_permit)
+}
+
+data Permit is Json, Row {
+  id: Int,
+  hauler_id: Int,
+  route_id: Int,
+  travel_on: Date,
+  weight_kg: Kilograms,
+}
+
+fn list_permits(user: MaybeStaff<Text>, paging: Paging) -> Page<Permit> {
+  db.page<Permit>(access.visible_permits(user), "id", paging.page())
+}
+
+// Another hauler's permit gets 404, as if it didn't exist.
+fn show_permit(user: MaybeStaff<Text>, id: Int) -> Permit {
+  error.found(db.find<Permit>(access.visible_permits(user), id))
+}
+
+data NewPermit is Json { hauler_id: Int, route_id: Int, travel_on: Date, weight_kg: Kilograms }
+
+fn issue_permit(staff: Staff<Text>, edit tx: Tx, new: NewPermit) -> Created<Permit> {
+  role =
+    tx.one<Role>("select role from {access.accounts_for_staff(staff)} where id = {new.hauler_id}")
+  if role != some(Role.hauler) { fail error.not_found("there's no such hauler") }
+  haul_routes.require_route(edit tx, new.route_id)
+
+  Created(row.required(tx.execute_one<Permit>("""
+    insert into {access.permits_for_staff(staff)} (hauler_id, route_id, travel_on, weight_kg)
+    values ({new.hauler_id}, {new.route_id}, {new.travel_on}, {new.weight_kg})
+    returning *
+    """)))
+}
+
+fn cancel_permit(staff: Staff<Text>, edit tx: Tx, id: Int) {
+  tx.must_change("delete from {access.permits_for_staff(staff)} where id = {id}")
+}
