@@ -62,6 +62,14 @@ Permits is tables.OfMember {
   member_column = "hauler_id"
 }
 
+pub type Reissues {}
+
+Reissues is tables.OfParent {
+  Parent = Permits
+  name = "reissue"
+  parent_column = "permit_id"
+}
+
 pub fn accounts_for_staff(staff: Staff<Text>) -> sql.Writable<Accounts, sql.Everyone> {
   Accounts.whole().for_staff(staff)
 }
@@ -74,6 +82,27 @@ pub fn permits_for_staff(staff: Staff<Text>) -> sql.Writable<Permits, sql.Everyo
 pub fn visible_permits(user: MaybeStaff<Text>) -> sql.Rows<Permits> {
   if user.staff is some(staff) { return Permits.whole().for_staff(staff).read_only() }
   Permits.readable(user.caller.owner())
+}
+
+pub fn visible_reissues(user: MaybeStaff<Text>) -> sql.Rows<Reissues> {
+  if user.staff is some(staff) {
+    return Reissues.whole(Permits.whole()).for_staff(staff).read_only()
+  }
+
+  Reissues.under(Permits.as_parents(user.caller.owner())).readable()
+}
+
+// ## For jobs
+// These reach every hauler's rows, with no caller. package.stet says which modules may call them.
+
+pub fn permits_for_job() -> sql.Writable<Permits, sql.Everyone> { Permits.whole().shared() }
+
+pub fn reissues_for_job() -> sql.Writable<Reissues, sql.Everyone> {
+  Reissues.whole(Permits.whole()).shared()
+}
+
+pub fn review_times() -> jobs_sql.Times<Permits, auth.MemberMarker> {
+  jobs_sql.times(Permits.whole(), "review_at", key: "id")
 }
 
 pub fn tally_times() -> jobs_sql.Times<UntalliedWinters, tables.Nobody> {

@@ -104,6 +104,29 @@ pub Migrations is db.Schema {
         create index permit_by_trip on permit (route_id, travel_on)
         """,
     ),
+    db.step(
+      "create_reissue",
+      """
+        alter table permit
+          add is_restricted boolean not null default false,
+          add limit_kg integer,
+          add reissue_count integer not null default 0,
+          add review_at timestamptz;
+        update permit set limit_kg = weight_kg;
+        alter table permit
+          alter limit_kg set not null,
+          add constraint never_over_weight check (limit_kg between 1 and weight_kg);
+        create index permit_due on permit (review_at, id) where review_at is not null;
+        create table reissue (
+          permit_id bigint not null references permit on delete cascade,
+          number integer not null,
+          is_restricted boolean not null,
+          limit_kg integer not null,
+          weakest_structure text check ((weakest_structure is not null) = is_restricted),
+          issued_at timestamptz not null default now(),
+          primary key (permit_id, number))
+        """,
+    ),
   ]
 
   plain = access.agency_tables

@@ -15,6 +15,7 @@ import ./database
 import ./haul_routes
 import ./permits
 import ./public_page
+import ./reissues
 import ./structures
 import ./tally
 import ./winters
@@ -29,6 +30,7 @@ fn add_routes(edit router: http.Router<Text>) {
   haul_routes.add_routes(edit router)
   permits.add_routes(edit router)
   public_page.add_routes(edit router)
+  router.background(reissues.review_when_due)
   router.health("/healthz", () => true)
 }
 

@@ -2,6 +2,7 @@
 // clock starts just after 09:00 UTC on 2027-03-01.
 import json
 import keys { FakeKeys }
+import tasks
 import server/access_test { Customer }
 import server/db { Schema }
 import server/scenarios {
@@ -327,13 +328,117 @@ test "staff see and cancel any permit, and a hauler only sees their own" {
   })
 }
 
+// ## Reissues
+
+// Waits until no permit awaits its review.
+fn settle() {
+  expect becomes_true(
+    1m,
+    () => test_db.rows("select id from permit where review_at is not null").is_empty(),
+  )
+}
+
+// Returns the limit of each of the permit's reissues, and checks that the last is the permit's own.
+fn reissued_limits(permit: Int) -> List<Int> {
+  history = admin().get("/permits/{permit}/reissues")
+  found = List.filled_by(history.int_at("size"), i => history.int_at("{i}.limit_kg"))
+  now = admin().get("/permits/{permit}")
+  expect now.int_at("reissue_count") == found.size
+  expect now.int_at("limit_kg") == (found.last() else now.int_at("weight_kg"))
+  found
+}
+
+test "a permit is reissued exactly when its trip falls inside a restriction on its route" {
+  with_server(() => {
+    (ann, north, south) = (add_hauler("ann"), add_zone("North"), add_zone("South"))
+    (weak, strong) = (add_structure(north, "Mill Creek", 9000), add_structure(north, "Elk", 30_000))
+    (elsewhere, _) =
+      (add_structure(south, "Otter Run", 5000), add_structure(north, "Off route", 4000))
+    route = add_route([strong, weak, elsewhere])
+    inside = [issue(ann, route, "2027-02-25"), issue(ann, route, "2027-03-10")]
+    light = issue(ann, route, "2027-03-05", 8000)
+    outside = [
+      issue(ann, route, "2027-02-24"),
+      issue(ann, route, "2027-03-11"),
+      issue(ann, add_route([elsewhere]), "2027-03-05"),
+      issue(ann, add_route([]), "2027-03-05"),
+    ]
+
+    enter_thaw(north)
+    tally_now(north)
+    settle()
+    for permit in inside { expect reissued_limits(permit) == [9000] }
+    for permit in outside { expect reissued_limits(permit) == [] }
+    expect reissued_limits(light) == [8000]
+    expect ann.client.get("/permits/{light}/reissues").text_at("0.weakest_structure")
+      == "Mill Creek"
+
+    enter_thaw(south)
+    tally_now(south)
+    settle()
+    for permit in inside { expect reissued_limits(permit) == [9000, 5000] }
+  })
+}
+
+test "a permit that's issued during a restriction has the lower limit at once" {
+  with_server(() => {
+    (ann, zone) = (add_hauler("ann"), add_zone("North"))
+    route = add_route([add_structure(zone, "Mill Creek", 9000)])
+    enter_thaw(zone)
+    tally_now(zone)
+    expect admin().post("/permits", permit_json(ann.id, route, "2027-03-10")).int_at("limit_kg")
+      == 9000
+    expect admin().post("/permits", permit_json(ann.id, route, "2027-03-11")).int_at("limit_kg")
+      == 60_000
+  })
+}
+
+test "when a correction moves a restriction, only the permits at its edges change" {
+  with_server(() => {
+    (ann, zone) = (add_hauler("ann"), add_zone("North"))
+    route = add_route([add_structure(zone, "Mill Creek", 9000)])
+    permits =
+      ["2027-03-05", "2027-03-10", "2027-02-24"].map(travel_on => issue(ann, route, travel_on))
+    enter_thaw(zone)
+    tally_now(zone)
+    settle()
+
+    enter(zone, "2027-02-24", "3")
+    tally_now(zone)
+    settle()
+    expect permits.map(reissued_limits) == [[9000], [9000, 60_000], [9000]]
+  })
+}
+
+test "a permit that's issued while two zones are tallied misses neither" {
+  set_time_limit(2m)
+  with_server(() => {
+    (ann, north, south) = (add_hauler("ann"), add_zone("North"), add_zone("South"))
+    route = add_route([add_structure(north, "Mill Creek", 9000), add_structure(south, "Elk", 5000)])
+    enter_thaw(north)
+    enter_thaw(south)
+    permit = simulate(only: [], () => {
+      tasks.all(
+        () => issue(ann, route, "2027-03-05"),
+        () => tally_now(north),
+        () => tally_now(south),
+      ).0
+    })
+
+    settle()
+    expect reissued_limits(permit) == [5000] or reissued_limits(permit) == [9000, 5000]
+  })
+}
+
+// ## Access
+
 fn set_up_hauler(name: Str) -> Customer {
   (hauler, zone) = (add_hauler(name), add_zone("Zone {admin().get("/zones").int_at("items.size")}"))
   route = add_route([add_structure(zone, "Mill Creek", 9000)])
   enter_thaw(zone)
   tally_now(zone)
   for travel_on in ["2027-03-02", "2027-03-03"] {
-    _ = hauler.client.get("/permits/{issue(hauler, route, travel_on)}")
+    _ = hauler.client.get("/permits/{issue(hauler, route, travel_on)}/reissues")
   }
 
   _ = hauler.client.get("/permits?after={hauler.client.get("/permits?limit=1").text_at("next")}")

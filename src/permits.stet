@@ -11,20 +11,27 @@ import ./access { Role }
 import ./api { Paging }
 import ./haul_routes
 import ./limits { Kilograms }
+import ./reissues
 
 pub fn add_routes(edit router: http.Router<Text>) {
   router.read("GET /permits", list_permits)
   router.read("GET /permits/:id", show_permit)
+  router.query("GET /permits/:id/reissues", list_reissues)
   router.change("POST /permits", issue_permit)
   router.change("DELETE /permits/:id", cancel_permit)
 }
 
+// `weight_kg` is what it was issued for, and `limit_kg` is what it allows now.
 data Permit is Json, Row {
   id: Int,
   hauler_id: Int,
   route_id: Int,
   travel_on: Date,
   weight_kg: Kilograms,
+  limit_kg: Kilograms,
+  is_restricted: Bool,
+  reissue_count: Int,
+  review_at: Moment?,
 }
 
 fn list_permits(user: MaybeStaff<Text>, paging: Paging) -> Page<Permit> {
@@ -36,6 +43,21 @@ fn show_permit(user: MaybeStaff<Text>, id: Int) -> Permit {
   error.found(db.find<Permit>(access.visible_permits(user), id))
 }
 
+data Reissue is Json, Row {
+  number: Int,
+  limit_kg: Kilograms,
+  is_restricted: Bool,
+  weakest_structure: Text?,
+  issued_at: Moment,
+}
+
+fn list_reissues(user: MaybeStaff<Text>, edit tx: Tx, id: Int) -> List<Reissue> {
+  permit = error.found(tx.find<Permit>(access.visible_permits(user), id))
+  tx.all<Reissue>(
+    "select * from {access.visible_reissues(user)} where permit_id = {permit.id} order by number"
+  )
+}
+
 data NewPermit is Json { hauler_id: Int, route_id: Int, travel_on: Date, weight_kg: Kilograms }
 
 fn issue_permit(staff: Staff<Text>, edit tx: Tx, new: NewPermit) -> Created<Permit> {
@@ -44,11 +66,16 @@ fn issue_permit(staff: Staff<Text>, edit tx: Tx, new: NewPermit) -> Created<Perm
   if role != some(Role.hauler) { fail error.not_found("there's no such hauler") }
   haul_routes.require_route(edit tx, new.route_id)
 
-  Created(row.required(tx.execute_one<Permit>("""
-    insert into {access.permits_for_staff(staff)} (hauler_id, route_id, travel_on, weight_kg)
-    values ({new.hauler_id}, {new.route_id}, {new.travel_on}, {new.weight_kg})
-    returning *
-    """)))
+  permits = access.permits_for_staff(staff)
+  id = row.required(tx.execute_one<Int>("""
+    insert into {permits} (hauler_id, route_id, travel_on, weight_kg, limit_kg)
+    values ({new.hauler_id}, {new.route_id}, {new.travel_on}, {new.weight_kg}, {new.weight_kg})
+    returning id
+    """))
+
+  // If the trip is restricted already, nobody ever sees the permit at its full weight.
+  reissues.review(edit tx, id)
+  Created(row.required(tx.find<Permit>(permits, id)))
 }
 
 fn cancel_permit(staff: Staff<Text>, edit tx: Tx, id: Int) {

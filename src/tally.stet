@@ -8,6 +8,7 @@ import server/row
 import server/verbs { Verbs }
 import ./access
 import ./calendar
+import ./reissues
 import ./thaw { Restriction, Rule }
 import ./winters
 import ./zones
@@ -71,6 +72,7 @@ fn declare(edit tx: Tx, winter: Winter, restriction: Restriction) {
     insert into restriction (zone_id, winter, starts_on, lifts_on)
     values ({winter.zone_id}, {winter.year}, {restriction.starts_on}, {restriction.lifts_on})
     """)
+  reissues.review_covered_permits(edit tx, winter.zone_id, restriction)
   tx.log_after_commit("zone {winter.zone_id} is restricted from {restriction.starts_on}")
 }
 
@@ -79,6 +81,7 @@ fn withdraw(edit tx: Tx, winter: Winter, restriction: Restriction) {
     delete from restriction
     where zone_id = {winter.zone_id} and starts_on = {restriction.starts_on}
     """)
+  reissues.review_covered_permits(edit tx, winter.zone_id, restriction)
   tx.log_after_commit(
     "zone {winter.zone_id}'s restriction from {restriction.starts_on} is withdrawn"
   )

@@ -1,0 +1,61 @@
+// Keeps each permit in line with the restrictions on its route. Whatever may affect a permit sets
+// its `review_at` in the same transaction, and a job then reviews it.
+import sql { Row }
+import server/db { Tx }
+import server/row
+import ./access
+import ./limits { Posting, Terms, Trip }
+import ./thaw { Restriction }
+
+// Call this when a restriction is declared or withdrawn.
+pub fn review_covered_permits(edit tx: Tx, zone_id: Int, restriction: Restriction) {
+  tx.execute("""
+    update {access.permits_for_job()} set review_at = now()
+    where {restriction.starts_on} <= travel_on and travel_on < {restriction.lifts_on}
+      and route_id in (
+        select placed.route_id
+        from route_structure placed join structure on structure.id = placed.structure_id
+        where structure.zone_id = {zone_id})
+    """)
+}
+
+pub fn review_when_due() { access.review_times().when_due(review_due) }
+
+fn review_due(_: Text, edit tx: Tx, id: Str) {
+  review(edit tx, id.to_int() else panic("a permit's id is a number"))
+}
+
+data Permit is Row { route_id: Int, trip: Trip, terms: Terms, reissue_count: Int }
+
+// Reissues the permit if its terms are no longer right.
+pub fn review(edit tx: Tx, id: Int) {
+  permit = row.required(
+    tx.execute_one<Permit>(
+      "update {access.permits_for_job()} set review_at = null where id = {id} returning *"
+    )
+  )
+
+  // The condition on `lifts_on` only saves loading earlier winters.
+  postings = tx.all<Posting>("""
+    select structure.name as structure, posted_limit_kg as limit_kg, starts_on, lifts_on
+    from route_structure
+      join structure on structure.id = route_structure.structure_id
+      join restriction on restriction.zone_id = structure.zone_id
+    where route_id = {permit.route_id} and lifts_on >= {permit.trip.travel_on}
+    order by posted_limit_kg, structure.name
+    """)
+  terms = limits.reissue(permit.trip, permit.terms, postings) else return
+
+  number = permit.reissue_count + 1
+  tx.must_change("""
+    update {access.permits_for_job()}
+    set is_restricted = {terms.is_restricted}, limit_kg = {terms.limit_kg}, reissue_count = {number}
+    where id = {id}
+    """)
+
+  weakest = postings.first_where(posting => posting.period.covers(permit.trip.travel_on))
+  tx.execute("""
+    insert into {access.reissues_for_job()} (permit_id, number, is_restricted, limit_kg, weakest_structure)
+    values ({id}, {number}, {terms.is_restricted}, {terms.limit_kg}, {weakest?.structure})
+    """)
+}
