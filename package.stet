@@ -4,8 +4,10 @@ stet 55 sha384:26ddffcae810c9e652173bd82c143449b901fbec22662ef3d37be99e9c436ea6b
 limits src/main.stet
   may listen on ($HOST or 127.0.0.1):($PORT or 8080)
   may connect to $DATABASE_URL
+  may connect to $SMTP
 
   // One file says which rows a statement can reach. Plain SQL can reach any (stet doc POSTGRES).
   only src/access may use server/tables
-  only src/reissues may use src/access.permits_for_job, src/access.reissues_for_job
+  only src/reissues, src/notices may use src/access.permits_for_job, src/access.reissues_for_job
+  only src/notices may use src/access.accounts_for_job
   nobody may use db.unchecked

@@ -95,6 +95,8 @@ pub fn visible_reissues(user: MaybeStaff<Text>) -> sql.Rows<Reissues> {
 // ## For jobs
 // These reach every hauler's rows, with no caller. package.stet says which modules may call them.
 
+pub fn accounts_for_job() -> sql.Rows<Accounts> { Accounts.whole().shared().read_only() }
+
 pub fn permits_for_job() -> sql.Writable<Permits, sql.Everyone> { Permits.whole().shared() }
 
 pub fn reissues_for_job() -> sql.Writable<Reissues, sql.Everyone> {

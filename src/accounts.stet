@@ -1,5 +1,7 @@
 // Staff add accounts, and hand out their tokens.
+import error
 import json { Json }
+import smtp
 import server/auth
 import server/db { Tx }
 import server/http { Created, Staff }
@@ -15,12 +17,15 @@ pub fn add_routes(edit router: http.Router<Text>) {
   router.change("POST /accounts/:id/token", replace_token, key: :ignored)
 }
 
-data NewAccount is Json { name: Name, role: Role }
+type Email = Text where smtp.Address.parse(it) is not none, "isn't an email address"
+
+data NewAccount is Json { name: Name, role: Role, email: Email? }
 
 fn add_account(staff: Staff<Text>, edit tx: Tx, new: NewAccount) -> Created<Added> {
+  error.check(new.role != :hauler or new.email is not none, "a hauler needs an email address")
   Created(row.required(tx.execute_one<Added>("""
-    insert into {access.accounts_for_staff(staff)} (name, role) values ({new.name}, {new.role})
-    returning *
+    insert into {access.accounts_for_staff(staff)} (name, role, email)
+    values ({new.name}, {new.role}, {new.email}) returning *
     """)))
 }
 

@@ -127,6 +127,15 @@ pub Migrations is db.Schema {
           primary key (permit_id, number))
         """,
     ),
+    db.step(
+      "add_email",
+      """
+        alter table account
+          add email text,
+          add constraint hauler_has_email check (role <> 'hauler' or email is not null);
+        alter table reissue add emailed_at timestamptz
+        """,
+    ),
   ]
 
   plain = access.agency_tables

@@ -13,6 +13,7 @@ import ./accounts
 import ./calendar
 import ./database
 import ./haul_routes
+import ./notices
 import ./permits
 import ./public_page
 import ./reissues
@@ -45,6 +46,8 @@ fn main() {
   }
 
   local = calendar.from_settings()
+  sender = notices.sender_from_settings()
+  relay = notices.relay_from_settings()
   http_config = http.Config { max_body: 65_536, staff_role: Int(Role.staff) }
 
   // Check the settings first, since a migration can't be undone.
@@ -66,7 +69,10 @@ fn main() {
         http_config,
         request => access.sign_in(request, admin_token),
         http.json_errors,
-        add_routes,
+        router => {
+          add_routes(edit router)
+          router.background(() => notices.send_queued(relay, sender))
+        },
       )
     }
   })

@@ -6,8 +6,8 @@ import tasks
 import server/access_test { Customer }
 import server/db { Schema }
 import server/scenarios {
-  Reply, TestClient, anonymous, as_user, becomes_true, consistently, day, kill, move_clock, start,
-  wait,
+  Checkpoint, Reply, TestClient, anonymous, as_user, becomes_true, checkpoint, consistently, day,
+  kill, last_as_reply, mail_relay_address, move_clock, set_peer, start, wait,
 }
 import server/test_db
 
@@ -22,7 +22,10 @@ with Keys, KeyChecks =
 fn with_server(scene: fn()) { with_settings([], scene) }
 
 fn with_settings(given: [Str], scene: fn()) {
-  test_db.run(main, database.Migrations.steps, settings: given, scene)
+  relay = "SMTP={mail_relay_address("smtp")}"
+  var all: List<Str> = [relay, "MAIL_FROM=permits@roads.example"]
+  all.extend(given)
+  test_db.run(main, database.Migrations.steps, settings: all, scene)
 }
 
 // ## Accounts
@@ -35,9 +38,12 @@ fn admin() -> TestClient { with_token("admin", admin_token) }
 
 data Hauler { id: Int, client: TestClient }
 
+fn hauler_json(name: Str, email: Str) -> Text {
+  json.object().text("name", name).text("role", "hauler").text("email", email).finish()
+}
+
 fn add_hauler(name: Str) -> Hauler {
-  body = json.object().text("name", name).text("role", "hauler").finish()
-  id = admin().post("/accounts", body).int_at("id")
+  id = admin().post("/accounts", hauler_json(name, "{name}@example.com")).int_at("id")
   Hauler { id, client: with_token(name, admin().post("/accounts/{id}/token", "").text_at("token")) }
 }
 
@@ -49,6 +55,17 @@ test "only staff hand out tokens, and a new token ends the last one" {
     expect ann.client.post(path, "").status() == 403
     expect admin().post(path, "").status() == 201
     expect ann.client.post(path, "").status() == 401
+  })
+}
+
+test "a hauler needs an email address" {
+  with_server(() => {
+    expect admin().post("/accounts", `{"name":"ann","role":"hauler"}`).status() == 400
+    expect admin()
+        .post("/accounts", hauler_json("ann", "ann@example.com\r\nBcc: x@example.com"))
+        .status()
+      == 400
+    expect admin().post("/accounts", `{"name":"clerk","role":"staff"}`).status() == 201
   })
 }
 
@@ -427,6 +444,104 @@ test "a permit that's issued while two zones are tallied misses neither" {
 
     settle()
     expect reissued_limits(permit) == [5000] or reissued_limits(permit) == [9000, 5000]
+  })
+}
+
+// ## Mail
+
+data Thawing { ann: Hauler, zone: Int, bridge: Int, route: Int, permit: Int }
+
+// Ann has a permit for 5 March over a 9,000 kg bridge, which the next tally will restrict.
+fn about_to_thaw() -> Thawing {
+  (ann, zone) = (add_hauler("ann"), add_zone("North"))
+  bridge = add_structure(zone, "Mill Creek", 9000)
+  route = add_route([bridge])
+  permit = issue(ann, route, "2027-03-05")
+  enter_thaw(zone)
+  Thawing { ann, zone, bridge, route, permit }
+}
+
+fn subjects(since: Checkpoint, address: Str = "ann@example.com") -> List<Text> {
+  since.outgoing_calls("MAIL {address}").map(call => last_as_reply([call]).header("subject"))
+}
+
+const lowered: Str = "Permit 1 for 2027-03-05 is reissued at 9,000 kg"
+const restored: Str = "Permit 1 for 2027-03-05 is reissued at 60,000 kg"
+
+fn is_emailed(permit: Int) -> Bool {
+  admin().get("/permits/{permit}/reissues").contains("emailed_at")
+}
+
+test "the daily tally leads to one email, to the hauler whose permit is reissued" {
+  with_server(() => {
+    Thawing { zone, route, permit, .. } = about_to_thaw()
+    _ = issue(add_hauler("bo"), route, "2027-03-11")
+    since = checkpoint()
+    move_clock(1h)
+    expect becomes_true(1m, () => is_emailed(permit))
+    letter = last_as_reply(since.outgoing_calls("MAIL ann@example.com"))
+    for part in ["Mill Creek", "Route: Mine road", "Gross weight now allowed: 9,000 kg"] {
+      expect letter.contains(part)
+    }
+
+    enter(zone, "2027-03-01", "5")
+    move_clock(day)
+    expect consistently(30s, () => since.outgoing_calls("MAIL").size == 1)
+    expect subjects(since) == [lowered] and winter(zone).json_at("awaits_tally") == "false"
+    expect not since.was_logged("ann@example.com")
+  })
+}
+
+test "a permit's emails outlast a long outage and a crash, and arrive in order" {
+  set_time_limit(2m)
+  with_server(() => {
+    Thawing { zone, permit, .. } = about_to_thaw()
+    set_peer("smtp", :down)
+    tally_now(zone)
+    settle()
+    enter(zone, "2027-02-25", "-0.1")
+    tally_now(zone)
+    settle()
+    expect not is_emailed(permit)
+
+    kill()
+    wait(day * 4)
+    start([])
+    wait(1m)
+    since = checkpoint()
+    set_peer("smtp", :ok)
+    expect becomes_true(15m, () => subjects(since) == [lowered, restored])
+  })
+}
+
+test "a canceled permit's email isn't sent" {
+  with_server(() => {
+    Thawing { ann, zone, route, permit, .. } = about_to_thaw()
+    other = issue(ann, route, "2027-03-06")
+    set_peer("smtp", :down)
+    tally_now(zone)
+    settle()
+    expect admin().delete("/permits/{other}").status() == 204
+    since = checkpoint()
+    set_peer("smtp", :ok)
+    expect becomes_true(5m, () => is_emailed(permit))
+    expect consistently(1m, () => subjects(since) == [lowered])
+  })
+}
+
+test "whatever fails along the way, a permit is reissued once and its hauler is told" {
+  set_time_limit(5m)
+  with_server(() => {
+    Thawing { zone, permit, .. } = about_to_thaw()
+    since = checkpoint()
+    simulate(() => {
+      _ = admin().post("/zones/{zone}/tally", "")
+      wait(2s)
+    })
+
+    expect becomes_true(2m, () => admin().post("/zones/{zone}/tally", "").end is :status(204))
+    expect becomes_true(15m, () => is_emailed(permit))
+    expect reissued_limits(permit) == [9000] and subjects(since).has(lowered)
   })
 }
 

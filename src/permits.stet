@@ -49,6 +49,7 @@ data Reissue is Json, Row {
   is_restricted: Bool,
   weakest_structure: Text?,
   issued_at: Moment,
+  emailed_at: Moment?,
 }
 
 fn list_reissues(user: MaybeStaff<Text>, edit tx: Tx, id: Int) -> List<Reissue> {

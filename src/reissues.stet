@@ -5,6 +5,7 @@ import server/db { Tx }
 import server/row
 import ./access
 import ./limits { Posting, Terms, Trip }
+import ./notices
 import ./thaw { Restriction }
 
 // Call this when a restriction is declared or withdrawn.
@@ -25,7 +26,7 @@ fn review_due(_: Text, edit tx: Tx, id: Str) {
   review(edit tx, id.to_int() else panic("a permit's id is a number"))
 }
 
-data Permit is Row { route_id: Int, trip: Trip, terms: Terms, reissue_count: Int }
+data Permit is Row { hauler_id: Int, route_id: Int, trip: Trip, terms: Terms, reissue_count: Int }
 
 // Reissues the permit if its terms are no longer right.
 pub fn review(edit tx: Tx, id: Int) {
@@ -58,4 +59,5 @@ pub fn review(edit tx: Tx, id: Int) {
     insert into {access.reissues_for_job()} (permit_id, number, is_restricted, limit_kg, weakest_structure)
     values ({id}, {number}, {terms.is_restricted}, {terms.limit_kg}, {weakest?.structure})
     """)
+  notices.queue(edit tx, permit.hauler_id, id, number)
 }

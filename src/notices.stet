@@ -1,0 +1,115 @@
+// Emails each reissue to its hauler.
+import json { Json }
+import settings
+import smtp
+import sql { Row }
+import time { Date }
+import server/config
+import server/db { Tx }
+import server/jobs
+import server/jobs_sql
+import server/mail
+import ./access
+import ./limits { Kilograms }
+
+data ReissueKey { permit_id: Int, number: Int }
+ReissueKey is Json { is_saved = true }
+
+data Notices {}
+
+Notices is jobs_sql.Queue<Text> {
+  name = "reissue notices"
+  Value = ReissueKey
+}
+
+// Each permit has a line of its own, so that the last email about it has its current limit.
+pub fn queue(edit tx: Tx, hauler_id: Int, permit_id: Int, number: Int) {
+  Notices {}.add(edit tx, "{hauler_id}", ReissueKey { permit_id, number }, line: "{permit_id}")
+}
+
+pub fn sender_from_settings() -> smtp.Mailbox {
+  address = settings.parsed("MAIL_FROM", smtp.Address.parse, "an email address")
+    else fail config.invalid("MAIL_FROM", "it isn't set")
+  smtp.Mailbox { name: "Spring Thaw Limits", address }
+}
+
+pub fn relay_from_settings() -> mail.Relay {
+  relay = mail.relay("SMTP")
+  if settings.has("SMTP_LOGIN") { relay.with_login_from_env("SMTP_LOGIN") } else { relay }
+}
+
+// A notice outlasts an outage of any length. It's only given up if the relay rejects it for good.
+pub fn send_queued(relay: mail.Relay, sender: smtp.Mailbox) {
+  Notices {}.run(
+    :one_peer,
+    (_: Text, job: jobs.Job<ReissueKey>) => send(relay, sender, job),
+    mark_emailed,
+    jobs.Options { give_up: :not_ever, lines_skip_given_up: true },
+  )
+}
+
+data Notice is Row {
+  hauler: Text,
+  email: Text,
+  route: Text,
+  travel_on: Date,
+  weight_kg: Kilograms,
+  limit_kg: Kilograms,
+  weakest_structure: Text?,
+}
+
+// Returns false if there's nothing to send, as when the permit has been canceled.
+fn send(relay: mail.Relay, sender: smtp.Mailbox, job: jobs.Job<ReissueKey>) -> Bool {
+  key = job.value
+  notice = db.one<Notice>("""
+    select account.name as hauler, account.email, route.name as route, travel_on, weight_kg,
+      reissue.limit_kg, weakest_structure
+    from {access.reissues_for_job()}
+      join {access.permits_for_job()} on permit.id = reissue.permit_id
+      join {access.accounts_for_job()} on account.id = permit.hauler_id
+      join route on route.id = permit.route_id
+    where permit_id = {key.permit_id} and number = {key.number} and emailed_at is null
+      and account.email is not null
+    """)
+    else return false
+
+  address = smtp.Address.parse(notice.email) else panic("an address is checked when it's entered")
+  jobs.require_sent(mail.try_send_smtp(relay, job.idempotency_key, smtp.Mail {
+    sender,
+    to: [smtp.Mailbox { name: "", address }],
+    subject: "Permit {key.permit_id} for {notice.travel_on} is reissued at {notice.limit_kg.with_commas()} kg",
+    text: letter(key, notice),
+  }))
+
+  true
+}
+
+fn letter(key: ReissueKey, notice: Notice) -> Text {
+  reason: Text = match notice.weakest_structure {
+    some(name) =>
+      "A spring thaw restriction covers this trip. The lowest posted limit is at {name}."
+    none => "No spring thaw restriction covers this trip any more."
+  }
+
+  """
+    To {notice.hauler},
+
+    {reason}
+
+    Permit: {key.permit_id}, reissue {key.number}
+    Route: {notice.route}
+    Travel date: {notice.travel_on}
+    First issued for: {notice.weight_kg.with_commas()} kg
+    Gross weight now allowed: {notice.limit_kg.with_commas()} kg
+
+    This replaces every earlier issue of the permit.
+    """
+}
+
+fn mark_emailed(_: Text, edit tx: Tx, key: ReissueKey, was_sent: Bool) {
+  if not was_sent { return }
+  tx.execute("""
+    update {access.reissues_for_job()} set emailed_at = now()
+    where permit_id = {key.permit_id} and number = {key.number}
+    """)
+}
