@@ -7,10 +7,12 @@ import server/http { Created, SignedIn, Staff }
 import server/row
 import server/verbs { Verbs }
 import ./api { Added, Name, Paging }
+import ./reissues
 
 pub fn add_routes(edit router: http.Router<Text>) {
   router.read("GET /routes", list_haul_routes)
   router.change("POST /routes", add_haul_route)
+  router.change("PUT /routes/:id", change_haul_route)
 }
 
 data HaulRoute is Json, Row { id: Int, name: Text, structure_ids: List<Int> }
@@ -32,6 +34,13 @@ fn add_haul_route(_: Staff<Text>, edit tx: Tx, new: NewHaulRoute) -> Created<Add
     row.required(tx.execute_one<Added>("insert into route (name) values ({new.name}) returning id"))
   place_structures(edit tx, added.id, new.structure_ids)
   Created(added)
+}
+
+fn change_haul_route(_: Staff<Text>, edit tx: Tx, id: Int, new: NewHaulRoute) {
+  tx.must_change("update route set name = {new.name} where id = {id}")
+  tx.execute("delete from route_structure where route_id = {id}")
+  place_structures(edit tx, id, new.structure_ids)
+  reissues.review_coming_trips(edit tx, [id])
 }
 
 // A route may cross a structure twice, which is the same as once.

@@ -545,6 +545,61 @@ test "whatever fails along the way, a permit is reissued once and its hauler is 
   })
 }
 
+// ## Changes to structures and routes
+
+test "a new posted limit reaches the trips from today on" {
+  with_server(() => {
+    Thawing { ann, zone, bridge, route, permit } = about_to_thaw()
+    (past, today) = (issue(ann, route, "2027-02-28"), issue(ann, route, "2027-03-01"))
+    tally_now(zone)
+    settle()
+
+    expect admin().put("/structures/{bridge}", structure_json(zone, "Mill Creek", 7000)).status()
+      == 204
+    settle()
+    expect [past, today, permit].map(reissued_limits) == [[9000], [9000, 7000], [9000, 7000]]
+    expect public_page_has("7,000 kg")
+
+    moved = structure_json(add_zone("South"), "Mill Creek", 7000)
+    expect admin().put("/structures/{bridge}", moved).status() == 204
+    expect admin().put("/structures/{bridge + 1}", moved).status() == 404
+    settle()
+    expect reissued_limits(permit) == [9000, 7000, 60_000]
+  })
+}
+
+test "a weak structure that's added to a route lowers its permits" {
+  with_server(() => {
+    Thawing { zone, bridge, route, permit, .. } = about_to_thaw()
+    tally_now(zone)
+    settle()
+
+    culvert = add_structure(zone, "Beaver Dam", 4000)
+    expect admin().put("/routes/{route}", route_json("Mine road", [culvert + 1])).status() == 404
+    expect admin().put("/routes/{route + 1}", route_json("Mine road", [culvert])).status() == 404
+    expect admin().put("/routes/{route}", route_json("Mine road", [bridge, culvert])).status()
+      == 204
+    settle()
+    expect admin().put("/routes/{route}", route_json("Mine road", [bridge])).status() == 204
+    settle()
+    expect reissued_limits(permit) == [9000, 4000, 9000]
+  })
+}
+
+test "a limit that's lowered during the tally isn't missed" {
+  set_time_limit(2m)
+  with_server(() => {
+    Thawing { zone, bridge, permit, .. } = about_to_thaw()
+    weaker = structure_json(zone, "Mill Creek", 7000)
+    _ = simulate(only: [], () => {
+      tasks.all(() => admin().put("/structures/{bridge}", weaker), () => tally_now(zone))
+    })
+
+    settle()
+    expect reissued_limits(permit).last() == 7000
+  })
+}
+
 // ## Access
 
 fn set_up_hauler(name: Str) -> Customer {

@@ -4,6 +4,7 @@ import sql { Row }
 import server/db { Tx }
 import server/row
 import ./access
+import ./calendar
 import ./limits { Posting, Terms, Trip }
 import ./notices
 import ./thaw { Restriction }
@@ -17,6 +18,15 @@ pub fn review_covered_permits(edit tx: Tx, zone_id: Int, restriction: Restrictio
         select placed.route_id
         from route_structure placed join structure on structure.id = placed.structure_id
         where structure.zone_id = {zone_id})
+    """)
+}
+
+// Call this when these routes or their structures change. Trips that have passed are left alone.
+pub fn review_coming_trips(edit tx: Tx, route_ids: [Int]) {
+  today = calendar.today(edit tx)
+  tx.execute("""
+    update {access.permits_for_job()} set review_at = now()
+    where route_id = any({route_ids}) and travel_on >= {today}
     """)
 }
 

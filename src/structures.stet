@@ -7,11 +7,13 @@ import server/row
 import server/verbs { Verbs }
 import ./api { Added, Name, Paging }
 import ./limits { Kilograms }
+import ./reissues
 import ./zones
 
 pub fn add_routes(edit router: http.Router<Text>) {
   router.read("GET /structures", list_structures)
   router.change("POST /structures", add_structure)
+  router.change("PUT /structures/:id", change_structure)
 }
 
 pub type Kind = culvert | bridge
@@ -47,4 +49,16 @@ fn add_structure(_: Staff<Text>, edit tx: Tx, new: NewStructure) -> Created<Adde
     values ({new.zone_id}, {new.name}, {new.kind}, {new.road}, {new.posted_limit_kg})
     returning id
     """)))
+}
+
+fn change_structure(_: Staff<Text>, edit tx: Tx, id: Int, new: NewStructure) {
+  zones.require_zone(edit tx, new.zone_id)
+  tx.must_change("""
+    update structure
+    set zone_id = {new.zone_id}, name = {new.name}, kind = {new.kind}, road = {new.road},
+      posted_limit_kg = {new.posted_limit_kg}
+    where id = {id}
+    """)
+  route_ids = tx.all<Int>("select route_id from route_structure where structure_id = {id}")
+  reissues.review_coming_trips(edit tx, route_ids)
 }
