@@ -2,19 +2,29 @@
 import error
 import json { Json }
 import smtp
+import sql { Row }
 import server/auth
-import server/db { Tx }
+import server/db { Page, Tx }
 import server/http { Created, Staff }
 import server/row
 import server/verbs { Verbs }
 import ./access { Role }
-import ./api { Added, Name }
+import ./api { Added, Name, Paging }
+import ./notices
 
 pub fn add_routes(edit router: http.Router<Text>) {
+  router.read("GET /accounts", list_accounts)
   router.change("POST /accounts", add_account)
+  router.change("PUT /accounts/:id/email", change_email)
 
   // A token is never stored, so a retry can't be sent the same one. It gets a new one.
   router.change("POST /accounts/:id/token", replace_token, key: :ignored)
+}
+
+data Account is Json, Row { id: Int, name: Text, role: Role, email: Text? }
+
+fn list_accounts(staff: Staff<Text>, paging: Paging) -> Page<Account> {
+  db.page<Account>(access.accounts_for_staff(staff), "id", paging.page())
 }
 
 type Email = Text where smtp.Address.parse(it) is not none, "isn't an email address"
@@ -27,6 +37,15 @@ fn add_account(staff: Staff<Text>, edit tx: Tx, new: NewAccount) -> Created<Adde
     insert into {access.accounts_for_staff(staff)} (name, role, email)
     values ({new.name}, {new.role}, {new.email}) returning *
     """)))
+}
+
+data NewEmail is Json { email: Email }
+
+fn change_email(staff: Staff<Text>, edit tx: Tx, id: Int, new: NewEmail) {
+  tx.must_change(
+    "update {access.accounts_for_staff(staff)} set email = {new.email} where id = {id}"
+  )
+  notices.queue_unsent(edit tx, id)
 }
 
 // The account's last token stops working. `must_change` fails with 404 if no row matches.

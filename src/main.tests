@@ -529,6 +529,27 @@ test "a canceled permit's email isn't sent" {
   })
 }
 
+test "an email that the relay rejected is sent once the address is corrected" {
+  with_server(() => {
+    Thawing { ann, zone, permit, .. } = about_to_thaw()
+    set_peer("smtp", :status(550))
+    tally_now(zone)
+    wait(30s)
+    set_peer("smtp", :ok)
+    expect consistently(30s, () => not is_emailed(permit))
+    expect test_db.rows("select id from st_jobs where status = 'given_up'").size == 1
+
+    since = checkpoint()
+    for _ in 0..2 {
+      expect admin().put("/accounts/{ann.id}/email", `{"email":"ann@haul.example"}`).status() == 204
+    }
+
+    expect admin().get("/accounts").text_at("items.1.email") == "ann@haul.example"
+    expect becomes_true(1m, () => is_emailed(permit))
+    expect consistently(30s, () => subjects(since, "ann@haul.example") == [lowered])
+  })
+}
+
 test "whatever fails along the way, a permit is reissued once and its hauler is told" {
   set_time_limit(5m)
   with_server(() => {

@@ -12,7 +12,7 @@ import server/mail
 import ./access
 import ./limits { Kilograms }
 
-data ReissueKey { permit_id: Int, number: Int }
+data ReissueKey is Row { permit_id: Int, number: Int }
 ReissueKey is Json { is_saved = true }
 
 data Notices {}
@@ -25,6 +25,18 @@ Notices is jobs_sql.Queue<Text> {
 // Each permit has a line of its own, so that the last email about it has its current limit.
 pub fn queue(edit tx: Tx, hauler_id: Int, permit_id: Int, number: Int) {
   Notices {}.add(edit tx, "{hauler_id}", ReissueKey { permit_id, number }, line: "{permit_id}")
+}
+
+// Queues the latest reissue of each of a hauler's permits, unless it has been emailed. If it's
+// still in the queue too, the second job finds that it has been sent.
+pub fn queue_unsent(edit tx: Tx, hauler_id: Int) {
+  unsent = tx.all<ReissueKey>("""
+    select permit_id, number
+    from {access.permits_for_job()}
+      join {access.reissues_for_job()} on permit_id = permit.id and number = reissue_count
+    where hauler_id = {hauler_id} and emailed_at is null order by permit_id
+    """)
+  for key in unsent { queue(edit tx, hauler_id, key.permit_id, key.number) }
 }
 
 pub fn sender_from_settings() -> smtp.Mailbox {
