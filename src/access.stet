@@ -44,10 +44,6 @@ pub const agency_tables = tables.plain([
   "zone", "reading", "restriction", "untallied_winter", "structure", "route", "route_structure",
 ])
 
-// The winters whose readings or rule have changed since they were last tallied.
-pub type UntalliedWinters {}
-UntalliedWinters is tables.Shared { name = "untallied_winter" }
-
 pub type Accounts {}
 
 Accounts is tables.OfMember {
@@ -105,8 +101,4 @@ pub fn reissues_for_job() -> sql.Writable<Reissues, sql.Everyone> {
 
 pub fn review_times() -> jobs_sql.Times<Permits, auth.MemberMarker> {
   jobs_sql.times(Permits.whole(), "review_at", key: "id")
-}
-
-pub fn tally_times() -> jobs_sql.Times<UntalliedWinters, tables.Nobody> {
-  jobs_sql.times(UntalliedWinters.whole(), "tally_at", key: "id")
 }

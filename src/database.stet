@@ -59,12 +59,9 @@ pub Migrations is db.Schema {
           lifts_on date not null check (starts_on < lifts_on),
           primary key (zone_id, starts_on));
         create table untallied_winter (
-          id bigserial primary key,
           zone_id bigint not null references zone,
           year integer not null,
-          tally_at timestamptz,
-          unique (zone_id, year));
-        create index untallied_winter_due on untallied_winter (tally_at, id) where tally_at is not null
+          primary key (zone_id, year))
         """,
     ),
     db.step(

@@ -40,7 +40,7 @@ fn change_haul_route(_: Staff<Text>, edit tx: Tx, id: Int, new: NewHaulRoute) {
   tx.must_change("update route set name = {new.name} where id = {id}")
   tx.execute("delete from route_structure where route_id = {id}")
   place_structures(edit tx, id, new.structure_ids)
-  reissues.review_coming_trips(edit tx, [id])
+  reissues.review_trips_along(edit tx, id)
 }
 
 // A route may cross a structure twice, which is the same as once.

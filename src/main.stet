@@ -53,9 +53,10 @@ fn main() {
   // Check the settings first, since a migration can't be undone.
   http_config.validate(host)
 
-  // Transactions behave as if they ran one at a time, across all copies of the server. So what a
-  // handler has checked is still true when it commits.
-  var opened = db.open_from_settings(db.all_serializable(), db.plain_of<database.Migrations>)
+  // A tally marks thousands of permits while others are issued and reviewed, which makes
+  // serializable transactions fail. So two locks keep the rules: `zones.lock`, and `take_turn` in
+  // reissues.stet.
+  var opened = db.open_from_settings(db.all_read_committed(), db.plain_of<database.Migrations>)
   opened.migrate<database.Migrations>()
 
   // Up to four cores serve requests. They share what's created above, and the database's

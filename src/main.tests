@@ -237,6 +237,20 @@ test "a new rule changes this winter's restriction, and not one that's over" {
   })
 }
 
+test "a reading that's entered during a tally isn't missed by the next" {
+  set_time_limit(2m)
+  with_server(() => {
+    zone = add_zone("North")
+    enter(zone, "2027-01-15", "-10")
+    _ = simulate(
+      only: [],
+      () => tasks.all(() => tally_now(zone), () => enter(zone, "2027-02-25", "3")),
+    )
+    tally_now(zone)
+    expect declared(zone) == usual_restriction
+  })
+}
+
 // ## Structures, and the public page
 
 fn structure_json(zone: Int, name: Str, limit_kg: Int) -> Text {

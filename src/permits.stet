@@ -74,8 +74,7 @@ fn issue_permit(staff: Staff<Text>, edit tx: Tx, new: NewPermit) -> Created<Perm
     returning id
     """))
 
-  // If the trip is restricted already, nobody ever sees the permit at its full weight.
-  reissues.review(edit tx, id)
+  reissues.review_new_permit(edit tx, id)
   Created(row.required(tx.find<Permit>(permits, id)))
 }
 

@@ -9,8 +9,23 @@ import ./limits { Posting, Terms, Trip }
 import ./notices
 import ./thaw { Restriction }
 
-// Call this when a restriction is declared or withdrawn.
+// A transaction makes its change, takes its turn, and only then looks for the permits or postings
+// that go with it. So of two that overlap, the second sees what the first did. The job needs no
+// turn, since it has the permit's row locked, and whoever marks that row waits for it.
+fn take_turn(edit tx: Tx) {
+  tx.execute("select 1 from pg_advisory_xact_lock(hashtext('reissues'))")
+}
+
+// Call this once a permit has been added. If its trip is restricted already, nobody ever sees it at
+// its full weight.
+pub fn review_new_permit(edit tx: Tx, id: Int) {
+  take_turn(edit tx)
+  review(edit tx, id)
+}
+
+// Call this once a restriction has been declared or withdrawn.
 pub fn review_covered_permits(edit tx: Tx, zone_id: Int, restriction: Restriction) {
+  take_turn(edit tx)
   tx.execute("""
     update {access.permits_for_job()} set review_at = now()
     where {restriction.starts_on} <= travel_on and travel_on < {restriction.lifts_on}
@@ -21,8 +36,22 @@ pub fn review_covered_permits(edit tx: Tx, zone_id: Int, restriction: Restrictio
     """)
 }
 
-// Call this when these routes or their structures change. Trips that have passed are left alone.
-pub fn review_coming_trips(edit tx: Tx, route_ids: [Int]) {
+// Call this once a structure has changed.
+pub fn review_trips_over(edit tx: Tx, structure_id: Int) {
+  take_turn(edit tx)
+  route_ids =
+    tx.all<Int>("select route_id from route_structure where structure_id = {structure_id}")
+  review_coming_trips(edit tx, route_ids)
+}
+
+// Call this once a route's structures have changed.
+pub fn review_trips_along(edit tx: Tx, route_id: Int) {
+  take_turn(edit tx)
+  review_coming_trips(edit tx, [route_id])
+}
+
+// A trip that has passed was made on the route and limits of its day, so it's left alone.
+fn review_coming_trips(edit tx: Tx, route_ids: [Int]) {
   today = calendar.today(edit tx)
   tx.execute("""
     update {access.permits_for_job()} set review_at = now()
@@ -39,7 +68,7 @@ fn review_due(_: Text, edit tx: Tx, id: Str) {
 data Permit is Row { hauler_id: Int, route_id: Int, trip: Trip, terms: Terms, reissue_count: Int }
 
 // Reissues the permit if its terms are no longer right.
-pub fn review(edit tx: Tx, id: Int) {
+fn review(edit tx: Tx, id: Int) {
   permit = row.required(
     tx.execute_one<Permit>(
       "update {access.permits_for_job()} set review_at = null where id = {id} returning *"

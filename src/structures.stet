@@ -59,6 +59,5 @@ fn change_structure(_: Staff<Text>, edit tx: Tx, id: Int, new: NewStructure) {
       posted_limit_kg = {new.posted_limit_kg}
     where id = {id}
     """)
-  route_ids = tx.all<Int>("select route_id from route_structure where structure_id = {id}")
-  reissues.review_coming_trips(edit tx, route_ids)
+  reissues.review_trips_over(edit tx, id)
 }

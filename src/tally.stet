@@ -3,10 +3,9 @@
 import sql
 import server/db { Tx }
 import server/http { Staff }
+import server/jobs
 import server/jobs_sql
-import server/row
 import server/verbs { Verbs }
-import ./access
 import ./calendar
 import ./reissues
 import ./thaw { Restriction, Rule }
@@ -15,46 +14,50 @@ import ./zones
 
 pub fn add_routes(edit router: http.Router<Text>) {
   router.change("POST /zones/:zone_id/tally", tally_now)
-  router.background(begin_each_day)
-  router.background(tally_when_due)
+  router.background(queue_each_day)
+  router.background(run_queued)
 }
 
-// This only makes the winters due. Each then has a transaction of its own, so one that fails
-// doesn't hold up the other zones.
-fn begin_each_day() {
+// Each zone has a job of its own, so one that fails doesn't hold up the others.
+data Tallies {}
+
+Tallies is jobs_sql.Queue<Text> {
+  name = "tallies"
+  Value = Int
+}
+
+fn queue_each_day() {
   local = calendar.get()
   jobs_sql.daily("tally", local.time_zone, hour: local.tally_hour, tx => {
-    tx.execute("update untallied_winter set tally_at = now()")
+    for zone_id in tx.all<Int>("select distinct zone_id from untallied_winter") {
+      Tallies {}.add(edit tx, "{zone_id}", zone_id)
+    }
   })
 }
 
-fn tally_when_due() { access.tally_times().when_due(tally_due) }
+// Tallies take turns to mark permits, so more at once would only tie up connections.
+fn run_queued() {
+  Tallies {}.run_calls(
+    :exact,
+    (_: Text, job: jobs.Job<Int>) => db.transaction(tx => tally_zone(edit tx, job.value)),
+    jobs.Options { max_concurrent: 1 },
+  )
+}
+
+fn tally_now(_: Staff<Text>, edit tx: Tx, zone_id: Int) { tally_zone(edit tx, zone_id) }
 
 data Winter is sql.Row { zone_id: Int, year: Int }
 
-fn tally_due(_: Text, edit tx: Tx, id: Str) {
-  tally(
-    edit tx,
-    row.required(
-      tx.execute_one<Winter>(
-        "delete from untallied_winter where id = {id}::int8 returning zone_id, year"
-      )
-    ),
-  )
-}
-
-fn tally_now(_: Staff<Text>, edit tx: Tx, zone_id: Int) {
-  zones.require_zone(edit tx, zone_id)
+fn tally_zone(edit tx: Tx, zone_id: Int) {
+  rule = zones.lock(edit tx, zone_id)
   untallied = tx.execute_all<Winter>(
     "delete from untallied_winter where zone_id = {zone_id} returning zone_id, year"
   )
-  for winter in untallied { tally(edit tx, winter) }
+  for winter in untallied { tally_winter(edit tx, winter, rule) }
 }
 
-fn tally(edit tx: Tx, winter: Winter) {
+fn tally_winter(edit tx: Tx, winter: Winter, rule: Rule) {
   Winter { zone_id, year } = winter
-  rule =
-    row.required(tx.one<Rule>("select thaw_fraction, recovery_days from zone where id = {zone_id}"))
   declared = winters.restrictions_of(edit tx, zone_id, year)
   called_for = thaw.restrictions(winters.readings_of(edit tx, zone_id, year), rule)
 

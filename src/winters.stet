@@ -18,7 +18,7 @@ data Temperatures is Json { high: Temperature, low: Temperature }
 
 // Entering a day again corrects it.
 fn enter_reading(_: Staff<Text>, edit tx: Tx, zone_id: Int, day: Date, new: Temperatures) {
-  zones.require_zone(edit tx, zone_id)
+  zones.lock(edit tx, zone_id)
   error.check(new.low <= new.high, "the low is above the high")
   error.check(day <= calendar.today(edit tx), "that day hasn't come yet")
   tx.execute("""
@@ -54,7 +54,7 @@ fn show_winter(_: Staff<Text>, edit tx: Tx, zone_id: Int, year: time.Year) -> Wi
   zones.require_zone(edit tx, zone_id)
   readings = readings_of(edit tx, zone_id, year)
   untallied =
-    tx.one<Int>("select id from untallied_winter where zone_id = {zone_id} and year = {year}")
+    tx.one<Int>("select year from untallied_winter where zone_id = {zone_id} and year = {year}")
   WinterReport {
     restrictions: restrictions_of(edit tx, zone_id, year),
     awaits_tally: untallied is not none,

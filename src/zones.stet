@@ -7,7 +7,7 @@ import server/http { Created, Staff }
 import server/verbs { Verbs }
 import ./api { Added, Name, Paging }
 import ./calendar
-import ./thaw { Fraction, RecoveryDays }
+import ./thaw { Fraction, RecoveryDays, Rule }
 
 pub fn add_routes(edit router: http.Router<Text>) {
   router.read("GET /zones", list_zones)
@@ -28,6 +28,13 @@ pub fn require_zone(edit tx: Tx, id: Int) {
     else fail error.not_found("there's no such zone")
 }
 
+// Whatever changes a zone's readings, rule or restrictions calls this first, so that a tally can't
+// miss a change. It returns the zone's rule, or fails with 404.
+pub fn lock(edit tx: Tx, id: Int) -> ignorable Rule {
+  tx.one<Rule>("select thaw_fraction, recovery_days from zone where id = {id} for no key update")
+    else fail error.not_found("there's no such zone")
+}
+
 data NewZone is Json { name: Name, thaw_fraction: Fraction, recovery_days: RecoveryDays }
 
 fn add_zone(_: Staff<Text>, edit tx: Tx, new: NewZone) -> Created<Added> {
@@ -43,6 +50,7 @@ fn add_zone(_: Staff<Text>, edit tx: Tx, new: NewZone) -> Created<Added> {
 
 // A new rule applies to this winter, and to a restriction that's still in force from the last.
 fn change_zone(_: Staff<Text>, edit tx: Tx, id: Int, new: NewZone) {
+  lock(edit tx, id)
   tx.must_change("""
     update zone
     set name = {new.name}, thaw_fraction = {new.thaw_fraction}, recovery_days = {new.recovery_days}
