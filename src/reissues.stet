@@ -75,13 +75,13 @@ fn review(edit tx: Tx, id: Int) {
     )
   )
 
-  // The condition on `lifts_on` only saves loading earlier winters.
+  // The dates here only save loading other winters. `limits.reissue` decides what applies.
   postings = tx.all<Posting>("""
     select structure.name as structure, posted_limit_kg as limit_kg, starts_on, lifts_on
     from route_structure
       join structure on structure.id = route_structure.structure_id
       join restriction on restriction.zone_id = structure.zone_id
-    where route_id = {permit.route_id} and lifts_on >= {permit.trip.travel_on}
+    where route_id = {permit.route_id} and {permit.trip.travel_on} between starts_on and lifts_on
     order by posted_limit_kg, structure.name
     """)
   terms = limits.reissue(permit.trip, permit.terms, postings) else return
