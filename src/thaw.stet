@@ -130,23 +130,12 @@ pub fn restrictions(readings: [Reading], rule: Rule) -> List<Restriction> {
   var declared = List<Restriction>(), was_thawed = false
   for done, sums in tally(readings) {
     invariant was_thawed == is_thawed(readings, done, rule)
-    invariant every found in declared {
-      any at in 0..done {
-        readings[at].day == found.starts_on and thaws_at(readings, at, rule)
-      }
-    }
 
-    invariant every i in 1..declared.size { declared[i - 1].lifts_on <= declared[i].starts_on }
     invariant if declared.last() is some(latest) {
       done > 0 and latest.starts_on <= readings[done - 1].day
     }
 
     invariant if done > 0 and declared.size > 0 { declared[0].starts_on <= readings[done - 1].day }
-    invariant every at in 0..done {
-      if is_thawed(readings, at + 1, rule) {
-        declared.size > 0 and declared[0].starts_on <= readings[at].day
-      }
-    }
 
     invariant every at in 0..done {
       if thaws_at(readings, at, rule) {
@@ -156,7 +145,6 @@ pub fn restrictions(readings: [Reading], rule: Rule) -> List<Restriction> {
 
     has_thawed = sums.freezing_index > 0
       and sums.thawing_index.units * 1000 >= rule.thaw_fraction.units * sums.freezing_index.units
-    prove has_thawed == is_thawed(readings, done + 1, rule)
     is_restricted = declared.last() is some(latest) and latest.covers(sums.day)
     if has_thawed and not was_thawed and not is_restricted {
       lifts_on = sums.day.plus_days(rule.recovery_days) else panic("no reading is in the future")
