@@ -30,3 +30,22 @@
 5. I'm emailed each time that my permit is reissued, even if the server or the mail relay goes down.
 6. The public page lists the restrictions that are in force today, and no others.
 7. Only the agency changes anything, and no other hauler sees my permits.
+
+## Other rules
+- A day's degree-days are how far the mean of its high and low is below or above 0 °C. Neither
+  index ever falls during a winter.
+- A day with no reading adds nothing, and doesn't hold up the days after it.
+- A reading is refused if its day hasn't come, its low is above its high, or it's outside -95 to 65 °C.
+- A fraction is from 0.001 to 1, and a recovery period is from 1 to 365 days, counting the
+  restriction's first day. It lifts at midnight in the agency's time zone.
+- A late or corrected reading can move or withdraw a restriction at the next tally. That goes by the
+  zone's present rule, even for an earlier winter.
+- A zone's new rule applies at the next tally, to this winter and to a restriction still in force.
+- A permit is for one day. If that day is restricted already, it's reissued as it's issued.
+  Otherwise its reissue follows the tally or the change, usually within seconds.
+- A permit is reissued again, and its hauler emailed, whenever its limit changes or it stops being
+  restricted. So it gets its weight back if a restriction is withdrawn.
+- A change to a structure or a route only reissues permits for today or later.
+- Canceling a permit deletes it and its reissues, and sends no email.
+- An email is retried until the relay takes it or rejects it for good, and can arrive twice after a
+  crash. Setting a hauler's address again resends each permit's latest reissue, if that never went.

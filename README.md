@@ -1,4 +1,77 @@
 # Spring Thaw Limits
 
-An HTTP service on Postgres that declares thaw load restrictions and reissues overweight permits.
-SPEC.md describes it, and NOTES.md lists its rules.
+An HTTP service on Postgres for a road agency. Staff enter each climate zone's daily high and low.
+A daily tally sums the freezing and thawing degree-days, and restricts the zone's weak culverts and
+bridges once thawing reaches the set fraction of freezing. Overweight permits that a restriction
+covers are reissued at the lower limit, and their haulers are emailed. The public sees the
+restrictions in force at `/`. NOTES.md has the open questions and the finer rules.
+
+## Running it
+With Postgres 14 or later installed, this runs it on a development database, and prints mail to the log:
+
+    stet build
+    export ADMIN_TOKEN=$(openssl rand -hex 16) SMTP=log MAIL_FROM=permits@roads.example
+    kit/bin/with-database tmp/main &
+
+Once it's listening:
+
+    api() { curl -sS -X "$1" "127.0.0.1:8080$2" -H "Authorization: Bearer $ADMIN_TOKEN" ${3:+--json "$3"}; }
+    api POST /zones '{"name": "North", "thaw_fraction": 0.3, "recovery_days": 56}'
+    api POST /structures '{"zone_id": 1, "name": "Mill Creek", "kind": "bridge", "road": "Highway 6", "posted_limit_kg": 18000}'
+    api POST /routes '{"name": "Mine road", "structure_ids": [1]}'
+    api POST /accounts '{"name": "Ann", "role": "hauler", "email": "ann@example.com"}'
+    api POST /permits '{"hauler_id": 2, "route_id": 1, "travel_on": "2027-01-20", "weight_kg": 60000}'
+    api PUT /zones/1/readings/2026-12-20 '{"high": -5.5, "low": -14.5}'
+    api PUT /zones/1/readings/2027-01-05 '{"high": 7.2, "low": -1.2}'
+    api POST /zones/1/tally
+    sleep 2; api GET /permits/1    # "limit_kg" is now 18000
+
+To deploy it, build it with `stet release`. Any number of copies can share a database.
+
+| Setting | |
+|-|-|
+| `DATABASE_URL` | The Postgres database |
+| `ADMIN_TOKEN` | The first staff account's token, of 16 bytes or more |
+| `SMTP`, `MAIL_FROM` | The mail relay's HOST:PORT, which needs TLS, and the sender's address |
+| `SMTP_LOGIN` | user:password@HOST, if the relay needs a login |
+| `TIME_ZONE`, `TALLY_HOUR` | The agency's time zone (UTC), and the hour of the daily tally there (10) |
+| `HOST`, `PORT`, `HOSTS` | Where it listens (127.0.0.1 and 8080), and the names that it answers to |
+
+## Routes
+Temperatures are in °C to a tenth, and weights are gross, in kilograms. A list of accounts, zones,
+structures, routes or permits has 100 `items` at most, so pass its `next` as `?after=`. A request
+that repeats an `idempotency-key` header gets the first reply.
+
+| Who | Route | |
+|-|-|-|
+| Anyone | `GET /`, `GET /healthz` | The page of restrictions in force, and a health check |
+| Haulers and staff | `GET /permits`, `/permits/:id`, `/permits/:id/reissues` | A hauler sees only their own. A permit with a `review_at` may be about to change, and a reissue has an `emailed_at` once the relay has taken its email |
+| | `GET /routes` | |
+| Staff | `GET` and `POST` on `/zones`, `/structures` and `/accounts`, and `POST /routes` | A kind is `culvert` or `bridge`, and a role is `hauler` or `staff` |
+| | `PUT /zones/:id`, `/structures/:id`, `/routes/:id` | Each takes the same body as its `POST` |
+| | `PUT /zones/:id/readings/:day` | Enters or corrects a day |
+| | `GET /zones/:id/winters/:year` | The running sums, missing days and restrictions of the winter that ends in that year |
+| | `POST /zones/:id/tally` | Tallies now, without waiting for the daily run |
+| | `POST /permits`, `DELETE /permits/:id` | Issues or cancels a permit |
+| | `POST /accounts/:id/token` | Returns a new token, which ends the last |
+| | `PUT /accounts/:id/email` | Takes `{"email": …}` |
+
+## What's proved, and what's tested
+Proved, for any list of a winter's readings in date order (src/thaw.stet):
+- Each day's freezing and thawing indexes are the exact sums up to that day.
+- The first restriction starts on the first day that the thawing index reaches the set fraction of
+  a freezing index above zero. Any later one starts on a day when it reaches that again, and no
+  such day is left unrestricted. Each lasts exactly the recovery period.
+
+Proved, for any list of a route's posted limits and their periods (src/limits.stet):
+- After its review, a permit is restricted exactly when its travel date is inside one of those periods.
+- Its limit is then the lowest of those that apply and its own weight, so it's never above any of
+  them. It's never reissued on the terms that it already has.
+
+Checked at run time: that the readings being summed are in date order, and, by the database, that no
+permit allows more than its first weight.
+
+Only tested: sorting readings into winters, finding a route's structures and restrictions, getting
+each affected permit reviewed, saving the results, the daily schedule, email, the public page, and
+who may do what. The tests include races, crashes and outages. test/season.py compares two copies of
+the built server with a plain model, and has been run with 200 zones and 50,000 permits.
