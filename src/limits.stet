@@ -15,14 +15,17 @@ pub data Trip is Row { travel_on: Date, weight_kg: Kilograms }
 // What a permit allows now. It begins unrestricted, at the trip's weight.
 pub data Terms is Row { is_restricted: Bool, limit_kg: Kilograms }
 
+// `weakest_structure` is the one that the hauler is told about, if the trip is restricted.
+pub data Reissue { terms: Terms, weakest_structure: Text? }
+
 spec fn applies(posting: Posting, trip: Trip) -> Bool {
   posting.period.starts_on <= trip.travel_on and trip.travel_on < posting.period.lifts_on
 }
 
-// Returns the terms to reissue a permit on, or none if its current ones are still right. `postings`
-// are those of the structures along its route.
-pub fn reissue(trip: Trip, current: Terms, postings: [Posting]) -> Terms? {
-  spec terms = result else current
+// Returns how to reissue a permit, or none if its current terms are still right. `postings` are
+// those of the structures along its route.
+pub fn reissue(trip: Trip, current: Terms, postings: [Posting]) -> Reissue? {
+  spec terms = result?.terms else current
 
   // It ends up restricted exactly when the trip falls inside a restriction on its route.
   claim terms.is_restricted == any posting in postings { applies(posting, trip) }
@@ -40,14 +43,26 @@ pub fn reissue(trip: Trip, current: Terms, postings: [Posting]) -> Terms? {
   }
 
   // A permit is never reissued on the terms that it has already.
-  claim result != some(current)
+  claim if result is some(new) { new.terms != current }
 
-  var due = Terms { is_restricted: false, limit_kg: trip.weight_kg }
-  for posting in postings {
-    if posting.period.covers(trip.travel_on) {
-      due = Terms { is_restricted: true, limit_kg: min(due.limit_kg, posting.limit_kg) }
+  // A reissue names a structure exactly when it's restricted. That structure is restricted on the
+  // day, and no other that is has a lower limit.
+  claim if result is some(new) { (new.weakest_structure is not none) == terms.is_restricted }
+  claim if result is some(new) and new.weakest_structure is some(name) {
+    any named in postings {
+      named.structure == name and applies(named, trip) and every other in postings {
+        if applies(other, trip) { named.limit_kg <= other.limit_kg }
+      }
     }
   }
 
-  if due == current { none } else { due }
+  in_force = postings.filter(posting => posting.period.covers(trip.travel_on))
+  weakest = in_force.min_by(posting => posting.limit_kg)
+  due = match weakest {
+    some(posting) => Terms { is_restricted: true, limit_kg: min(trip.weight_kg, posting.limit_kg) }
+    none => Terms { is_restricted: false, limit_kg: trip.weight_kg }
+  }
+
+  if due == current { return none }
+  Reissue { terms: due, weakest_structure: weakest?.structure }
 }

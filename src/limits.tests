@@ -1,8 +1,8 @@
 fn march(day: Int) -> Date { Date.of(2027, 3, day) else panic("not a date") }
 
-fn posted(limit_kg: Kilograms, starts: Int, lifts: Int) -> Posting {
+fn posted(limit_kg: Kilograms, starts: Int, lifts: Int, structure: Str = "a bridge") -> Posting {
   Posting {
-    structure: "a bridge",
+    structure,
     limit_kg,
     period: Restriction { starts_on: march(starts), lifts_on: march(lifts) },
   }
@@ -17,20 +17,33 @@ fn restricted_to(limit_kg: Kilograms) -> Terms { Terms { is_restricted: true, li
 test "a restriction covers its first day, and not the day that it lifts" {
   postings = [posted(9000, 10, 20)]
   expect reissue(trip_on(each(9, 20)), as_issued, postings) is none
-  expect reissue(trip_on(each(10, 19)), as_issued, postings) == restricted_to(9000)
+  expect reissue(trip_on(each(10, 19)), as_issued, postings)?.terms == restricted_to(9000)
 }
 
 test "the weakest structure that's restricted on the day sets the limit" {
   postings = [posted(20_000, 1, 30), posted(5000, 16, 30), posted(9000, 1, 30), posted(9000, 2, 20)]
-  expect reissue(trip_on(15), as_issued, postings) == restricted_to(9000)
+  expect reissue(trip_on(15), as_issued, postings)?.terms == restricted_to(9000)
   expect reissue(trip_on(15), restricted_to(9000), postings) is none
 }
 
 test "a load that's under the posted limit is reissued at its own weight" {
-  expect reissue(trip_on(15), as_issued, [posted(80_000, 10, 20)]) == restricted_to(60_000)
+  expect reissue(trip_on(15), as_issued, [posted(80_000, 10, 20)])?.terms == restricted_to(60_000)
 }
 
 test "a permit gets its weight back once nothing restricts it" {
-  expect reissue(trip_on(15), restricted_to(9000), []) == as_issued
+  expect reissue(trip_on(15), restricted_to(9000), [])?.terms == as_issued
   expect reissue(trip_on(15), as_issued, []) is none
+}
+
+test "a reissue names the weakest structure that's restricted on the day, or the first of a tie" {
+  postings = [
+    posted(20_000, 1, 30, "Alder"),
+    posted(5000, 1, 15, "Birch"),
+    posted(9000, 1, 30, "Cedar"),
+    posted(9000, 15, 16, "Dogwood"),
+  ]
+  expect reissue(trip_on(15), as_issued, postings) is some(lowered)
+    and lowered.weakest_structure == "Cedar"
+  expect reissue(trip_on(30), restricted_to(9000), postings)
+    == Reissue { terms: as_issued, weakest_structure: none }
 }

@@ -5,7 +5,7 @@ import server/db { Tx }
 import server/row
 import ./access
 import ./calendar
-import ./limits { Posting, Terms, Trip }
+import ./limits { Posting, Reissue, Terms, Trip }
 import ./notices
 import ./thaw { Restriction }
 
@@ -82,9 +82,10 @@ fn review(edit tx: Tx, id: Int) {
       join structure on structure.id = route_structure.structure_id
       join restriction on restriction.zone_id = structure.zone_id
     where route_id = {permit.route_id} and {permit.trip.travel_on} between starts_on and lifts_on
-    order by posted_limit_kg, structure.name
+    order by structure.name
     """)
-  terms = limits.reissue(permit.trip, permit.terms, postings) else return
+  reissue = limits.reissue(permit.trip, permit.terms, postings) else return
+  Reissue { terms, weakest_structure } = reissue
 
   number = permit.reissue_count + 1
   tx.must_change("""
@@ -93,10 +94,9 @@ fn review(edit tx: Tx, id: Int) {
     where id = {id}
     """)
 
-  weakest = postings.first_where(posting => posting.period.covers(permit.trip.travel_on))
   tx.execute("""
     insert into {access.reissues_for_job()} (permit_id, number, is_restricted, limit_kg, weakest_structure)
-    values ({id}, {number}, {terms.is_restricted}, {terms.limit_kg}, {weakest?.structure})
+    values ({id}, {number}, {terms.is_restricted}, {terms.limit_kg}, {weakest_structure})
     """)
   notices.queue(edit tx, permit.hauler_id, id, number)
 }
