@@ -133,6 +133,17 @@ pub Migrations is db.Schema {
         alter table reissue add emailed_at timestamptz
         """,
     ),
+
+    // The proof of `thaw.winters_reaching` takes these for granted.
+    db.step(
+      "check_restriction_dates",
+      """
+        alter table restriction
+          add constraint starts_in_its_winter
+            check (winter = extract(year from starts_on + interval '6 months')),
+          add constraint lasts_a_year_at_most check (lifts_on - starts_on <= 365)
+        """,
+    ),
   ]
 
   plain = access.agency_tables

@@ -301,6 +301,43 @@ test "the public page lists a restriction from its first day through its last" {
   })
 }
 
+test "a restriction is listed into the next winter, and once if that has its own" {
+  with_server(() => {
+    zone = admin().post("/zones", zone_json("North", "0.3", 365)).int_at("id")
+    _ = add_structure(zone, "Mill Creek", 9000)
+    enter(zone, "2026-01-15", "-10")
+    enter(zone, "2026-06-30", "3")
+    enter(zone, "2026-07-01", "-10")
+    tally_now(zone)
+    expect public_page_has("From 30 June 2026 through 29 June 2027")
+
+    enter(zone, "2027-01-01", "3")
+    tally_now(zone)
+    expect public_page_has("From 30 June 2026 through 31 December 2027")
+    expect anonymous().get("/").body.count("Mill Creek") == 1
+
+    move_clock(day * 121)
+    expect public_page_has("in force on 30 June 2027")
+    expect public_page_has("From 1 January 2027 through 31 December 2027")
+  })
+}
+
+test "the public page goes by the agency's day, and not by a restriction that's still to come" {
+  with_server(() => {
+    zone = add_zone("Aleutians")
+    enter(zone, "2027-01-15", "-10")
+    enter(zone, "2027-03-01", "3")
+    tally_now(zone)
+    expect public_page_has("Aleutians")
+
+    kill()
+    start(["TIME_ZONE=America/Adak"])
+    expect public_page_has("in force on 28 February 2027") and not public_page_has("Aleutians")
+    move_clock(1h)
+    expect public_page_has("Aleutians")
+  })
+}
+
 // ## Routes and permits
 
 fn route_json(name: Str, structures: List<Int>) -> Text {

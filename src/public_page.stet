@@ -10,24 +10,32 @@ import server/verbs { Verbs }
 import ./calendar
 import ./limits { Kilograms }
 import ./structures { Kind }
+import ./thaw { Restriction }
 
 pub fn add_routes(edit router: http.Router<Text>) { router.query("GET /", show_restrictions) }
 
 const style: Html = embed "public_page.html"
 
-data RestrictedZone is Row { id: Int, name: Text, starts_on: Date, last_day: Date }
+data Declared is Row { zone_id: Int, zone_name: Text, period: Restriction }
+data RestrictedZone { id: Int, name: Text, period: Restriction }
 data Posted is Row { zone_id: Int, name: Text, kind: Kind, road: Text, posted_limit_kg: Kilograms }
+
+fn restricted_zones(edit tx: Tx, today: Date) -> List<RestrictedZone> {
+  declared = tx.all<Declared>("""
+    select zone_id, zone.name as zone_name, starts_on, lifts_on
+    from restriction join zone on zone.id = restriction.zone_id
+    where winter = any({thaw.winters_reaching(today)}) order by zone.name
+    """)
+  declared.group_by(each => each.zone_id).filter_map((id, own) => RestrictedZone {
+    id,
+    name: own[0].zone_name,
+    period: try thaw.in_force(own.map(each => each.period), today),
+  })
+}
 
 fn show_restrictions(_: Anyone, edit tx: Tx) -> http.Response {
   today = calendar.today(edit tx)
-
-  // A long restriction can overlap the next winter's, and the zone is then listed once.
-  restricted = tx.all<RestrictedZone>("""
-    select zone.id, zone.name, min(starts_on) as starts_on, max(lifts_on) - 1 as last_day
-    from restriction join zone on zone.id = restriction.zone_id
-    where starts_on <= {today} and {today} < lifts_on
-    group by zone.id order by zone.name
-    """)
+  restricted = restricted_zones(edit tx, today)
   posted = tx.all<Posted>("""
     select zone_id, name, kind, road, posted_limit_kg from structure
     where zone_id = any({restricted.map(each => each.id)}) order by road, name, id
@@ -55,9 +63,10 @@ fn show_restrictions(_: Anyone, edit tx: Tx) -> http.Response {
 
 fn section(restricted: RestrictedZone, posted: [Posted]) -> Html {
   rows = posted.map(table_row)
+  last_day = restricted.period.lifts_on.plus_days(-1) else panic("it lifts after it starts")
   """
     <h2>{restricted.name}</h2>
-    <p>From {long_date(restricted.starts_on)} through {long_date(restricted.last_day)}</p>
+    <p>From {long_date(restricted.period.starts_on)} through {long_date(last_day)}</p>
     <table>
     <thead><tr><th>Road<th>Structure<th>Kind<th>Limit</thead>
     <tbody>{rows}</tbody>

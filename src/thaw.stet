@@ -23,6 +23,9 @@ pub data Tally is Json {
 
 // A winter runs from July to June, and is named by the year of its spring.
 pub fn winter_of(day: Date) -> Int {
+  claim (day.year, day.month, day.day) >= (result - 1, 7, 1)
+  claim (day.year, day.month, day.day) <= (result, 6, 30)
+
   if day.month <= 6 { day.year } else { day.year + 1 }
 }
 
@@ -82,7 +85,43 @@ pub data Rule is Row { thaw_fraction: Fraction, recovery_days: RecoveryDays }
 // It's in force on `starts_on`, and no longer on `lifts_on`.
 pub data Restriction is Json, Row { starts_on: Date, lifts_on: Date }
 
-pub fn Restriction.covers(self, day: Date) -> Bool { @starts_on <= day < @lifts_on }
+spec fn Restriction.length(self) -> Int { time.days_between(@starts_on, @lifts_on) }
+
+pub fn Restriction.covers(self, day: Date) -> Bool {
+  // A restriction of n days covers n days, beginning with its first.
+  claim result == (0 <= time.days_between(@starts_on, day) < @length())
+
+  @starts_on <= day < @lifts_on
+}
+
+// Returns the winters whose restrictions a query has to load, to find all that cover this day.
+pub fn winters_reaching(day: Date) -> List<Int> {
+  claim every restriction: Restriction {
+    if restriction.length() <= 365 and restriction.covers(day) {
+      result.has(winter_of(restriction.starts_on))
+    }
+  }
+
+  [winter_of(day) - 1, winter_of(day)]
+}
+
+// Returns the period that a zone is restricted for on this day, or none if it isn't. A long
+// restriction can overlap the next winter's, and the period is then the two together.
+pub fn in_force(declared: [Restriction], day: Date) -> Restriction? {
+  claim (result is not none) == any each in declared { each.covers(day) }
+
+  // The period has all the days of the restrictions that cover this one, and no others.
+  claim if result is some(period) {
+    every other: Date {
+      period.covers(other) == any each in declared { each.covers(day) and each.covers(other) }
+    }
+  }
+
+  covering = declared.filter(each => each.covers(day))
+  first = try covering.min_by(each => each.starts_on)
+  last = try covering.max_by(each => each.lifts_on)
+  Restriction { starts_on: first.starts_on, lifts_on: last.lifts_on }
+}
 
 // Says whether the thawing index is at the fraction or over it, after the first `count` readings.
 spec fn is_thawed(readings: [Reading], count: Int, rule: Rule) -> Bool {
@@ -108,9 +147,7 @@ pub fn restrictions(readings: [Reading], rule: Rule) -> List<Restriction> {
     }
   }
 
-  claim every found in result {
-    time.days_between(found.starts_on, found.lifts_on) == rule.recovery_days
-  }
+  claim every found in result { found.length() == rule.recovery_days }
 
   // None starts while another is in force, and the first starts on the first day that it can.
   claim every i in 1..result.size { result[i - 1].lifts_on <= result[i].starts_on }
