@@ -1,51 +1,22 @@
-// These tests run the real server beside an empty database, on a simulated network and clock. The
-// clock starts just after 09:00 UTC on 2027-03-01.
-import json
-import keys { FakeKeys }
+// Each feature of the server, tried through its routes.
 import tasks
 import server/access_test { Customer }
-import server/db { Schema }
 import server/scenarios {
-  Checkpoint, Reply, TestClient, anonymous, as_user, becomes_true, checkpoint, consistently, day,
-  kill, last_as_reply, mail_relay_address, move_clock, set_peer, start, wait,
+  anonymous, becomes_true, checkpoint, consistently, day, kill, last_as_reply, move_clock, set_peer,
+  start, wait,
 }
 import server/test_db
+import ./scenes {
+  Thawing, about_to_thaw, add_hauler, add_route, add_structure, add_zone, admin, declared, enter,
+  enter_thaw, hauler_json, is_emailed, issue, permit_json, public_page_has, put_reading,
+  reissued_limits, route_json, settle, structure_json, subjects, tally_now, usual_restriction,
+  winter, with_server, with_settings, zone_json,
+}
 
 with scenarios
-
-const admin_token: Str = "the admin's token for tests"
-
-// The test database accepts any client, so its password is empty.
-with Keys, KeyChecks =
-  FakeKeys.with_keys([("DATABASE_URL", "".bytes), ("ADMIN_TOKEN", admin_token.bytes)])
-
-fn with_server(scene: fn()) { with_settings([], scene) }
-
-fn with_settings(given: [Str], scene: fn()) {
-  relay = "SMTP={mail_relay_address("smtp")}"
-  var all: List<Str> = [relay, "MAIL_FROM=permits@roads.example"]
-  all.extend(given)
-  test_db.run(main, database.Migrations.steps, settings: all, scene)
-}
+with Keys, KeyChecks = scenes.server_keys()
 
 // ## Accounts
-
-fn with_token(name: Str, token: Str) -> TestClient {
-  as_user(name).with_header("authorization", "Bearer {token}")
-}
-
-fn admin() -> TestClient { with_token("admin", admin_token) }
-
-data Hauler { id: Int, client: TestClient }
-
-fn hauler_json(name: Str, email: Str) -> Text {
-  json.object().text("name", name).text("role", "hauler").text("email", email).finish()
-}
-
-fn add_hauler(name: Str) -> Hauler {
-  id = admin().post("/accounts", hauler_json(name, "{name}@example.com")).int_at("id")
-  Hauler { id, client: with_token(name, admin().post("/accounts/{id}/token", "").text_at("token")) }
-}
 
 test "only staff hand out tokens, and a new token ends the last one" {
   with_server(() => {
@@ -71,10 +42,6 @@ test "a hauler needs an email address" {
 
 // ## Zones
 
-fn zone_json(name: Str, fraction: Str = "0.3", recovery_days: Int = 14) -> Text {
-  "\{\"name\":{json.quote(name)},\"thaw_fraction\":{fraction},\"recovery_days\":{recovery_days}}"
-}
-
 test "a zone needs a name of its own and a rule that's in range" {
   with_server(() => {
     expect admin().post("/zones", zone_json("North")).status() == 201
@@ -93,20 +60,7 @@ test "a zone needs a name of its own and a rule that's in range" {
   })
 }
 
-// Its restrictions start at 0.3 of the freezing index, and last for 14 days.
-fn add_zone(name: Str) -> Int { admin().post("/zones", zone_json(name)).int_at("id") }
-
 // ## Readings
-
-fn put_reading(zone: Int, on_day: Str, high: Str, low: Str) -> Reply {
-  admin().put("/zones/{zone}/readings/{on_day}", "\{\"high\":{high},\"low\":{low}}")
-}
-
-fn enter(zone: Int, on_day: Str, mean: Str) {
-  expect put_reading(zone, on_day, mean, mean).status() == 204
-}
-
-fn winter(zone: Int, year: Int = 2027) -> Reply { admin().get("/zones/{zone}/winters/{year}") }
 
 test "days are summed in date order, however they were entered" {
   with_server(() => {
@@ -156,21 +110,6 @@ test "today is the agency's today" {
 }
 
 // ## The tally
-
-fn tally_now(zone: Int) {
-  expect admin().post("/zones/{zone}/tally", "").status() == 204
-}
-
-// Enters readings that call for a restriction from 25 February through 10 March.
-fn enter_thaw(zone: Int) {
-  enter(zone, "2027-01-15", "-10")
-  enter(zone, "2027-02-24", "2.9")
-  enter(zone, "2027-02-25", "0.1")
-}
-
-fn declared(zone: Int, year: Int = 2027) -> Text { winter(zone, year).json_at("restrictions") }
-
-const usual_restriction: Str = `[{"starts_on":"2027-02-25","lifts_on":"2027-03-11"}]`
 
 test "the tally runs by itself, each day at the set local hour" {
   with_settings(["TIME_ZONE=America/Chicago", "TALLY_HOUR=6"], () => {
@@ -253,20 +192,6 @@ test "a reading that's entered during a tally isn't missed by the next" {
 
 // ## Structures, and the public page
 
-fn structure_json(zone: Int, name: Str, limit_kg: Int) -> Text {
-  json.object()
-    .int("zone_id", zone)
-    .text("name", name)
-    .text("kind", "bridge")
-    .text("road", "Highway 6")
-    .int("posted_limit_kg", limit_kg)
-    .finish()
-}
-
-fn add_structure(zone: Int, name: Str, limit_kg: Int) -> Int {
-  admin().post("/structures", structure_json(zone, name, limit_kg)).int_at("id")
-}
-
 test "a structure needs a zone and a limit" {
   with_server(() => {
     zone = add_zone("North")
@@ -277,8 +202,6 @@ test "a structure needs a zone and a limit" {
       == `[{"id":1,"zone_id":1,"name":"Mill Creek","kind":"bridge","road":"Highway 6","posted_limit_kg":9000}]`
   })
 }
-
-fn public_page_has(text: Str) -> Bool { anonymous().get("/").body.contains(text) }
 
 test "the public page lists a restriction from its first day through its last" {
   with_server(() => {
@@ -340,27 +263,6 @@ test "the public page goes by the agency's day, and not by a restriction that's 
 
 // ## Routes and permits
 
-fn route_json(name: Str, structures: List<Int>) -> Text {
-  json.object().text("name", name).put("structure_ids", structures).finish()
-}
-
-fn add_route(structures: List<Int>) -> Int {
-  admin().post("/routes", route_json("Mine road", structures)).int_at("id")
-}
-
-fn permit_json(hauler: Int, route: Int, travel_on: Str, weight_kg: Int = 60_000) -> Text {
-  json.object()
-    .int("hauler_id", hauler)
-    .int("route_id", route)
-    .text("travel_on", travel_on)
-    .int("weight_kg", weight_kg)
-    .finish()
-}
-
-fn issue(hauler: Hauler, route: Int, travel_on: Str, weight_kg: Int = 60_000) -> Int {
-  admin().post("/permits", permit_json(hauler.id, route, travel_on, weight_kg)).int_at("id")
-}
-
 test "a route is refused if any of its structures is unknown" {
   with_server(() => {
     bridge = add_structure(add_zone("North"), "Mill Creek", 9000)
@@ -397,24 +299,6 @@ test "staff see and cancel any permit, and a hauler only sees their own" {
 }
 
 // ## Reissues
-
-// Waits until no permit awaits its review.
-fn settle() {
-  expect becomes_true(
-    1m,
-    () => test_db.rows("select id from permit where review_at is not null").is_empty(),
-  )
-}
-
-// Returns the limit of each of the permit's reissues, and checks that the last is the permit's own.
-fn reissued_limits(permit: Int) -> List<Int> {
-  history = admin().get("/permits/{permit}/reissues")
-  found = List.filled_by(history.int_at("size"), i => history.int_at("{i}.limit_kg"))
-  now = admin().get("/permits/{permit}")
-  expect now.int_at("reissue_count") == found.size
-  expect now.int_at("limit_kg") == (found.last() else now.int_at("weight_kg"))
-  found
-}
 
 test "a permit is reissued exactly when its trip falls inside a restriction on its route" {
   with_server(() => {
@@ -500,28 +384,8 @@ test "a permit that's issued while two zones are tallied misses neither" {
 
 // ## Mail
 
-data Thawing { ann: Hauler, zone: Int, bridge: Int, route: Int, permit: Int }
-
-// Ann has a permit for 5 March over a 9,000 kg bridge, which the next tally will restrict.
-fn about_to_thaw() -> Thawing {
-  (ann, zone) = (add_hauler("ann"), add_zone("North"))
-  bridge = add_structure(zone, "Mill Creek", 9000)
-  route = add_route([bridge])
-  permit = issue(ann, route, "2027-03-05")
-  enter_thaw(zone)
-  Thawing { ann, zone, bridge, route, permit }
-}
-
-fn subjects(since: Checkpoint, address: Str = "ann@example.com") -> List<Text> {
-  since.outgoing_calls("MAIL {address}").map(call => last_as_reply([call]).header("subject"))
-}
-
 const lowered: Str = "Permit 1 for 2027-03-05 is reissued at 9,000 kg"
 const restored: Str = "Permit 1 for 2027-03-05 is reissued at 60,000 kg"
-
-fn is_emailed(permit: Int) -> Bool {
-  admin().get("/permits/{permit}/reissues").contains("emailed_at")
-}
 
 test "the daily tally leads to one email, to the hauler whose permit is reissued" {
   with_server(() => {

@@ -1,0 +1,152 @@
+// The steps that scenes share. A scene runs the real server beside an empty database, on a
+// simulated network and clock. The clock starts just after 09:00 UTC on 2027-03-01.
+import json
+import keys { FakeKeys }
+import server/db { Schema }
+import server/scenarios {
+  Checkpoint, Reply, TestClient, anonymous, as_user, becomes_true, last_as_reply,
+  mail_relay_address,
+}
+import server/test_db
+import ./database
+import ./main
+
+const admin_token: Str = "the admin's token for tests"
+
+// The test database accepts any client, so its password is empty.
+pub fn server_keys() -> FakeKeys {
+  FakeKeys.with_keys([("DATABASE_URL", "".bytes), ("ADMIN_TOKEN", admin_token.bytes)])
+}
+
+pub fn with_server(scene: fn()) { with_settings([], scene) }
+
+pub fn with_settings(given: [Str], scene: fn()) {
+  relay = "SMTP={mail_relay_address("smtp")}"
+  var all: List<Str> = [relay, "MAIL_FROM=permits@roads.example"]
+  all.extend(given)
+  test_db.run(main.main, database.Migrations.steps, settings: all, scene)
+}
+
+pub fn with_token(name: Str, token: Str) -> TestClient {
+  as_user(name).with_header("authorization", "Bearer {token}")
+}
+
+pub fn admin() -> TestClient { with_token("admin", admin_token) }
+
+pub data Hauler { id: Int, client: TestClient }
+
+pub fn hauler_json(name: Str, email: Str) -> Text {
+  json.object().text("name", name).text("role", "hauler").text("email", email).finish()
+}
+
+pub fn add_hauler(name: Str) -> Hauler {
+  id = admin().post("/accounts", hauler_json(name, "{name}@example.com")).int_at("id")
+  Hauler { id, client: with_token(name, admin().post("/accounts/{id}/token", "").text_at("token")) }
+}
+
+pub fn zone_json(name: Str, fraction: Str = "0.3", recovery_days: Int = 14) -> Text {
+  "\{\"name\":{json.quote(name)},\"thaw_fraction\":{fraction},\"recovery_days\":{recovery_days}}"
+}
+
+// Its restrictions start at 0.3 of the freezing index, and last for 14 days.
+pub fn add_zone(name: Str) -> Int { admin().post("/zones", zone_json(name)).int_at("id") }
+
+pub fn put_reading(zone: Int, on_day: Str, high: Str, low: Str) -> Reply {
+  admin().put("/zones/{zone}/readings/{on_day}", "\{\"high\":{high},\"low\":{low}}")
+}
+
+pub fn enter(zone: Int, on_day: Str, mean: Str) {
+  expect put_reading(zone, on_day, mean, mean).status() == 204
+}
+
+pub fn winter(zone: Int, year: Int = 2027) -> Reply { admin().get("/zones/{zone}/winters/{year}") }
+
+pub fn tally_now(zone: Int) {
+  expect admin().post("/zones/{zone}/tally", "").status() == 204
+}
+
+// Enters readings that call for a restriction from 25 February through 10 March.
+pub fn enter_thaw(zone: Int) {
+  enter(zone, "2027-01-15", "-10")
+  enter(zone, "2027-02-24", "2.9")
+  enter(zone, "2027-02-25", "0.1")
+}
+
+pub fn declared(zone: Int, year: Int = 2027) -> Text { winter(zone, year).json_at("restrictions") }
+
+pub const usual_restriction: Str = `[{"starts_on":"2027-02-25","lifts_on":"2027-03-11"}]`
+
+pub fn structure_json(zone: Int, name: Str, limit_kg: Int) -> Text {
+  json.object()
+    .int("zone_id", zone)
+    .text("name", name)
+    .text("kind", "bridge")
+    .text("road", "Highway 6")
+    .int("posted_limit_kg", limit_kg)
+    .finish()
+}
+
+pub fn add_structure(zone: Int, name: Str, limit_kg: Int) -> Int {
+  admin().post("/structures", structure_json(zone, name, limit_kg)).int_at("id")
+}
+
+pub fn public_page_has(text: Str) -> Bool { anonymous().get("/").body.contains(text) }
+
+pub fn route_json(name: Str, structures: List<Int>) -> Text {
+  json.object().text("name", name).put("structure_ids", structures).finish()
+}
+
+pub fn add_route(structures: List<Int>) -> Int {
+  admin().post("/routes", route_json("Mine road", structures)).int_at("id")
+}
+
+pub fn permit_json(hauler: Int, route: Int, travel_on: Str, weight_kg: Int = 60_000) -> Text {
+  json.object()
+    .int("hauler_id", hauler)
+    .int("route_id", route)
+    .text("travel_on", travel_on)
+    .int("weight_kg", weight_kg)
+    .finish()
+}
+
+pub fn issue(hauler: Hauler, route: Int, travel_on: Str, weight_kg: Int = 60_000) -> Int {
+  admin().post("/permits", permit_json(hauler.id, route, travel_on, weight_kg)).int_at("id")
+}
+
+// Waits until no permit awaits its review.
+pub fn settle() {
+  expect becomes_true(
+    1m,
+    () => test_db.rows("select id from permit where review_at is not null").is_empty(),
+  )
+}
+
+// Returns the limit of each of the permit's reissues, and checks that the last is the permit's own.
+pub fn reissued_limits(permit: Int) -> List<Int> {
+  history = admin().get("/permits/{permit}/reissues")
+  found = List.filled_by(history.int_at("size"), i => history.int_at("{i}.limit_kg"))
+  now = admin().get("/permits/{permit}")
+  expect now.int_at("reissue_count") == found.size
+  expect now.int_at("limit_kg") == (found.last() else now.int_at("weight_kg"))
+  found
+}
+
+pub data Thawing { ann: Hauler, zone: Int, bridge: Int, route: Int, permit: Int }
+
+// Ann has a permit for 5 March over a 9,000 kg bridge, which the next tally will restrict.
+pub fn about_to_thaw() -> Thawing {
+  (ann, zone) = (add_hauler("ann"), add_zone("North"))
+  bridge = add_structure(zone, "Mill Creek", 9000)
+  route = add_route([bridge])
+  permit = issue(ann, route, "2027-03-05")
+  enter_thaw(zone)
+  Thawing { ann, zone, bridge, route, permit }
+}
+
+pub fn subjects(since: Checkpoint, address: Str = "ann@example.com") -> List<Text> {
+  since.outgoing_calls("MAIL {address}").map(call => last_as_reply([call]).header("subject"))
+}
+
+pub fn is_emailed(permit: Int) -> Bool {
+  admin().get("/permits/{permit}/reissues").contains("emailed_at")
+}
