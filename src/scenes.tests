@@ -2,6 +2,7 @@
 // simulated network and clock. The clock starts just after 09:00 UTC on 2027-03-01.
 import json
 import keys { FakeKeys }
+import sql
 import server/db { Schema }
 import server/scenarios {
   Checkpoint, Reply, TestClient, anonymous, as_user, becomes_true, last_as_reply,
@@ -20,11 +21,11 @@ pub fn server_keys() -> FakeKeys {
 
 pub fn with_server(scene: fn()) { with_settings([], scene) }
 
-pub fn with_settings(given: [Str], scene: fn()) {
+pub fn with_settings(given: [Str], scene: fn(), inserts: [Sql] = []) {
   relay = "SMTP={mail_relay_address("smtp")}"
   var all: List<Str> = [relay, "MAIL_FROM=permits@roads.example"]
   all.extend(given)
-  test_db.run(main.main, database.Migrations.steps, settings: all, scene)
+  test_db.run(main.main, database.Migrations.steps, settings: all, inserts: inserts, scene)
 }
 
 pub fn with_token(name: Str, token: Str) -> TestClient {

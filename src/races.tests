@@ -1,0 +1,179 @@
+// Two changes that overlap in the worst way: one has done all its work but hasn't committed when
+// the other begins. A simulation seldom finds that order, so these scenes force it.
+import keys
+import sql
+import tasks
+import server/db { Db }
+import server/scenarios { becomes_true, wait }
+import server/test_db
+import ./scenes {
+  add_hauler, add_route, add_structure, add_zone, admin, declared, enter, enter_thaw, issue,
+  reissued_limits, route_json, settle, structure_json, tally_now, usual_restriction, with_settings,
+  zone_json,
+}
+
+with scenarios
+with Keys, keys.KeyChecks = scenes.server_keys()
+
+// While a scene holds lock 7, the first transaction to commit waits for it. Any other goes past.
+const gate: Sql = """
+  create view at_gate as
+    select pid from pg_locks
+    where locktype = 'advisory' and objid = 7 and not granted
+      and database = (select oid from pg_database where datname = current_database());
+  create function gate() returns trigger language plpgsql as $$
+    begin
+      if not exists (select from at_gate) then perform pg_advisory_xact_lock_shared(7); end if;
+      return null;
+    end $$;
+  do $$
+    declare name text;
+    begin
+      foreach name in array array['zone', 'reading', 'untallied_winter', 'structure', 'route', 'permit'] loop
+        execute format(
+          'create constraint trigger gate after insert or update or delete on %I
+           initially deferred for each row execute function gate()', name);
+      end loop;
+    end $$
+  """
+
+fn with_gate(scene: fn()) { with_settings([], scene, inserts: [gate]) }
+
+// Stops `first` just before it commits, until `second` has finished or has had to wait for it.
+fn overlap(first: concurrent fn(), second: concurrent fn()) {
+  _ = tasks.all(
+    () => with db.Pool = db.new_pool(), Db = test_db.of_scene() {
+      db.transaction_no_retry(tx => {
+        _ = tx.one<Int>("select 1 from pg_advisory_xact_lock(7)")
+        wait(2s)  // A transaction that's idle for 3 s is ended.
+      })
+    },
+    () => {
+      wait(50ms)
+      first()
+    },
+    () => {
+      expect becomes_true(1s, () => test_db.rows("select pid from at_gate").size == 1)
+      second()
+    },
+  )
+}
+
+// ## Permits
+
+// North is restricted, South will be at its next tally, and West won't. Ann has a permit for each
+// route. The long one crosses the bridge and the trestle, and the short one crosses the ford.
+data Roads {
+  ann: scenes.Hauler,
+  north: Int,
+  south: Int,
+  bridge: Int,
+  ford: Int,
+  culvert: Int,
+  causeway: Int,
+  long: Int,
+  short: Int,
+}
+
+fn lay_roads() -> Roads {
+  ann = add_hauler("ann")
+  (north, south, west) = (add_zone("North"), add_zone("South"), add_zone("West"))
+  enter_thaw(north)
+  tally_now(north)
+  enter_thaw(south)
+
+  (bridge, trestle) = (add_structure(north, "Bridge", 9000), add_structure(south, "Trestle", 8000))
+  ford = add_structure(west, "Ford", 5000)
+  (culvert, causeway) =
+    (add_structure(north, "Culvert", 4000), add_structure(south, "Causeway", 3000))
+  (long, short) = (add_route([bridge, trestle]), add_route([ford]))
+  for route in [long, short] { _ = issue(ann, route, "2027-03-05") }
+  Roads { ann, north, south, bridge, ford, culvert, causeway, long, short }
+}
+
+type Change =
+  | issue_long
+  | issue_short
+  | tally_south
+  | lower_bridge
+  | lower_culvert
+  | move_ford_south
+  | add_culvert_to_short
+  | add_causeway_to_short
+
+fn put(path: Str, body: Str) { expect admin().put(path, body).status() == 204 }
+
+fn Roads.make(self, change: Change) {
+  match change {
+    :issue_long => _ = issue(@ann, @long, "2027-03-05")
+    :issue_short => _ = issue(@ann, @short, "2027-03-05")
+    :tally_south => tally_now(@south)
+    :lower_bridge => put("/structures/{@bridge}", structure_json(@north, "Bridge", 7000))
+    :lower_culvert => put("/structures/{@culvert}", structure_json(@north, "Culvert", 2000))
+    :move_ford_south => put("/structures/{@ford}", structure_json(@south, "Ford", 5000))
+    :add_culvert_to_short => put("/routes/{@short}", route_json("Short", [@ford, @culvert]))
+    :add_causeway_to_short => put("/routes/{@short}", route_json("Short", [@ford, @causeway]))
+  }
+}
+
+// In each pair, neither change would find the permit that the two lower together.
+const pairs: List<(Change, Change, List<Int>)> = [
+  (:issue_long, :tally_south, [8000, 60_000, 8000]),
+  (:issue_long, :lower_bridge, [7000, 60_000, 7000]),
+  (:issue_short, :add_culvert_to_short, [9000, 4000, 4000]),
+  (:tally_south, :add_causeway_to_short, [8000, 3000]),
+  (:tally_south, :move_ford_south, [8000, 5000]),
+  (:lower_culvert, :add_culvert_to_short, [9000, 2000]),
+]
+
+test "two changes that overlap both reach every permit" {
+  set_time_limit(2m)
+  (one, other, limits) = pairs[each(0..pairs.size)]
+  (first, second) = if each(false, true) { (other, one) } else { (one, other) }
+  with_gate(() => {
+    roads = lay_roads()
+    overlap(() => roads.make(first), () => roads.make(second))
+    settle()
+    permits = admin().get("/permits")
+    expect List.filled_by(permits.int_at("items.size"), i => permits.int_at("items.{i}.limit_kg"))
+      == limits
+  })
+}
+
+test "a permit whose review is under way is reviewed again after a change" {
+  change = each(Change.lower_bridge, Change.tally_south)
+  with_gate(() => {
+    roads = lay_roads()
+    put("/structures/{roads.bridge}", structure_json(roads.north, "Bridge", 8500))
+    overlap(() => {}, () => roads.make(change))  // The job's review is the first to commit.
+    settle()
+    expect reissued_limits(1) == [9000, 8500, if change == :lower_bridge { 7000 } else { 8000 }]
+  })
+}
+
+// ## Zones
+
+test "a reading or a rule that overlaps a tally isn't missed by the next" {
+  (is_new_rule, is_tally_first) = (each(false, true), each(false, true))
+  with_gate(() => {
+    zone = add_zone("North")
+    enter(zone, "2027-01-15", "-10")
+    enter(zone, "2027-02-25", "2.9")
+    if is_tally_first {
+      overlap(() => tally_now(zone), () => reach_fraction(zone, is_new_rule))
+    } else {
+      overlap(() => reach_fraction(zone, is_new_rule), () => tally_now(zone))
+    }
+
+    tally_now(zone)
+    expect declared(zone) == usual_restriction
+  })
+}
+
+fn reach_fraction(zone: Int, by_new_rule: Bool) {
+  if by_new_rule {
+    put("/zones/{zone}", zone_json("North", "0.29"))
+  } else {
+    enter(zone, "2027-02-25", "3")
+  }
+}
