@@ -17,6 +17,9 @@
    emailed. The permit shows when that happened.
 5. **Should a permit that's already under the posted limit be reissued?** By the same words it is,
    at its own weight.
+6. **Should a trip that has passed keep its limit when a structure or a route changes?** It does,
+   since it was made under the old ones, though the spec has no such exception. But the old ones
+   aren't kept, so if a later tally reviews that permit, it's reissued by the present ones.
 
 ## Rules that must always hold
 1. A zone's freezing and thawing indexes are the exact sums of its days, in date order, whatever
@@ -27,6 +30,11 @@
    along my route.
 4. A reissued permit never allows more than the posted limit of any restricted structure on its
    route, nor more than it first allowed.
+
+   Rules 3 and 4 hold of every saved permit at every moment, but for two cases. A permit that shows
+   a `review_at` has its old terms until that review runs. And a trip that had passed when its
+   route, or a structure on it, last changed may keep the terms that it had. Even in those cases a
+   permit never allows more than it first did.
 5. I'm emailed each time that my permit is reissued, even if the server or the mail relay goes down.
 6. The public page lists the restrictions that are in force today, and no others.
 7. Only the agency changes anything, and no other hauler sees my permits.

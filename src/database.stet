@@ -1,5 +1,6 @@
 // The tables. `stet test` checks every statement in the program against them.
 import server/db
+import server/db_rules
 import server/idempotency_sql
 import server/jobs_sql
 import ./access
@@ -142,6 +143,54 @@ pub Migrations is db.Schema {
           add constraint starts_in_its_winter
             check (winter = extract(year from starts_on + interval '6 months')),
           add constraint lasts_a_year_at_most check (lifts_on - starts_on <= 365)
+        """,
+    ),
+
+    // The agency's day on which a route, or a structure on it, last changed. That wasn't recorded
+    // before, so an older route gets the latest day that it can be in any time zone.
+    db.step(
+      "create_route_change",
+      """
+        create table route_change (
+          route_id bigint primary key references route,
+          changed_on date not null);
+        insert into route_change select id, current_date + 1 from route
+        """,
+    ),
+
+    // Rules 3 and 4 of NOTES.md, with their two exceptions. This has to stay apart from the queries
+    // in reissues.stet, since it's what checks them.
+    db_rules.always(
+      "permit_follows_restrictions",
+      "permit",
+      """
+        review_at is not null
+        or exists (
+          select 1 from route_change
+          where route_change.route_id = permit.route_id and permit.travel_on < route_change.changed_on)
+        or (
+          select permit.is_restricted = (count(*) > 0)
+            and permit.limit_kg = least(permit.weight_kg, min(structure.posted_limit_kg))
+          from route_structure
+            join structure on structure.id = route_structure.structure_id
+            join restriction on restriction.zone_id = structure.zone_id
+          where route_structure.route_id = permit.route_id
+            and restriction.starts_on <= permit.travel_on and permit.travel_on < restriction.lifts_on)
+        """,
+    ),
+
+    // A permit's terms only change by a reissue, which is what its hauler is emailed.
+    db_rules.always(
+      "permit_shows_last_reissue",
+      "permit",
+      """
+        reissue_count = (select count(*) from reissue where reissue.permit_id = permit.id)
+        and (
+          reissue_count = 0 and not is_restricted and limit_kg = weight_kg
+          or exists (
+            select 1 from reissue
+            where reissue.permit_id = permit.id and reissue.number = permit.reissue_count
+              and reissue.is_restricted = permit.is_restricted and reissue.limit_kg = permit.limit_kg))
         """,
     ),
   ]

@@ -1,5 +1,6 @@
 // Keeps each permit in line with the restrictions on its route. Whatever may affect a permit sets
-// its `review_at` in the same transaction, and a job then reviews it.
+// its `review_at` in the same transaction, and a job then reviews it. The database refuses a change
+// that leaves one out.
 import sql { Row }
 import server/db { Tx }
 import server/row
@@ -16,10 +17,15 @@ fn take_turn(edit tx: Tx) {
   tx.execute("select 1 from pg_advisory_xact_lock(hashtext('reissues'))")
 }
 
+// One new permit can't affect another, so they take their turns together.
+fn share_turn(edit tx: Tx) {
+  tx.execute("select 1 from pg_advisory_xact_lock_shared(hashtext('reissues'))")
+}
+
 // Call this once a permit has been added. If its trip is restricted already, nobody ever sees it at
 // its full weight.
 pub fn review_new_permit(edit tx: Tx, id: Int) {
-  take_turn(edit tx)
+  share_turn(edit tx)
   review(edit tx, id)
 }
 
@@ -51,8 +57,14 @@ pub fn review_trips_along(edit tx: Tx, route_id: Int) {
 }
 
 // A trip that has passed was made on the route and limits of its day, so it's left alone.
+// route_change tells the rule `permit_follows_restrictions` which trips those are.
 fn review_coming_trips(edit tx: Tx, route_ids: [Int]) {
   today = calendar.today(edit tx)
+  tx.execute("""
+    insert into route_change (route_id, changed_on)
+    select id, {today} from route where id = any({route_ids})
+    on conflict (route_id) do update set changed_on = excluded.changed_on
+    """)
   tx.execute("""
     update {access.permits_for_job()} set review_at = now()
     where route_id = any({route_ids}) and travel_on >= {today}

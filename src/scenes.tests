@@ -21,11 +21,17 @@ pub fn server_keys() -> FakeKeys {
 
 pub fn with_server(scene: fn()) { with_settings([], scene) }
 
-pub fn with_settings(given: [Str], scene: fn(), inserts: [Sql] = []) {
+// The database begins with `steps` and then `inserts`, and the server runs any later migrations.
+pub fn with_settings(
+  given: [Str],
+  scene: fn(),
+  steps: [db.Step] = database.Migrations.steps,
+  inserts: [Sql] = [],
+) {
   relay = "SMTP={mail_relay_address("smtp")}"
   var all: List<Str> = [relay, "MAIL_FROM=permits@roads.example"]
   all.extend(given)
-  test_db.run(main.main, database.Migrations.steps, settings: all, inserts: inserts, scene)
+  test_db.run(main.main, steps, settings: all, inserts: inserts, scene)
 }
 
 pub fn with_token(name: Str, token: Str) -> TestClient {
