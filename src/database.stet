@@ -193,6 +193,30 @@ pub Migrations is db.Schema {
               and reissue.is_restricted = permit.is_restricted and reissue.limit_kg = permit.limit_kg))
         """,
     ),
+
+    // A tally only takes up the winters that are listed for it, so no change may leave its own out.
+    db_rules.on_insert(
+      "new_reading_awaits_tally",
+      "reading",
+      """
+        exists (select 1 from untallied_winter due where due.zone_id = new.zone_id and due.year = new.winter)
+        """,
+    ),
+    db_rules.on_update(
+      "correction_awaits_tally",
+      "reading",
+      """
+        (new.zone_id, new.day) = (old.zone_id, old.day) and
+        exists (select 1 from untallied_winter due where due.zone_id = new.zone_id and due.year = new.winter)
+        """,
+    ),
+    db_rules.on_delete(
+      "deleted_reading_awaits_tally",
+      "reading",
+      """
+        exists (select 1 from untallied_winter due where due.zone_id = old.zone_id and due.year = old.winter)
+        """,
+    ),
   ]
 
   plain = access.agency_tables

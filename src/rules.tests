@@ -7,7 +7,7 @@ import server/scenarios { move_clock, day }
 import server/test_db
 import ./database
 import ./scenes {
-  Thawing, about_to_thaw, add_structure, add_zone, admin, issue, reissued_limits, settle,
+  Thawing, about_to_thaw, add_structure, add_zone, admin, enter, issue, reissued_limits, settle,
   structure_json, tally_now, with_server, with_settings,
 }
 
@@ -150,4 +150,31 @@ test "the rules can be added to a database in which a past trip has kept an old 
       expect breaks(follows, "update structure set posted_limit_kg = 6000")
     },
   )
+}
+
+// ## Readings and restrictions
+
+test "a reading can't change unless its winter awaits a tally" {
+  with_server(() => {
+    Thawing { zone, .. } = about_to_thaw()
+    tally_now(zone)
+    enter(zone, "2026-01-15", "-10")
+    enter(add_zone("South"), "2027-01-15", "-10")
+    expect breaks("awaits_tally", "insert into reading values (1, 2027, '2027-01-16', 0, 0)")
+    expect breaks("awaits_tally", "update reading set high = 9 where zone_id = 1 and winter = 2027")
+    expect breaks("awaits_tally", "delete from reading where zone_id = 1 and winter = 2027")
+    expect refusal("update reading set high = 9 where zone_id = 2 or winter = 2026") is none
+  })
+}
+
+test "a reading and a restriction are in the winter of their day, and none lasts over a year" {
+  with_server(() => {
+    _ = about_to_thaw()
+    expect refusal("insert into reading values (1, 2027, '2026-06-30', 0, 0)") == invalid
+    expect refusal("insert into restriction values (1, 2026, '2025-06-30', '2025-07-01')")
+      == invalid
+    expect refusal("insert into restriction values (1, 2025, '2025-06-30', '2026-07-01')")
+      == invalid
+    expect refusal("insert into restriction values (1, 2025, '2025-06-30', '2026-06-30')") is none
+  })
 }
