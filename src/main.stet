@@ -22,6 +22,14 @@ import ./tally
 import ./winters
 import ./zones
 
+// Only staff can call a route that changes anything.
+claim before http.Router.adds(_, route, _) { route.entry is :staff or not route.writes }
+
+// Whatever lists a winter for a tally has locked its zone in the same transaction.
+claim before zones.await_tally(_, zone_id, _) inside db.change {
+  zones.lock(id: zone_id) returned _
+}
+
 fn add_routes(edit router: http.Router<Text>) {
   accounts.add_routes(edit router)
   zones.add_routes(edit router)

@@ -72,6 +72,10 @@ data Notice is Row {
 
 // Returns false if there's nothing to send, as when the permit has been canceled.
 fn send(relay: mail.Relay, sender: smtp.Mailbox, job: jobs.Job<ReissueKey>) -> Bool {
+  // It only says that an email was sent if the relay took it, and never hides one that failed.
+  claim if succeeds { result == (mail.try_send_smtp returned :done(_)) }
+  claim if succeeds and not result { mail.try_send_smtp never called }
+
   key = job.value
   notice = db.one<Notice>("""
     select account.name as hauler, account.email, route.name as route, travel_on, weight_kg,

@@ -81,6 +81,12 @@ data Permit is Row { hauler_id: Int, route_id: Int, trip: Trip, terms: Terms, re
 
 // Reissues the permit if its terms are no longer right.
 fn review(edit tx: Tx, id: Int) {
+  // Each reissue has one email queued, and nothing else does.
+  claim if succeeds {
+    last limits.reissue returned decided
+      and notices.queue(permit_id: id).calls.size == Int(decided is not none)
+  }
+
   permit = row.required(
     tx.execute_one<Permit>(
       "update {access.permits_for_job()} set review_at = null where id = {id} returning *"

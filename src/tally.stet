@@ -57,15 +57,40 @@ fn tally_zone(edit tx: Tx, zone_id: Int) {
 }
 
 fn tally_winter(edit tx: Tx, winter: Winter, rule: Rule) {
+  // It only declares what the readings call for, and only withdraws what they don't.
+  claim before declare(_, _, restriction) {
+    last thaw.restrictions returned called_for and called_for.has(restriction)
+  }
+
+  claim before withdraw(_, _, restriction) {
+    last thaw.restrictions returned called_for and not called_for.has(restriction)
+  }
+
+  // It misses neither.
+  claim if succeeds {
+    last thaw.restrictions returned called_for
+      and last winters.restrictions_of returned declared
+      and every each in called_for { declared.has(each) or declare(restriction: each) called }
+      and every each in declared { called_for.has(each) or withdraw(restriction: each) called }
+  }
+
   Winter { zone_id, year } = winter
   declared = winters.restrictions_of(edit tx, zone_id, year)
   called_for = thaw.restrictions(winters.readings_of(edit tx, zone_id, year), rule)
 
-  for restriction in declared {
+  for at, restriction in declared {
+    invariant every each in declared[..at] {
+      called_for.has(each) or withdraw(restriction: each) called
+    }
+
     if not called_for.has(restriction) { withdraw(edit tx, winter, restriction) }
   }
 
-  for restriction in called_for {
+  for at, restriction in called_for {
+    invariant every each in called_for[..at] {
+      declared.has(each) or declare(restriction: each) called
+    }
+
     if not declared.has(restriction) { declare(edit tx, winter, restriction) }
   }
 }
