@@ -1,0 +1,315 @@
+// Runs generated actions on the server and on a plain model of NOTES.md, which shares no code with
+// it. The world is small, so that restrictions, trips and today keep landing on each other's edges.
+import json
+import keys
+import time { Date }
+import server/scenarios {
+  Checkpoint, anonymous, becomes_true, checkpoint, day, kill, last_as_reply, move_clock, start,
+  wait,
+}
+import server/test_db
+import ./scenes {
+  Hauler, add_hauler, add_route, add_structure, admin, enter, issue, route_json, settle,
+  structure_json, tally_now, with_server, zone_json, declared,
+}
+
+with scenarios
+with keys.Keys, keys.KeyChecks = scenes.server_keys()
+
+// A day is a number, and day 0 is 1 March 2027, when a scene begins.
+fn date_of(number: Int) -> Date {
+  Date.of(2027, 3, 1)?.plus_days(number) else panic("not a date")
+}
+
+// ## The model
+
+data Period { first: Int, last: Int }
+
+fn Period.has(self, number: Int) -> Bool { @first <= number <= @last }
+
+data Zone {
+  percent: Int = 30,
+  recovery_days: Int = 3,
+  means: Map<Int, Int> = Map(),
+  periods: List<Period> = [],
+}
+
+fn Zone.called_for(self) -> List<Period> {
+  var periods = List<Period>(), freezing = 0, thawing = 0, was_reached = false
+  for number in @means.keys().sorted() {
+    mean = @means[number]
+    if mean < 0 { freezing -= mean } else if freezing > 0 { thawing += mean }
+    is_reached = freezing > 0 and thawing * 100 >= freezing * @percent
+    if is_reached and not was_reached and not periods.any(period => period.has(number)) {
+      periods.push(Period { first: number, last: number + @recovery_days - 1 })
+    }
+
+    was_reached = is_reached
+  }
+
+  periods
+}
+
+data Structure { zone: Int, limit_kg: Int }
+
+// `reissues` has the limit of each, and the structure that it named if it was restricted.
+data Permit {
+  hauler: Int,
+  route: Int,
+  travel_day: Int,
+  weight_kg: Int,
+  reissues: List<(Int, Int?)> = [],
+}
+
+fn Permit.terms(self) -> (Int, Bool) {
+  (limit_kg, named) = @reissues.last() else return (@weight_kg, false)
+  (limit_kg, named is not none)
+}
+
+// An item's id on the server is one more than its index here.
+data Model {
+  today: Int = 0,
+  zones: List<Zone>,
+  structures: List<Structure>,
+  routes: List<List<Int>>,
+  permits: List<Permit> = [],
+}
+
+fn Model.is_restricted(self, structure: Int, number: Int) -> Bool {
+  @zones[@structures[structure].zone].periods.any(period => period.has(number))
+}
+
+fn Model.review(edit self, at: Int) {
+  permit = copy @permits[at]
+  restricted = @routes[permit.route].filter(each => @is_restricted(each, permit.travel_day))
+  weakest = restricted.sorted_by(each => @structures[each].limit_kg).first()
+  var limit_kg = permit.weight_kg
+  for each in restricted { limit_kg = min(limit_kg, @structures[each].limit_kg) }
+  if permit.terms() != (limit_kg, not restricted.is_empty()) {
+    @permits[at].reissues.push((limit_kg, weakest))
+  }
+}
+
+fn Model.review_coming_trips(edit self, route: Int) {
+  for at in 0..@permits.size {
+    if @permits[at].route == route and @permits[at].travel_day >= @today { @review(at) }
+  }
+}
+
+// ## Actions
+
+type Two = Int where 0 <= it < 2
+type Three = Int where 0 <= it < 3
+type Four = Int where 0 <= it < 4
+type TravelDay = Int where -3 <= it <= 3
+
+type Action =
+  | enter_and_tally(zone: Two, days_ago: Four, mean: Four)
+  | enter_only(zone: Two, days_ago: Four, mean: Four)
+  | set_rule_and_tally(zone: Two, percent: Three, recovery_days: Four)
+  | change_structure(structure: Three, zone: Two, limit: Four)
+  | change_route(route: Two, crosses: (Bool, Bool, Bool))
+  | issue_permit(hauler: Two, route: Two, travel_day: TravelDay, is_light: Bool)
+  | next_day
+  | crash
+
+type Actions = List<Action> where it.size <= 12
+
+fn put(path: Str, body: Str) { expect admin().put(path, body).status() == 204 }
+
+// Each of these takes one step on the server, and the same one in the model.
+
+fn Model.enter(edit self, zone: Int, number: Int, mean: Int) {
+  enter(zone + 1, "{date_of(number)}", "{mean}")
+  @zones[zone].means[number] = mean
+}
+
+fn Model.tally(edit self, zone: Int) {
+  tally_now(zone + 1)
+  settle()
+  (before, after) = (copy @zones[zone].periods, @zones[zone].called_for())
+  @zones[zone].periods = after
+  changed = (before + after).filter(period => before.has(period) != after.has(period))
+  crosses_zone = @routes.map(route => route.any(each => @structures[each].zone == zone))
+  for at in 0..@permits.size {
+    Permit { route, travel_day, .. } = copy @permits[at]
+    if crosses_zone[route] and changed.any(period => period.has(travel_day)) { @review(at) }
+  }
+}
+
+fn Model.issue(edit self, haulers: [Hauler], take permit: Permit) {
+  _ = issue(
+    haulers[permit.hauler],
+    permit.route + 1,
+    "{date_of(permit.travel_day)}",
+    permit.weight_kg,
+  )
+  @permits.push(permit)
+  @review(@permits.size - 1)
+}
+
+fn Model.act(edit self, haulers: [Hauler], action: Action) {
+  match action {
+    :enter_only(zone, days_ago, mean) => @enter(zone, @today - days_ago, [-10, 0, 3, 9][mean])
+    :enter_and_tally(zone, days_ago, mean) => {
+      @act(haulers, :enter_only(zone, days_ago, mean))
+      @tally(zone)
+    }
+    :set_rule_and_tally(zone, choice, extra_days) => {
+      (percent, recovery_days) = ([15, 30, 60][choice], 1 + extra_days)
+      put("/zones/{zone + 1}", zone_json("Zone {zone}", "0.{percent}", recovery_days))
+      @zones[zone].percent = percent
+      @zones[zone].recovery_days = recovery_days
+      @tally(zone)
+    }
+    :change_structure(structure, zone, limit) => {
+      limit_kg = [5000, 9000, 20_000, 80_000][limit]
+      put("/structures/{structure + 1}", structure_json(zone + 1, "Crossing {structure}", limit_kg))
+      @structures[structure] = Structure { zone, limit_kg }
+      for route in 0..2 {
+        if @routes[route].has(structure) { @review_coming_trips(route) }
+      }
+    }
+    :change_route(route, (a, b, c)) => {
+      @routes[route] = [0, 1, 2].filter(structure => [a, b, c][structure])
+      put("/routes/{route + 1}", route_json("Mine road", @routes[route].map(each => each + 1)))
+      @review_coming_trips(route)
+    }
+    :issue_permit(hauler, route, travel_day, is_light) => @issue(haulers, Permit {
+      hauler,
+      route,
+      travel_day,
+      weight_kg: if is_light { 7000 } else { 60_000 },
+    })
+    :next_day => {
+      // The daily tally would take the zones in any order, so it's left nothing to do.
+      for zone in 0..2 { @tally(zone) }
+      move_clock(day)
+      wait(12s)  // It begins up to ten seconds late.
+      @today += 1
+    }
+    :crash => {
+      kill()
+      start([])
+    }
+  }
+
+  settle()
+}
+
+// The first zone is restricted from day -1 through day 1, and the second is close to thawing. Each
+// route has a permit for every day around that.
+fn begin(haulers: [Hauler]) -> Model {
+  var model = Model {
+    zones: [Zone {}, Zone {}],
+    structures: [
+      Structure { zone: 0, limit_kg: 9000 },
+      Structure { zone: 0, limit_kg: 20_000 },
+      Structure { zone: 1, limit_kg: 5000 },
+    ],
+    routes: [[0, 2], [1]],
+  }
+
+  for zone in 0..2 {
+    expect admin().post("/zones", zone_json("Zone {zone}", "0.3", 3)).status() == 201
+    model.enter(zone, -40, -10)
+    model.enter(zone, -1, 3 - zone)
+  }
+
+  for at, each in model.structures {
+    _ = add_structure(each.zone + 1, "Crossing {at}", each.limit_kg)
+  }
+
+  for route in model.routes { _ = add_route(route.map(each => each + 1)) }
+  for route in 0..2 {
+    for travel_day in -2..=2 {
+      model.issue(haulers, Permit { hauler: route, route, travel_day, weight_kg: 60_000 })
+    }
+  }
+
+  model.tally(0)
+  model
+}
+
+// ## Comparing
+
+fn Model.compare(self, haulers: [Hauler]) {
+  for at, zone in @zones {
+    expect declared(at + 1) == json.encode(zone.periods.map(period => Map.of_pairs([
+      ("starts_on", "{date_of(period.first)}"),
+      ("lifts_on", "{date_of(period.last + 1)}"),
+    ])))
+  }
+
+  page = anonymous().get("/").body
+  for at, structure in @structures {
+    row = "<td>Crossing {at}<td>bridge<td>{structure.limit_kg.with_commas()} kg"
+    expect page.count(row) == Int(@is_restricted(at, @today))
+  }
+
+  for at, hauler in haulers {
+    own = @permits.filter(permit => permit.hauler == at)
+    listed = hauler.client.get("/permits")
+    expect listed.int_at("items.size") == own.size
+    for i, permit in own {
+      shown =
+        (listed.int_at("items.{i}.limit_kg"), listed.json_at("items.{i}.is_restricted") == "true")
+      expect shown == permit.terms()
+        and listed.int_at("items.{i}.reissue_count") == permit.reissues.size
+    }
+  }
+}
+
+// Each reissue goes to its own hauler, in order. One may come twice in a row after a crash.
+fn Model.compare_mail(self, since: Checkpoint) {
+  expect becomes_true(
+    2m,
+    () => test_db.rows("select 1 from reissue where emailed_at is null").is_empty(),
+  )
+  for hauler in 0..2 {
+    letters = since.outgoing_calls("MAIL hauler{hauler}@example.com")
+      .map(call => last_as_reply([call]).body)
+    for at, permit in @permits {
+      var received = letters.filter(letter => letter.contains("Permit: {at + 1},"))
+      received.dedup()
+      expect received.size == if permit.hauler == hauler { permit.reissues.size } else { 0 }
+      for i, letter in received {
+        (limit_kg, weakest) = permit.reissues[i]
+        expect letter.contains("now allowed: {limit_kg.with_commas()} kg")
+        expect letter.contains(match weakest {
+          some(structure) => "The lowest posted limit is at Crossing {structure}."
+          none => "No spring thaw restriction covers this trip"
+        })
+      }
+    }
+  }
+}
+
+fn play(actions: [Action]) {
+  with_server(() => {
+    since = checkpoint()
+    haulers = [add_hauler("hauler0"), add_hauler("hauler1")]
+    var model = begin(haulers)
+    for action in actions {
+      model.act(haulers, action)
+      model.compare(haulers)
+    }
+
+    model.compare_mail(since)
+  })
+}
+
+test "restrictions, permits, emails and the page agree with a plain model" (actions: Actions) {
+  set_time_limit(5m)
+  play(actions)
+}
+
+test "a past trip keeps its limit through a change, until a tally reviews it" {
+  play([
+    :change_structure(structure: 0, zone: 0, limit: 0),
+    :next_day,
+    :change_route(route: 1, crosses: (false, false, false)),
+    :set_rule_and_tally(zone: 0, percent: 1, recovery_days: 3),
+    :enter_and_tally(zone: 0, days_ago: 2, mean: 1),
+  ])
+}
