@@ -1,10 +1,11 @@
 #!/usr/bin/env python3
 """Runs two copies of the built server on one database, through two winters of made-up weather.
 
-Readings arrive out of order, and permits are issued while the zones are tallied. The restrictions,
-permits, emails and public page are then compared with a plain model. An argument scales it up.
+Readings arrive out of order. Then they're corrected, zones get new rules, and structures and routes
+change, all while permits are issued. After each round the restrictions, permits, emails and public
+page are compared with a plain model. An argument scales it up.
 """
-import http.client, json, math, os, random, re, subprocess, sys, threading, time
+import collections, http.client, json, math, os, random, re, subprocess, sys, threading, time
 from concurrent.futures import ThreadPoolExecutor
 from datetime import date, datetime, timedelta, timezone
 from fractions import Fraction
@@ -12,6 +13,9 @@ from fractions import Fraction
 SCALE = int(sys.argv[1]) if len(sys.argv) > 1 else 1
 TOKEN = "a token for this test alone"
 PORTS = [int(os.environ["PORT"]), int(os.environ["PORT"]) + 1]
+NOW = datetime.now(timezone.utc)
+TODAY = NOW.date()
+HOURS_AHEAD = 12 - NOW.hour  # It's noon for the agency, so neither midnight nor a daily tally comes.
 rng = random.Random(1)
 local = threading.local()
 
@@ -42,6 +46,12 @@ def add_all(path, rows):
     return dict(zip(ids, rows))
 
 
+def at_once(*actions):
+    with ThreadPoolExecutor(len(actions)) as pool:
+        for started in [pool.submit(action) for action in actions]:
+            started.result()
+
+
 def wait_until(label, is_done):
     began = time.monotonic()
     while not is_done():
@@ -54,6 +64,10 @@ def weather(day):
     """Returns a high and a low, in tenths of a degree."""
     mean = 30 - 170 * math.cos((day.timetuple().tm_yday - 15) / 58.1) + rng.gauss(0, 70)
     return int(mean) + rng.randrange(80), int(mean) - rng.randrange(80)
+
+
+def winter_of(day):
+    return day.year + (day.month >= 7)
 
 
 def model_winter(zone, readings):
@@ -85,12 +99,13 @@ def all_permits():
     return found
 
 
-def last_emailed_limits():
+def emails():
+    """Returns the address and the limit of each email, by permit."""
     logs = "".join(open(f"{port}.log").read() for port in PORTS)
-    lowest = {}  # Limits only fall here, so the lowest is the last.
-    for permit, limit in re.findall(r"Permit (\d+) for \S+ is reissued at ([\d,]+) kg", logs):
-        lowest[int(permit)] = min(int(limit.replace(",", "")), lowest.get(int(permit), math.inf))
-    return lowest
+    found = collections.defaultdict(list)
+    for to, permit, limit in re.findall(r'to "(\S+)": "Permit (\d+) for \S+ is reissued at ([\d,]+) kg', logs):
+        found[int(permit)].append((to, int(limit.replace(",", ""))))
+    return found
 
 
 def is_up(port):
@@ -102,74 +117,157 @@ def is_up(port):
         return False
 
 
+class Agency:
+    """Makes each change on the server, and keeps what the model needs to know of it."""
+
+    def __init__(self):
+        first_day = date(winter_of(TODAY) - 2, 7, 1)
+        self.days = [first_day + timedelta(n) for n in range((TODAY - first_day).days + 1)]
+        self.zones = add_all("/zones", [
+            {"name": f"Zone {n}", "thaw_fraction": [0.3, 0.005][n // 2 % 2], "recovery_days": [365, 42][n % 2]}
+            for n in range(4 * SCALE)])
+        self.structures = add_all("/structures", [self.draw_structure(f"Crossing {n}") for n in range(500 * SCALE)])
+        self.routes = add_all("/routes", [
+            {"name": f"Route {n}", "structure_ids": rng.sample(list(self.structures), n % 8 if n else 500)}
+            for n in range(50 * SCALE)])
+        self.haulers = add_all("/accounts", [
+            {"name": f"Hauler {n}", "role": "hauler", "email": f"h{n}@example.com"} for n in range(10 * SCALE)])
+        self.permits = {}
+        self.readings = collections.defaultdict(dict)  # by zone and winter
+        self.periods = {zone: {} for zone in self.zones}  # by zone, and then by winter
+        self.untallied = set()
+
+    def draw_structure(self, name):
+        return {"zone_id": rng.choice(list(self.zones)), "name": name, "kind": "culvert",
+                "road": f"Road {rng.randrange(50)}", "posted_limit_kg": rng.randrange(5000, 50000)}
+
+    def enter(self, readings):
+        together("readings", lambda r: call(
+            "PUT", f"/zones/{r[0]}/readings/{r[1]}", {"high": r[2] / 10, "low": r[3] / 10}), readings)
+        for zone, day, high, low in readings:
+            self.readings[zone, winter_of(day)][day] = (high, low)
+            self.untallied.add((zone, winter_of(day)))
+
+    def set_rule(self, zone, thaw_fraction, recovery_days):
+        self.zones[zone].update(thaw_fraction=thaw_fraction, recovery_days=recovery_days)
+        call("PUT", f"/zones/{zone}", self.zones[zone])
+        in_force = [year for year, periods in self.periods[zone].items() if covers(periods, TODAY)]
+        self.untallied.update((zone, year) for year in [winter_of(TODAY), *in_force])
+
+    def tally(self):
+        together("tallies", lambda zone: call("POST", f"/zones/{zone}/tally"), self.zones)
+        for zone, year in self.untallied:
+            self.periods[zone][year] = model_winter(self.zones[zone], self.readings[zone, year])[2]
+        self.untallied.clear()
+
+    def issue(self, count, days):
+        routes, haulers = list(self.routes), list(self.haulers)
+        self.permits.update(add_all("/permits", [
+            {"hauler_id": rng.choice(haulers), "route_id": rng.choice(routes),
+             "travel_on": str(rng.choice(days)), "weight_kg": rng.randrange(30000, 90000)} for _ in range(count)]))
+
+    def change_structures(self):
+        ids = rng.sample(list(self.structures), 100 * SCALE)
+        self.structures.update({id: self.draw_structure(self.structures[id]["name"]) for id in ids})
+        together("changed structures", lambda id: call("PUT", f"/structures/{id}", self.structures[id]), ids)
+
+    def change_routes(self):
+        ids, structures = rng.sample(list(self.routes), 20 * SCALE), list(self.structures)
+        for id in ids:
+            self.routes[id]["structure_ids"] = rng.sample(structures, rng.randrange(8))
+        together("changed routes", lambda id: call("PUT", f"/routes/{id}", self.routes[id]), ids)
+
+    def is_restricted(self, structure, day):
+        return any(covers(periods, day) for periods in self.periods[structure["zone_id"]].values())
+
+    def due_terms(self, permit):
+        on_route = [self.structures[each] for each in self.routes[permit["route_id"]]["structure_ids"]]
+        day = date.fromisoformat(permit["travel_on"])
+        posted = [structure["posted_limit_kg"] for structure in on_route if self.is_restricted(structure, day)]
+        return min([permit["weight_kg"], *posted]), bool(posted)
+
+    def compare(self, suits_past_trip=None):
+        """Returns each permit's terms. Once routes have changed, the caller says what a past trip may have."""
+        for (zone, year), readings in self.readings.items():
+            report = call("GET", f"/zones/{zone}/winters/{year}")
+            assert report["restrictions"] == [
+                {"starts_on": str(a), "lifts_on": str(b)} for a, b in self.periods[zone][year]], (zone, year)
+            indexes = report["days"][-1]["freezing_index"], report["days"][-1]["thawing_index"]
+            assert indexes == model_winter(self.zones[zone], readings)[:2], (zone, year)
+
+        wait_until("reviews", lambda: not any("review_at" in permit for permit in all_permits()))
+        saved = {permit["id"]: permit for permit in all_permits()}
+        terms = {id: (permit["limit_kg"], permit["is_restricted"]) for id, permit in saved.items()}
+        assert saved.keys() == self.permits.keys()
+        for id, permit in self.permits.items():
+            if suits_past_trip and permit["travel_on"] < str(TODAY):
+                assert suits_past_trip(id, terms[id]), saved[id]
+            else:
+                assert terms[id] == self.due_terms(permit), saved[id]
+        assert 0 < sum(is_restricted for _, is_restricted in terms.values()) < len(terms)
+
+        counts = {id: permit["reissue_count"] for id, permit in saved.items() if permit["reissue_count"]}
+        wait_until(f"{sum(counts.values())} emails", lambda: {id: len(own) for id, own in emails().items()} == counts)
+        assert all(id in counts for id in terms if terms[id][1])
+        for id, own in emails().items():
+            assert {to for to, _ in own} == {self.haulers[saved[id]["hauler_id"]]["email"]}, saved[id]
+            assert terms[id][0] in [limit for _, limit in own], saved[id]
+
+        [page] = together("public page", lambda _: call("GET", "/"), [0])
+        assert sorted(re.findall(r"(Crossing \d+)<td>culvert<td>([\d,]+) kg", page)) == sorted(
+            (structure["name"], f"{structure['posted_limit_kg']:,}")
+            for structure in self.structures.values() if self.is_restricted(structure, TODAY))
+        return terms
+
+
+def expect_both_ways(before, after):
+    """A round shows little unless it has raised some limits and lowered others."""
+    changes = [after[id][0] - before[id][0] for id in before]
+    assert min(changes) < 0 < max(changes)
+
+
 def run():
     wait_until("start", lambda: all(map(is_up, PORTS)))
-    today = datetime.now(timezone.utc).date()
-    this_winter = today.year + (today.month >= 7)
-    first_day = date(this_winter - 2, 7, 1)
-    days = [first_day + timedelta(n) for n in range((today - first_day).days + 1)]
-
-    zones = add_all("/zones", [
-        {"name": f"Zone {n}", "thaw_fraction": [0.3, 0.005][n // 2 % 2], "recovery_days": [365, 42][n % 2]}
-        for n in range(4 * SCALE)])
-    structures = add_all("/structures", [
-        {"zone_id": rng.choice(list(zones)), "name": f"Crossing {n}", "kind": "culvert",
-         "road": f"Road {n % 50}", "posted_limit_kg": rng.randrange(5000, 50000)}
-        for n in range(500 * SCALE)])
-    routes = add_all("/routes", [
-        {"name": f"Route {n}", "structure_ids": rng.sample(list(structures), n % 8 if n else 500)}
-        for n in range(50 * SCALE)])
-    haulers = add_all("/accounts", [
-        {"name": f"Hauler {n}", "role": "hauler", "email": f"h{n}@example.com"} for n in range(10 * SCALE)])
-
-    readings = [(zone, day, *weather(day)) for zone in zones for day in days]
+    agency = Agency()
+    zones = list(agency.zones)
+    coming_days = [TODAY + timedelta(n) for n in range(30)]
+    readings = [(zone, day, *weather(day)) for zone in agency.zones for day in agency.days]
     rng.shuffle(readings)
-    together("readings", lambda r: call(
-        "PUT", f"/zones/{r[0]}/readings/{r[1]}", {"high": r[2] / 10, "low": r[3] / 10}), readings)
+    agency.enter(readings)
+    agency.issue(700 * SCALE, agency.days)
+    at_once(agency.tally, lambda: agency.issue(300 * SCALE, agency.days))
+    to_be_withdrawn = agency.periods[zones[1]][winter_of(TODAY) - 1]
+    agency.issue(200, [day for day in agency.days if covers(to_be_withdrawn, day)])
+    first = agency.compare()
 
-    def new_permits(count):
-        return [{"hauler_id": rng.choice(list(haulers)), "route_id": rng.choice(list(routes)),
-                 "travel_on": str(rng.choice(days)), "weight_kg": rng.randrange(30000, 90000)}
-                for _ in range(count)]
+    # Of each four zones, one turns out never to have thawed last winter, and two get new rules.
+    last_spring = [day for day in agency.days if day.year == winter_of(day) == winter_of(TODAY) - 1]
+    agency.enter([(zone, day, -10, -50) for zone in zones[1::4] for day in last_spring])
+    agency.enter([(zone, day, *weather(day)) for zone in zones[2::4] + zones[3::4]
+                  for day in rng.sample(agency.days, 100)])
+    for zone in zones[0::4]:
+        agency.set_rule(zone, 0.2, 365)
+    for zone in zones[3::4]:
+        agency.set_rule(zone, 0.005, 150)
+    at_once(agency.tally, lambda: agency.issue(400 * SCALE, coming_days))
+    corrected = agency.compare()
+    assert not any(agency.periods[zone][winter_of(TODAY) - 1] for zone in zones[1::4])
+    expect_both_ways(first, corrected)
 
-    permits = add_all("/permits", new_permits(700 * SCALE))
-    with ThreadPoolExecutor(1) as pool:
-        later = pool.submit(add_all, "/permits", new_permits(300 * SCALE))
-        together("tallies", lambda zone: call("POST", f"/zones/{zone}/tally"), zones)
-        permits.update(later.result())
+    at_once(agency.change_structures, agency.change_routes, lambda: agency.issue(100 * SCALE, coming_days))
+    changed = agency.compare(lambda id, terms: terms == corrected[id])
+    expect_both_ways(corrected, changed)
 
-    periods = {zone: [] for zone in zones}
-    for zone in zones:
-        for year in (this_winter - 1, this_winter):
-            own = {r[1]: r[2:] for r in readings if r[0] == zone and r[1].year + (r[1].month >= 7) == year}
-            freezing, thawing, expected = model_winter(zones[zone], own)
-            periods[zone] += expected
-            report = call("GET", f"/zones/{zone}/winters/{year}")
-            assert report["restrictions"] == [{"starts_on": str(a), "lifts_on": str(b)} for a, b in expected]
-            assert (report["days"][-1]["freezing_index"], report["days"][-1]["thawing_index"]) == (freezing, thawing)
-
-    reissued = {}
-    for id, permit in permits.items():
-        on_route = [structures[each] for each in routes[permit["route_id"]]["structure_ids"]]
-        posted = [structure["posted_limit_kg"] for structure in on_route
-                  if covers(periods[structure["zone_id"]], date.fromisoformat(permit["travel_on"]))]
-        if posted:
-            reissued[id] = min(permit["weight_kg"], *posted)
-    assert 0 < len(reissued) < len(permits)
-
-    wait_until("reviews", lambda: not any("review_at" in permit for permit in all_permits()))
-    for permit in all_permits():
-        assert permit["is_restricted"] == (permit["id"] in reissued), permit
-        assert permit["limit_kg"] == reissued.get(permit["id"], permit["weight_kg"]), permit
-    wait_until(f"{len(reissued)} permits' emails", lambda: last_emailed_limits() == reissued)
-
-    [page] = together("public page", lambda _: call("GET", "/"), [0])
-    today = datetime.strptime(re.search(r"in force on (.*?)\.", page)[1], "%d %B %Y").date()
-    assert sorted(re.findall(r"Crossing \d+", page)) == sorted(
-        structure["name"] for structure in structures.values() if covers(periods[structure["zone_id"]], today))
+    # With tallies among the changes, a past trip's terms depend on which came first.
+    for zone in zones[0::2]:
+        agency.set_rule(zone, 0.1, 300)
+    at_once(agency.tally, agency.change_structures, agency.change_routes,
+            lambda: agency.issue(100 * SCALE, coming_days))
+    agency.compare(lambda id, terms: terms[0] <= agency.permits[id]["weight_kg"])
 
 
-settings = {"ADMIN_TOKEN": TOKEN, "SMTP": "log", "MAIL_FROM": "permits@roads.example", "TIME_ZONE": "UTC"}
+settings = {"ADMIN_TOKEN": TOKEN, "SMTP": "log", "MAIL_FROM": "permits@roads.example",
+            "TIME_ZONE": f"Etc/GMT{-HOURS_AHEAD:+}", "TALLY_HOUR": "0"}
 servers = [subprocess.Popen([os.environ["PROGRAM"]], env={**os.environ, **settings, "PORT": str(port)},
                             stdout=open(f"{port}.log", "w"), stderr=subprocess.STDOUT) for port in PORTS]
 try:
