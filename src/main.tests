@@ -6,6 +6,7 @@ import server/scenarios {
   start, wait,
 }
 import server/test_db
+import server/two_worlds
 import ./scenes {
   Thawing, about_to_thaw, add_hauler, add_route, add_structure, add_zone, admin, declared, enter,
   enter_thaw, hauler_json, is_emailed, issue, permit_json, public_page_has, put_reading,
@@ -570,4 +571,35 @@ test "each route keeps haulers apart, and lets them change nothing" {
     :shared_reply("GET /routes"),
     :untested("POST /accounts/:id/token"),  // It would sign the haulers out. It has a scene above.
   ])
+}
+
+test "nothing that Bo or the public can ask shows that Ann has a permit" {
+  set_time_limit(5m)
+  two_worlds.run(with_server, worlds => {
+    Thawing { ann, zone, route, .. } = about_to_thaw()
+    bo = add_hauler("bo")
+    _ = issue(bo, route, "2027-03-05")
+    tally_now(zone)
+    settle()
+    secret = worlds.secretly(
+      owner: ann.client,
+      outsiders: [bo.client, anonymous()],
+      () => admin().post("/permits", permit_json(ann.id, route, "2027-03-06")),
+    )
+    path = "/permits/{secret.int_at("id")}"
+    worlds.also_get([path, "{path}/reissues", "/permits?limit=1"])
+  })
+}
+
+test "a hauler's address only goes to the database and to their own mail" {
+  with_server(() => {
+    since = checkpoint()
+    Thawing { zone, permit, .. } = about_to_thaw()
+    set_peer("smtp", :status(451))
+    tally_now(zone)
+    wait(10s)
+    set_peer("smtp", :ok)
+    expect becomes_true(5m, () => is_emailed(permit))
+    expect since.places_reached("ann@example.com") == [:mail("ann@example.com"), :peer("sql")]
+  })
 }
