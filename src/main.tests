@@ -177,6 +177,20 @@ test "a new rule changes this winter's restriction, and not one that's over" {
   })
 }
 
+test "a new rule changes last winter's restriction on its last day, and not once it has lifted" {
+  (recovery_days, lifts_on) = each((245, "2027-04-26"), (244, "2027-03-01"))
+  with_server(() => {
+    zone = admin().post("/zones", zone_json("North", "0.3", recovery_days)).int_at("id")
+    enter(zone, "2026-01-15", "-10")
+    enter(zone, "2026-06-30", "3")
+    tally_now(zone)
+
+    expect admin().put("/zones/{zone}", zone_json("North", "0.3", 300)).status() == 204
+    tally_now(zone)
+    expect winter(zone, 2026).text_at("restrictions.0.lifts_on") == lifts_on
+  })
+}
+
 test "a reading that's entered during a tally isn't missed by the next" {
   set_time_limit(2m)
   with_server(() => {
