@@ -174,6 +174,7 @@ pub fn restrictions(readings: [Reading], rule: Rule) -> List<Restriction> {
 
     invariant if done > 0 and declared.size > 0 { declared[0].starts_on <= readings[done - 1].day }
 
+    // Each thaw so far either began a restriction, or came during the latest one.
     invariant every at in 0..done {
       if thaws_at(readings, at, rule) {
         any found in declared { found.covers(readings[at].day) }
