@@ -57,21 +57,65 @@ that repeats an `idempotency-key` header gets the first reply.
 | | `PUT /accounts/:id/email` | Takes `{"email": …}` |
 
 ## What's proved, and what's tested
-Proved, for any list of a winter's readings in date order (src/thaw.stet):
+No proof sees what a SQL statement does, so each stops at the values that go to or come from the
+database.
+
+### Proved
+For any list of a winter's readings in date order (src/thaw.stet):
 - Each day's freezing and thawing indexes are the exact sums up to that day.
 - The first restriction starts on the first day that the thawing index reaches the set fraction of
   a freezing index above zero. Any later one starts on a day when it reaches that again, and no
   such day is left unrestricted. Each lasts exactly the recovery period.
 
-Proved, for any list of a route's posted limits and their periods (src/limits.stet):
-- After its review, a permit is restricted exactly when its travel date is inside one of those periods.
+For any date (src/thaw.stet):
+- It's put in the winter that runs from the 1 July on or before it to the next 30 June.
+- A restriction of n days covers it exactly when it's one of the n days from the start.
+- The winters that the public page asks for include that of any restriction which covers it. Of the
+  restrictions that are loaded, a zone has a period in force exactly when one covers it, and that
+  period has just the days of those that do.
+
+For any list of a route's posted limits and their periods (src/limits.stet):
+- A review decides that a permit is restricted exactly when its travel date is inside one of those
+  periods.
 - Its limit is then the lowest of those that apply and its own weight, so it's never above any of
   them. It's never reissued on the terms that it already has.
+- The structure that a reissue names is restricted that day, and none that is has a lower limit.
 
-Checked at run time: that the readings being summed are in date order, and, by the database, that no
-permit allows more than its first weight.
+Of the calls that the server makes:
+- Every route that can change something is for staff only. Telling who is staff is only tested.
+- A winter is only listed for a tally after its zone's lock is asked for in the same transaction.
+- A winter's tally declares each restriction that's called for and missing, withdraws each that
+  isn't called for, and declares or withdraws no other.
+- A review queues one email for its permit if it decides on a reissue, and otherwise none. A try at
+  sending it only reports it sent if the relay took it.
 
-Only tested: sorting readings into winters, finding a route's structures and restrictions, getting
-each affected permit reviewed, saving the results, the daily schedule, email, the public page, and
-who may do what. The tests include races, crashes and outages. test/season.py compares two copies of
-the built server with a plain model, and has been run with 200 zones and 50,000 permits.
+### Checked at run time
+The database refuses any commit that breaks one of these, whichever route, job or person made it
+(src/database.stet). They aren't proved, so a faulty change would get a 500.
+- **A saved permit is restricted exactly when a restriction on its route covers its day, and its
+  limit is the lowest of its weight and those posted limits.** That checks the queries that mark
+  permits for review and load their postings. It lets off two kinds of permit:
+  - One that has a `review_at`. It has its old terms until the review runs.
+  - One whose trip was before the day on which its route, or a structure on it, was last saved. For
+    a route that's older than this check, that's any trip through the day that the check was added.
+- With no exception, a permit allows no more than its first weight, and has the terms of its latest
+  reissue, or its first terms if it has none.
+- A reading only changes if its winter is listed for a tally. A reading or a restriction is saved
+  under its day's winter, and no restriction lasts over 365 days.
+
+The server also checks that the readings which it sums are in date order.
+
+### Only tested
+- That a tally loads the right readings and rule, that the saved restrictions are those that it
+  worked out, and which winters a new rule reaches.
+- That the daily tally and the reviews run, and that each email arrives with the right words at the
+  right address, through crashes and outages. `SMTP_LOGIN` and a real relay haven't been tried.
+- What day it is for the agency, and so which trips have passed, and the public page's HTML.
+- That a hauler sees only their own permits, and that no reply gives another's away. Permits are
+  numbered in one series, though, so the gaps in a hauler's numbers count the others'.
+- That overlapping changes all succeed and miss nothing. src/races.tests forces the worst order for
+  each lock.
+
+src/model.tests compares the server with a plain model, under generated actions. test/season.py does
+so for two copies of the built server, through corrected readings, new rules, and changed structures
+and routes. It has been run with 200 zones and 80,000 permits.
