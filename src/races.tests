@@ -4,12 +4,12 @@ import keys
 import sql
 import tasks
 import server/db { Db }
-import server/scenarios { becomes_true, wait }
+import server/scenarios { Behavior, becomes_true, checkpoint, set_peer_behavior, wait }
 import server/test_db
 import ./scenes {
   add_hauler, add_route, add_structure, add_zone, admin, declared, enter, enter_thaw, issue,
-  reissued_limits, route_json, settle, structure_json, tally_now, usual_restriction, with_settings,
-  zone_json,
+  reissued_limits, route_json, settle, structure_json, subjects, tally_now, usual_restriction,
+  with_settings, zone_json,
 }
 
 with scenarios
@@ -176,4 +176,28 @@ fn reach_fraction(zone: Int, by_new_rule: Bool) {
   } else {
     enter(zone, "2027-02-25", "3")
   }
+}
+
+// ## Emails
+
+fn reject_anns_address() {
+  set_peer_behavior("smtp", Behavior { response: :status(550), path: "ann@example.com" })
+}
+
+fn Roads.correct_address(self) {
+  put("/accounts/{@ann.id}/email", `{"email":"ann@haul.example"}`)
+}
+
+test "an address that's corrected during a review isn't sent the old limit last" {
+  with_gate(() => {
+    reject_anns_address()
+    roads = lay_roads()
+    wait(5s)
+    since = checkpoint()
+    roads.make(:lower_bridge)
+    overlap(() => {}, () => roads.correct_address())  // The job's review is the first to commit.
+    wait(30s)
+    expect subjects(since, "ann@haul.example").last()
+      == "Permit 1 for 2027-03-05 is reissued at 7,000 kg"
+  })
 }
