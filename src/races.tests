@@ -4,7 +4,9 @@ import keys
 import sql
 import tasks
 import server/db { Db }
-import server/scenarios { Behavior, becomes_true, checkpoint, set_peer_behavior, wait }
+import server/scenarios {
+  Behavior, Checkpoint, becomes_true, checkpoint, last_as_reply, set_peer_behavior, wait,
+}
 import server/test_db
 import ./scenes {
   add_hauler, add_route, add_structure, add_zone, admin, declared, enter, enter_thaw, issue,
@@ -29,7 +31,9 @@ const gate: Sql = """
   do $$
     declare name text;
     begin
-      foreach name in array array['zone', 'reading', 'untallied_winter', 'structure', 'route', 'permit'] loop
+      foreach name in array array[
+        'account', 'zone', 'reading', 'untallied_winter', 'structure', 'route', 'permit'
+      ] loop
         execute format(
           'create constraint trigger gate after insert or update or delete on %I
            initially deferred for each row execute function gate()', name);
@@ -181,7 +185,11 @@ fn reach_fraction(zone: Int, by_new_rule: Bool) {
 // ## Emails
 
 fn reject_anns_address() {
-  set_peer_behavior("smtp", Behavior { response: :status(550), path: "ann@example.com" })
+  set_peer_behavior(
+    "smtp",
+    Behavior { response: :status(550), path: "ann@example.com" },
+    optional: true,
+  )
 }
 
 fn Roads.correct_address(self) {
@@ -199,5 +207,42 @@ test "an address that's corrected during a review isn't sent the old limit last"
     wait(30s)
     expect subjects(since, "ann@haul.example").last()
       == "Permit 1 for 2027-03-05 is reissued at 7,000 kg"
+  })
+}
+
+// Each permit that has been reissued was last emailed at the limit that it has now.
+fn expect_told_of_limits(since: Checkpoint) {
+  permits = admin().get("/permits")
+  for i in 0..permits.int_at("items.size") {
+    if permits.int_at("items.{i}.reissue_count") == 0 { continue }
+    (id, limit_kg) = (permits.int_at("items.{i}.id"), permits.int_at("items.{i}.limit_kg"))
+    told = since.outgoing_calls("MAIL")
+      .map(call => last_as_reply([call]).header("subject"))
+      .filter(subject => subject.starts_with("Permit {id} "))
+    expect told.last() == "Permit {id} for 2027-03-05 is reissued at {limit_kg.with_commas()} kg"
+  }
+}
+
+test "whatever overlaps a change of address, a permit's last email has its limit" {
+  set_time_limit(2m)
+  change = each(Change.issue_long, :tally_south, :lower_bridge, :add_culvert_to_short)
+  (is_address_first, was_always_wrong) = (each(false, true), each(false, true))
+  with_gate(() => {
+    since = checkpoint()
+    if was_always_wrong { reject_anns_address() }
+    roads = lay_roads()
+    wait(5s)
+    reject_anns_address()
+    if is_address_first {
+      overlap(() => roads.correct_address(), () => roads.make(change))
+    } else if change == :issue_long {
+      overlap(() => roads.make(change), () => roads.correct_address())
+    } else {
+      roads.make(change)
+      overlap(() => {}, () => roads.correct_address())  // The job's review is the first to commit.
+    }
+
+    wait(30s)
+    expect_told_of_limits(since)
   })
 }
