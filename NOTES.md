@@ -36,6 +36,7 @@
    route, or a structure on it, last changed may keep the terms that it had. Even in those cases a
    permit never allows more than it first did.
 5. I'm emailed each time that my permit is reissued, even if the server or the mail relay goes down.
+   A permit's emails are sent in order, so an old limit never follows a newer one.
 6. The public page lists the restrictions that are in force today, and no others.
 7. Only the agency changes anything, and no other hauler sees my permits.
 

@@ -23,20 +23,31 @@ Notices is jobs_sql.Queue<Text> {
 }
 
 // Each permit has a line of its own, so that the last email about it has its current limit.
+fn add_to_line(edit tx: Tx, hauler_id: Int, key: ReissueKey) {
+  Notices {}.add(edit tx, "{hauler_id}", key, line: "{key.permit_id}")
+}
+
+// A hauler's reissues share this lock, and a change of their address takes it alone. So either the
+// change finds a reissue, or that's queued after the change's resends and goes to the new address.
+fn lock_name(hauler_id: Int) -> Text { "notices for {hauler_id}" }
+
+// Call this once a reissue has been added.
 pub fn queue(edit tx: Tx, hauler_id: Int, permit_id: Int, number: Int) {
-  Notices {}.add(edit tx, "{hauler_id}", ReissueKey { permit_id, number }, line: "{permit_id}")
+  tx.execute("select 1 from pg_advisory_xact_lock_shared(hashtext({lock_name(hauler_id)}))")
+  add_to_line(edit tx, hauler_id, ReissueKey { permit_id, number })
 }
 
 // Queues the latest reissue of each of a hauler's permits, unless it has been emailed. If it's
 // still in the queue too, the second job finds that it has been sent.
 pub fn queue_unsent(edit tx: Tx, hauler_id: Int) {
+  tx.execute("select 1 from pg_advisory_xact_lock(hashtext({lock_name(hauler_id)}))")
   unsent = tx.all<ReissueKey>("""
     select permit_id, number
     from {access.permits_for_job()}
       join {access.reissues_for_job()} on permit_id = permit.id and number = reissue_count
     where hauler_id = {hauler_id} and emailed_at is null order by permit_id
     """)
-  for key in unsent { queue(edit tx, hauler_id, key.permit_id, key.number) }
+  for key in unsent { add_to_line(edit tx, hauler_id, key) }
 }
 
 pub fn sender_from_settings() -> smtp.Mailbox {
