@@ -2,8 +2,8 @@
 import tasks
 import server/access_test { Customer }
 import server/scenarios {
-  anonymous, becomes_true, checkpoint, consistently, day, kill, last_as_reply, move_clock, set_peer,
-  start, wait,
+  PeerResponse, anonymous, becomes_true, checkpoint, consistently, day, kill, last_as_reply,
+  move_clock, set_peer, start, wait,
 }
 import server/test_db
 import server/two_worlds
@@ -477,6 +477,47 @@ test "an email that the relay rejected is sent once the address is corrected" {
     expect admin().get("/accounts").text_at("items.1.email") == "ann@haul.example"
     expect becomes_true(1m, () => is_emailed(permit))
     expect consistently(30s, () => subjects(since, "ann@haul.example") == [lowered])
+  })
+}
+
+// An email that's only delayed still arrives. One that's refused mustn't keep the next waiting.
+test "whatever the relay answers, it's offered a permit's latest email" {
+  set_time_limit(2m)
+  (answer, is_refusal) = each<(PeerResponse, Bool)>(
+    (:down, false),
+    (:status(421), false),
+    (:status(451), false),
+    (:status(530), false),  // The server isn't signed in, which is no fault of this email's.
+    (:status(554), true),
+  )
+
+  limits = [9000, 20_000, 4000].first_items(each(1..=3))
+  with_server(() => {
+    Thawing { zone, bridge, .. } = about_to_thaw()
+    since = checkpoint()
+    set_peer("smtp", answer)
+    tally_now(zone)
+    for limit_kg in limits {
+      expect admin()
+          .put("/structures/{bridge}", structure_json(zone, "Mill Creek", limit_kg))
+          .status()
+        == 204
+      settle()
+    }
+
+    for answer_now in [answer, :ok] {
+      set_peer("smtp", answer_now, optional: true)
+      for _ in limits {
+        move_clock(15m)
+        wait(5s)
+      }
+    }
+
+    due = if is_refusal { limits.last_items(1) } else { limits }
+    expected =
+      due.map(limit_kg => "Permit 1 for 2027-03-05 is reissued at {limit_kg.with_commas()} kg")
+    expect becomes_true(15m, () => subjects(since).last() == expected.last())
+    expect subjects(since) == expected
   })
 }
 
