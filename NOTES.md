@@ -57,4 +57,6 @@
 - A change to a structure or a route only reissues permits for today or later.
 - Canceling a permit deletes it and its reissues, and sends no email.
 - An email is retried until the relay takes it or rejects it for good, and can arrive twice after a
-  crash. Setting a hauler's address again resends each permit's latest reissue, if that never went.
+  crash. A refusal that might pass, such as a 554, counts as for good once the permit has a later
+  reissue, so that the later email isn't held up.
+- Setting a hauler's address again resends each permit's latest reissue, if that never went.

@@ -1,4 +1,5 @@
 // Emails each reissue to its hauler.
+import error
 import json { Json }
 import settings
 import smtp
@@ -79,18 +80,19 @@ data Notice is Row {
   weight_kg: Kilograms,
   limit_kg: Kilograms,
   weakest_structure: Text?,
+  is_replaced: Bool,
 }
 
 // Returns false if there's nothing to send, as when the permit has been canceled.
 fn send(relay: mail.Relay, sender: smtp.Mailbox, job: jobs.Job<ReissueKey>) -> Bool {
   // It only says that an email was sent if the relay took it, and never hides one that failed.
-  claim if succeeds { result == (mail.try_send_smtp returned :done(_)) }
-  claim if succeeds and not result { mail.try_send_smtp never called }
+  claim if succeeds { result == (mail.send returned :accepted(_)) }
+  claim if succeeds and not result { mail.send never called }
 
   key = job.value
   notice = db.one<Notice>("""
     select account.name as hauler, account.email, route.name as route, travel_on, weight_kg,
-      reissue.limit_kg, weakest_structure
+      reissue.limit_kg, weakest_structure, number < reissue_count as is_replaced
     from {access.reissues_for_job()}
       join {access.permits_for_job()} on permit.id = reissue.permit_id
       join {access.accounts_for_job()} on account.id = permit.hauler_id
@@ -101,14 +103,30 @@ fn send(relay: mail.Relay, sender: smtp.Mailbox, job: jobs.Job<ReissueKey>) -> B
     else return false
 
   address = smtp.Address.parse(notice.email) else panic("an address is checked when it's entered")
-  jobs.require_sent(mail.try_send_smtp(relay, job.idempotency_key, smtp.Mail {
+  email = smtp.Mail {
     sender,
     to: [smtp.Mailbox { name: "", address }],
     subject: "Permit {key.permit_id} for {notice.travel_on} is reissued at {notice.limit_kg.with_commas()} kg",
     text: letter(key, notice),
-  }))
+    message_id: message_id(job, sender),
+  }
 
+  sent = mail.send(relay, email, mail.Options { command_timeout: 20s })
+
+  // A refusal may only mean a sending limit, so it's usually tried again. But the relay may never
+  // take this email, and a later one with the permit's present limit is waiting behind it.
+  if sent is :rejected(_) and notice.is_replaced {
+    fail jobs.give_up(error.other("the relay refused it, and a later reissue replaces it"))
+  }
+
+  jobs.require_sent(mail.verdict(sent))
   true
+}
+
+// It's the same at every try, so that a mailbox can hide a second copy.
+fn message_id(job: jobs.Job<ReissueKey>, sender: smtp.Mailbox) -> Text {
+  domain = sender.address.as_str().cut('@').1 else panic("an address has a domain")
+  "{job.idempotency_key}@{domain}"
 }
 
 fn letter(key: ReissueKey, notice: Notice) -> Text {

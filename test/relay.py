@@ -16,6 +16,7 @@ TOKEN = "a token for this test alone"
 RELAY_PORT = int(os.environ["PORT"]) + 1
 YEAR = datetime.now(timezone.utc).year - 1
 taken = []  # the limit in each email that the relay takes
+message_ids = set()
 is_open = threading.Event()  # It keeps its callers waiting until this is set.
 
 
@@ -48,6 +49,7 @@ class Relay(socketserver.BaseRequestHandler):
                 self.say(b"250 ok")
 
     def receive(self, mail):
+        message_ids.add(mail["Message-ID"])
         text = mail.get_payload(decode=True).decode()
         if "Casino" in text:
             return self.say(b"554 5.7.1 this looks like spam")
@@ -106,6 +108,7 @@ def run():
     is_open.set()
     wait_until(lambda: len(taken) == 2)
     assert taken == ["9,000", "4,000"], taken
+    assert len(message_ids) == 3, "a mailbox would hide an email whose id it has seen"
 
 
 subprocess.run(
