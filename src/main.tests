@@ -30,6 +30,13 @@ test "only staff hand out tokens, and a new token ends the last one" {
   })
 }
 
+test "the first account can't be given a token, since that wouldn't end ADMIN_TOKEN" {
+  with_server(() => {
+    expect admin().post("/accounts/1/token", "").status() == 409
+    expect admin().get("/zones").status() == 200
+  })
+}
+
 test "a hauler needs an email address" {
   with_server(() => {
     expect admin().post("/accounts", `{"name":"ann","role":"hauler"}`).status() == 400
