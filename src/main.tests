@@ -2,8 +2,8 @@
 import tasks
 import server/access_test { Customer }
 import server/scenarios {
-  PeerResponse, anonymous, becomes_true, checkpoint, consistently, day, kill, last_as_reply,
-  move_clock, set_peer, start, wait,
+  PeerResponse, TestClient, anonymous, becomes_true, checkpoint, consistently, day, kill,
+  last_as_reply, move_clock, set_peer, start, wait,
 }
 import server/test_db
 import server/two_worlds
@@ -11,7 +11,7 @@ import ./scenes {
   Thawing, about_to_thaw, add_hauler, add_route, add_structure, add_zone, admin, declared, enter,
   enter_thaw, hauler_json, is_emailed, issue, permit_json, public_page_has, put_reading,
   reissued_limits, route_json, settle, structure_json, subjects, tally_now, usual_restriction,
-  winter, with_server, with_settings, zone_json,
+  winter, with_server, with_settings, with_token, zone_json,
 }
 
 with scenarios
@@ -34,6 +34,26 @@ test "the first account can't be given a token, since that wouldn't end ADMIN_TO
   with_server(() => {
     expect admin().post("/accounts/1/token", "").status() == 409
     expect admin().get("/zones").status() == 200
+  })
+}
+
+test "whoever's token is replaced, they have just one that works" {
+  kind = each("admin", "staff", "hauler")
+  with_server(() => {
+    (id, first) = if kind == "admin" {
+      (1, admin())
+    } else {
+      added = admin()
+        .post("/accounts", "\{\"name\":\"Pat\",\"role\":\"{kind}\",\"email\":\"pat@example.com\"}")
+        .int_at("id")
+      (added, with_token("first", admin().post("/accounts/{added}/token", "").text_at("token")))
+    }
+
+    var clients: List<TestClient> = [first]
+    reply = admin().post("/accounts/{id}/token", "")
+    if reply.status() == 201 { clients.push(with_token("second", reply.text_at("token"))) }
+    expect clients.map(client => client.get("/routes").status())
+      == if kind == "admin" { [200] } else { [401, 200] }
   })
 }
 

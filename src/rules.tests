@@ -27,6 +27,23 @@ fn breaks(rule: Str, statement: sql.Statement) -> Bool {
   refusal(statement) is some(why) and why.contains(rule)
 }
 
+// What server/db says of any check constraint.
+const invalid: Str = "a value is invalid"
+
+// ## Accounts
+
+test "the first account has no token but ADMIN_TOKEN, even if an older build gave it one" {
+  with_settings(
+    [],
+    steps: database.Migrations.steps[..12],
+    inserts: ["update account set token_hash = 'old' where id = 1"],
+    () => {
+      expect test_db.rows("select id from account where token_hash is not null").is_empty()
+      expect refusal("update account set token_hash = 'new' where id = 1") == invalid
+    },
+  )
+}
+
 // ## Permits
 
 const follows: Str = "permit_follows_restrictions"
@@ -115,9 +132,6 @@ test "a permit's terms can't change without a reissue" {
     expect breaks(shows, "delete from reissue")
   })
 }
-
-// What server/db says of any check constraint.
-const invalid: Str = "a value is invalid"
 
 test "no permit allows more than its weight, even while it awaits its review" {
   with_server(() => {
