@@ -38,7 +38,8 @@
 5. I'm emailed each time that my permit is reissued, even if the server or the mail relay goes down.
    A permit's emails are sent in order, so an old limit never follows a newer one.
 6. The public page lists the restrictions that are in force today, and no others.
-7. Only the agency changes anything, and no other hauler sees my permits.
+7. Only the agency changes anything, and no other hauler sees my permits. An account has at most
+   one token that works.
 
 ## Other rules
 - A day's degree-days are how far the mean of its high and low is below or above 0 °C. Neither

@@ -53,7 +53,7 @@ that repeats an `idempotency-key` header gets the first reply.
 | | `GET /zones/:id/winters/:year` | The running sums, missing days and restrictions of the winter that ends in that year |
 | | `POST /zones/:id/tally` | Tallies now, without waiting for the daily run |
 | | `POST /permits`, `DELETE /permits/:id` | Issues or cancels a permit |
-| | `POST /accounts/:id/token` | Returns a new token, which ends the last |
+| | `POST /accounts/:id/token` | Returns a new token, which ends the last. The first account gets 409, so change `ADMIN_TOKEN` instead |
 | | `PUT /accounts/:id/email` | Takes `{"email": …}` |
 
 ## What's proved, and what's tested

@@ -217,6 +217,15 @@ pub Migrations is db.Schema {
         exists (select 1 from untallied_winter due where due.zone_id = old.zone_id and due.year = old.winter)
         """,
     ),
+
+    // The first account's token is ADMIN_TOKEN. A stored one would outlive a change of that.
+    db.step(
+      "admin_has_no_stored_token",
+      """
+        update account set token_hash = null where id = 1;
+        alter table account add constraint admin_has_no_stored_token check (id <> 1 or token_hash is null)
+        """,
+    ),
   ]
 
   plain = access.agency_tables
