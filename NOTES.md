@@ -11,7 +11,8 @@
    real spring thaw unposted. So if more freezing takes the thawing index back under the fraction,
    and it reaches it again when no restriction is in force, another starts. If it does so *during*
    a restriction, that one still lifts on time, and the agency would have to lengthen the recovery
-   period. Should it be extended instead?
+   period. So a 56-day restriction from a thaw on 5 January lifts on 2 March, even if the real thaw
+   reached the fraction on 28 February. Should it be extended instead?
 4. **Should a permit be reissued for a trip that has passed?** A restriction can start before the
    tally that finds it. The spec says "exactly when", so such a permit is reissued and its hauler
    emailed. The permit shows when that happened.
@@ -20,6 +21,15 @@
 6. **Should a trip that has passed keep its limit when a structure or a route changes?** It does,
    since it was made under the old ones, though the spec has no such exception. But the old ones
    aren't kept, so if a later tally reviews that permit, it's reissued by the present ones.
+   Lengthening the recovery period is enough to do that.
+7. **Should a new rule bring back last winter's restriction once it has lifted?** It doesn't. So if
+   one runs past 1 July, and a mistyped recovery period lifts it, correcting that leaves it lifted
+   and its permits at full weight. Entering any of that winter's readings again brings it back at
+   the next tally.
+8. **How should staff learn that a hauler wasn't told?** A rejected email only shows in the log, and
+   as a reissue with no `emailed_at`. No route lists those.
+9. **May a hauler know how many permits the others have?** Permits are numbered in one series, so
+   the gaps in their own numbers tell them.
 
 ## Rules that must always hold
 1. A zone's freezing and thawing indexes are the exact sums of its days, in date order, whatever
@@ -59,5 +69,5 @@
 - Canceling a permit deletes it and its reissues, and sends no email.
 - An email is retried until the relay takes it or rejects it for good, and can arrive twice after a
   crash. A refusal that might pass, such as a 554, counts as for good once the permit has a later
-  reissue, so that the later email isn't held up.
+  reissue, so that the later email isn't held up. One that the relay only defers does hold it up.
 - Setting a hauler's address again resends each permit's latest reissue, if that never went.

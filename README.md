@@ -62,10 +62,12 @@ database.
 
 ### Proved
 For any list of a winter's readings in date order (src/thaw.stet):
-- Each day's freezing and thawing indexes are the exact sums up to that day.
+- Each day's freezing and thawing indexes are the exact sums up to that day. Thawing only counts
+  from 1 January, once something has frozen.
 - The first restriction starts on the first day that the thawing index reaches the set fraction of
   a freezing index above zero. Any later one starts on a day when it reaches that again, and no
-  such day is left unrestricted. Each lasts exactly the recovery period.
+  such day is left unrestricted. Each lasts exactly the recovery period. So a second thaw that
+  begins during a restriction only gets the days that are left of it (NOTES.md, question 3).
 
 For any date (src/thaw.stet):
 - It's put in the winter that runs from the 1 July on or before it to the next 30 June.
@@ -102,6 +104,7 @@ The database refuses any commit that breaks one of these, whichever route, job o
   reissue, or its first terms if it has none.
 - A reading only changes if its winter is listed for a tally. A reading or a restriction is saved
   under its day's winter, and no restriction lasts over 365 days.
+- The first account has no token but `ADMIN_TOKEN`.
 
 The server also checks that the readings which it sums are in date order.
 
@@ -109,7 +112,10 @@ The server also checks that the readings which it sums are in date order.
 - That a tally loads the right readings and rule, that the saved restrictions are those that it
   worked out, and which winters a new rule reaches.
 - That the daily tally and the reviews run, and that each email arrives with the right words at the
-  right address, through crashes and outages. `SMTP_LOGIN` and a real relay haven't been tried.
+  right address, through crashes and outages. test/relay.py tries TLS and `SMTP_LOGIN` on a local
+  relay, but a hosted one hasn't been tried.
+- That a permit's last email has its present limit, even if the address changes meanwhile or the
+  relay refuses an earlier email.
 - What day it is for the agency, and so which trips have passed, and the public page's HTML.
 - That a hauler sees only their own permits, and that no reply gives another's away. Permits are
   numbered in one series, though, so the gaps in a hauler's numbers count the others'.
