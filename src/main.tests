@@ -186,6 +186,21 @@ test "a late or corrected reading moves or withdraws a restriction" {
   })
 }
 
+test "the real thaw gets its full period, though an early one has restricted the zone" {
+  with_server(() => {
+    zone = admin().post("/zones", zone_json("North", "0.3", 56)).int_at("id")
+    enter(zone, "2026-12-20", "-10")
+    enter(zone, "2027-01-05", "3")
+    tally_now(zone)
+
+    enter(zone, "2027-01-20", "-20")
+    enter(zone, "2027-02-28", "6")
+    tally_now(zone)
+    expect declared(zone) == `[{"starts_on":"2027-01-05","lifts_on":"2027-04-25"}]`
+    expect public_page_has("From 5 January 2027 through 24 April 2027")
+  })
+}
+
 test "a new rule changes this winter's restriction, and not one that's over" {
   with_server(() => {
     zone = add_zone("North")
