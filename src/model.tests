@@ -40,8 +40,10 @@ fn Zone.called_for(self) -> List<Period> {
     mean = @means[number]
     if mean < 0 { freezing -= mean } else if freezing > 0 { thawing += mean }
     is_reached = freezing > 0 and thawing * 100 >= freezing * @percent
-    if is_reached and not was_reached and not periods.any(period => period.has(number)) {
-      periods.push(Period { first: number, last: number + @recovery_days - 1 })
+    if is_reached and not was_reached {
+      first = periods.first_where(period => period.has(number))?.first else number
+      periods.retain(period => not period.has(number))
+      periods.push(Period { first, last: number + @recovery_days - 1 })
     }
 
     was_reached = is_reached
@@ -302,6 +304,18 @@ fn play(actions: [Action]) {
 test "restrictions, permits, emails and the page agree with a plain model" (actions: Actions) {
   set_time_limit(5m)
   play(actions)
+}
+
+test "a second thaw agrees with the model, before, on and after the day that the first lifts" {
+  set_time_limit(2m)
+  play([
+    :next_day,
+    :next_day,
+    :set_rule_and_tally(zone: 0, percent: 1, recovery_days: each(1..=3)),
+    :enter_only(zone: 0, days_ago: 1, mean: 0),
+    :enter_and_tally(zone: 0, days_ago: 0, mean: 2),
+    :enter_and_tally(zone: 0, days_ago: 0, mean: 1),
+  ])
 }
 
 test "a past trip keeps its limit through a change, until a tally reviews it" {

@@ -135,32 +135,51 @@ spec fn thaws_at(readings: [Reading], at: Int, rule: Rule) -> Bool {
   is_thawed(readings, at + 1, rule) and not is_thawed(readings, at, rule)
 }
 
+// Says whether the day is in the recovery period of a thaw among the first `count` readings.
+spec fn is_recovering(readings: [Reading], count: Int, rule: Rule, day: Date) -> Bool {
+  any at in 0..min(count, readings.size) {
+    thaws_at(readings, at, rule)
+      and 0 <= time.days_between(readings[at].day, day) < rule.recovery_days
+  }
+}
+
 // Returns the restrictions that one winter's readings call for, in order. There's only more than
 // one if the ground freezes again, so that an early thaw doesn't leave the real one unposted.
 pub fn restrictions(readings: [Reading], rule: Rule) -> List<Restriction> {
   require every i in 1..readings.size { readings[i - 1].day < readings[i].day }
 
-  // Each starts on a day when the thawing index reaches the fraction, and lasts for the set period.
+  // Every thaw gets a full recovery period of restricted days, and no other day is restricted.
+  claim every day: Date {
+    (any found in result { found.covers(day) }) == is_recovering(readings, readings.size, rule, day)
+  }
+
+  // Each starts on the day of a thaw, and lifts the recovery period after one.
   claim every found in result {
     any at in 0..readings.size {
       readings[at].day == found.starts_on and thaws_at(readings, at, rule)
     }
   }
 
-  claim every found in result { found.length() == rule.recovery_days }
+  claim every found in result {
+    any at in 0..readings.size {
+      thaws_at(readings, at, rule)
+        and time.days_between(readings[at].day, found.lifts_on) == rule.recovery_days
+    }
+  }
+
+  // A thaw starts a restriction of its own exactly when no earlier thaw's period covers its day.
+  claim every at in 0..readings.size {
+    if thaws_at(readings, at, rule) {
+      (any found in result { found.starts_on == readings[at].day })
+        == not is_recovering(readings, at, rule, readings[at].day)
+    }
+  }
 
   // None starts while another is in force, and the first starts on the first day that it can.
   claim every i in 1..result.size { result[i - 1].lifts_on <= result[i].starts_on }
   claim every at in 0..readings.size {
     if is_thawed(readings, at + 1, rule) {
       result.size > 0 and result[0].starts_on <= readings[at].day
-    }
-  }
-
-  // No thaw begins with the zone unrestricted, even if it's the winter's second.
-  claim every at in 0..readings.size {
-    if thaws_at(readings, at, rule) {
-      any found in result { found.covers(readings[at].day) }
     }
   }
 

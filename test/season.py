@@ -80,8 +80,9 @@ def model_winter(zone, readings):
         if freezing and day.month < 7:
             thawing += max(mean, 0)
         is_reached = freezing and thawing / freezing >= Fraction(str(zone["thaw_fraction"]))
-        if is_reached and not was_reached and not covers(periods, day):
-            periods.append((day, day + timedelta(zone["recovery_days"])))
+        if is_reached and not was_reached:
+            starts = periods.pop()[0] if covers(periods, day) else day
+            periods.append((starts, day + timedelta(zone["recovery_days"])))
         was_reached = is_reached
     return freezing, thawing, periods
 
