@@ -7,12 +7,6 @@
    freezing. This suits the northern hemisphere only.
 2. **What if the mean of two temperatures in tenths isn't a whole tenth?** Sums can't then be both
    exact and in whole tenths. They stay exact: 0.1 and 0.2 give 0.15 degree-days.
-3. **Can a winter have two restrictions?** A January thaw could use up the only one, and leave the
-   real spring thaw unposted. So if more freezing takes the thawing index back under the fraction,
-   and it reaches it again when no restriction is in force, another starts. If it does so *during*
-   a restriction, that one still lifts on time, and the agency would have to lengthen the recovery
-   period. So a 56-day restriction from a thaw on 5 January lifts on 2 March, even if the real thaw
-   reached the fraction on 28 February. Should it be extended instead?
 4. **Should a permit be reissued for a trip that has passed?** A restriction can start before the
    tally that finds it. The spec says "exactly when", so such a permit is reissued and its hauler
    emailed. The permit shows when that happened.
@@ -35,7 +29,8 @@
 1. A zone's freezing and thawing indexes are the exact sums of its days, in date order, whatever
    order they were entered in.
 2. A zone's restriction starts on the first day that its thawing index reaches the set fraction of
-   its freezing index, and lifts after the set recovery period.
+   its freezing index. Every day on which it reaches the fraction from under it begins a full
+   recovery period of restricted days. No day outside those periods is restricted.
 3. My permit is reissued exactly when my travel date falls inside a restriction on a structure
    along my route.
 4. A reissued permit never allows more than the posted limit of any restricted structure on its
@@ -58,8 +53,12 @@
 - A reading is refused if its day hasn't come, its low is above its high, or it's outside -95 to 65 °C.
 - A fraction is from 0.001 to 1, and a recovery period is from 1 to 365 days, counting the
   restriction's first day. It lifts at midnight in the agency's time zone.
-- A late or corrected reading can move or withdraw a restriction at the next tally. That goes by the
-  zone's present rule, even for an earlier winter.
+- If the thawing index has been under the fraction, and reaches it again on a day that the winter's
+  restriction covers, that restriction is extended. It keeps its first day, and lifts the recovery
+  period after the latest such day, so it can last over 365 days. Staying at or over the fraction
+  extends nothing. A thaw on the lifting day or later starts another restriction.
+- A late or corrected reading can move or withdraw a restriction, or undo an extension, at the next
+  tally. That goes by the zone's present rule, even for an earlier winter.
 - A zone's new rule applies at the next tally, to this winter and to a restriction still in force.
 - A permit is for one day. If that day is restricted already, it's reissued as it's issued.
   Otherwise its reissue follows the tally or the change, usually within seconds.

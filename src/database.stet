@@ -135,7 +135,8 @@ pub Migrations is db.Schema {
         """,
     ),
 
-    // The proof of `thaw.winters_reaching` takes these for granted.
+    // The proof of `thaw.winters_reaching` takes these for granted. A later step replaces the
+    // second.
     db.step(
       "check_restriction_dates",
       """
@@ -224,6 +225,18 @@ pub Migrations is db.Schema {
       """
         update account set token_hash = null where id = 1;
         alter table account add constraint admin_has_no_stored_token check (id <> 1 or token_hash is null)
+        """,
+    ),
+
+    // An extended restriction can last over a year, but its latest thaw is still in its own winter.
+    // The proof of `thaw.winters_reaching` takes this for granted.
+    db.step(
+      "allow_extended_restrictions",
+      """
+        alter table restriction
+          drop constraint lasts_a_year_at_most,
+          add constraint lifts_within_a_year_of_its_winter
+            check (lifts_on - make_date(winter, 6, 30) <= 365)
         """,
     ),
   ]

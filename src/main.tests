@@ -302,6 +302,25 @@ test "a restriction is listed into the next winter, and once if that has its own
   })
 }
 
+test "an extended restriction can last over a year, and is listed through its last day" {
+  with_server(() => {
+    zone = admin().post("/zones", zone_json("Long", "0.3", 365)).int_at("id")
+    _ = add_structure(zone, "Mill Creek", 9000)
+    move_clock(day * 184)
+    enter(zone, "2026-12-20", "-10")
+    enter(zone, "2027-01-05", "3")
+    enter(zone, "2027-01-20", "-20")
+    enter(zone, "2027-06-30", "6")
+    tally_now(zone)
+    expect declared(zone) == `[{"starts_on":"2027-01-05","lifts_on":"2028-06-29"}]`
+
+    move_clock(day * 301)
+    expect public_page_has("in force on 28 June 2028") and public_page_has("Mill Creek")
+    move_clock(day)
+    expect not public_page_has("Mill Creek")
+  })
+}
+
 test "the public page goes by the agency's day, and not by a restriction that's still to come" {
   with_server(() => {
     zone = add_zone("Aleutians")

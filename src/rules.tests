@@ -181,7 +181,7 @@ test "a reading can't change unless its winter awaits a tally" {
   })
 }
 
-test "a reading and a restriction are in the winter of their day, and none lasts over a year" {
+test "a reading and a restriction are in the winter of their day, and none outlasts it by a year" {
   with_server(() => {
     _ = about_to_thaw()
     expect refusal("insert into reading values (1, 2027, '2026-06-30', 0, 0)") == invalid
@@ -190,5 +190,6 @@ test "a reading and a restriction are in the winter of their day, and none lasts
     expect refusal("insert into restriction values (1, 2025, '2025-06-30', '2026-07-01')")
       == invalid
     expect refusal("insert into restriction values (1, 2025, '2025-06-30', '2026-06-30')") is none
+    expect refusal("insert into restriction values (1, 2025, '2025-01-01', '2026-06-30')") is none
   })
 }

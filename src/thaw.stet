@@ -96,9 +96,14 @@ pub fn Restriction.covers(self, day: Date) -> Bool {
 
 // Returns the winters whose restrictions a query has to load, to find all that cover this day.
 pub fn winters_reaching(day: Date) -> List<Int> {
+  // However often it's extended, a restriction lifts within 365 days of some day of its winter.
   claim every restriction: Restriction {
-    if restriction.length() <= 365 and restriction.covers(day) {
-      result.has(winter_of(restriction.starts_on))
+    every thawed_on: Date {
+      if winter_of(thawed_on) == winter_of(restriction.starts_on)
+          and time.days_between(thawed_on, restriction.lifts_on) <= 365
+          and restriction.covers(day) {
+        result.has(winter_of(restriction.starts_on))
+      }
     }
   }
 
@@ -143,8 +148,8 @@ spec fn is_recovering(readings: [Reading], count: Int, rule: Rule, day: Date) ->
   }
 }
 
-// Returns the restrictions that one winter's readings call for, in order. There's only more than
-// one if the ground freezes again, so that an early thaw doesn't leave the real one unposted.
+// Returns the restrictions that one winter's readings call for, in order. If the ground freezes
+// again, the next thaw extends the restriction that covers its day, or else starts another.
 pub fn restrictions(readings: [Reading], rule: Rule) -> List<Restriction> {
   require every i in 1..readings.size { readings[i - 1].day < readings[i].day }
 
@@ -193,19 +198,19 @@ pub fn restrictions(readings: [Reading], rule: Rule) -> List<Restriction> {
 
     invariant if done > 0 and declared.size > 0 { declared[0].starts_on <= readings[done - 1].day }
 
-    // Each thaw so far either began a restriction, or came during the latest one.
-    invariant every at in 0..done {
-      if thaws_at(readings, at, rule) {
-        any found in declared { found.covers(readings[at].day) }
-      }
+    invariant every day: Date {
+      (any found in declared { found.covers(day) }) == is_recovering(readings, done, rule, day)
     }
 
     has_thawed = sums.freezing_index > 0
       and sums.thawing_index.units * 1000 >= rule.thaw_fraction.units * sums.freezing_index.units
-    is_restricted = declared.last() is some(latest) and latest.covers(sums.day)
-    if has_thawed and not was_thawed and not is_restricted {
+    if has_thawed and not was_thawed {
       lifts_on = sums.day.plus_days(rule.recovery_days) else panic("no reading is in the future")
-      declared.push(Restriction { starts_on: sums.day, lifts_on })
+      if edit declared.last() is some(latest) and latest.covers(sums.day) {
+        latest.lifts_on = lifts_on
+      } else {
+        declared.push(Restriction { starts_on: sums.day, lifts_on })
+      }
     }
 
     was_thawed = has_thawed

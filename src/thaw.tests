@@ -58,8 +58,17 @@ test "a restriction's days count 29 February" {
   expect periods("2028-02-27", [-10, 3]) == "2028-02-28..2028-03-02"
 }
 
-test "a cold snap during a restriction doesn't move it" {
-  expect periods("2027-03-01", [-10, 3, -10, 3, 5, 5]) == "2027-03-02..2027-03-05"
+test "a cold snap during a restriction doesn't move it, unless the fraction is reached again" {
+  expect periods("2027-03-01", [-10, 3, -10, 2.9]) == "2027-03-02..2027-03-05"
+  expect periods("2027-03-01", [-10, 3, -10, 3, 5, 5]) == "2027-03-02..2027-03-07"
+}
+
+test "a restriction can be extended again and again" {
+  expect periods("2027-03-01", [-10, 3, -10, 3, -10, 3, -10, 3]) == "2027-03-02..2027-03-11"
+}
+
+test "a frost that leaves the thawing index at the fraction extends nothing" {
+  expect periods("2027-03-01", [-10, 6, -10, 1]) == "2027-03-02..2027-03-05"
 }
 
 test "an early thaw doesn't leave the real one unrestricted" {
