@@ -233,6 +233,29 @@ test "a new rule changes last winter's restriction on its last day, and not once
   })
 }
 
+test "correcting a mistyped rule brings last winter's restriction back" {
+  with_server(() => {
+    move_clock(day * 131)  // 10 July
+    zone = admin().post("/zones", zone_json("Far North", "0.3", 56)).int_at("id")
+    route = add_route([add_structure(zone, "Mill Creek", 18_000)])
+    permit = issue(add_hauler("ann"), route, "2027-07-20")
+    enter(zone, "2027-01-10", "-10")
+    enter(zone, "2027-06-01", "3")
+    tally_now(zone)
+    settle()
+
+    for (recovery_days, lifts_on) in [(5, "2027-06-06"), (56, "2027-07-27")] {
+      expect admin().put("/zones/{zone}", zone_json("Far North", "0.3", recovery_days)).status()
+        == 204
+      tally_now(zone)
+      settle()
+      expect winter(zone).text_at("restrictions.0.lifts_on") == lifts_on
+    }
+
+    expect reissued_limits(permit) == [18_000, 60_000, 18_000] and public_page_has("Mill Creek")
+  })
+}
+
 test "a reading that's entered during a tally isn't missed by the next" {
   set_time_limit(2m)
   with_server(() => {
