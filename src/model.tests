@@ -10,7 +10,7 @@ import server/scenarios {
 import server/test_db
 import ./scenes {
   Hauler, add_hauler, add_route, add_structure, admin, enter, issue, route_json, settle,
-  structure_json, tally_now, with_server, zone_json, declared,
+  structure_json, tally_now, with_server, zone_json, winter,
 }
 
 with scenarios
@@ -27,17 +27,30 @@ data Period { first: Int, last: Int }
 
 fn Period.has(self, number: Int) -> Bool { @first <= number <= @last }
 
+// `is_due` says that a reading awaits the tally, and `is_reached` that a saved rule does.
+data Winter {
+  means: Map<Int, Int> = Map(),
+  periods: List<Period> = [],
+  is_due: Bool = false,
+  is_reached: Bool = false,
+}
+
+// `winters` has last winter, and then this one.
 data Zone {
   percent: Int = 30,
   recovery_days: Int = 3,
-  means: Map<Int, Int> = Map(),
-  periods: List<Period> = [],
+  winters: List<Winter> = [Winter {}, Winter {}],
 }
 
-fn Zone.called_for(self) -> List<Period> {
+const end_of_last_winter = -244  // 30 June 2026
+
+fn Zone.periods(self) -> List<Period> { @winters[0].periods + @winters[1].periods }
+
+fn Zone.called_for(self, at: Int) -> List<Period> {
+  means = @winters[at].means
   var periods = List<Period>(), freezing = 0, thawing = 0, was_reached = false
-  for number in @means.keys().sorted() {
-    mean = @means[number]
+  for number in means.keys().sorted() {
+    mean = means[number]
     if mean < 0 { freezing -= mean } else if freezing > 0 { thawing += mean }
     is_reached = freezing > 0 and thawing * 100 >= freezing * @percent
     if is_reached and not was_reached {
@@ -78,7 +91,7 @@ data Model {
 }
 
 fn Model.is_restricted(self, structure: Int, number: Int) -> Bool {
-  @zones[@structures[structure].zone].periods.any(period => period.has(number))
+  @zones[@structures[structure].zone].periods().any(period => period.has(number))
 }
 
 fn Model.review(edit self, at: Int) {
@@ -103,12 +116,15 @@ fn Model.review_coming_trips(edit self, route: Int) {
 type Two = Int where 0 <= it < 2
 type Three = Int where 0 <= it < 3
 type Four = Int where 0 <= it < 4
+type Eight = Int where 0 <= it < 8
 type TravelDay = Int where -3 <= it <= 3
 
 type Action =
   | enter_and_tally(zone: Two, days_ago: Four, mean: Four)
   | enter_only(zone: Two, days_ago: Four, mean: Four)
-  | set_rule_and_tally(zone: Two, percent: Three, recovery_days: Four)
+  | correct_last_winter(zone: Two, mean: Four)
+  | set_rule_and_tally(zone: Two, percent: Three, recovery_days: Eight)
+  | set_rule_only(zone: Two, percent: Three, recovery_days: Eight)
   | change_structure(structure: Three, zone: Two, limit: Four)
   | change_route(route: Two, crosses: (Bool, Bool, Bool))
   | issue_permit(hauler: Two, route: Two, travel_day: TravelDay, is_light: Bool)
@@ -123,14 +139,32 @@ fn put(path: Str, body: Str) { expect admin().put(path, body).status() == 204 }
 
 fn Model.enter(edit self, zone: Int, number: Int, mean: Int) {
   enter(zone + 1, "{date_of(number)}", "{mean}")
-  @zones[zone].means[number] = mean
+  edit own = @zones[zone].winters[Int(number > end_of_last_winter)]
+  own.means[number] = mean
+  own.is_due = true
+}
+
+fn Model.set_rule(edit self, zone: Int, percent: Int, recovery_days: Int) {
+  put("/zones/{zone + 1}", zone_json("Zone {zone}", "0.{percent}", recovery_days))
+  @zones[zone].percent = percent
+  @zones[zone].recovery_days = recovery_days
+  either = @zones[zone].winters[0].periods + @zones[zone].called_for(0)
+  @zones[zone].winters[0].is_reached = either.any(period => period.has(@today))
+  @zones[zone].winters[1].is_reached = true
 }
 
 fn Model.tally(edit self, zone: Int) {
   tally_now(zone + 1)
   settle()
-  (before, after) = (copy @zones[zone].periods, @zones[zone].called_for())
-  @zones[zone].periods = after
+  before = @zones[zone].periods()
+  for at in 0..2 {
+    Winter { means, is_due, is_reached, .. } = copy @zones[zone].winters[at]
+    if is_due or is_reached {
+      @zones[zone].winters[at] = Winter { means, periods: @zones[zone].called_for(at) }
+    }
+  }
+
+  after = @zones[zone].periods()
   changed = (before + after).filter(period => before.has(period) != after.has(period))
   crosses_zone = @routes.map(route => route.any(each => @structures[each].zone == zone))
   for at in 0..@permits.size {
@@ -157,11 +191,13 @@ fn Model.act(edit self, haulers: [Hauler], action: Action) {
       @act(haulers, :enter_only(zone, days_ago, mean))
       @tally(zone)
     }
-    :set_rule_and_tally(zone, choice, extra_days) => {
-      (percent, recovery_days) = ([15, 30, 60][choice], 1 + extra_days)
-      put("/zones/{zone + 1}", zone_json("Zone {zone}", "0.{percent}", recovery_days))
-      @zones[zone].percent = percent
-      @zones[zone].recovery_days = recovery_days
+    :correct_last_winter(zone, mean) => @enter(zone, end_of_last_winter, [-10, 0, 3, 9][mean])
+
+    // The long periods make last winter's restriction lift on day -1, 0, 1 or 2.
+    :set_rule_only(zone, percent, recovery_days) =>
+      @set_rule(zone, [15, 30, 60][percent], [1, 2, 3, 4, 243, 244, 245, 246][recovery_days])
+    :set_rule_and_tally(zone, percent, recovery_days) => {
+      @act(haulers, :set_rule_only(zone, percent, recovery_days))
       @tally(zone)
     }
     :change_structure(structure, zone, limit) => {
@@ -200,7 +236,7 @@ fn Model.act(edit self, haulers: [Hauler], action: Action) {
 }
 
 // The first zone is restricted from day -1 through day 1, and the second is close to thawing. Each
-// route has a permit for every day around that.
+// route has a permit for every day around that. Both zones thawed on last winter's last day.
 fn begin(haulers: [Hauler]) -> Model {
   var model = Model {
     zones: [Zone {}, Zone {}],
@@ -214,6 +250,8 @@ fn begin(haulers: [Hauler]) -> Model {
 
   for zone in 0..2 {
     expect admin().post("/zones", zone_json("Zone {zone}", "0.3", 3)).status() == 201
+    model.enter(zone, -400, -10)
+    model.enter(zone, end_of_last_winter, 3)
     model.enter(zone, -40, -10)
     model.enter(zone, -1, 3 - zone)
   }
@@ -229,7 +267,7 @@ fn begin(haulers: [Hauler]) -> Model {
     }
   }
 
-  model.tally(0)
+  for zone in 0..2 { model.tally(zone) }
   model
 }
 
@@ -237,10 +275,14 @@ fn begin(haulers: [Hauler]) -> Model {
 
 fn Model.compare(self, haulers: [Hauler]) {
   for at, zone in @zones {
-    expect declared(at + 1) == json.encode(zone.periods.map(period => Map.of_pairs([
-      ("starts_on", "{date_of(period.first)}"),
-      ("lifts_on", "{date_of(period.last + 1)}"),
-    ])))
+    for i, own in zone.winters {
+      report = winter(at + 1, 2026 + i)
+      expect report.json_at("restrictions") == json.encode(own.periods.map(period => Map.of_pairs([
+        ("starts_on", "{date_of(period.first)}"),
+        ("lifts_on", "{date_of(period.last + 1)}"),
+      ])))
+      expect report.json_at("awaits_tally") == "{own.is_due or own.is_reached}"
+    }
   }
 
   page = anonymous().get("/").body
@@ -315,6 +357,16 @@ test "a second thaw agrees with the model, before, on and after the day that the
     :enter_only(zone: 0, days_ago: 1, mean: 0),
     :enter_and_tally(zone: 0, days_ago: 0, mean: 2),
     :enter_and_tally(zone: 0, days_ago: 0, mean: 1),
+  ])
+}
+
+// The periods lift last winter's restriction long ago, today or tomorrow.
+test "each pair of rules reaches the winters that the model says, with or without a tally between" {
+  set_time_limit(5m)
+  (first, second) = (each<Eight>(0, 5, 6), each<Eight>(0, 5, 6))
+  play([
+    each<Action>(:set_rule_and_tally(1, 1, first), :set_rule_only(1, 1, first)),
+    :set_rule_and_tally(zone: 1, percent: each(1, 2), recovery_days: second),
   ])
 }
 

@@ -152,7 +152,8 @@ class Agency:
     def set_rule(self, zone, thaw_fraction, recovery_days):
         self.zones[zone].update(thaw_fraction=thaw_fraction, recovery_days=recovery_days)
         call("PUT", f"/zones/{zone}", self.zones[zone])
-        in_force = [year for year, periods in self.periods[zone].items() if covers(periods, TODAY)]
+        in_force = [year for year, periods in self.periods[zone].items()
+                    if covers(periods + model_winter(self.zones[zone], self.readings[zone, year])[2], TODAY)]
         self.untallied.update((zone, year) for year in [winter_of(TODAY), *in_force])
 
     def tally(self):
