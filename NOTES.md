@@ -16,10 +16,6 @@
    since it was made under the old ones, though the spec has no such exception. But the old ones
    aren't kept, so if a later tally reviews that permit, it's reissued by the present ones.
    Lengthening the recovery period is enough to do that.
-7. **Should a new rule bring back last winter's restriction once it has lifted?** It doesn't. So if
-   one runs past 1 July, and a mistyped recovery period lifts it, correcting that leaves it lifted
-   and its permits at full weight. Entering any of that winter's readings again brings it back at
-   the next tally.
 8. **How should staff learn that a hauler wasn't told?** A rejected email only shows in the log, and
    as a reissue with no `emailed_at`. No route lists those.
 9. **May a hauler know how many permits the others have?** Permits are numbered in one series, so
@@ -59,7 +55,11 @@
   extends nothing. A thaw on the lifting day or later starts another restriction.
 - A late or corrected reading can move or withdraw a restriction, or undo an extension, at the next
   tally. That goes by the zone's present rule, even for an earlier winter.
-- A zone's new rule applies at the next tally, to this winter and to a restriction still in force.
+- A saved rule applies at the next tally to the winter in which it's saved. It also applies to an
+  earlier winter that has a restriction in force on the day of saving, either as declared or as the
+  saved rule would give it. Other winters are left alone.
+- If a rule is replaced before that tally, the last one counts as saved on each of those days. So a
+  typo that's corrected in time changes nothing.
 - A permit is for one day. If that day is restricted already, it's reissued as it's issued.
   Otherwise its reissue follows the tally or the change, usually within seconds.
 - A permit is reissued again, and its hauler emailed, whenever its limit changes or it stops being

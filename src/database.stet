@@ -239,6 +239,17 @@ pub Migrations is db.Schema {
             check (lifts_on - make_date(winter, 6, 30) <= 365)
         """,
     ),
+
+    // The agency's days on which a zone's rule has been saved since its last tally.
+    db.step(
+      "create_untallied_rule",
+      """
+        create table untallied_rule (
+          zone_id bigint not null references zone,
+          saved_on date not null,
+          unique (zone_id, saved_on))
+        """,
+    ),
   ]
 
   plain = access.agency_tables

@@ -25,8 +25,12 @@ import ./zones
 // Only staff can call a route that changes anything.
 claim before http.Router.adds(_, route, _) { route.entry is :staff or not route.writes }
 
-// Whatever lists a winter for a tally has locked its zone in the same transaction.
+// Whatever lists a winter or a rule for a tally has locked its zone in the same transaction.
 claim before zones.await_tally(_, zone_id, _) inside db.change {
+  zones.lock(id: zone_id) returned _
+}
+
+claim before zones.await_tally_of_rule(_, zone_id) inside db.change {
   zones.lock(id: zone_id) returned _
 }
 

@@ -219,17 +219,44 @@ test "a new rule changes this winter's restriction, and not one that's over" {
   })
 }
 
-test "a new rule changes last winter's restriction on its last day, and not once it has lifted" {
-  (recovery_days, lifts_on) = each((245, "2027-04-26"), (244, "2027-03-01"))
+// A period of 245 days makes today the restriction's last day, and by one of 244 it has lifted.
+test "a new rule changes last winter's restriction if either rule has that in force today" {
+  (declared_days, saved_days, lifts_on) = each(
+    (245, 300, "2027-04-26"),
+    (245, 5, "2026-07-05"),
+    (244, 245, "2027-03-02"),
+    (244, 5, "2027-03-01"),
+    (5, 244, "2026-07-05"),
+  )
   with_server(() => {
-    zone = admin().post("/zones", zone_json("North", "0.3", recovery_days)).int_at("id")
+    zone = admin().post("/zones", zone_json("North", "0.3", declared_days)).int_at("id")
     enter(zone, "2026-01-15", "-10")
     enter(zone, "2026-06-30", "3")
     tally_now(zone)
 
-    expect admin().put("/zones/{zone}", zone_json("North", "0.3", 300)).status() == 204
+    expect admin().put("/zones/{zone}", zone_json("North", "0.3", saved_days)).status() == 204
     tally_now(zone)
     expect winter(zone, 2026).text_at("restrictions.0.lifts_on") == lifts_on
+  })
+}
+
+// It's saved on 30 June, on the last day of 56, or on the day after that.
+test "the daily tally applies a rule by the day that it was saved, and not by its own day" {
+  (days_ahead, saved_days, lifts_on) =
+    each((121, 6, "2027-06-07"), (147, 56, "2027-07-27"), (148, 56, "2027-06-06"))
+  with_server(() => {
+    move_clock(day * days_ahead + 2h)
+    wait(30s)  // Today's tally has run.
+    zone = admin().post("/zones", zone_json("North", "0.3", 5)).int_at("id")
+    enter(zone, "2027-01-10", "-10")
+    enter(zone, "2027-06-01", "3")
+    tally_now(zone)
+
+    expect admin().put("/zones/{zone}", zone_json("North", "0.3", saved_days)).status() == 204
+    move_clock(day)
+    wait(30s)
+    expect winter(zone).text_at("restrictions.0.lifts_on") == lifts_on
+    expect winter(zone).json_at("awaits_tally") == "false"
   })
 }
 

@@ -1,6 +1,5 @@
 // The daily tally, which turns readings into declared restrictions. It sums a winter from its first
 // day each time, so a late or corrected reading counts as if it had been right all along.
-import sql
 import server/db { Tx }
 import server/http { Staff }
 import server/jobs
@@ -29,9 +28,10 @@ Tallies is jobs_sql.Queue<Text> {
 fn queue_each_day() {
   local = calendar.get()
   jobs_sql.daily("tally", local.time_zone, hour: local.tally_hour, tx => {
-    for zone_id in tx.all<Int>("select distinct zone_id from untallied_winter") {
-      Tallies {}.add(edit tx, "{zone_id}", zone_id)
-    }
+    due = tx.all<Int>(
+      "select zone_id from untallied_winter union select zone_id from untallied_rule"
+    )
+    for zone_id in due { Tallies {}.add(edit tx, "{zone_id}", zone_id) }
   })
 }
 
@@ -46,14 +46,14 @@ fn run_queued() {
 
 fn tally_now(_: Staff<Text>, edit tx: Tx, zone_id: Int) { tally_zone(edit tx, zone_id) }
 
-data Winter is sql.Row { zone_id: Int, year: Int }
+data Winter { zone_id: Int, year: Int }
 
 fn tally_zone(edit tx: Tx, zone_id: Int) {
   rule = zones.lock(edit tx, zone_id)
-  untallied = tx.execute_all<Winter>(
-    "delete from untallied_winter where zone_id = {zone_id} returning zone_id, year"
-  )
-  for winter in untallied { tally_winter(edit tx, winter, rule) }
+  years = winters.awaiting_tally(edit tx, zone_id, rule)
+  tx.execute("delete from untallied_winter where zone_id = {zone_id}")
+  tx.execute("delete from untallied_rule where zone_id = {zone_id}")
+  for year in years { tally_winter(edit tx, Winter { zone_id, year }, rule) }
 }
 
 fn tally_winter(edit tx: Tx, winter: Winter, rule: Rule) {

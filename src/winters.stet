@@ -6,7 +6,7 @@ import server/db { Tx }
 import server/http { Staff }
 import server/verbs { Verbs }
 import ./calendar
-import ./thaw { Reading, Restriction, Tally, Temperature }
+import ./thaw { Reading, Restriction, Rule, Tally, Temperature }
 import ./zones
 
 pub fn add_routes(edit router: http.Router<Text>) {
@@ -42,6 +42,28 @@ pub fn restrictions_of(edit tx: Tx, zone_id: Int, year: Int) -> List<Restriction
     """)
 }
 
+// Returns the winters that the zone's next tally takes up, for a reading or for its saved rule.
+// That's worked out from the present rule, so one that was replaced in time reaches nothing more.
+pub fn awaiting_tally(edit tx: Tx, zone_id: Int, rule: Rule) -> List<Int> {
+  var years = tx.all<Int>("select year from untallied_winter where zone_id = {zone_id}")
+  for saved_on in tx.all<Date>("select saved_on from untallied_rule where zone_id = {zone_id}") {
+    for year in thaw.winters_reaching(saved_on) {
+      if is_reached(edit tx, zone_id, year, rule, saved_on) { years.push_unique(year) }
+    }
+  }
+
+  years
+}
+
+// A rule reaches the winter in which it's saved. It reaches an earlier one that has a restriction
+// in force that day, either as declared or as the rule would give it.
+fn is_reached(edit tx: Tx, zone_id: Int, year: Int, rule: Rule, saved_on: Date) -> Bool {
+  if year == thaw.winter_of(saved_on) { return true }
+  declared = restrictions_of(edit tx, zone_id, year)
+  called_for = thaw.restrictions(readings_of(edit tx, zone_id, year), rule)
+  (declared + called_for).any(restriction => restriction.covers(saved_on))
+}
+
 // `days` has every reading so far, and `restrictions` is what the last tally declared.
 data WinterReport is Json {
   restrictions: List<Restriction>,
@@ -51,13 +73,11 @@ data WinterReport is Json {
 }
 
 fn show_winter(_: Staff<Text>, edit tx: Tx, zone_id: Int, year: time.Year) -> WinterReport {
-  zones.require_zone(edit tx, zone_id)
+  rule = zones.require_zone(edit tx, zone_id)
   readings = readings_of(edit tx, zone_id, year)
-  untallied =
-    tx.one<Int>("select year from untallied_winter where zone_id = {zone_id} and year = {year}")
   WinterReport {
     restrictions: restrictions_of(edit tx, zone_id, year),
-    awaits_tally: untallied is not none,
+    awaits_tally: awaiting_tally(edit tx, zone_id, rule).has(year),
     missing_days: missing_days(readings),
     days: thaw.tally(readings),
   }

@@ -22,9 +22,9 @@ fn list_zones(_: Staff<Text>, paging: Paging) -> Page<Zone> {
   db.page<Zone>(zones, "id", paging.page())
 }
 
-// Fails with 404 if there's no such zone.
-pub fn require_zone(edit tx: Tx, id: Int) {
-  _ = tx.one<Int>("select id from zone where id = {id}")
+// Returns the zone's rule, or fails with 404 if there's no such zone.
+pub fn require_zone(edit tx: Tx, id: Int) -> ignorable Rule {
+  tx.one<Rule>("select thaw_fraction, recovery_days from zone where id = {id}")
     else fail error.not_found("there's no such zone")
 }
 
@@ -48,7 +48,6 @@ fn add_zone(_: Staff<Text>, edit tx: Tx, new: NewZone) -> Created<Added> {
   )
 }
 
-// A new rule applies to this winter, and to a restriction that's still in force from the last.
 fn change_zone(_: Staff<Text>, edit tx: Tx, id: Int, new: NewZone) {
   lock(edit tx, id)
   tx.must_change("""
@@ -56,11 +55,15 @@ fn change_zone(_: Staff<Text>, edit tx: Tx, id: Int, new: NewZone) {
     set name = {new.name}, thaw_fraction = {new.thaw_fraction}, recovery_days = {new.recovery_days}
     where id = {id}
     """)
+  await_tally_of_rule(edit tx, id)
+}
 
+// Has the next tally apply the zone's rule. `winters.awaiting_tally` says which winters it reaches.
+pub fn await_tally_of_rule(edit tx: Tx, zone_id: Int) {
   today = calendar.today(edit tx)
-  years = tx.all<Int>("select winter from restriction where zone_id = {id} and lifts_on > {today}")
-  for year in years { await_tally(edit tx, id, year) }
-  await_tally(edit tx, id, thaw.winter_of(today))
+  tx.execute("""
+    insert into untallied_rule (zone_id, saved_on) values ({zone_id}, {today}) on conflict do nothing
+    """)
 }
 
 // Has the next tally take up this winter.
