@@ -60,6 +60,8 @@
   saved rule would give it. Other winters are left alone.
 - If a rule is replaced before that tally, the last one counts as saved on each of those days. So a
   typo that's corrected in time changes nothing.
+- After an upgrade from a build that didn't extend restrictions, each zone's next tally goes as if
+  its rule had just been saved.
 - A permit is for one day. If that day is restricted already, it's reissued as it's issued.
   Otherwise its reissue follows the tally or the change, usually within seconds.
 - A permit is reissued again, and its hauler emailed, whenever its limit changes or it stops being

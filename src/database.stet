@@ -240,16 +240,20 @@ pub Migrations is db.Schema {
         """,
     ),
 
-    // The agency's days on which a zone's rule has been saved since its last tally.
+    // The agency's days on which a zone's rule has been saved since its last tally. A null stands
+    // for the day of the next tally.
     db.step(
       "create_untallied_rule",
       """
         create table untallied_rule (
           zone_id bigint not null references zone,
-          saved_on date not null,
+          saved_on date,
           unique (zone_id, saved_on))
         """,
     ),
+
+    // Older builds never extended a restriction, so each zone's rule has to be applied again.
+    db.step("reapply_rules", "insert into untallied_rule (zone_id) select id from zone"),
   ]
 
   plain = access.agency_tables

@@ -1,12 +1,15 @@
 // Each feature of the server, tried through its routes.
+import sql
 import tasks
 import server/access_test { Customer }
+import server/db { Schema }
 import server/scenarios {
   PeerResponse, TestClient, anonymous, becomes_true, checkpoint, consistently, day, kill,
   last_as_reply, move_clock, set_peer, start, wait,
 }
 import server/test_db
 import server/two_worlds
+import ./database
 import ./scenes {
   Thawing, about_to_thaw, add_hauler, add_route, add_structure, add_zone, admin, declared, enter,
   enter_thaw, hauler_json, is_emailed, issue, permit_json, public_page_has, put_reading,
@@ -281,6 +284,35 @@ test "correcting a mistyped rule brings last winter's restriction back" {
 
     expect reissued_limits(permit) == [18_000, 60_000, 18_000] and public_page_has("Mill Creek")
   })
+}
+
+// An older build ignored each second thaw here. Once it's extended, Long's restriction from last
+// winter is in force today.
+const tallied_without_extensions: Sql = """
+  insert into zone (name, thaw_fraction, recovery_days) values ('North', 0.3, 56), ('Long', 0.3, 365);
+  insert into untallied_winter values (1, 2026), (1, 2027), (2, 2026);
+  insert into reading
+    select zone_id, year, make_date(year, 1, day), mean, mean
+    from untallied_winter, (values (1, -10), (5, 3), (20, -20)) january (day, mean);
+  insert into reading
+    values (1, 2026, '2026-02-28', 6, 6), (1, 2027, '2027-02-28', 6, 6), (2, 2026, '2026-03-02', 6, 6);
+  insert into restriction values (1, 2026, '2026-01-05', '2026-03-02'),
+    (1, 2027, '2027-01-05', '2027-03-02'), (2, 2026, '2026-01-05', '2027-01-05')
+  """
+
+test "after an upgrade, the next tally extends restrictions as if each rule had just been saved" {
+  with_settings(
+    [],
+    steps: database.Migrations.steps[..20],
+    inserts: [tallied_without_extensions, "delete from untallied_winter"],
+    () => {
+      move_clock(1h)
+      expect becomes_true(30s, () => test_db.rows("select 1 from untallied_rule").is_empty())
+      expect declared(1) == `[{"starts_on":"2027-01-05","lifts_on":"2027-04-25"}]`
+      expect declared(1, 2026) == `[{"starts_on":"2026-01-05","lifts_on":"2026-03-02"}]`
+      expect declared(2, 2026) == `[{"starts_on":"2026-01-05","lifts_on":"2027-03-02"}]`
+    },
+  )
 }
 
 test "a reading that's entered during a tally isn't missed by the next" {

@@ -46,7 +46,8 @@ pub fn restrictions_of(edit tx: Tx, zone_id: Int, year: Int) -> List<Restriction
 // That's worked out from the present rule, so one that was replaced in time reaches nothing more.
 pub fn awaiting_tally(edit tx: Tx, zone_id: Int, rule: Rule) -> List<Int> {
   var years = tx.all<Int>("select year from untallied_winter where zone_id = {zone_id}")
-  for saved_on in tx.all<Date>("select saved_on from untallied_rule where zone_id = {zone_id}") {
+  for day in tx.all<Date?>("select saved_on from untallied_rule where zone_id = {zone_id}") {
+    saved_on = day else calendar.today(edit tx)
     for year in thaw.winters_reaching(saved_on) {
       if is_reached(edit tx, zone_id, year, rule, saved_on) { years.push_unique(year) }
     }
