@@ -703,6 +703,22 @@ test "a new posted limit reaches the trips from today on" {
   })
 }
 
+test "a finished trip keeps its limit when the recovery period is lengthened" {
+  with_server(() => {
+    Thawing { ann, zone, bridge, route, .. } = about_to_thaw()
+    (finished, on_added_day) = (issue(ann, route, "2027-02-28"), issue(ann, route, "2027-03-11"))
+    tally_now(zone)
+    settle()
+    expect admin().put("/structures/{bridge}", structure_json(zone, "Mill Creek", 7000)).status()
+      == 204
+
+    expect admin().put("/zones/{zone}", zone_json("North", "0.3", 15)).status() == 204
+    tally_now(zone)
+    settle()
+    expect [finished, on_added_day].map(reissued_limits) == [[9000], [7000]]
+  })
+}
+
 test "a weak structure that's added to a route lowers its permits" {
   with_server(() => {
     Thawing { zone, bridge, route, permit, .. } = about_to_thaw()
