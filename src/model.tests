@@ -165,11 +165,12 @@ fn Model.tally(edit self, zone: Int) {
   }
 
   after = @zones[zone].periods()
-  changed = (before + after).filter(period => before.has(period) != after.has(period))
   crosses_zone = @routes.map(route => route.any(each => @structures[each].zone == zone))
   for at in 0..@permits.size {
     Permit { route, travel_day, .. } = copy @permits[at]
-    if crosses_zone[route] and changed.any(period => period.has(travel_day)) { @review(at) }
+    is_changed =
+      before.any(period => period.has(travel_day)) != after.any(period => period.has(travel_day))
+    if crosses_zone[route] and is_changed { @review(at) }
   }
 }
 
@@ -370,7 +371,22 @@ test "each pair of rules reaches the winters that the model says, with or withou
   ])
 }
 
-test "a past trip keeps its limit through a change, until a tally reviews it" {
+// The trips of days -1 and 0 have passed, and their bridge has been lowered since. The restriction
+// over them then moves or ends, and last winter's may come over them too, or take its place.
+test "whatever a tally does to the restrictions, it only reissues trips whose day it changes" {
+  set_time_limit(5m)
+  (mean, recovery_days) = (each<Four>(0, 1, 3), each<Eight>(0, 3, 7))
+  play([
+    :next_day,
+    :change_structure(structure: 0, zone: 0, limit: 0),
+    :enter_only(zone: 0, days_ago: 3, mean),
+    :set_rule_and_tally(zone: 0, percent: 1, recovery_days),
+    :correct_last_winter(zone: 0, mean: 1),
+    :set_rule_and_tally(zone: 0, percent: 1, recovery_days: 2),
+  ])
+}
+
+test "a past trip keeps its limit through a change, until a tally restricts or frees its day" {
   play([
     :change_structure(structure: 0, zone: 0, limit: 0),
     :next_day,

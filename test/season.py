@@ -182,10 +182,13 @@ class Agency:
     def is_restricted(self, structure, day):
         return any(covers(periods, day) for periods in self.periods[structure["zone_id"]].values())
 
-    def due_terms(self, permit):
+    def restricted_on_route(self, permit):
         on_route = [self.structures[each] for each in self.routes[permit["route_id"]]["structure_ids"]]
         day = date.fromisoformat(permit["travel_on"])
-        posted = [structure["posted_limit_kg"] for structure in on_route if self.is_restricted(structure, day)]
+        return [structure for structure in on_route if self.is_restricted(structure, day)]
+
+    def due_terms(self, permit):
+        posted = [structure["posted_limit_kg"] for structure in self.restricted_on_route(permit)]
         return min([permit["weight_kg"], *posted]), bool(posted)
 
     def compare(self, suits_past_trip=None):
@@ -259,6 +262,15 @@ def run():
     at_once(agency.change_structures, agency.change_routes, lambda: agency.issue(100 * SCALE, coming_days))
     changed = agency.compare(lambda id, terms: terms == corrected[id])
     expect_both_ways(corrected, changed)
+
+    # A past trip now keeps its terms, unless a tally restricts or frees its day in a zone on its route.
+    before = {id: agency.restricted_on_route(permit) for id, permit in agency.permits.items()}
+    for zone in zones:
+        agency.set_rule(zone, agency.zones[zone]["thaw_fraction"], agency.zones[zone]["recovery_days"] - 1)
+    agency.tally()
+    agency.compare(lambda id, terms: terms == (
+        changed[id] if agency.restricted_on_route(agency.permits[id]) == before[id]
+        else agency.due_terms(agency.permits[id])))
 
     # With tallies among the changes, a past trip's terms depend on which came first.
     for zone in zones[0::2]:
