@@ -12,10 +12,6 @@
    emailed. The permit shows when that happened.
 5. **Should a permit that's already under the posted limit be reissued?** By the same words it is,
    at its own weight.
-6. **Should a trip that has passed keep its limit when a structure or a route changes?** It does,
-   since it was made under the old ones, though the spec has no such exception. But the old ones
-   aren't kept, so if a later tally reviews that permit, it's reissued by the present ones.
-   Lengthening the recovery period is enough to do that.
 8. **How should staff learn that a hauler wasn't told?** A rejected email only shows in the log, and
    as a reissue with no `emailed_at`. No route lists those.
 9. **May a hauler know how many permits the others have?** Permits are numbered in one series, so
@@ -41,6 +37,8 @@
 6. The public page lists the restrictions that are in force today, and no others.
 7. Only the agency changes anything, and no other hauler sees my permits. An account has at most
    one token that works.
+8. A tally never changes my permit, or emails me, unless it restricts or frees my travel day in a
+   zone on my route.
 
 ## Other rules
 - A day's degree-days are how far the mean of its high and low is below or above 0 °C. Neither

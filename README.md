@@ -6,6 +6,10 @@ bridges once thawing reaches the set fraction of freezing. Overweight permits th
 covers are reissued at the lower limit, and their haulers are emailed. The public sees the
 restrictions in force at `/`. NOTES.md has the open questions and the finer rules.
 
+A finished trip keeps its limit when a structure or a route changes, but the old structures and
+routes aren't kept. So if a later tally restricts or frees its travel day in a zone on its route,
+the permit is reissued by the present ones, which may have been set after the trip.
+
 ## Running it
 With Postgres 14 or later installed, this runs it on a development database, and prints mail to the log:
 

@@ -648,8 +648,8 @@ test "whatever the relay answers, it's offered a permit's latest email" {
       settle()
     }
 
-    for answer_now in [answer, :ok] {
-      set_peer("smtp", answer_now, optional: true)
+    for is_mended in [false, true] {
+      if is_mended { set_peer("smtp", :ok, optional: true) }
       for _ in limits {
         move_clock(15m)
         wait(5s)

@@ -2,13 +2,13 @@
 // its `review_at` in the same transaction, and a job then reviews it. The database refuses a change
 // that leaves one out.
 import sql { Row }
+import time { Date }
 import server/db { Tx }
 import server/row
 import ./access
 import ./calendar
 import ./limits { Posting, Reissue, Terms, Trip }
 import ./notices
-import ./thaw { Restriction }
 
 // A transaction makes its change, takes its turn, and only then looks for the permits or postings
 // that go with it. So of two that overlap, the second sees what the first did. The job needs no
@@ -29,12 +29,14 @@ pub fn review_new_permit(edit tx: Tx, id: Int) {
   review(edit tx, id)
 }
 
-// Call this once a restriction has been declared or withdrawn.
-pub fn review_covered_permits(edit tx: Tx, zone_id: Int, restriction: Restriction) {
+// Call this once a tally has restricted or freed these days. A review goes by the present
+// structures and route, so a trip that has passed mustn't get one for any other reason.
+pub fn review_trips_on(edit tx: Tx, zone_id: Int, days: [Date]) {
+  if days.is_empty() { return }
   take_turn(edit tx)
   tx.execute("""
     update {access.permits_for_job()} set review_at = now()
-    where {restriction.starts_on} <= travel_on and travel_on < {restriction.lifts_on}
+    where travel_on = any({days})
       and route_id in (
         select placed.route_id
         from route_structure placed join structure on structure.id = placed.structure_id

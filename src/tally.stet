@@ -53,7 +53,16 @@ fn tally_zone(edit tx: Tx, zone_id: Int) {
   years = winters.awaiting_tally(edit tx, zone_id, rule)
   tx.execute("delete from untallied_winter where zone_id = {zone_id}")
   tx.execute("delete from untallied_rule where zone_id = {zone_id}")
+
+  // Two winters' restrictions can cover the same day, so what has changed goes by all of them.
+  before = all_restrictions(edit tx, zone_id)
   for year in years { tally_winter(edit tx, Winter { zone_id, year }, rule) }
+  after = all_restrictions(edit tx, zone_id)
+  reissues.review_trips_on(edit tx, zone_id, thaw.changed_days(before, after))
+}
+
+fn all_restrictions(edit tx: Tx, zone_id: Int) -> List<Restriction> {
+  tx.all<Restriction>("select starts_on, lifts_on from restriction where zone_id = {zone_id}")
 }
 
 fn tally_winter(edit tx: Tx, winter: Winter, rule: Rule) {
@@ -100,7 +109,6 @@ fn declare(edit tx: Tx, winter: Winter, restriction: Restriction) {
     insert into restriction (zone_id, winter, starts_on, lifts_on)
     values ({winter.zone_id}, {winter.year}, {restriction.starts_on}, {restriction.lifts_on})
     """)
-  reissues.review_covered_permits(edit tx, winter.zone_id, restriction)
   tx.log_after_commit("zone {winter.zone_id} is restricted from {restriction.starts_on}")
 }
 
@@ -109,7 +117,6 @@ fn withdraw(edit tx: Tx, winter: Winter, restriction: Restriction) {
     delete from restriction
     where zone_id = {winter.zone_id} and starts_on = {restriction.starts_on}
     """)
-  reissues.review_covered_permits(edit tx, winter.zone_id, restriction)
   tx.log_after_commit(
     "zone {winter.zone_id}'s restriction from {restriction.starts_on} is withdrawn"
   )

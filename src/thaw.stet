@@ -128,6 +128,23 @@ pub fn in_force(declared: [Restriction], day: Date) -> Restriction? {
   Restriction { starts_on: first.starts_on, lifts_on: last.lifts_on }
 }
 
+// Returns the days that are restricted or freed when a zone's restrictions change.
+pub fn changed_days(before: [Restriction], after: [Restriction]) -> List<Date> {
+  claim every day: Date {
+    result.has(day)
+      == ((any each in before { each.covers(day) }) != (any each in after { each.covers(day) }))
+  }
+
+  (was, now) = (restricted_days(before), restricted_days(after))
+  was.difference(now).union(now.difference(was)).keys()
+}
+
+fn restricted_days(declared: [Restriction]) -> Set<Date> {
+  Set.of(
+    declared.flat_map(each => each.starts_on.through(each.lifts_on).filter(day => each.covers(day)))
+  )
+}
+
 // Says whether the thawing index is at the fraction or over it, after the first `count` readings.
 spec fn is_thawed(readings: [Reading], count: Int, rule: Rule) -> Bool {
   0 <= count <= readings.size

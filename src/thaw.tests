@@ -82,3 +82,13 @@ test "no restriction starts on a day that's at or below freezing" (means: List<T
     expect readings.any(reading => reading.day == found.starts_on and reading.high > 0)
   }
 }
+
+fn march(starts: Int, lifts: Int) -> Restriction {
+  Restriction { starts_on: date("2027-03-0{starts}"), lifts_on: date("2027-03-0{lifts}") }
+}
+
+test "a day only changes if it's restricted or freed, whichever restriction covers it" {
+  expect changed_days([march(2, 5)], [march(1, 4)]).map(each => each.day).sorted() == [1, 4]
+  expect changed_days([march(1, 3), march(3, 6)], [march(1, 6)]) == []
+  expect changed_days([march(1, 6), march(2, 4)], [march(1, 6)]) == []
+}
