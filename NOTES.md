@@ -12,8 +12,6 @@
    emailed. The permit shows when that happened.
 5. **Should a permit that's already under the posted limit be reissued?** By the same words it is,
    at its own weight.
-8. **How should staff learn that a hauler wasn't told?** A rejected email only shows in the log, and
-   as a reissue with no `emailed_at`. No route lists those.
 9. **May a hauler know how many permits the others have?** Permits are numbered in one series, so
    the gaps in their own numbers tell them.
 

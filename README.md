@@ -43,7 +43,7 @@ To deploy it, build it with `stet release`. Any number of copies can share a dat
 
 ## Routes
 Temperatures are in °C to a tenth, and weights are gross, in kilograms. A list of accounts, zones,
-structures, routes or permits has 100 `items` at most, so pass its `next` as `?after=`. A request
+structures, routes, permits or unsent reissues has 100 `items` at most, so pass its `next` as `?after=`. A request
 that repeats an `idempotency-key` header gets the first reply.
 
 | Who | Route | |
@@ -57,6 +57,7 @@ that repeats an `idempotency-key` header gets the first reply.
 | | `GET /zones/:id/winters/:year` | The running sums, missing days and restrictions of the winter that ends in that year |
 | | `POST /zones/:id/tally` | Tallies now, without waiting for the daily run |
 | | `POST /permits`, `DELETE /permits/:id` | Issues or cancels a permit |
+| | `GET /unsent` | The haulers to phone: each permit for today or later whose latest reissue the relay hasn't taken, whether that's waiting or was rejected. They're in order of number, with `permit_id`, `hauler_id`, `hauler`, `email`, `travel_on` and `limit_kg` |
 | | `POST /accounts/:id/token` | Returns a new token, which ends the last. The first account gets 409, so change `ADMIN_TOKEN` instead |
 | | `PUT /accounts/:id/email` | Takes `{"email": …}` |
 

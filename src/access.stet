@@ -75,6 +75,10 @@ pub fn permits_for_staff(staff: Staff<Text>) -> sql.Writable<Permits, sql.Everyo
   Permits.whole().for_staff(staff)
 }
 
+pub fn reissues_for_staff(staff: Staff<Text>) -> sql.Rows<Reissues> {
+  Reissues.whole(Permits.whole()).for_staff(staff).read_only()
+}
+
 // Staff see every permit, and a hauler only their own.
 pub fn visible_permits(user: MaybeStaff<Text>) -> sql.Rows<Permits> {
   if user.staff is some(staff) { return Permits.whole().for_staff(staff).read_only() }
@@ -82,10 +86,7 @@ pub fn visible_permits(user: MaybeStaff<Text>) -> sql.Rows<Permits> {
 }
 
 pub fn visible_reissues(user: MaybeStaff<Text>) -> sql.Rows<Reissues> {
-  if user.staff is some(staff) {
-    return Reissues.whole(Permits.whole()).for_staff(staff).read_only()
-  }
-
+  if user.staff is some(staff) { return reissues_for_staff(staff) }
   Reissues.under(Permits.as_parents(user.caller.owner())).readable()
 }
 

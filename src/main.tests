@@ -623,6 +623,53 @@ test "an email that the relay rejected is sent once the address is corrected" {
   })
 }
 
+fn unsent_ids() -> List<Int> {
+  listed = admin().get("/unsent")
+  List.filled_by(listed.int_at("items.size"), i => listed.int_at("items.{i}.permit_id"))
+}
+
+test "staff see the coming trips whose email is waiting or was rejected, a page at a time" {
+  answer = each<PeerResponse>(:down, :status(451), :status(550))
+  with_server(() => {
+    Thawing { ann, zone, route, permit, .. } = about_to_thaw()
+    _ = (issue(ann, route, "2027-02-28"), issue(ann, route, "2027-03-11"))
+    today = issue(add_hauler("bo"), route, "2027-03-01")
+    set_peer("smtp", answer)
+    tally_now(zone)
+    wait(30s)
+    expect unsent_ids() == [permit, today]
+
+    first = admin().get("/unsent?limit=1")
+    expect first.json_at("items")
+      == `[{"permit_id":1,"hauler_id":2,"hauler":"ann","email":"ann@example.com","travel_on":"2027-03-05","limit_kg":9000}]`
+    expect admin().get("/unsent?after={first.text_at("next")}").json_at("items")
+      == `[{"permit_id":4,"hauler_id":3,"hauler":"bo","email":"bo@example.com","travel_on":"2027-03-01","limit_kg":9000}]`
+    expect ann.client.get("/unsent").status() == 403 and anonymous().get("/unsent").status() == 401
+
+    // For this agency, it's still 28 February.
+    kill()
+    start(["TIME_ZONE=America/Adak"])
+    expect unsent_ids() == [permit, 2, today]
+  })
+}
+
+test "only a permit's latest reissue decides whether it's listed as unsent" {
+  with_server(() => {
+    Thawing { zone, bridge, permit, .. } = about_to_thaw()
+    tally_now(zone)
+    expect becomes_true(1m, () => is_emailed(permit))
+    for (answer, limit_kg, listed) in [(PeerResponse.status(550), 7000, 1), (:ok, 4000, 0)] {
+      set_peer("smtp", answer)
+      expect admin()
+          .put("/structures/{bridge}", structure_json(zone, "Mill Creek", limit_kg))
+          .status()
+        == 204
+      wait(30s)
+      expect unsent_ids().size == listed
+    }
+  })
+}
+
 // An email that's only delayed still arrives. One that's refused mustn't keep the next waiting.
 test "whatever the relay answers, it's offered a permit's latest email" {
   set_time_limit(2m)
@@ -770,6 +817,7 @@ fn set_up_hauler(name: Str) -> Customer {
       "/accounts/*",
       "/zones/*",
       "/structures/*",
+      "/unsent",
       "POST PUT /routes/*",
       "POST DELETE /permits/*",
     ],

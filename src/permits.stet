@@ -9,6 +9,7 @@ import server/row
 import server/verbs { Verbs }
 import ./access { Role }
 import ./api { Paging }
+import ./calendar
 import ./haul_routes
 import ./limits { Kilograms }
 import ./reissues
@@ -17,6 +18,7 @@ pub fn add_routes(edit router: http.Router<Text>) {
   router.read("GET /permits", list_permits)
   router.read("GET /permits/:id", show_permit)
   router.query("GET /permits/:id/reissues", list_reissues)
+  router.query("GET /unsent", list_unsent)
   router.change("POST /permits", issue_permit)
   router.change("DELETE /permits/:id", cancel_permit)
 }
@@ -57,6 +59,29 @@ fn list_reissues(user: MaybeStaff<Text>, edit tx: Tx, id: Int) -> List<Reissue> 
   tx.all<Reissue>(
     "select * from {access.visible_reissues(user)} where permit_id = {permit.id} order by number"
   )
+}
+
+data Unsent is Json, Row {
+  permit_id: Int,
+  hauler_id: Int,
+  hauler: Text,
+  email: Text?,
+  travel_on: Date,
+  limit_kg: Kilograms,
+}
+
+// Lists the trips still to come whose hauler hasn't been told of the latest reissue, so that staff
+// can phone them. Its email may be waiting, or may have been rejected.
+fn list_unsent(staff: Staff<Text>, edit tx: Tx, paging: Paging) -> Page<Unsent> {
+  today = calendar.today(edit tx)
+  unsent: sql.Rows<Unsent> = """
+    select permit_id, hauler_id, account.name as hauler, email, travel_on, permit.limit_kg
+    from {access.permits_for_staff(staff)}
+      join {access.reissues_for_staff(staff)} on permit_id = permit.id and number = reissue_count
+      join {access.accounts_for_staff(staff)} on account.id = hauler_id
+    where travel_on >= {today} and emailed_at is null
+    """
+  tx.page<Unsent>(unsent, "permit_id", paging.page())
 }
 
 data NewPermit is Json { hauler_id: Int, route_id: Int, travel_on: Date, weight_kg: Kilograms }
