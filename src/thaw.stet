@@ -136,10 +136,17 @@ pub fn changed_days(before: [Restriction], after: [Restriction]) -> List<Date> {
   }
 
   (was, now) = (restricted_days(before), restricted_days(after))
-  was.difference(now).union(now.difference(was)).keys()
+  changed = was.difference(now).union(now.difference(was))
+  prove every day: Date { changed.has(day) == (was.has(day) != now.has(day)) }
+  prove every day: Date { changed.keys().has(day) == changed.has(day) }
+  changed.keys()
 }
 
 fn restricted_days(declared: [Restriction]) -> Set<Date> {
+  claim every day: Date {
+    result.has(day) == any each in declared { each.covers(day) }
+  }
+
   Set.of(
     declared.flat_map(each => each.starts_on.through(each.lifts_on).filter(day => each.covers(day)))
   )
@@ -217,6 +224,20 @@ pub fn restrictions(readings: [Reading], rule: Rule) -> List<Restriction> {
 
     invariant every day: Date {
       (any found in declared { found.covers(day) }) == is_recovering(readings, done, rule, day)
+    }
+
+    invariant every at in 0..done { readings[at].day <= readings[done - 1].day }
+    invariant every found in declared { done > 0 and found.starts_on <= readings[done - 1].day }
+    invariant every i in 1..declared.size { declared[i - 1].lifts_on <= declared[i].starts_on }
+    invariant every i in 0..declared.size - 1 {
+      declared[i].lifts_on <= declared[declared.size - 1].starts_on
+    }
+
+    invariant every at in 0..done {
+      if thaws_at(readings, at, rule) {
+        (any found in declared { found.starts_on == readings[at].day })
+          == not is_recovering(readings, at, rule, readings[at].day)
+      }
     }
 
     has_thawed = sums.freezing_index > 0
