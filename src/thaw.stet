@@ -216,21 +216,17 @@ pub fn restrictions(readings: [Reading], rule: Rule) -> List<Restriction> {
   for done, sums in tally(readings) {
     invariant was_thawed == is_thawed(readings, done, rule)
 
-    invariant if declared.last() is some(latest) {
-      done > 0 and latest.starts_on <= readings[done - 1].day
-    }
-
-    invariant if done > 0 and declared.size > 0 { declared[0].starts_on <= readings[done - 1].day }
-
-    invariant every day: Date {
-      (any found in declared { found.covers(day) }) == is_recovering(readings, done, rule, day)
-    }
-
+    // Everything so far began before this reading, so only the latest restriction can cover it.
     invariant every at in 0..done { readings[at].day <= readings[done - 1].day }
     invariant every found in declared { done > 0 and found.starts_on <= readings[done - 1].day }
     invariant every i in 1..declared.size { declared[i - 1].lifts_on <= declared[i].starts_on }
     invariant every i in 0..declared.size - 1 {
       declared[i].lifts_on <= declared[declared.size - 1].starts_on
+    }
+
+    // The restrictions are right for the thaws so far.
+    invariant every day: Date {
+      (any found in declared { found.covers(day) }) == is_recovering(readings, done, rule, day)
     }
 
     invariant every at in 0..done {
