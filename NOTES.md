@@ -1,19 +1,7 @@
 # Notes
 
 ## Open questions
-1. **When does a winter begin, and when does thawing start to count?** The spec doesn't say, and
-   read literally it would restrict roads after the first autumn frost. For now a winter runs from
-   1 July to 30 June. Thawing counts from 1 January, and only once that winter has had some
-   freezing. This suits the northern hemisphere only.
-2. **What if the mean of two temperatures in tenths isn't a whole tenth?** Sums can't then be both
-   exact and in whole tenths. They stay exact: 0.1 and 0.2 give 0.15 degree-days.
-4. **Should a permit be reissued for a trip that has passed?** A restriction can start before the
-   tally that finds it. The spec says "exactly when", so such a permit is reissued and its hauler
-   emailed. The permit shows when that happened.
-5. **Should a permit that's already under the posted limit be reissued?** By the same words it is,
-   at its own weight.
-9. **May a hauler know how many permits the others have?** Permits are numbered in one series, so
-   the gaps in their own numbers tell them.
+None.
 
 ## Rules that must always hold
 1. A zone's freezing and thawing indexes are the exact sums of its days, in date order, whatever
@@ -21,6 +9,8 @@
 2. A zone's restriction starts on the first day that its thawing index reaches the set fraction of
    its freezing index. Every day on which it reaches the fraction from under it begins a full
    recovery period of restricted days. No day outside those periods is restricted.
+
+   That holds as of a winter's last tally, by the rule that the zone had then.
 3. My permit is reissued exactly when my travel date falls inside a restriction on a structure
    along my route.
 4. A reissued permit never allows more than the posted limit of any restricted structure on its
@@ -39,8 +29,11 @@
    zone on my route.
 
 ## Other rules
+- A winter runs from 1 July to 30 June. Thawing counts from 1 January, and only once that winter has
+  had some freezing. This suits the northern hemisphere only.
 - A day's degree-days are how far the mean of its high and low is below or above 0 °C. Neither
   index ever falls during a winter.
+- Half a tenth is kept exactly, so a low of 0.1 and a high of 0.2 give 0.15 degree-days.
 - A day with no reading adds nothing, and doesn't hold up the days after it.
 - A reading is refused if its day hasn't come, its low is above its high, or it's outside -95 to 65 °C.
 - A fraction is from 0.001 to 1, and a recovery period is from 1 to 365 days, counting the
@@ -62,7 +55,11 @@
   Otherwise its reissue follows the tally or the change, usually within seconds.
 - A permit is reissued again, and its hauler emailed, whenever its limit changes or it stops being
   restricted. So it gets its weight back if a restriction is withdrawn.
+- A permit that's already under the posted limit is reissued too, at its own weight.
+- A finished trip is reissued too, and its hauler emailed, if a tally restricts or frees its day.
+  The permit shows when that happened.
 - A change to a structure or a route only reissues permits for today or later.
+- Permits are numbered in one series, so the gaps in a hauler's numbers count the others'.
 - Canceling a permit deletes it and its reissues, and sends no email.
 - An email is retried until the relay takes it or rejects it for good, and can arrive twice after a
   crash. A refusal that might pass, such as a 554, counts as for good once the permit has a later

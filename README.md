@@ -4,7 +4,7 @@ An HTTP service on Postgres for a road agency. Staff enter each climate zone's d
 A daily tally sums the freezing and thawing degree-days, and restricts the zone's weak culverts and
 bridges once thawing reaches the set fraction of freezing. Overweight permits that a restriction
 covers are reissued at the lower limit, and their haulers are emailed. The public sees the
-restrictions in force at `/`. NOTES.md has the open questions and the finer rules.
+restrictions in force at `/`. NOTES.md has the finer rules.
 
 A finished trip keeps its limit when a structure or a route changes, but the old structures and
 routes aren't kept. So if a later tally restricts or frees its travel day in a zone on its route,
