@@ -30,7 +30,8 @@ Once it's listening:
     api POST /zones/1/tally
     sleep 2; api GET /permits/1    # "limit_kg" is now 18000
 
-To deploy it, build it with `stet release`. Any number of copies can share a database.
+To deploy it, build it with `stet release`. Any number of copies can share a database. Stop an older
+build before you start a newer one, since its tally may go by older rules.
 
 | Setting | |
 |-|-|
@@ -69,17 +70,21 @@ database.
 For any list of a winter's readings in date order (src/thaw.stet):
 - Each day's freezing and thawing indexes are the exact sums up to that day. Thawing only counts
   from 1 January, once something has frozen.
-- The first restriction starts on the first day that the thawing index reaches the set fraction of
-  a freezing index above zero. Any later one starts on a day when it reaches that again, and no
-  such day is left unrestricted. Each lasts exactly the recovery period. So a second thaw that
-  begins during a restriction only gets the days that are left of it (NOTES.md, question 3).
+- A thaw is a day on which the thawing index reaches the set fraction of a freezing index above
+  zero, from under it. Every thaw begins a full recovery period of restricted days, and no other day
+  is restricted.
+- The first thaw starts a restriction. A later one extends the restriction that covers its day, or
+  else starts another. Each lifts the recovery period after a thaw, and no two overlap.
+
+For any two lists of a zone's restrictions (src/thaw.stet):
+- The days that count as changed are exactly those which one list restricts and the other doesn't.
 
 For any date (src/thaw.stet):
 - It's put in the winter that runs from the 1 July on or before it to the next 30 June.
 - A restriction of n days covers it exactly when it's one of the n days from the start.
-- The winters that the public page asks for include that of any restriction which covers it. Of the
-  restrictions that are loaded, a zone has a period in force exactly when one covers it, and that
-  period has just the days of those that do.
+- The winters that the public page asks for include that of any restriction which covers it, so long
+  as that lifts within 365 days of its winter's end. Of the restrictions that are loaded, a zone has
+  a period in force exactly when one covers it, and that period has just the days of those that do.
 
 For any list of a route's posted limits and their periods (src/limits.stet):
 - A review decides that a permit is restricted exactly when its travel date is inside one of those
@@ -90,7 +95,8 @@ For any list of a route's posted limits and their periods (src/limits.stet):
 
 Of the calls that the server makes:
 - Every route that can change something is for staff only. Telling who is staff is only tested.
-- A winter is only listed for a tally after its zone's lock is asked for in the same transaction.
+- A winter or a saved rule is only listed for a tally after its zone's lock is asked for in the same
+  transaction.
 - A winter's tally declares each restriction that's called for and missing, withdraws each that
   isn't called for, and declares or withdraws no other.
 - A review queues one email for its permit if it decides on a reissue, and otherwise none. A try at
@@ -108,14 +114,16 @@ The database refuses any commit that breaks one of these, whichever route, job o
 - With no exception, a permit allows no more than its first weight, and has the terms of its latest
   reissue, or its first terms if it has none.
 - A reading only changes if its winter is listed for a tally. A reading or a restriction is saved
-  under its day's winter, and no restriction lasts over 365 days.
+  under its day's winter, and a restriction lifts within 365 days of that winter's end.
 - The first account has no token but `ADMIN_TOKEN`.
 
 The server also checks that the readings which it sums are in date order.
 
 ### Only tested
 - That a tally loads the right readings and rule, that the saved restrictions are those that it
-  worked out, and which winters a new rule reaches.
+  worked out, and which winters a saved rule or an upgrade reaches.
+- That a tally leaves a permit alone unless its travel day is one of those that changed, and which
+  permits `GET /unsent` lists.
 - That the daily tally and the reviews run, and that each email arrives with the right words at the
   right address, through crashes and outages. test/relay.py tries TLS and `SMTP_LOGIN` on a local
   relay, but a hosted one hasn't been tried.
