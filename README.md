@@ -44,8 +44,8 @@ build before you start a newer one, since its tally may go by older rules.
 
 ## Routes
 Temperatures are in °C to a tenth, and weights are gross, in kilograms. A list of accounts, zones,
-structures, routes, permits or unsent reissues has 100 `items` at most, so pass its `next` as `?after=`. A request
-that repeats an `idempotency-key` header gets the first reply.
+structures, routes, permits or unsent reissues has 100 `items` at most, so pass its `next` as
+`?after=`. A request that repeats an `idempotency-key` header gets the first reply.
 
 | Who | Route | |
 |-|-|-|
