@@ -20,13 +20,16 @@ None.
    a `review_at` has its old terms until that review runs. And a trip that had passed when its
    route, or a structure on it, last changed may keep the terms that it had. Even in those cases a
    permit never allows more than it first did.
-5. I'm emailed each time that my permit is reissued, even if the server or the mail relay goes down.
-   A permit's emails are sent in order, so an old limit never follows a newer one.
-6. The public page lists the restrictions that are in force today, and no others.
+5. I get one email each time that my permit is reissued, or its expected limit changes, or both at
+   once, even if the server or the mail relay goes down. Until my travel day is over, my permit's
+   latest email gives its present limit, and any expected limit. An older one never follows it.
+6. The public page lists as in force the restrictions that are in force today, and no others.
+   Expected days are in a separate part, below them.
 7. Only the agency changes anything, and no other hauler sees my permits. An account has at most
    one token that works.
-8. A tally never changes my permit, or emails me, unless it restricts or frees my travel day in a
-   zone on my route.
+8. A tally never reissues my permit unless it restricts or frees my travel day in a zone on my
+   route. It may warn me, or give me an all-clear.
+9. A forecast never changes a winter's indexes, a declared restriction, or what any permit allows.
 
 ## Other rules
 - A winter runs from 1 July to 30 June. Thawing counts from 1 January, and only once that winter has
@@ -51,6 +54,19 @@ None.
   typo that's corrected in time changes nothing.
 - After an upgrade from a build that didn't extend restrictions, each zone's next tally goes as if
   its rule had just been saved.
+- A forecast's days run from today to 7 days ahead, in any order, and may have gaps. Each is checked
+  like a reading. If one is bad or repeated, nothing is saved.
+- A forecast replaces the zone's last from today on, and earlier days stay. A forecast day counts
+  until it has a reading, or is over 7 days past.
+- A tally works out the restrictions that the zone's present rule would give if the days that count
+  were readings, in the winters that those days fall in. The days which they cover, and the zone's
+  declared restrictions don't, are expected. Only a tally changes them, and the daily one does so
+  even if nothing was entered.
+- The public page lists each run of expected days that hasn't ended, from its first day, even if
+  that has passed.
+- A permit for today or later has an expected limit if it would allow less than it does now, were its
+  zones' expected days restricted too. The figure is what it would then allow. It follows a tally,
+  or a change to a structure or a route, as a reissue does, and a new permit has it as it's issued.
 - A permit is for one day. If that day is restricted already, it's reissued as it's issued.
   Otherwise its reissue follows the tally or the change, usually within seconds.
 - A permit is reissued again, and its hauler emailed, whenever its limit changes or it stops being
@@ -59,9 +75,15 @@ None.
 - A finished trip is reissued too, and its hauler emailed, if a tally restricts or frees its day.
   The permit shows when that happened.
 - A change to a structure or a route only reissues permits for today or later.
+- A reissue's email adds the expected limit, if there is one. Without a reissue, a new or changed
+  expected limit sends a warning, and one that goes sends an all-clear. Nothing is sent if the figure
+  stays as it was, even if another structure now sets it.
+- No warning or all-clear is made once the travel day has passed. One that was made in time is still
+  sent, or resent, after that day.
 - Permits are numbered in one series, so the gaps in a hauler's numbers count the others'.
 - Canceling a permit deletes it and its reissues, and sends no email.
 - An email is retried until the relay takes it or rejects it for good, and can arrive twice after a
   crash. A refusal that might pass, such as a 554, counts as for good once the permit has a later
-  reissue, so that the later email isn't held up. One that the relay only defers does hold it up.
-- Setting a hauler's address again resends each permit's latest reissue, if that never went.
+  email of any kind, which then isn't held up. One that the relay only defers does hold it up.
+- Setting a hauler's address again resends each permit's latest email, of any kind, if that never
+  went.
