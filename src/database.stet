@@ -254,6 +254,18 @@ pub Migrations is db.Schema {
 
     // Older builds never extended a restriction, so each zone's rule has to be applied again.
     db.step("reapply_rules", "insert into untallied_rule (zone_id) select id from zone"),
+    db.step(
+      "create_forecast",
+      """
+        create table forecast (
+          zone_id bigint not null references zone,
+          winter integer not null check (winter = extract(year from day + interval '6 months')),
+          day date not null,
+          high numeric(3, 1) not null,
+          low numeric(3, 1) not null check (low <= high),
+          primary key (zone_id, day))
+        """,
+    ),
   ]
 
   plain = access.agency_tables

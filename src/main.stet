@@ -12,6 +12,7 @@ import ./access { Role }
 import ./accounts
 import ./calendar
 import ./database
+import ./forecasts
 import ./haul_routes
 import ./notices
 import ./permits
@@ -38,6 +39,7 @@ fn add_routes(edit router: http.Router<Text>) {
   accounts.add_routes(edit router)
   zones.add_routes(edit router)
   winters.add_routes(edit router)
+  forecasts.add_routes(edit router)
   tally.add_routes(edit router)
   structures.add_routes(edit router)
   haul_routes.add_routes(edit router)

@@ -12,7 +12,7 @@ import server/two_worlds
 import ./database
 import ./scenes {
   Thawing, about_to_thaw, add_hauler, add_route, add_structure, add_zone, admin, declared, enter,
-  enter_thaw, hauler_json, is_emailed, issue, permit_json, public_page_has, put_reading,
+  enter_thaw, forecast, hauler_json, is_emailed, issue, permit_json, public_page_has, put_reading,
   reissued_limits, route_json, settle, structure_json, subjects, tally_now, usual_restriction,
   winter, with_server, with_settings, with_token, zone_json,
 }
@@ -804,6 +804,7 @@ fn set_up_hauler(name: Str) -> Customer {
   (hauler, zone) = (add_hauler(name), add_zone("Zone {admin().get("/zones").int_at("items.size")}"))
   route = add_route([add_structure(zone, "Mill Creek", 9000)])
   enter_thaw(zone)
+  forecast(zone, [("2027-03-02", "-10"), ("2027-03-03", "3")])
   tally_now(zone)
   for travel_on in ["2027-03-02", "2027-03-03"] {
     _ = hauler.client.get("/permits/{issue(hauler, route, travel_on)}/reissues")

@@ -72,6 +72,19 @@ pub fn tally_now(zone: Int) {
   expect admin().post("/zones/{zone}/tally", "").status() == 204
 }
 
+// Each day has its mean as both its high and its low.
+pub fn put_forecast(zone: Int, days: [(Str, Str)]) -> Reply {
+  items = days.map(((on_day, mean)) => "\{\"day\":\"{on_day}\",\"high\":{mean},\"low\":{mean}}")
+  admin().put("/zones/{zone}/forecast", "\{\"days\":[{items.join(",")}]}")
+}
+
+pub fn forecast(zone: Int, days: [(Str, Str)]) { expect put_forecast(zone, days).status() == 204 }
+
+pub fn days_that_count(zone: Int) -> List<Text> {
+  shown = admin().get("/zones/{zone}/forecast")
+  List.filled_by(shown.int_at("days.size"), i => shown.text_at("days.{i}.day"))
+}
+
 // Enters readings that call for a restriction from 25 February through 10 March.
 pub fn enter_thaw(zone: Int) {
   enter(zone, "2027-01-15", "-10")

@@ -10,7 +10,7 @@ pub type Temperature = Decimal(1) where -95 <= it <= 65
 // The mean of two temperatures can fall halfway between two tenths, so exact sums need two places.
 pub type DegreeDays = Decimal(2)
 
-pub data Reading is Row { day: Date, high: Temperature, low: Temperature }
+pub data Reading is Json, Row { day: Date, high: Temperature, low: Temperature }
 
 // A day's reading, and the winter's sums up to and including it.
 pub data Tally is Json {

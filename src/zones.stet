@@ -28,8 +28,8 @@ pub fn require_zone(edit tx: Tx, id: Int) -> ignorable Rule {
     else fail error.not_found("there's no such zone")
 }
 
-// Whatever changes a zone's readings, rule or restrictions calls this first, so that a tally can't
-// miss a change. It returns the zone's rule, or fails with 404.
+// Whatever changes a zone's readings, forecast, rule or restrictions calls this first, so that a
+// tally can't miss a change. It returns the zone's rule, or fails with 404.
 pub fn lock(edit tx: Tx, id: Int) -> ignorable Rule {
   tx.one<Rule>("select thaw_fraction, recovery_days from zone where id = {id} for no key update")
     else fail error.not_found("there's no such zone")
