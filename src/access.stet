@@ -42,7 +42,7 @@ pub fn sign_in(request: http.SignInRequest, admin_token: keys.Key) -> auth.SignI
 // These belong to the agency, and have nothing of a hauler's in them. Any statement may name them.
 pub const agency_tables = tables.plain([
   "zone", "reading", "restriction", "untallied_winter", "structure", "route", "route_structure",
-  "route_change", "untallied_rule", "forecast",
+  "route_change", "untallied_rule", "forecast", "expected_run",
 ])
 
 pub type Accounts {}

@@ -266,6 +266,18 @@ pub Migrations is db.Schema {
           primary key (zone_id, day))
         """,
     ),
+
+    // The unbroken runs of a zone's expected days, as of its last tally.
+    db.step(
+      "create_expected_run",
+      """
+        create table expected_run (
+          zone_id bigint not null references zone,
+          starts_on date not null,
+          lifts_on date not null check (starts_on < lifts_on),
+          primary key (zone_id, starts_on))
+        """,
+    ),
   ]
 
   plain = access.agency_tables

@@ -1,9 +1,9 @@
 // Forecasts, and the notice that they give, tried through the server's routes.
 import keys
-import server/scenarios { anonymous, day, move_clock }
+import server/scenarios { anonymous, becomes_true, day, move_clock, wait }
 import ./scenes {
-  add_hauler, add_zone, admin, days_that_count, enter, forecast, put_forecast, with_server,
-  with_settings,
+  add_hauler, add_zone, admin, days_that_count, declared, enter, enter_thaw, expected, forecast,
+  put_forecast, tally_now, usual_restriction, winter, zone_json, with_server, with_settings,
 }
 
 with scenarios
@@ -84,5 +84,100 @@ test "a forecast day counts until it has a reading, or is over 7 days past" {
     expect days_that_count(north) == ["2027-03-01", "2027-03-03"]
     move_clock(day)
     expect days_that_count(north) == ["2027-03-03"]
+  })
+}
+
+// ## Expected days
+
+// Has the next tally expect a restriction from 4 March through 17 March.
+fn forecast_thaw(zone: Int) {
+  enter(zone, "2027-01-15", "-10")
+  forecast(zone, [("2027-03-04", "3")])
+}
+
+const usual_run: List<(Text, Text)> = [("2027-03-04", "2027-03-18")]
+
+test "only a tally changes the expected days, which go by the zone's present rule" {
+  with_server(() => {
+    (north, south) = (add_zone("North"), add_zone("South"))
+    forecast_thaw(north)
+    expect expected(north) == []
+    tally_now(north)
+    tally_now(south)
+    expect expected(north) == usual_run and expected(south) == []
+
+    expect admin().put("/zones/{north}", zone_json("North", "0.3", 2)).status() == 204
+    expect expected(north) == usual_run
+    tally_now(north)
+    expect expected(north) == [("2027-03-04", "2027-03-06")]
+
+    forecast(north, [])
+    expect expected(north).size == 1
+    tally_now(north)
+    expect expected(north) == []
+  })
+}
+
+test "a forecast changes nothing in a winter's record, whether it thaws or freezes" {
+  with_server(() => {
+    zone = add_zone("North")
+    forecast(zone, [("2027-03-01", "-50"), ("2027-03-02", "50")])
+    move_clock(day * 3)
+    enter_thaw(zone)
+    enter(zone, "2027-03-04", "1")
+    tally_now(zone)
+    expect declared(zone) == usual_restriction and winter(zone).int_at("days.size") == 4
+    expect winter(zone).json_at("days.3.freezing_index") == "10.00"
+    expect winter(zone).json_at("days.3.thawing_index") == "4.00"
+    expect expected(zone) == [("2027-03-11", "2027-03-16")]
+  })
+}
+
+test "a forecast that stands in for a late reading can expect days before those declared" {
+  with_server(() => {
+    zone = add_zone("North")
+    forecast_thaw(zone)
+    move_clock(day * 5)
+    enter(zone, "2027-03-06", "3")
+    tally_now(zone)
+    expect expected(zone) == [("2027-03-04", "2027-03-06")]
+  })
+}
+
+test "the daily tally takes up a forecast and drops it, though nothing else is entered" {
+  with_server(() => {
+    zone = add_zone("North")
+    enter(zone, "2027-01-15", "-10")
+    tally_now(zone)
+    forecast(zone, [("2027-03-04", "3")])
+    move_clock(1h)
+    expect becomes_true(30s, () => expected(zone) == usual_run)
+    move_clock(day * 10)
+    wait(30s)
+    expect expected(zone) == usual_run
+    move_clock(day)
+    expect becomes_true(30s, () => expected(zone) == [])
+  })
+}
+
+test "forecast days on each side of 1 July count in their own winters" {
+  with_server(() => {
+    zone = add_zone("North")
+    enter(zone, "2027-01-15", "-10")
+    move_clock(day * 120)
+    forecast(zone, [("2027-06-30", "3"), ("2027-07-01", "-10"), ("2027-07-02", "9")])
+    tally_now(zone)
+    expect expected(zone) == [("2027-06-30", "2027-07-14")]
+  })
+}
+
+test "a day isn't expected if last winter's restriction covers it" {
+  with_server(() => {
+    zone = admin().post("/zones", zone_json("North", "0.3", 250)).int_at("id")
+    enter(zone, "2026-01-15", "-10")
+    enter(zone, "2026-06-30", "3")
+    forecast_thaw(zone)
+    tally_now(zone)
+    expect expected(zone) == [("2027-03-07", "2027-11-09")]
   })
 }

@@ -1,5 +1,5 @@
-// A zone's forecast temperatures. They're kept apart from its readings, so nothing that's declared
-// depends on them.
+// A zone's forecast temperatures, and the days that they're expected to restrict. Both are kept
+// apart from its readings and restrictions, so nothing that's declared depends on them.
 import error
 import json { Json }
 import time { Date }
@@ -7,7 +7,9 @@ import server/db { Tx }
 import server/http { Staff }
 import server/verbs { Verbs }
 import ./calendar
-import ./thaw { Reading }
+import ./outlook
+import ./thaw { Reading, Restriction, Rule }
+import ./winters
 import ./zones
 
 pub fn add_routes(edit router: http.Router<Text>) {
@@ -56,9 +58,34 @@ fn days_that_count(edit tx: Tx, zone_id: Int) -> List<Reading> {
     """)
 }
 
-data Forecast is Json { days: List<Reading> }
+fn expected_runs_of(edit tx: Tx, zone_id: Int) -> List<Restriction> {
+  tx.all<Restriction>(
+    "select starts_on, lifts_on from expected_run where zone_id = {zone_id} order by starts_on"
+  )
+}
+
+// A tally calls this last, with all of the zone's declared restrictions.
+pub fn update_expected(edit tx: Tx, zone_id: Int, rule: Rule, declared: [Restriction]) {
+  var foreseen = List<Restriction>()
+  for year, days in days_that_count(edit tx, zone_id).group_by(each => thaw.winter_of(each.day)) {
+    foreseen.append(outlook.would_restrict(winters.readings_of(edit tx, zone_id, year), days, rule))
+  }
+
+  (before, after) = (expected_runs_of(edit tx, zone_id), outlook.expected_runs(foreseen, declared))
+  if before == after { return }
+  tx.execute("delete from expected_run where zone_id = {zone_id}")
+  for run in after {
+    tx.execute("""
+      insert into expected_run (zone_id, starts_on, lifts_on)
+      values ({zone_id}, {run.starts_on}, {run.lifts_on})
+      """)
+  }
+}
+
+// `days` is as of now, and `expected` is what the last tally worked out.
+data Forecast is Json { days: List<Reading>, expected: List<Restriction> }
 
 fn show_forecast(_: Staff<Text>, edit tx: Tx, zone_id: Int) -> Forecast {
   zones.require_zone(edit tx, zone_id)
-  Forecast { days: days_that_count(edit tx, zone_id) }
+  Forecast { days: days_that_count(edit tx, zone_id), expected: expected_runs_of(edit tx, zone_id) }
 }

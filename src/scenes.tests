@@ -85,6 +85,15 @@ pub fn days_that_count(zone: Int) -> List<Text> {
   List.filled_by(shown.int_at("days.size"), i => shown.text_at("days.{i}.day"))
 }
 
+// Returns each run's first day, and the day that it lifts.
+pub fn expected(zone: Int) -> List<(Text, Text)> {
+  shown = admin().get("/zones/{zone}/forecast")
+  List.filled_by(
+    shown.int_at("expected.size"),
+    i => (shown.text_at("expected.{i}.starts_on"), shown.text_at("expected.{i}.lifts_on")),
+  )
+}
+
 // Enters readings that call for a restriction from 25 February through 10 March.
 pub fn enter_thaw(zone: Int) {
   enter(zone, "2027-01-15", "-10")

@@ -1,11 +1,13 @@
-// The daily tally, which turns readings into declared restrictions. It sums a winter from its first
-// day each time, so a late or corrected reading counts as if it had been right all along.
+// The daily tally, which turns readings into declared restrictions, and forecasts into expected
+// days. It sums a winter from its first day each time, so a late or corrected reading counts as if
+// it had been right all along.
 import server/db { Tx }
 import server/http { Staff }
 import server/jobs
 import server/jobs_sql
 import server/verbs { Verbs }
 import ./calendar
+import ./forecasts
 import ./reissues
 import ./thaw { Restriction, Rule }
 import ./winters
@@ -25,13 +27,13 @@ Tallies is jobs_sql.Queue<Text> {
   Value = Int
 }
 
+// Every zone gets one, since a forecast day stops counting even if nothing is entered.
 fn queue_each_day() {
   local = calendar.get()
   jobs_sql.daily("tally", local.time_zone, hour: local.tally_hour, tx => {
-    due = tx.all<Int>(
-      "select zone_id from untallied_winter union select zone_id from untallied_rule"
-    )
-    for zone_id in due { Tallies {}.add(edit tx, "{zone_id}", zone_id) }
+    for zone_id in tx.all<Int>("select id from zone") {
+      Tallies {}.add(edit tx, "{zone_id}", zone_id)
+    }
   })
 }
 
@@ -59,6 +61,7 @@ fn tally_zone(edit tx: Tx, zone_id: Int) {
   for year in years { tally_winter(edit tx, Winter { zone_id, year }, rule) }
   after = all_restrictions(edit tx, zone_id)
   reissues.review_trips_on(edit tx, zone_id, thaw.changed_days(before, after))
+  forecasts.update_expected(edit tx, zone_id, rule, after)
 }
 
 fn all_restrictions(edit tx: Tx, zone_id: Int) -> List<Restriction> {

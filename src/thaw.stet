@@ -142,7 +142,7 @@ pub fn changed_days(before: [Restriction], after: [Restriction]) -> List<Date> {
   changed.keys()
 }
 
-fn restricted_days(declared: [Restriction]) -> Set<Date> {
+pub fn restricted_days(declared: [Restriction]) -> Set<Date> {
   claim every day: Date {
     result.has(day) == any each in declared { each.covers(day) }
   }
@@ -239,7 +239,7 @@ pub fn restrictions(readings: [Reading], rule: Rule) -> List<Restriction> {
     has_thawed = sums.freezing_index > 0
       and sums.thawing_index.units * 1000 >= rule.thaw_fraction.units * sums.freezing_index.units
     if has_thawed and not was_thawed {
-      lifts_on = sums.day.plus_days(rule.recovery_days) else panic("no reading is in the future")
+      lifts_on = sums.day.plus_days(rule.recovery_days) else panic("no day is over a week ahead")
       if edit declared.last() is some(latest) and latest.covers(sums.day) {
         latest.lifts_on = lifts_on
       } else {
