@@ -2,8 +2,9 @@
 import keys
 import server/scenarios { anonymous, becomes_true, day, move_clock, wait }
 import ./scenes {
-  add_hauler, add_zone, admin, days_that_count, declared, enter, enter_thaw, expected, forecast,
-  put_forecast, tally_now, usual_restriction, winter, zone_json, with_server, with_settings,
+  add_hauler, add_structure, public_page_has, public_page_parts, add_zone, admin, days_that_count,
+  declared, enter, enter_thaw, expected, forecast, put_forecast, tally_now, usual_restriction,
+  winter, zone_json, with_server, with_settings,
 }
 
 with scenarios
@@ -179,5 +180,54 @@ test "a day isn't expected if last winter's restriction covers it" {
     forecast_thaw(zone)
     tally_now(zone)
     expect expected(zone) == [("2027-03-07", "2027-11-09")]
+  })
+}
+
+// ## The public page
+
+test "the page lists an expected run apart from the restrictions in force, until it has ended" {
+  with_server(() => {
+    (north, south) = (add_zone("<b>North</b>"), add_zone("South"))
+    _ = (add_structure(north, "Mill Creek", 18_000), add_structure(south, "Otter Run", 9000))
+    enter_thaw(south)
+    tally_now(south)
+    (in_force, _) = public_page_parts()
+    expect not public_page_has("xpected")
+
+    forecast_thaw(north)
+    tally_now(north)
+    (above, some(below)) = public_page_parts() else panic("nothing is expected")
+    expect above == in_force.trim_suffix("\n</html>") and not below.contains("Otter Run")
+    for part in [
+      "not in force",
+      "&lt;b&gt;North&lt;/b&gt;",
+      "Expected from 4 March 2027 through 17 March 2027",
+      "<td>Highway 6<td>Mill Creek<td>bridge<td>18,000 kg",
+    ] {
+      expect below.contains(part)
+    }
+
+    // A late reading keeps the run until its last day is over.
+    move_clock(day * 3)
+    expect admin().put("/zones/{north}", zone_json("North", "0.3", 2)).status() == 204
+    tally_now(north)
+    move_clock(day + 14h + 58m)
+    expect public_page_has("Expected from 4 March 2027 through 5 March 2027")
+    move_clock(2m)
+    expect not public_page_has("xpected") and expected(north).size == 1
+  })
+}
+
+test "the page lists a zone once, with each of its expected runs" {
+  with_server(() => {
+    zone = admin().post("/zones", zone_json("North", "0.3", 1)).int_at("id")
+    _ = add_structure(zone, "Mill Creek", 18_000)
+    enter(zone, "2027-01-15", "-10")
+    forecast(zone, [("2027-03-01", "3"), ("2027-03-02", "-10"), ("2027-03-03", "3")])
+    tally_now(zone)
+    (above, some(below)) = public_page_parts() else panic("nothing is expected")
+    expect above.contains("No restrictions are in force") and not above.contains("Mill Creek")
+    expect below.contains("1 March 2027 through 1 March 2027</p>\n<p>Expected from 3 March 2027")
+    expect below.count("Mill Creek") == 1
   })
 }

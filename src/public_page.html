@@ -9,4 +9,8 @@
   th { background: #f1f3f6 }
   th:nth-child(3) { width: 3.5rem }
   tr > :last-child { width: 5.5rem; text-align: right; font-weight: 600 }
+  aside { margin-top: 3rem; padding: 1rem; border: 2px dashed #7d93b2; background: #f5f8fc }
+  aside h2 { margin: 0; padding: 0; border: 0 }
+  aside h3 { margin: 1.5rem 0 0 }
+  aside td:last-child { font-weight: 400; font-style: italic }
 </style>

@@ -121,6 +121,13 @@ pub fn add_structure(zone: Int, name: Str, limit_kg: Int) -> Int {
 
 pub fn public_page_has(text: Str) -> Bool { anonymous().get("/").body.contains(text) }
 
+// Returns the public page's part on the restrictions in force, and its part on those expected.
+pub fn public_page_parts() -> (Text, Text?) {
+  page = anonymous().get("/")
+  (in_force, foreseen) = page.body.cut_text("<aside>")
+  (in_force, foreseen)
+}
+
 pub fn route_json(name: Str, structures: List<Int>) -> Text {
   json.object().text("name", name).put("structure_ids", structures).finish()
 }
