@@ -67,6 +67,14 @@ Reissues is tables.OfParent {
   parent_column = "permit_id"
 }
 
+pub type Notices {}
+
+Notices is tables.OfParent {
+  Parent = Permits
+  name = "notice"
+  parent_column = "permit_id"
+}
+
 pub fn accounts_for_staff(staff: Staff<Text>) -> sql.Writable<Accounts, sql.Everyone> {
   Accounts.whole().for_staff(staff)
 }
@@ -75,8 +83,12 @@ pub fn permits_for_staff(staff: Staff<Text>) -> sql.Writable<Permits, sql.Everyo
   Permits.whole().for_staff(staff)
 }
 
-pub fn reissues_for_staff(staff: Staff<Text>) -> sql.Rows<Reissues> {
+fn reissues_for_staff(staff: Staff<Text>) -> sql.Rows<Reissues> {
   Reissues.whole(Permits.whole()).for_staff(staff).read_only()
+}
+
+pub fn notices_for_staff(staff: Staff<Text>) -> sql.Rows<Notices> {
+  Notices.whole(Permits.whole()).for_staff(staff).read_only()
 }
 
 // Staff see every permit, and a hauler only their own.
@@ -90,6 +102,11 @@ pub fn visible_reissues(user: MaybeStaff<Text>) -> sql.Rows<Reissues> {
   Reissues.under(Permits.as_parents(user.caller.owner())).readable()
 }
 
+pub fn visible_notices(user: MaybeStaff<Text>) -> sql.Rows<Notices> {
+  if user.staff is some(staff) { return notices_for_staff(staff) }
+  Notices.under(Permits.as_parents(user.caller.owner())).readable()
+}
+
 // ## For jobs
 // These reach every hauler's rows, with no caller. package.stet says which modules may call them.
 
@@ -99,6 +116,10 @@ pub fn permits_for_job() -> sql.Writable<Permits, sql.Everyone> { Permits.whole(
 
 pub fn reissues_for_job() -> sql.Writable<Reissues, sql.Everyone> {
   Reissues.whole(Permits.whole()).shared()
+}
+
+pub fn notices_for_job() -> sql.Writable<Notices, sql.Everyone> {
+  Notices.whole(Permits.whole()).shared()
 }
 
 pub fn review_times() -> jobs_sql.Times<Permits, auth.MemberMarker> {

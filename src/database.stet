@@ -278,6 +278,27 @@ pub Migrations is db.Schema {
           primary key (zone_id, starts_on))
         """,
     ),
+
+    // A permit's emails, in the order that they're sent. Each reissue so far keeps its number here,
+    // since an email that's still in the queue goes by that.
+    db.step(
+      "create_notice",
+      """
+        create table notice (
+          permit_id bigint not null references permit on delete cascade,
+          number integer not null,
+          reissue_number integer,
+          limit_kg integer not null,
+          emailed_at timestamptz,
+          primary key (permit_id, number),
+          unique (permit_id, reissue_number),
+          foreign key (permit_id, reissue_number) references reissue on delete cascade);
+        insert into notice select permit_id, number, number, limit_kg, emailed_at from reissue;
+        alter table reissue drop emailed_at;
+        alter table permit add notice_count integer not null default 0;
+        update permit set notice_count = reissue_count where reissue_count > 0
+        """,
+    ),
   ]
 
   plain = access.agency_tables

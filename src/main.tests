@@ -711,6 +711,30 @@ test "whatever the relay answers, it's offered a permit's latest email" {
   })
 }
 
+// An older build reissued permit 1 twice, and only the first email went.
+const half_emailed: Sql = """
+  insert into account (name, role, email) values ('ann', 'hauler', 'ann@example.com');
+  insert into route (name) values ('Mine road');
+  with added as (
+    insert into permit (hauler_id, route_id, travel_on, weight_kg, limit_kg, reissue_count)
+    values (2, 1, '2027-03-05', 60000, 60000, 2))
+  insert into reissue
+    values (1, 1, true, 9000, 'Mill Creek', now(), now()), (1, 2, false, 60000, null, now(), null)
+  """
+
+test "an upgrade keeps track of which reissues have been emailed" {
+  with_settings([], steps: database.Migrations.steps[..23], inserts: [half_emailed], () => {
+    history = admin().get("/permits/1/reissues")
+    expect history.json_at("0").contains("emailed_at")
+      and not history.json_at("1").contains("emailed_at")
+    expect reissued_limits(1) == [9000, 60_000] and unsent_ids() == [1]
+
+    since = checkpoint()
+    expect admin().put("/accounts/2/email", `{"email":"ann@example.com"}`).status() == 204
+    expect becomes_true(1m, () => unsent_ids() == []) and subjects(since) == [restored]
+  })
+}
+
 test "whatever fails along the way, a permit is reissued once and its hauler is told" {
   set_time_limit(5m)
   with_server(() => {

@@ -309,7 +309,7 @@ fn Model.compare(self, haulers: [Hauler]) {
 fn Model.compare_mail(self, since: Checkpoint) {
   expect becomes_true(
     2m,
-    () => test_db.rows("select 1 from reissue where emailed_at is null").is_empty(),
+    () => test_db.rows("select 1 from notice where emailed_at is null").is_empty(),
   )
   for hauler in 0..2 {
     letters = since.outgoing_calls("MAIL hauler{hauler}@example.com")

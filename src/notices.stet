@@ -1,4 +1,4 @@
-// Emails each reissue to its hauler.
+// Emails each of a permit's notices to its hauler.
 import error
 import json { Json }
 import settings
@@ -13,39 +13,40 @@ import server/mail
 import ./access
 import ./limits { Kilograms }
 
-data ReissueKey is Row { permit_id: Int, number: Int }
-ReissueKey is Json { is_saved = true }
+data NoticeKey is Row { permit_id: Int, number: Int }
+NoticeKey is Json { is_saved = true }
 
 data Notices {}
 
+// It keeps its first name, since the jobs that an older build queued are saved under that.
 Notices is jobs_sql.Queue<Text> {
   name = "reissue notices"
-  Value = ReissueKey
+  Value = NoticeKey
 }
 
 // Each permit has a line of its own, so that the last email about it has its current limit.
-fn add_to_line(edit tx: Tx, hauler_id: Int, key: ReissueKey) {
+fn add_to_line(edit tx: Tx, hauler_id: Int, key: NoticeKey) {
   Notices {}.add(edit tx, "{hauler_id}", key, line: "{key.permit_id}")
 }
 
-// A hauler's reissues share this lock, and a change of their address takes it alone. So either the
-// change finds a reissue, or that's queued after the change's resends and goes to the new address.
+// A hauler's notices share this lock, and a change of their address takes it alone. So either the
+// change finds a notice, or that's queued after the change's resends and goes to the new address.
 fn lock_name(hauler_id: Int) -> Text { "notices for {hauler_id}" }
 
-// Call this once a reissue has been added.
+// Call this once a notice has been added.
 pub fn queue(edit tx: Tx, hauler_id: Int, permit_id: Int, number: Int) {
   tx.execute("select 1 from pg_advisory_xact_lock_shared(hashtext({lock_name(hauler_id)}))")
-  add_to_line(edit tx, hauler_id, ReissueKey { permit_id, number })
+  add_to_line(edit tx, hauler_id, NoticeKey { permit_id, number })
 }
 
-// Queues the latest reissue of each of a hauler's permits, unless it has been emailed. If it's
+// Queues the latest notice of each of a hauler's permits, unless it has been emailed. If it's
 // still in the queue too, the second job finds that it has been sent.
 pub fn queue_unsent(edit tx: Tx, hauler_id: Int) {
   tx.execute("select 1 from pg_advisory_xact_lock(hashtext({lock_name(hauler_id)}))")
-  unsent = tx.all<ReissueKey>("""
+  unsent = tx.all<NoticeKey>("""
     select permit_id, number
     from {access.permits_for_job()}
-      join {access.reissues_for_job()} on permit_id = permit.id and number = reissue_count
+      join {access.notices_for_job()} on permit_id = permit.id and number = notice_count
     where hauler_id = {hauler_id} and emailed_at is null order by permit_id
     """)
   for key in unsent { add_to_line(edit tx, hauler_id, key) }
@@ -66,7 +67,7 @@ pub fn relay_from_settings() -> mail.Relay {
 pub fn send_queued(relay: mail.Relay, sender: smtp.Mailbox) {
   Notices {}.run(
     :one_peer,
-    (_: Text, job: jobs.Job<ReissueKey>) => send(relay, sender, job),
+    (_: Text, job: jobs.Job<NoticeKey>) => send(relay, sender, job),
     mark_emailed,
     jobs.Options { give_up: :not_ever, lines_skip_given_up: true },
   )
@@ -79,12 +80,13 @@ data Notice is Row {
   travel_on: Date,
   weight_kg: Kilograms,
   limit_kg: Kilograms,
+  reissue_number: Int?,
   weakest_structure: Text?,
   is_replaced: Bool,
 }
 
 // Returns false if there's nothing to send, as when the permit has been canceled.
-fn send(relay: mail.Relay, sender: smtp.Mailbox, job: jobs.Job<ReissueKey>) -> Bool {
+fn send(relay: mail.Relay, sender: smtp.Mailbox, job: jobs.Job<NoticeKey>) -> Bool {
   // It only says that an email was sent if the relay took it, and never hides one that failed.
   claim if succeeds { result == (mail.send returned :accepted(_)) }
   claim if succeeds and not result { mail.send never called }
@@ -92,12 +94,14 @@ fn send(relay: mail.Relay, sender: smtp.Mailbox, job: jobs.Job<ReissueKey>) -> B
   key = job.value
   notice = db.one<Notice>("""
     select account.name as hauler, account.email, route.name as route, travel_on, weight_kg,
-      reissue.limit_kg, weakest_structure, number < reissue_count as is_replaced
-    from {access.reissues_for_job()}
-      join {access.permits_for_job()} on permit.id = reissue.permit_id
+      notice.limit_kg, reissue_number, weakest_structure, notice.number < notice_count as is_replaced
+    from {access.notices_for_job()}
+      join {access.permits_for_job()} on permit.id = notice.permit_id
       join {access.accounts_for_job()} on account.id = permit.hauler_id
       join route on route.id = permit.route_id
-    where permit_id = {key.permit_id} and number = {key.number} and emailed_at is null
+      left join {access.reissues_for_job()}
+        on reissue.permit_id = permit.id and reissue.number = reissue_number
+    where notice.permit_id = {key.permit_id} and notice.number = {key.number} and emailed_at is null
       and account.email is not null
     """)
     else return false
@@ -116,7 +120,7 @@ fn send(relay: mail.Relay, sender: smtp.Mailbox, job: jobs.Job<ReissueKey>) -> B
   // A refusal may only mean a sending limit, so it's usually tried again. But the relay may never
   // take this email, and a later one with the permit's present limit is waiting behind it.
   if sent is :rejected(_) and notice.is_replaced {
-    fail jobs.give_up(error.other("the relay refused it, and a later reissue replaces it"))
+    fail jobs.give_up(error.other("the relay refused it, and a later email replaces it"))
   }
 
   jobs.require_sent(mail.verdict(sent))
@@ -124,12 +128,13 @@ fn send(relay: mail.Relay, sender: smtp.Mailbox, job: jobs.Job<ReissueKey>) -> B
 }
 
 // It's the same at every try, so that a mailbox can hide a second copy.
-fn message_id(job: jobs.Job<ReissueKey>, sender: smtp.Mailbox) -> Text {
+fn message_id(job: jobs.Job<NoticeKey>, sender: smtp.Mailbox) -> Text {
   domain = sender.address.as_str().cut('@').1 else panic("an address has a domain")
   "{job.idempotency_key}@{domain}"
 }
 
-fn letter(key: ReissueKey, notice: Notice) -> Text {
+fn letter(key: NoticeKey, notice: Notice) -> Text {
+  number = notice.reissue_number else panic("every notice is of a reissue")
   reason: Text = match notice.weakest_structure {
     some(name) =>
       "A spring thaw restriction covers this trip. The lowest posted limit is at {name}."
@@ -141,7 +146,7 @@ fn letter(key: ReissueKey, notice: Notice) -> Text {
 
     {reason}
 
-    Permit: {key.permit_id}, reissue {key.number}
+    Permit: {key.permit_id}, reissue {number}
     Route: {notice.route}
     Travel date: {notice.travel_on}
     First issued for: {notice.weight_kg.with_commas()} kg
@@ -151,10 +156,10 @@ fn letter(key: ReissueKey, notice: Notice) -> Text {
     """
 }
 
-fn mark_emailed(_: Text, edit tx: Tx, key: ReissueKey, was_sent: Bool) {
+fn mark_emailed(_: Text, edit tx: Tx, key: NoticeKey, was_sent: Bool) {
   if not was_sent { return }
   tx.execute("""
-    update {access.reissues_for_job()} set emailed_at = now()
+    update {access.notices_for_job()} set emailed_at = now()
     where permit_id = {key.permit_id} and number = {key.number}
     """)
 }

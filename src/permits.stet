@@ -56,9 +56,13 @@ data Reissue is Json, Row {
 
 fn list_reissues(user: MaybeStaff<Text>, edit tx: Tx, id: Int) -> List<Reissue> {
   permit = error.found(tx.find<Permit>(access.visible_permits(user), id))
-  tx.all<Reissue>(
-    "select * from {access.visible_reissues(user)} where permit_id = {permit.id} order by number"
-  )
+  tx.all<Reissue>("""
+    select reissue.*, emailed_at
+    from {access.visible_reissues(user)}
+      join {access.visible_notices(user)}
+        on notice.permit_id = reissue.permit_id and reissue_number = reissue.number
+    where reissue.permit_id = {permit.id} order by reissue.number
+    """)
 }
 
 data Unsent is Json, Row {
@@ -70,14 +74,14 @@ data Unsent is Json, Row {
   limit_kg: Kilograms,
 }
 
-// Lists the trips still to come whose hauler hasn't been told of the latest reissue, so that staff
-// can phone them. Its email may be waiting, or may have been rejected.
+// Lists the trips still to come whose hauler hasn't been sent the latest email, so that staff can
+// phone them. It may be waiting, or may have been rejected.
 fn list_unsent(staff: Staff<Text>, edit tx: Tx, paging: Paging) -> Page<Unsent> {
   today = calendar.today(edit tx)
   unsent: sql.Rows<Unsent> = """
     select permit_id, hauler_id, account.name as hauler, email, travel_on, permit.limit_kg
     from {access.permits_for_staff(staff)}
-      join {access.reissues_for_staff(staff)} on permit_id = permit.id and number = reissue_count
+      join {access.notices_for_staff(staff)} on permit_id = permit.id and number = notice_count
       join {access.accounts_for_staff(staff)} on account.id = hauler_id
     where travel_on >= {today} and emailed_at is null
     """

@@ -79,7 +79,14 @@ fn review_due(_: Text, edit tx: Tx, id: Str) {
   review(edit tx, id.to_int() else panic("a permit's id is a number"))
 }
 
-data Permit is Row { hauler_id: Int, route_id: Int, trip: Trip, terms: Terms, reissue_count: Int }
+data Permit is Row {
+  hauler_id: Int,
+  route_id: Int,
+  trip: Trip,
+  terms: Terms,
+  reissue_count: Int,
+  notice_count: Int,
+}
 
 // Reissues the permit if its terms are no longer right.
 fn review(edit tx: Tx, id: Int) {
@@ -118,5 +125,14 @@ fn review(edit tx: Tx, id: Int) {
     insert into {access.reissues_for_job()} (permit_id, number, is_restricted, limit_kg, weakest_structure)
     values ({id}, {number}, {terms.is_restricted}, {terms.limit_kg}, {weakest_structure})
     """)
-  notices.queue(edit tx, permit.hauler_id, id, number)
+
+  notice_number = permit.notice_count + 1
+  tx.must_change(
+    "update {access.permits_for_job()} set notice_count = {notice_number} where id = {id}"
+  )
+  tx.execute("""
+    insert into {access.notices_for_job()} (permit_id, number, reissue_number, limit_kg)
+    values ({id}, {notice_number}, {number}, {terms.limit_kg})
+    """)
+  notices.queue(edit tx, permit.hauler_id, id, notice_number)
 }
