@@ -299,6 +299,17 @@ pub Migrations is db.Schema {
         update permit set notice_count = reissue_count where reissue_count > 0
         """,
     ),
+
+    // `expected_limit_kg` is as of the permit's last review, and isn't shown once its day has
+    // passed. `keeps_terms` says that only a forecast has called for the review that it awaits.
+    db.step(
+      "add_expected_limit",
+      """
+        alter table permit
+          add expected_limit_kg integer check (expected_limit_kg between 1 and limit_kg - 1),
+          add keeps_terms boolean not null default false check (review_at is not null or not keeps_terms)
+        """,
+    ),
   ]
 
   plain = access.agency_tables

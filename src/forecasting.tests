@@ -1,10 +1,12 @@
 // Forecasts, and the notice that they give, tried through the server's routes.
 import keys
+import sql
 import server/scenarios { anonymous, becomes_true, day, move_clock, wait }
 import ./scenes {
-  add_hauler, add_structure, public_page_has, public_page_parts, add_zone, admin, days_that_count,
-  declared, enter, enter_thaw, expected, forecast, put_forecast, tally_now, usual_restriction,
-  winter, zone_json, with_server, with_settings,
+  Thawing, add_hauler, add_route, expected_limit, issue, permit_json, reissued_limits, route_json,
+  settle, structure_json, add_structure, public_page_has, public_page_parts, add_zone, admin,
+  days_that_count, declared, enter, enter_thaw, expected, forecast, put_forecast, tally_now,
+  usual_restriction, winter, zone_json, with_server, with_settings,
 }
 
 with scenarios
@@ -229,5 +231,129 @@ test "the page lists a zone once, with each of its expected runs" {
     expect above.contains("No restrictions are in force") and not above.contains("Mill Creek")
     expect below.contains("1 March 2027 through 1 March 2027</p>\n<p>Expected from 3 March 2027")
     expect below.count("Mill Creek") == 1
+  })
+}
+
+// ## Expected limits
+
+// Ann has a permit for 5 March over a 9,000 kg bridge, and the next tally will expect that limit.
+fn about_to_warn() -> Thawing {
+  (ann, zone) = (add_hauler("ann"), add_zone("North"))
+  bridge = add_structure(zone, "Mill Creek", 9000)
+  route = add_route([bridge])
+  permit = issue(ann, route, "2027-03-05")
+  forecast_thaw(zone)
+  Thawing { ann, zone, bridge, route, permit }
+}
+
+fn tally(zone: Int) {
+  tally_now(zone)
+  settle()
+}
+
+fn post_limit(zone: Int, bridge: Int, limit_kg: Int) {
+  expect admin().put("/structures/{bridge}", structure_json(zone, "Mill Creek", limit_kg)).status()
+    == 204
+}
+
+test "a permit expects a limit exactly when an expected day on its route would lower it" {
+  with_server(() => {
+    Thawing { ann, zone, route, .. } = about_to_warn()
+    inside = [issue(ann, route, "2027-03-04"), issue(ann, route, "2027-03-17", 9001)]
+    outside = [
+      issue(ann, route, "2027-03-03"),
+      issue(ann, route, "2027-03-18"),
+      issue(ann, route, "2027-03-05", 9000),
+      issue(ann, add_route([add_structure(add_zone("South"), "Otter Run", 5000)]), "2027-03-05"),
+    ]
+
+    tally(zone)
+    for permit in inside {
+      expect expected_limit(permit) == 9000 and reissued_limits(permit) == []
+    }
+
+    for permit in outside {
+      expect expected_limit(permit) is none and reissued_limits(permit) == []
+    }
+
+    issued = admin().post("/permits", permit_json(ann.id, route, "2027-03-05"))
+    expect issued.int_at("limit_kg") == 60_000 and issued.int_at("expected_limit_kg") == 9000
+  })
+}
+
+test "an expected limit follows its structure and its route" {
+  with_server(() => {
+    Thawing { zone, bridge, route, permit, .. } = about_to_warn()
+    tally(zone)
+    post_limit(zone, bridge, 7000)
+    settle()
+    expect expected_limit(permit) == 7000
+
+    expect admin().put("/routes/{route}", route_json("Mine road", [])).status() == 204
+    settle()
+    expect expected_limit(permit) is none and reissued_limits(permit) == []
+  })
+}
+
+test "an expected limit is shown through the agency's travel day, and not after" {
+  with_settings(["TIME_ZONE=America/Chicago"], () => {
+    Thawing { ann, zone, route, permit, .. } = about_to_warn()
+    tally(zone)
+    move_clock(day * 4 + 20h + 58m)
+    expect expected_limit(permit) == 9000
+    move_clock(2m)
+    expect expected_limit(permit) is none
+      and expected_limit(issue(ann, route, "2027-03-05")) is none
+  })
+}
+
+// This has each review wait for half an hour, as it might behind a backlog.
+const slow_reviews: Sql = """
+  create function delay() returns trigger language plpgsql as $$
+    begin new.review_at := new.review_at + interval '30 minutes'; return new; end $$;
+  create trigger delay before update of review_at on permit for each row execute function delay()
+  """
+
+test "a forecast's review doesn't reissue a trip that passes, and whose bridge changes, as it waits" {
+  with_settings([], inserts: [slow_reviews], () => {
+    (ann, north, south) = (add_hauler("ann"), add_zone("North"), add_zone("South"))
+    enter_thaw(north)
+    tally_now(north)
+    bridge = add_structure(north, "Mill Creek", 9000)
+    permit = issue(ann, add_route([bridge, add_structure(south, "Otter Run", 5000)]), "2027-03-01")
+    enter(south, "2027-01-15", "-10")
+    move_clock(14h + 50m)
+    wait(30s)  // Today's tally has run.
+    forecast(south, [("2027-03-01", "3")])
+    tally_now(south)
+
+    move_clock(15m)
+    post_limit(north, bridge, 7000)
+    expect admin().get("/permits/{permit}").contains("review_at")
+    move_clock(15m)
+    settle()
+    expect reissued_limits(permit) == [9000]
+  })
+}
+
+test "a reissue isn't lost if a forecast calls for a review too, before it or after" {
+  (is_forecast_first, is_by_tally) = (each(false, true), each(false, true))
+  with_settings(["TALLY_HOUR=23"], inserts: [slow_reviews], () => {
+    Thawing { zone, bridge, route, permit, .. } = about_to_warn()
+    south = add_zone("South")
+    culvert = add_structure(if is_by_tally { south } else { zone }, "Mill Creek", 20_000)
+    expect admin().put("/routes/{route}", route_json("Mine road", [bridge, culvert])).status()
+      == 204
+    enter_thaw(south)
+    if not is_by_tally { tally_now(south) }
+    move_clock(30m)
+    settle()
+
+    if is_forecast_first { tally_now(zone) }
+    if is_by_tally { tally_now(south) } else { post_limit(south, culvert, 20_000) }
+    tally_now(zone)
+    move_clock(30m)
+    settle()
+    expect reissued_limits(permit) == [20_000] and expected_limit(permit) == 9000
   })
 }

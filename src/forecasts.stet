@@ -64,15 +64,21 @@ fn expected_runs_of(edit tx: Tx, zone_id: Int) -> List<Restriction> {
   )
 }
 
-// A tally calls this last, with all of the zone's declared restrictions.
-pub fn update_expected(edit tx: Tx, zone_id: Int, rule: Rule, declared: [Restriction]) {
+// A tally calls this with all of the zone's declared restrictions. It returns the days that
+// have become expected, or no longer are.
+pub fn update_expected(
+  edit tx: Tx,
+  zone_id: Int,
+  rule: Rule,
+  declared: [Restriction],
+) -> List<Date> {
   var foreseen = List<Restriction>()
   for year, days in days_that_count(edit tx, zone_id).group_by(each => thaw.winter_of(each.day)) {
     foreseen.append(outlook.would_restrict(winters.readings_of(edit tx, zone_id, year), days, rule))
   }
 
   (before, after) = (expected_runs_of(edit tx, zone_id), outlook.expected_runs(foreseen, declared))
-  if before == after { return }
+  if before == after { return [] }
   tx.execute("delete from expected_run where zone_id = {zone_id}")
   for run in after {
     tx.execute("""
@@ -80,6 +86,8 @@ pub fn update_expected(edit tx: Tx, zone_id: Int, rule: Rule, declared: [Restric
       values ({zone_id}, {run.starts_on}, {run.lifts_on})
       """)
   }
+
+  thaw.changed_days(before, after)
 }
 
 // `days` is as of now, and `expected` is what the last tally worked out.

@@ -1,4 +1,4 @@
-// The rules of weight limits: when a permit is reissued, and at what limit.
+// The rules of weight limits: when a permit is reissued, at what limit, and what it can expect.
 import sql { Row }
 import time { Date }
 import ./thaw { Restriction }
@@ -65,4 +65,36 @@ pub fn reissue(trip: Trip, current: Terms, postings: [Posting]) -> Reissue? {
 
   if due == current { return none }
   Reissue { terms: due, weakest_structure: weakest?.structure }
+}
+
+// What a permit would allow if the forecast came true, and the structure that would set that.
+pub data Expected { limit_kg: Kilograms, structure: Text }
+
+// Returns none if the trip has passed, or wouldn't lose any weight. `foreseen` has the structures
+// along its route, each with its zone's expected runs.
+pub fn expected_limit(trip: Trip, terms: Terms, foreseen: [Posting], today: Date) -> Expected? {
+  claim (result is not none)
+    == (today <= trip.travel_on
+      and any posting in foreseen { applies(posting, trip) and posting.limit_kg < terms.limit_kg })
+
+  // It's the limit of the structure that it names, and none that's expected that day has a lower.
+  claim if result is some(expected) {
+    any posting in foreseen {
+      applies(posting, trip)
+        and posting.structure == expected.structure
+        and posting.limit_kg == expected.limit_kg
+    }
+  }
+
+  claim if result is some(expected) {
+    every posting in foreseen {
+      if applies(posting, trip) { expected.limit_kg <= posting.limit_kg }
+    }
+  }
+
+  if trip.travel_on < today { return none }
+  covering = foreseen.filter(posting => posting.period.covers(trip.travel_on))
+  weakest = try covering.min_by(posting => posting.limit_kg)
+  if weakest.limit_kg >= terms.limit_kg { return none }
+  Expected { limit_kg: weakest.limit_kg, structure: weakest.structure }
 }

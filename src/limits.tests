@@ -47,3 +47,20 @@ test "a reissue names the weakest structure that's restricted on the day, or the
   expect reissue(trip_on(30), restricted_to(9000), postings)
     == Reissue { terms: as_issued, weakest_structure: none }
 }
+
+test "a permit expects the lowest limit on its day, if that's under its own" {
+  foreseen = [
+    posted(20_000, 1, 30, "Alder"),
+    posted(5000, 1, 15, "Birch"),
+    posted(9000, 15, 16, "Cedar"),
+  ]
+  expect expected_limit(trip_on(15), each(as_issued, restricted_to(9001)), foreseen, march(1))
+    == Expected { limit_kg: 9000, structure: "Cedar" }
+  expect expected_limit(trip_on(15), restricted_to(9000), foreseen, march(1)) is none
+  expect expected_limit(trip_on(30), as_issued, foreseen, march(1)) is none
+}
+
+test "a permit expects a limit through its travel day, and not after" {
+  expect expected_limit(trip_on(15), as_issued, [posted(9000, 1, 30)], march(15)) is not none
+  expect expected_limit(trip_on(15), as_issued, [posted(9000, 1, 30)], march(16)) is none
+}

@@ -15,8 +15,8 @@ import ./limits { Kilograms }
 import ./reissues
 
 pub fn add_routes(edit router: http.Router<Text>) {
-  router.read("GET /permits", list_permits)
-  router.read("GET /permits/:id", show_permit)
+  router.query("GET /permits", list_permits)
+  router.query("GET /permits/:id", show_permit)
   router.query("GET /permits/:id/reissues", list_reissues)
   router.query("GET /unsent", list_unsent)
   router.change("POST /permits", issue_permit)
@@ -31,18 +31,26 @@ data Permit is Json, Row {
   travel_on: Date,
   weight_kg: Kilograms,
   limit_kg: Kilograms,
+  expected_limit_kg: Kilograms?,
   is_restricted: Bool,
   reissue_count: Int,
   review_at: Moment?,
 }
 
-fn list_permits(user: MaybeStaff<Text>, paging: Paging) -> Page<Permit> {
-  db.page<Permit>(access.visible_permits(user), "id", paging.page())
+// Nothing reviews a permit when its day passes, so its last expected limit is still saved.
+fn Permit.as_of(self, today: Date) -> Permit {
+  if @travel_on < today { Permit { ..self, expected_limit_kg: none } } else { self }
+}
+
+fn list_permits(user: MaybeStaff<Text>, edit tx: Tx, paging: Paging) -> Page<Permit> {
+  today = calendar.today(edit tx)
+  page = tx.page<Permit>(access.visible_permits(user), "id", paging.page())
+  Page { items: page.items.map(each => each.as_of(today)), next: page.next }
 }
 
 // Another hauler's permit gets 404, as if it didn't exist.
-fn show_permit(user: MaybeStaff<Text>, id: Int) -> Permit {
-  error.found(db.find<Permit>(access.visible_permits(user), id))
+fn show_permit(user: MaybeStaff<Text>, edit tx: Tx, id: Int) -> Permit {
+  error.found(tx.find<Permit>(access.visible_permits(user), id)).as_of(calendar.today(edit tx))
 }
 
 data Reissue is Json, Row {

@@ -1,13 +1,13 @@
-// Keeps each permit in line with the restrictions on its route. Whatever may affect a permit sets
-// its `review_at` in the same transaction, and a job then reviews it. The database refuses a change
-// that leaves one out.
+// Keeps each permit in line with the restrictions on its route, declared and expected. Whatever may
+// affect a permit sets its `review_at` in the same transaction, and a job then reviews it. The
+// database refuses a change that leaves one out.
 import sql { Row }
 import time { Date }
 import server/db { Tx }
 import server/row
 import ./access
 import ./calendar
-import ./limits { Posting, Reissue, Terms, Trip }
+import ./limits { Kilograms, Posting, Reissue, Terms, Trip }
 import ./notices
 
 // A transaction makes its change, takes its turn, and only then looks for the permits or postings
@@ -29,14 +29,18 @@ pub fn review_new_permit(edit tx: Tx, id: Int) {
   review(edit tx, id)
 }
 
-// Call this once a tally has restricted or freed these days. A review goes by the present
-// structures and route, so a trip that has passed mustn't get one for any other reason.
-pub fn review_trips_on(edit tx: Tx, zone_id: Int, days: [Date]) {
-  if days.is_empty() { return }
+// Call this once a tally has restricted or freed `days`, and changed whether `forecast_days` are
+// expected. A reissue goes by the present structures and route, so a trip that has passed mustn't
+// get one for any other reason. It may pass while its review waits, hence `keeps_terms`.
+pub fn review_trips_on(edit tx: Tx, zone_id: Int, days: [Date], forecast_days: [Date]) {
+  if days.is_empty() and forecast_days.is_empty() { return }
+  today = calendar.today(edit tx)
+  all_days = forecast_days.filter(day => day >= today) + days
   take_turn(edit tx)
   tx.execute("""
-    update {access.permits_for_job()} set review_at = now()
-    where travel_on = any({days})
+    update {access.permits_for_job()}
+    set review_at = now(), keeps_terms = (review_at is null or keeps_terms) and travel_on <> all({days})
+    where travel_on = any({all_days})
       and route_id in (
         select placed.route_id
         from route_structure placed join structure on structure.id = placed.structure_id
@@ -68,7 +72,7 @@ fn review_coming_trips(edit tx: Tx, route_ids: [Int]) {
     on conflict (route_id) do update set changed_on = excluded.changed_on
     """)
   tx.execute("""
-    update {access.permits_for_job()} set review_at = now()
+    update {access.permits_for_job()} set review_at = now(), keeps_terms = false
     where route_id = any({route_ids}) and travel_on >= {today}
     """)
 }
@@ -80,59 +84,89 @@ fn review_due(_: Text, edit tx: Tx, id: Str) {
 }
 
 data Permit is Row {
+  id: Int,
   hauler_id: Int,
   route_id: Int,
   trip: Trip,
   terms: Terms,
+  expected_limit_kg: Kilograms?,
+  keeps_terms: Bool,
   reissue_count: Int,
   notice_count: Int,
 }
 
-// Reissues the permit if its terms are no longer right.
+// Reissues the permit if its terms are no longer right, and brings its expected limit up to date.
 fn review(edit tx: Tx, id: Int) {
   // Each reissue has one email queued, and nothing else does.
   claim if succeeds {
-    last limits.reissue returned decided
-      and notices.queue(permit_id: id).calls.size == Int(decided is not none)
+    notices.queue(permit_id: id).calls.size == Int(limits.reissue returned some(_))
   }
 
-  permit = row.required(
-    tx.execute_one<Permit>(
-      "update {access.permits_for_job()} set review_at = null where id = {id} returning *"
-    )
+  permit = row.required(tx.find<Permit>(access.permits_for_job(), id))
+  tx.must_change(
+    "update {access.permits_for_job()} set review_at = null, keeps_terms = false where id = {id}"
   )
 
-  // The dates here only save loading other winters. `limits.reissue` decides what applies.
-  postings = tx.all<Posting>("""
-    select structure.name as structure, posted_limit_kg as limit_kg, starts_on, lifts_on
+  today = calendar.today(edit tx)
+  (declared, foreseen) = postings_for(edit tx, permit)
+  reissue = if permit.keeps_terms {
+    none
+  } else {
+    limits.reissue(permit.trip, permit.terms, declared)
+  }
+
+  terms = reissue?.terms else permit.terms
+  expected = limits.expected_limit(permit.trip, terms, foreseen, today)
+
+  tx.must_change("""
+    update {access.permits_for_job()}
+    set is_restricted = {terms.is_restricted}, limit_kg = {terms.limit_kg},
+      expected_limit_kg = {expected?.limit_kg}
+    where id = {id}
+    """)
+  reissue_number = save_reissue(edit tx, permit, reissue else return)
+
+  number = permit.notice_count + 1
+  tx.must_change("update {access.permits_for_job()} set notice_count = {number} where id = {id}")
+  tx.execute("""
+    insert into {access.notices_for_job()} (permit_id, number, reissue_number, limit_kg)
+    values ({id}, {number}, {reissue_number}, {terms.limit_kg})
+    """)
+  notices.queue(edit tx, permit.hauler_id, id, number)
+}
+
+data RoutePosting is Row { posting: Posting, is_declared: Bool }
+
+// Returns the postings along the permit's route that are declared, and those that are expected.
+// The dates here only save loading other periods. src/limits.stet decides what applies.
+fn postings_for(edit tx: Tx, permit: Permit) -> (List<Posting>, List<Posting>) {
+  found = tx.all<RoutePosting>("""
+    select structure.name as structure, posted_limit_kg as limit_kg, starts_on, lifts_on, is_declared
     from route_structure
       join structure on structure.id = route_structure.structure_id
-      join restriction on restriction.zone_id = structure.zone_id
+      join (
+        select zone_id, starts_on, lifts_on, true as is_declared from restriction
+        union all select zone_id, starts_on, lifts_on, false from expected_run
+      ) period on period.zone_id = structure.zone_id
     where route_id = {permit.route_id} and {permit.trip.travel_on} between starts_on and lifts_on
     order by structure.name
     """)
-  reissue = limits.reissue(permit.trip, permit.terms, postings) else return
+  (
+    found.filter(each => each.is_declared).map(each => each.posting),
+    found.filter(each => not each.is_declared).map(each => each.posting),
+  )
+}
+
+// Returns the reissue's number.
+fn save_reissue(edit tx: Tx, permit: Permit, reissue: Reissue) -> Int {
   Reissue { terms, weakest_structure } = reissue
-
   number = permit.reissue_count + 1
-  tx.must_change("""
-    update {access.permits_for_job()}
-    set is_restricted = {terms.is_restricted}, limit_kg = {terms.limit_kg}, reissue_count = {number}
-    where id = {id}
-    """)
-
-  tx.execute("""
-    insert into {access.reissues_for_job()} (permit_id, number, is_restricted, limit_kg, weakest_structure)
-    values ({id}, {number}, {terms.is_restricted}, {terms.limit_kg}, {weakest_structure})
-    """)
-
-  notice_number = permit.notice_count + 1
   tx.must_change(
-    "update {access.permits_for_job()} set notice_count = {notice_number} where id = {id}"
+    "update {access.permits_for_job()} set reissue_count = {number} where id = {permit.id}"
   )
   tx.execute("""
-    insert into {access.notices_for_job()} (permit_id, number, reissue_number, limit_kg)
-    values ({id}, {notice_number}, {number}, {terms.limit_kg})
+    insert into {access.reissues_for_job()} (permit_id, number, is_restricted, limit_kg, weakest_structure)
+    values ({permit.id}, {number}, {terms.is_restricted}, {terms.limit_kg}, {weakest_structure})
     """)
-  notices.queue(edit tx, permit.hauler_id, id, notice_number)
+  number
 }

@@ -167,6 +167,13 @@ pub fn reissued_limits(permit: Int) -> List<Int> {
   found
 }
 
+// Returns the permit's expected limit, and checks that the list of permits shows the same.
+pub fn expected_limit(permit: Int) -> Int? {
+  shown = admin().get("/permits/{permit}")
+  expect admin().get("/permits").body.contains(shown.body)
+  if shown.contains("expected_limit_kg") { shown.int_at("expected_limit_kg") } else { none }
+}
+
 pub data Thawing { ann: Hauler, zone: Int, bridge: Int, route: Int, permit: Int }
 
 // Ann has a permit for 5 March over a 9,000 kg bridge, which the next tally will restrict.

@@ -60,8 +60,8 @@ fn tally_zone(edit tx: Tx, zone_id: Int) {
   before = all_restrictions(edit tx, zone_id)
   for year in years { tally_winter(edit tx, Winter { zone_id, year }, rule) }
   after = all_restrictions(edit tx, zone_id)
-  reissues.review_trips_on(edit tx, zone_id, thaw.changed_days(before, after))
-  forecasts.update_expected(edit tx, zone_id, rule, after)
+  forecast_days = forecasts.update_expected(edit tx, zone_id, rule, after)
+  reissues.review_trips_on(edit tx, zone_id, thaw.changed_days(before, after), forecast_days)
 }
 
 fn all_restrictions(edit tx: Tx, zone_id: Int) -> List<Restriction> {
