@@ -310,6 +310,17 @@ pub Migrations is db.Schema {
           add keeps_terms boolean not null default false check (review_at is not null or not keeps_terms)
         """,
     ),
+
+    // A notice with no reissue is a warning if it has an expected limit, and otherwise an
+    // all-clear.
+    db.step(
+      "add_warnings",
+      """
+        alter table notice
+          add expected_limit_kg integer,
+          add expected_structure text check ((expected_structure is null) = (expected_limit_kg is null))
+        """,
+    ),
   ]
 
   plain = access.agency_tables

@@ -1,11 +1,14 @@
 // Forecasts, and the notice that they give, tried through the server's routes.
 import keys
 import sql
-import server/scenarios { anonymous, becomes_true, day, move_clock, wait }
+import server/scenarios {
+  anonymous, Checkpoint, PeerResponse, becomes_true, checkpoint, last_as_reply, set_peer, day,
+  move_clock, wait,
+}
 import ./scenes {
-  Thawing, add_hauler, add_route, expected_limit, issue, permit_json, reissued_limits, route_json,
-  settle, structure_json, add_structure, public_page_has, public_page_parts, add_zone, admin,
-  days_that_count, declared, enter, enter_thaw, expected, forecast, put_forecast, tally_now,
+  Thawing, subjects, add_hauler, add_route, expected_limit, issue, permit_json, reissued_limits,
+  route_json, settle, structure_json, add_structure, public_page_has, public_page_parts, add_zone,
+  admin, days_that_count, declared, enter, enter_thaw, expected, forecast, put_forecast, tally_now,
   usual_restriction, winter, zone_json, with_server, with_settings,
 }
 
@@ -355,5 +358,158 @@ test "a reissue isn't lost if a forecast calls for a review too, before it or af
     move_clock(30m)
     settle()
     expect reissued_limits(permit) == [20_000] and expected_limit(permit) == 9000
+  })
+}
+
+// ## Warnings and all-clears
+
+const warned: Str = "Warning: permit 1 for 2027-03-05 may drop to 9,000 kg"
+const cleared: Str = "All clear: permit 1 for 2027-03-05 stays at 60,000 kg"
+
+fn last_letter(since: Checkpoint) -> Text {
+  wait(15s)
+  last_as_reply(since.outgoing_calls("MAIL ann@example.com")).body.replace("\r", "")
+}
+
+test "a warning and an all-clear each give the trip and its present limit, and aren't reissues" {
+  with_server(() => {
+    Thawing { zone, permit, .. } = about_to_warn()
+    trip =
+      "Permit: 1\nRoute: Mine road\nTravel date: 2027-03-05\nGross weight now allowed: 60,000 kg\n"
+    since = checkpoint()
+    tally(zone)
+    warning = last_letter(since)
+    expect warning.contains("{trip}Expected limit, not yet in force: 9,000 kg, at Mill Creek\n")
+    expect warning.contains("Your permit still stands")
+
+    forecast(zone, [])
+    tally(zone)
+    expect last_letter(since).contains("{trip}\n")
+    expect subjects(since) == [warned, cleared] and reissued_limits(permit) == []
+  })
+}
+
+test "nothing is sent while the figure stays, even if the run moves or another structure sets it" {
+  with_server(() => {
+    Thawing { zone, route, .. } = about_to_warn()
+    since = checkpoint()
+    tally(zone)
+    forecast(zone, [("2027-03-02", "3")])
+    tally(zone)
+    other = route_json("Mine road", [add_structure(zone, "Elk", 9000)])
+    expect admin().put("/routes/{route}", other).status() == 204
+    wait(30s)
+    expect subjects(since) == [warned]
+  })
+}
+
+test "no warning or all-clear is made for a trip that has passed, but it's still reissued" {
+  with_server(() => {
+    Thawing { ann, zone, route, permit, .. } = about_to_warn()
+    since = checkpoint()
+    tally(zone)
+    move_clock(day * 5)
+    _ = issue(ann, route, "2027-03-04")
+    enter(zone, "2027-03-04", "0")
+    tally(zone)
+    wait(30s)
+    expect subjects(since) == [warned]
+
+    enter(zone, "2027-03-05", "3")
+    tally(zone)
+    letter = last_letter(since)
+    expect letter.contains("Permit: 1, reissue 1") and not letter.contains("Expected")
+    expect subjects(since).size == 2 and reissued_limits(permit) == [9000]
+  })
+}
+
+test "a restriction that turns into an expectation is one email, which gives both limits" {
+  with_server(() => {
+    Thawing { zone, .. } = about_to_warn()
+    enter(zone, "2027-03-01", "3")
+    tally(zone)
+    wait(15s)
+    since = checkpoint()
+    enter(zone, "2027-03-01", "0")
+    tally(zone)
+    expect last_letter(since)
+      .contains("allowed: 60,000 kg\nExpected limit, not yet in force: 9,000 kg")
+    expect subjects(since) == ["Permit 1 for 2027-03-05 is reissued at 60,000 kg"]
+  })
+}
+
+test "a permit's emails of every kind wait in one line, unless the relay refuses one" {
+  set_time_limit(2m)
+  (answer, is_refusal) =
+    each<(PeerResponse, Bool)>((:down, false), (:status(451), false), (:status(554), true))
+  with_server(() => {
+    Thawing { zone, permit, .. } = about_to_warn()
+    since = checkpoint()
+    set_peer("smtp", answer)
+    tally(zone)
+    for mean in ["3", "0"] {
+      enter(zone, "2027-03-01", mean)
+      tally(zone)
+    }
+
+    forecast(zone, [])
+    tally(zone)
+    for is_mended in [false, true] {
+      if is_mended { set_peer("smtp", :ok, optional: true) }
+      for _ in 0..4 {
+        move_clock(15m)
+        wait(5s)
+      }
+    }
+
+    all: List<Text> = [
+      warned,
+      "Permit 1 for 2027-03-05 is reissued at 9,000 kg",
+      "Permit 1 for 2027-03-05 is reissued at 60,000 kg",
+      cleared,
+    ]
+    expect becomes_true(15m, () => subjects(since).last() == cleared)
+    expect subjects(since) == if is_refusal { all.last_items(1) } else { all }
+    expect admin().get("/permits/{permit}/reissues").body.count("emailed_at")
+      == if is_refusal { 0 } else { 2 }
+  })
+}
+
+test "a rejected warning is listed as unsent, and is resent when the address is set" {
+  with_server(() => {
+    Thawing { ann, zone, .. } = about_to_warn()
+    set_peer("smtp", :status(550))
+    tally(zone)
+    wait(30s)
+    expect admin().get("/unsent").json_at("items")
+      == `[{"permit_id":1,"hauler_id":2,"hauler":"ann","email":"ann@example.com","travel_on":"2027-03-05","limit_kg":60000,"expected_limit_kg":9000}]`
+
+    since = checkpoint()
+    set_peer("smtp", :ok)
+    expect admin().put("/accounts/{ann.id}/email", `{"email":"ann@haul.example"}`).status() == 204
+    wait(30s)
+    expect subjects(since, "ann@haul.example") == [warned]
+    expect admin().get("/unsent").json_at("items") == "[]"
+  })
+}
+
+test "a rejected reissue is neither listed nor resent once a later warning has gone" {
+  with_server(() => {
+    Thawing { ann, zone, bridge, .. } = about_to_warn()
+    set_peer("smtp", :status(550))
+    for mean in ["3", "0"] {
+      enter(zone, "2027-03-01", mean)
+      tally(zone)
+    }
+
+    wait(30s)
+    since = checkpoint()
+    set_peer("smtp", :ok)
+    post_limit(zone, bridge, 7000)
+    wait(30s)
+    expect admin().get("/unsent").json_at("items") == "[]"
+    expect admin().put("/accounts/{ann.id}/email", `{"email":"ann@example.com"}`).status() == 204
+    wait(30s)
+    expect subjects(since) == ["Warning: permit 1 for 2027-03-05 may drop to 7,000 kg"]
   })
 }

@@ -98,3 +98,16 @@ pub fn expected_limit(trip: Trip, terms: Terms, foreseen: [Posting], today: Date
   if weakest.limit_kg >= terms.limit_kg { return none }
   Expected { limit_kg: weakest.limit_kg, structure: weakest.structure }
 }
+
+// What an email tells a hauler of their permit.
+pub data Standing is Row { terms: Terms, expected_limit_kg: Kilograms? }
+
+// Says whether a review calls for an email. A trip that has passed only gets one for a reissue.
+pub fn is_news(trip: Trip, before: Standing, after: Standing, today: Date) -> Bool {
+  // Until the travel day is over, no change goes untold, and no email repeats the last.
+  claim if today <= trip.travel_on { result == (before != after) }
+  claim if trip.travel_on < today { result == (before.terms != after.terms) }
+
+  before.terms != after.terms
+    or (today <= trip.travel_on and before.expected_limit_kg != after.expected_limit_kg)
+}

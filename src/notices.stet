@@ -4,14 +4,13 @@ import json { Json }
 import settings
 import smtp
 import sql { Row }
-import time { Date }
 import server/config
 import server/db { Tx }
 import server/jobs
 import server/jobs_sql
 import server/mail
 import ./access
-import ./limits { Kilograms }
+import ./letters { Notice }
 
 data NoticeKey is Row { permit_id: Int, number: Int }
 NoticeKey is Json { is_saved = true }
@@ -73,17 +72,7 @@ pub fn send_queued(relay: mail.Relay, sender: smtp.Mailbox) {
   )
 }
 
-data Notice is Row {
-  hauler: Text,
-  email: Text,
-  route: Text,
-  travel_on: Date,
-  weight_kg: Kilograms,
-  limit_kg: Kilograms,
-  reissue_number: Int?,
-  weakest_structure: Text?,
-  is_replaced: Bool,
-}
+data Outgoing is Row { email: Text, is_replaced: Bool, notice: Notice }
 
 // Returns false if there's nothing to send, as when the permit has been canceled.
 fn send(relay: mail.Relay, sender: smtp.Mailbox, job: jobs.Job<NoticeKey>) -> Bool {
@@ -92,9 +81,10 @@ fn send(relay: mail.Relay, sender: smtp.Mailbox, job: jobs.Job<NoticeKey>) -> Bo
   claim if succeeds and not result { mail.send never called }
 
   key = job.value
-  notice = db.one<Notice>("""
+  outgoing = db.one<Outgoing>("""
     select account.name as hauler, account.email, route.name as route, travel_on, weight_kg,
-      notice.limit_kg, reissue_number, weakest_structure, notice.number < notice_count as is_replaced
+      notice.permit_id, notice.limit_kg, reissue_number, weakest_structure,
+      notice.expected_limit_kg, expected_structure, notice.number < notice_count as is_replaced
     from {access.notices_for_job()}
       join {access.permits_for_job()} on permit.id = notice.permit_id
       join {access.accounts_for_job()} on account.id = permit.hauler_id
@@ -106,12 +96,13 @@ fn send(relay: mail.Relay, sender: smtp.Mailbox, job: jobs.Job<NoticeKey>) -> Bo
     """)
     else return false
 
-  address = smtp.Address.parse(notice.email) else panic("an address is checked when it's entered")
+  address = smtp.Address.parse(outgoing.email) else panic("an address is checked when it's entered")
+  letter = letters.write(outgoing.notice)
   email = smtp.Mail {
     sender,
     to: [smtp.Mailbox { name: "", address }],
-    subject: "Permit {key.permit_id} for {notice.travel_on} is reissued at {notice.limit_kg.with_commas()} kg",
-    text: letter(key, notice),
+    subject: letter.subject,
+    text: letter.text,
     message_id: message_id(job, sender),
   }
 
@@ -119,7 +110,7 @@ fn send(relay: mail.Relay, sender: smtp.Mailbox, job: jobs.Job<NoticeKey>) -> Bo
 
   // A refusal may only mean a sending limit, so it's usually tried again. But the relay may never
   // take this email, and a later one with the permit's present limit is waiting behind it.
-  if sent is :rejected(_) and notice.is_replaced {
+  if sent is :rejected(_) and outgoing.is_replaced {
     fail jobs.give_up(error.other("the relay refused it, and a later email replaces it"))
   }
 
@@ -131,29 +122,6 @@ fn send(relay: mail.Relay, sender: smtp.Mailbox, job: jobs.Job<NoticeKey>) -> Bo
 fn message_id(job: jobs.Job<NoticeKey>, sender: smtp.Mailbox) -> Text {
   domain = sender.address.as_str().cut('@').1 else panic("an address has a domain")
   "{job.idempotency_key}@{domain}"
-}
-
-fn letter(key: NoticeKey, notice: Notice) -> Text {
-  number = notice.reissue_number else panic("every notice is of a reissue")
-  reason: Text = match notice.weakest_structure {
-    some(name) =>
-      "A spring thaw restriction covers this trip. The lowest posted limit is at {name}."
-    none => "No spring thaw restriction covers this trip any more."
-  }
-
-  """
-    To {notice.hauler},
-
-    {reason}
-
-    Permit: {key.permit_id}, reissue {number}
-    Route: {notice.route}
-    Travel date: {notice.travel_on}
-    First issued for: {notice.weight_kg.with_commas()} kg
-    Gross weight now allowed: {notice.limit_kg.with_commas()} kg
-
-    This replaces every earlier issue of the permit.
-    """
 }
 
 fn mark_emailed(_: Text, edit tx: Tx, key: NoticeKey, was_sent: Bool) {

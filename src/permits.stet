@@ -80,6 +80,7 @@ data Unsent is Json, Row {
   email: Text?,
   travel_on: Date,
   limit_kg: Kilograms,
+  expected_limit_kg: Kilograms?,
 }
 
 // Lists the trips still to come whose hauler hasn't been sent the latest email, so that staff can
@@ -87,7 +88,8 @@ data Unsent is Json, Row {
 fn list_unsent(staff: Staff<Text>, edit tx: Tx, paging: Paging) -> Page<Unsent> {
   today = calendar.today(edit tx)
   unsent: sql.Rows<Unsent> = """
-    select permit_id, hauler_id, account.name as hauler, email, travel_on, permit.limit_kg
+    select permit_id, hauler_id, account.name as hauler, email, travel_on, permit.limit_kg,
+      permit.expected_limit_kg
     from {access.permits_for_staff(staff)}
       join {access.notices_for_staff(staff)} on permit_id = permit.id and number = notice_count
       join {access.accounts_for_staff(staff)} on account.id = hauler_id

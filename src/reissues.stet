@@ -7,7 +7,7 @@ import server/db { Tx }
 import server/row
 import ./access
 import ./calendar
-import ./limits { Kilograms, Posting, Reissue, Terms, Trip }
+import ./limits { Posting, Reissue, Standing, Trip }
 import ./notices
 
 // A transaction makes its change, takes its turn, and only then looks for the permits or postings
@@ -88,18 +88,21 @@ data Permit is Row {
   hauler_id: Int,
   route_id: Int,
   trip: Trip,
-  terms: Terms,
-  expected_limit_kg: Kilograms?,
+  standing: Standing,
   keeps_terms: Bool,
   reissue_count: Int,
   notice_count: Int,
 }
 
-// Reissues the permit if its terms are no longer right, and brings its expected limit up to date.
+// Brings the permit's terms and its expected limit up to date, and emails its hauler any change.
 fn review(edit tx: Tx, id: Int) {
-  // Each reissue has one email queued, and nothing else does.
+  // A reissue has one email queued, and so has any other news. Nothing else does.
   claim if succeeds {
-    notices.queue(permit_id: id).calls.size == Int(limits.reissue returned some(_))
+    last limits.is_news returned is_news and notices.queue(permit_id: id).calls.size == Int(is_news)
+  }
+
+  claim if succeeds {
+    after limits.reissue(_, _, _) returned some(_) { notices.queue(permit_id: id) called }
   }
 
   permit = row.required(tx.find<Permit>(access.permits_for_job(), id))
@@ -109,28 +112,27 @@ fn review(edit tx: Tx, id: Int) {
 
   today = calendar.today(edit tx)
   (declared, foreseen) = postings_for(edit tx, permit)
-  reissue = if permit.keeps_terms {
-    none
-  } else {
-    limits.reissue(permit.trip, permit.terms, declared)
-  }
+  Permit { trip, standing, .. } = permit
+  reissue = if permit.keeps_terms { none } else { limits.reissue(trip, standing.terms, declared) }
+  terms = reissue?.terms else standing.terms
+  expected = limits.expected_limit(trip, terms, foreseen, today)
+  due = Standing { terms, expected_limit_kg: expected?.limit_kg }
+  if not limits.is_news(trip, standing, due, today) { return }
 
-  terms = reissue?.terms else permit.terms
-  expected = limits.expected_limit(permit.trip, terms, foreseen, today)
-
+  reissue_number = if reissue is some(new) { some(add_reissue(edit tx, permit, new)) } else { none }
+  number = permit.notice_count + 1
   tx.must_change("""
     update {access.permits_for_job()}
     set is_restricted = {terms.is_restricted}, limit_kg = {terms.limit_kg},
-      expected_limit_kg = {expected?.limit_kg}
+      expected_limit_kg = {due.expected_limit_kg},
+      reissue_count = {reissue_number else permit.reissue_count}, notice_count = {number}
     where id = {id}
     """)
-  reissue_number = save_reissue(edit tx, permit, reissue else return)
 
-  number = permit.notice_count + 1
-  tx.must_change("update {access.permits_for_job()} set notice_count = {number} where id = {id}")
   tx.execute("""
-    insert into {access.notices_for_job()} (permit_id, number, reissue_number, limit_kg)
-    values ({id}, {number}, {reissue_number}, {terms.limit_kg})
+    insert into {access.notices_for_job()}
+      (permit_id, number, reissue_number, limit_kg, expected_limit_kg, expected_structure)
+    values ({id}, {number}, {reissue_number}, {terms.limit_kg}, {due.expected_limit_kg}, {expected?.structure})
     """)
   notices.queue(edit tx, permit.hauler_id, id, number)
 }
@@ -158,12 +160,9 @@ fn postings_for(edit tx: Tx, permit: Permit) -> (List<Posting>, List<Posting>) {
 }
 
 // Returns the reissue's number.
-fn save_reissue(edit tx: Tx, permit: Permit, reissue: Reissue) -> Int {
+fn add_reissue(edit tx: Tx, permit: Permit, reissue: Reissue) -> Int {
   Reissue { terms, weakest_structure } = reissue
   number = permit.reissue_count + 1
-  tx.must_change(
-    "update {access.permits_for_job()} set reissue_count = {number} where id = {permit.id}"
-  )
   tx.execute("""
     insert into {access.reissues_for_job()} (permit_id, number, is_restricted, limit_kg, weakest_structure)
     values ({permit.id}, {number}, {terms.is_restricted}, {terms.limit_kg}, {weakest_structure})

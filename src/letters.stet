@@ -1,0 +1,105 @@
+// The words of a permit's three kinds of email: a reissue, a warning and an all-clear.
+import sql { Row }
+import time { Date }
+import ./limits { Expected, Kilograms }
+
+pub data Notice is Row {
+  permit_id: Int,
+  hauler: Text,
+  route: Text,
+  travel_on: Date,
+  weight_kg: Kilograms,
+  limit_kg: Kilograms,
+  reissue_number: Int?,
+  weakest_structure: Text?,
+  expected_limit_kg: Kilograms?,
+  expected_structure: Text?,
+}
+
+fn Notice.expected(self) -> Expected? {
+  Expected { limit_kg: try @expected_limit_kg, structure: try @expected_structure }
+}
+
+pub data Letter { subject: Text, text: Text }
+
+pub fn write(notice: Notice) -> Letter {
+  if notice.reissue_number is some(number) { return reissue(notice, number) }
+  if notice.expected() is some(expected) { return warning(notice, expected) }
+  all_clear(notice)
+}
+
+fn reissue(notice: Notice, number: Int) -> Letter {
+  reason: Text = match notice.weakest_structure {
+    some(name) =>
+      "A spring thaw restriction covers this trip. The lowest posted limit is at {name}."
+    none => "No spring thaw restriction covers this trip any more."
+  }
+
+  outlook: Text = match notice.expected() {
+    some(expected) => "\n{expected_line(expected)}"
+    none => ""
+  }
+
+  Letter {
+    subject: "Permit {notice.permit_id} for {notice.travel_on} is reissued at {kg(notice.limit_kg)}",
+    text: """
+      To {notice.hauler},
+
+      {reason}
+
+      Permit: {notice.permit_id}, reissue {number}
+      Route: {notice.route}
+      Travel date: {notice.travel_on}
+      First issued for: {kg(notice.weight_kg)}
+      Gross weight now allowed: {kg(notice.limit_kg)}{outlook}
+
+      This replaces every earlier issue of the permit.
+      """,
+  }
+}
+
+fn warning(notice: Notice, expected: Expected) -> Letter {
+  Letter {
+    subject: "Warning: permit {notice.permit_id} for {notice.travel_on} may drop to {kg(expected.limit_kg)}",
+    text: """
+      To {notice.hauler},
+
+      From the weather forecast, we expect a spring thaw restriction to lower this trip's limit.
+
+      {particulars(notice)}
+      {expected_line(expected)}
+
+      Your permit still stands, at the weight that's now allowed. We'll email you if that changes.
+      """,
+  }
+}
+
+fn all_clear(notice: Notice) -> Letter {
+  Letter {
+    subject: "All clear: permit {notice.permit_id} for {notice.travel_on} stays at {kg(notice.limit_kg)}",
+    text: """
+      To {notice.hauler},
+
+      We no longer expect this trip's limit to be lowered.
+
+      {particulars(notice)}
+
+      Your permit still stands, at the weight that's now allowed. We'll email you if that changes.
+      """,
+  }
+}
+
+fn particulars(notice: Notice) -> Text {
+  """
+    Permit: {notice.permit_id}
+    Route: {notice.route}
+    Travel date: {notice.travel_on}
+    Gross weight now allowed: {kg(notice.limit_kg)}
+    """
+}
+
+fn expected_line(expected: Expected) -> Text {
+  "Expected limit, not yet in force: {kg(expected.limit_kg)}, at {expected.structure}"
+}
+
+fn kg(weight: Kilograms) -> Text { "{weight.with_commas()} kg" }
