@@ -321,6 +321,24 @@ pub Migrations is db.Schema {
           add expected_structure text check ((expected_structure is null) = (expected_limit_kg is null))
         """,
     ),
+
+    // Each reissue has an email, and a permit's latest email has its limit and its expected limit.
+    db_rules.always(
+      "permit_was_last_told_its_limits",
+      "permit",
+      """
+        (
+          select permit.notice_count = count(*) and permit.reissue_count = count(reissue_number)
+          from notice where notice.permit_id = permit.id)
+        and (
+          notice_count = 0 and expected_limit_kg is null
+          or exists (
+            select 1 from notice
+            where notice.permit_id = permit.id and notice.number = permit.notice_count
+              and notice.limit_kg = permit.limit_kg
+              and notice.expected_limit_kg is not distinct from permit.expected_limit_kg))
+        """,
+    ),
   ]
 
   plain = access.agency_tables

@@ -1,6 +1,6 @@
 // Keeps each permit in line with the restrictions on its route, declared and expected. Whatever may
 // affect a permit sets its `review_at` in the same transaction, and a job then reviews it. The
-// database refuses a change that leaves one out.
+// database refuses a change that leaves out a permit whose terms it affects.
 import sql { Row }
 import time { Date }
 import server/db { Tx }

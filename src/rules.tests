@@ -7,8 +7,8 @@ import server/scenarios { move_clock, day }
 import server/test_db
 import ./database
 import ./scenes {
-  Thawing, about_to_thaw, add_structure, add_zone, admin, enter, issue, reissued_limits, settle,
-  structure_json, tally_now, with_server, with_settings,
+  Thawing, about_to_thaw, add_structure, add_zone, admin, enter, forecast, issue, reissued_limits,
+  settle, structure_json, tally_now, with_server, with_settings,
 }
 
 with scenarios
@@ -137,6 +137,26 @@ test "no permit allows more than its weight, even while it awaits its review" {
   with_server(() => {
     _ = about_to_thaw()
     expect refusal("update permit set limit_kg = 60001, review_at = now()") == invalid
+  })
+}
+
+test "an expected limit can't change without an email, and no reissue can go without one" {
+  with_server(() => {
+    Thawing { zone, .. } = about_to_thaw()
+    enter(zone, "2027-02-25", "0")
+    forecast(zone, [("2027-03-04", "3")])
+    tally_now(zone)
+    settle()
+    told = "permit_was_last_told_its_limits"
+    expect breaks(told, "update permit set expected_limit_kg = 5000, review_at = now()")
+    expect breaks(told, "update permit set expected_limit_kg = null, review_at = now()")
+    expect breaks(told, "update notice set limit_kg = 50000")
+    expect breaks(told, "insert into notice (permit_id, number, limit_kg) values (1, 2, 60000)")
+    expect breaks(told, "delete from notice")
+    expect breaks(told, """
+      with added as (insert into reissue values (1, 1, false, 60000))
+      update permit set reissue_count = 1
+      """)
   })
 }
 
