@@ -19,9 +19,6 @@ pub fn add_routes(edit router: http.Router<Text>) {
 
 const days_ahead = 7
 
-// Readings can be late after a weekend, so a forecast stands in for one until it's this far past.
-const days_behind = 7
-
 data NewForecast is Json { days: List<Reading> }
 
 fn replace_forecast(_: Staff<Text>, edit tx: Tx, zone_id: Int, new: NewForecast) {
@@ -45,11 +42,17 @@ fn replace_forecast(_: Staff<Text>, edit tx: Tx, zone_id: Int, new: NewForecast)
   }
 }
 
+// Readings can be late after a weekend, so a forecast stands in for one until it's over 7 days
+// past.
+pub fn oldest_day(edit tx: Tx) -> Date {
+  calendar.today(edit tx).plus_days(-7) else panic("today is after the year 1")
+}
+
 fn days_that_count(edit tx: Tx, zone_id: Int) -> List<Reading> {
-  today = calendar.today(edit tx)
+  oldest = oldest_day(edit tx)
   tx.all<Reading>("""
     select day, high, low from forecast
-    where zone_id = {zone_id} and day >= {today}::date - {days_behind}::int
+    where zone_id = {zone_id} and day >= {oldest}
       and not exists (
         select 1 from reading
         where (reading.zone_id, reading.winter, reading.day)

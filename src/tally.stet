@@ -27,13 +27,17 @@ Tallies is jobs_sql.Queue<Text> {
   Value = Int
 }
 
-// Every zone gets one, since a forecast day stops counting even if nothing is entered.
 fn queue_each_day() {
   local = calendar.get()
   jobs_sql.daily("tally", local.time_zone, hour: local.tally_hour, tx => {
-    for zone_id in tx.all<Int>("select id from zone") {
-      Tallies {}.add(edit tx, "{zone_id}", zone_id)
-    }
+    // A forecast day stops counting as time passes, so expected days can change with nothing
+    // entered.
+    due = tx.all<Int>("""
+      select zone_id from untallied_winter union select zone_id from untallied_rule
+      union select zone_id from forecast where day >= {forecasts.oldest_day(edit tx)}
+      union select zone_id from expected_run
+      """)
+    for zone_id in due { Tallies {}.add(edit tx, "{zone_id}", zone_id) }
   })
 }
 
