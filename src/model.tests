@@ -4,13 +4,13 @@ import json
 import keys
 import time { Date }
 import server/scenarios {
-  Checkpoint, anonymous, becomes_true, checkpoint, day, kill, last_as_reply, move_clock, start,
-  wait,
+  Checkpoint, becomes_true, checkpoint, day, kill, last_as_reply, move_clock, start, wait,
 }
 import server/test_db
 import ./scenes {
-  Hauler, add_hauler, add_route, add_structure, admin, enter, issue, route_json, settle,
-  structure_json, tally_now, with_server, zone_json, winter,
+  Hauler, add_hauler, add_route, add_structure, admin, days_that_count, enter, expected, forecast,
+  issue, public_page_parts, route_json, settle, structure_json, tally_now, with_server, zone_json,
+  winter,
 }
 
 with scenarios
@@ -35,11 +35,13 @@ data Winter {
   is_reached: Bool = false,
 }
 
-// `winters` has last winter, and then this one.
+// `winters` has last winter, and then this one. `forecast` has each day's mean.
 data Zone {
   percent: Int = 30,
   recovery_days: Int = 3,
   winters: List<Winter> = [Winter {}, Winter {}],
+  forecast: Map<Int, Int> = Map(),
+  expected_days: List<Int> = [],
 }
 
 const end_of_last_winter = -244  // 30 June 2026
@@ -65,7 +67,32 @@ fn Zone.called_for(self, at: Int) -> List<Period> {
   periods
 }
 
+fn Zone.days_that_count(self, today: Int) -> List<Int> {
+  @forecast.keys()
+    .filter(number => today - number <= 7 and not @winters[1].means.has(number))
+    .sorted()
+}
+
+fn Zone.foresee(edit self, today: Int) {
+  counted = @days_that_count(today)
+  var imagined = copy self
+  for number in counted { imagined.winters[1].means[number] = @forecast[number] }
+  var days = List<Int>()
+  for period in imagined.called_for(1) {
+    for number in period.first..=period.last {
+      if not counted.is_empty() and not @periods().any(each => each.has(number)) {
+        days.push(number)
+      }
+    }
+  }
+
+  @expected_days = days
+}
+
 data Structure { zone: Int, limit_kg: Int }
+
+// `expected` has the expected limit and the structure that sets it.
+data Email { is_reissue: Bool, limit_kg: Int, weakest: Int?, expected: (Int, Int)? }
 
 // `reissues` has the limit of each, and the structure that it named if it was restricted.
 data Permit {
@@ -74,6 +101,7 @@ data Permit {
   travel_day: Int,
   weight_kg: Int,
   reissues: List<(Int, Int?)> = [],
+  emails: List<Email> = [],
 }
 
 fn Permit.terms(self) -> (Int, Bool) {
@@ -92,6 +120,33 @@ data Model {
 
 fn Model.is_restricted(self, structure: Int, number: Int) -> Bool {
   @zones[@structures[structure].zone].periods().any(period => period.has(number))
+}
+
+fn Model.expected(self, permit: Permit) -> (Int, Int)? {
+  if permit.travel_day < @today { return none }
+  var found: (Int, Int)? = none
+  for each in @routes[permit.route] {
+    Structure { zone, limit_kg } = @structures[each]
+    is_covered =
+      @zones[zone].expected_days.has(permit.travel_day) or @is_restricted(each, permit.travel_day)
+    if is_covered and limit_kg < (found?.0 else permit.terms().0) { found = (limit_kg, each) }
+  }
+
+  found
+}
+
+// This follows every step, whichever permits the step touched.
+fn Model.send_emails(edit self) {
+  for at in 0..@permits.size {
+    permit = copy @permits[at]
+    expected = @expected(permit)
+    is_reissue = permit.emails.count(email => email.is_reissue) < permit.reissues.size
+    if is_reissue
+        or (permit.travel_day >= @today and expected?.0 != permit.emails.last()?.expected?.0) {
+      weakest = permit.reissues.last()?.1
+      @permits[at].emails.push(Email { is_reissue, limit_kg: permit.terms().0, weakest, expected })
+    }
+  }
 }
 
 fn Model.review(edit self, at: Int) {
@@ -122,6 +177,8 @@ type TravelDay = Int where -3 <= it <= 3
 type Action =
   | enter_and_tally(zone: Two, days_ago: Four, mean: Four)
   | enter_only(zone: Two, days_ago: Four, mean: Four)
+  | forecast_and_tally(zone: Two, means: (Eight, Eight, Eight))
+  | forecast_only(zone: Two, means: (Eight, Eight, Eight))
   | correct_last_winter(zone: Two, mean: Four)
   | set_rule_and_tally(zone: Two, percent: Three, recovery_days: Eight)
   | set_rule_only(zone: Two, percent: Three, recovery_days: Eight)
@@ -142,6 +199,20 @@ fn Model.enter(edit self, zone: Int, number: Int, mean: Int) {
   edit own = @zones[zone].winters[Int(number > end_of_last_winter)]
   own.means[number] = mean
   own.is_due = true
+}
+
+// These are for today and the next two days, and a choice past the last mean leaves its day out.
+fn Model.forecast(edit self, zone: Int, choices: [Int]) {
+  today = @today
+  @zones[zone].forecast.retain((number, _) => number < today)
+  var days = List<(Text, Text)>()
+  for ahead, choice in choices {
+    mean = [-10, -10, 0, 3, 9, 9].get(choice) else continue
+    @zones[zone].forecast[today + ahead] = mean
+    days.push(("{date_of(today + ahead)}", "{mean}"))
+  }
+
+  forecast(zone + 1, days.map(((on_day, mean)) => (on_day[..], mean[..])))
 }
 
 fn Model.set_rule(edit self, zone: Int, percent: Int, recovery_days: Int) {
@@ -172,6 +243,9 @@ fn Model.tally(edit self, zone: Int) {
       before.any(period => period.has(travel_day)) != after.any(period => period.has(travel_day))
     if crosses_zone[route] and is_changed { @review(at) }
   }
+
+  @zones[zone].foresee(@today)
+  @send_emails()
 }
 
 fn Model.issue(edit self, haulers: [Hauler], take permit: Permit) {
@@ -190,6 +264,11 @@ fn Model.act(edit self, haulers: [Hauler], action: Action) {
     :enter_only(zone, days_ago, mean) => @enter(zone, @today - days_ago, [-10, 0, 3, 9][mean])
     :enter_and_tally(zone, days_ago, mean) => {
       @act(haulers, :enter_only(zone, days_ago, mean))
+      @tally(zone)
+    }
+    :forecast_only(zone, (a, b, c)) => @forecast(zone, [a, b, c])
+    :forecast_and_tally(zone, means) => {
+      @act(haulers, :forecast_only(zone, means))
       @tally(zone)
     }
     :correct_last_winter(zone, mean) => @enter(zone, end_of_last_winter, [-10, 0, 3, 9][mean])
@@ -221,11 +300,17 @@ fn Model.act(edit self, haulers: [Hauler], action: Action) {
       weight_kg: if is_light { 7000 } else { 60_000 },
     })
     :next_day => {
-      // The daily tally would take the zones in any order, so it's left nothing to do.
+      // The daily tally would take the zones in any order, so it's left nothing to do but drop old
+      // forecast days. Every trip has passed by then.
       for zone in 0..2 { @tally(zone) }
       move_clock(day)
       wait(12s)  // It begins up to ten seconds late.
+      expect becomes_true(
+        10s,
+        () => test_db.rows("select 1 from st_jobs where queue = 'tallies'").is_empty(),
+      )
       @today += 1
+      for zone in 0..2 { @zones[zone].foresee(@today) }
     }
     :crash => {
       kill()
@@ -234,6 +319,7 @@ fn Model.act(edit self, haulers: [Hauler], action: Action) {
   }
 
   settle()
+  @send_emails()
 }
 
 // The first zone is restricted from day -1 through day 1, and the second is close to thawing. Each
@@ -284,12 +370,22 @@ fn Model.compare(self, haulers: [Hauler]) {
       ])))
       expect report.json_at("awaits_tally") == "{own.is_due or own.is_reached}"
     }
+
+    days = zone.expected_days
+    starts = days.filter(number => not days.has(number - 1))
+    ends = days.filter(number => not days.has(number + 1))
+    expect expected(at + 1)
+      == List.filled_by(starts.size, i => ("{date_of(starts[i])}", "{date_of(ends[i] + 1)}"))
+    expect days_that_count(at + 1)
+      == zone.days_that_count(@today).map(number => "{date_of(number)}")
   }
 
-  page = anonymous().get("/").body
+  (in_force, foreseen) = public_page_parts()
   for at, structure in @structures {
     row = "<td>Crossing {at}<td>bridge<td>{structure.limit_kg.with_commas()} kg"
-    expect page.count(row) == Int(@is_restricted(at, @today))
+    expect in_force.count(row) == Int(@is_restricted(at, @today))
+    expect (foreseen else "").count(row)
+      == Int(@zones[structure.zone].expected_days.any(number => number >= @today))
   }
 
   for at, hauler in haulers {
@@ -301,11 +397,14 @@ fn Model.compare(self, haulers: [Hauler]) {
         (listed.int_at("items.{i}.limit_kg"), listed.json_at("items.{i}.is_restricted") == "true")
       expect shown == permit.terms()
         and listed.int_at("items.{i}.reissue_count") == permit.reissues.size
+      is_shown = listed.json_at("items.{i}").contains("expected_limit_kg")
+      expect @expected(permit)?.0
+        == if is_shown { some(listed.int_at("items.{i}.expected_limit_kg")) } else { none }
     }
   }
 }
 
-// Each reissue goes to its own hauler, in order. One may come twice in a row after a crash.
+// Each email goes to its own hauler, in order. One may come twice in a row after a crash.
 fn Model.compare_mail(self, since: Checkpoint) {
   expect becomes_true(
     2m,
@@ -313,15 +412,25 @@ fn Model.compare_mail(self, since: Checkpoint) {
   )
   for hauler in 0..2 {
     letters = since.outgoing_calls("MAIL hauler{hauler}@example.com")
-      .map(call => last_as_reply([call]).body)
+      .map(call => last_as_reply([call]).body.replace("\r", ""))
     for at, permit in @permits {
-      var received = letters.filter(letter => letter.contains("Permit: {at + 1},"))
+      var received = letters.filter(
+        letter => letter.contains("Permit: {at + 1},") or letter.contains("Permit: {at + 1}\n")
+      )
       received.dedup()
-      expect received.size == if permit.hauler == hauler { permit.reissues.size } else { 0 }
+      expect received.size == if permit.hauler == hauler { permit.emails.size } else { 0 }
       for i, letter in received {
-        (limit_kg, weakest) = permit.reissues[i]
+        Email { is_reissue, limit_kg, weakest, expected: foreseen } = permit.emails[i]
         expect letter.contains("now allowed: {limit_kg.with_commas()} kg")
+        expect match foreseen {
+          some((figure, structure)) =>
+            letter.contains("in force: {figure.with_commas()} kg, at Crossing {structure}")
+          none => not letter.contains("Expected limit")
+        }
+
+        expect letter.contains("reissue") == is_reissue
         expect letter.contains(match weakest {
+          _ if not is_reissue => "Your permit still stands"
           some(structure) => "The lowest posted limit is at Crossing {structure}."
           none => "No spring thaw restriction covers this trip"
         })
@@ -394,4 +503,23 @@ test "a past trip keeps its limit through a change, until a tally restricts or f
     :set_rule_and_tally(zone: 0, percent: 1, recovery_days: 3),
     :enter_and_tally(zone: 0, days_ago: 2, mean: 1),
   ])
+}
+
+// The first zone's restriction may be extended, and the second zone's may start, on days 0 to 2.
+test "forecasts agree with the model as they come true or don't, and as the roads change" {
+  set_time_limit(5m)
+  play([
+    :forecast_and_tally(zone: 0, means: (0, 4, 7)),
+    :forecast_and_tally(zone: 1, means: each<(Eight, Eight, Eight)>((3, 7, 7), (7, 7, 3))),
+    :change_structure(structure: 2, zone: each<Two>(0, 1), limit: 1),
+    :next_day,
+    :enter_and_tally(zone: 1, days_ago: 1, mean: each<Four>(0, 2)),
+    :issue_permit(hauler: 0, route: 1, travel_day: 3, is_light: false),
+    :forecast_and_tally(zone: 0, means: (7, 7, 7)),
+  ])
+}
+
+test "a forecast that gets no readings runs out as the model says" {
+  set_time_limit(2m)
+  play([Action.forecast_and_tally(1, (3, 2, 7))] + List.filled(9, Action.next_day))
 }
