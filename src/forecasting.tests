@@ -5,6 +5,7 @@ import server/scenarios {
   anonymous, Checkpoint, PeerResponse, becomes_true, checkpoint, last_as_reply, set_peer, day,
   move_clock, wait,
 }
+import server/test_db
 import ./scenes {
   Thawing, subjects, add_hauler, add_route, expected_limit, issue, permit_json, reissued_limits,
   route_json, settle, structure_json, add_structure, public_page_has, public_page_parts, add_zone,
@@ -472,6 +473,23 @@ test "a permit's emails of every kind wait in one line, unless the relay refuses
     expect subjects(since) == if is_refusal { all.last_items(1) } else { all }
     expect admin().get("/permits/{permit}/reissues").body.count("emailed_at")
       == if is_refusal { 0 } else { 2 }
+  })
+}
+
+test "whatever fails along the way, a permit has one warning and its hauler is sent it" {
+  set_time_limit(5m)
+  with_server(() => {
+    Thawing { zone, permit, .. } = about_to_warn()
+    since = checkpoint()
+    simulate(() => {
+      _ = admin().post("/zones/{zone}/tally", "")
+      wait(2s)
+    })
+
+    expect becomes_true(2m, () => admin().post("/zones/{zone}/tally", "").end is :status(204))
+    expect becomes_true(15m, () => subjects(since).has(warned))
+    expect expected_limit(permit) == 9000 and reissued_limits(permit) == []
+    expect test_db.rows("select number from notice").size == 1
   })
 }
 

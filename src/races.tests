@@ -9,9 +9,9 @@ import server/scenarios {
 }
 import server/test_db
 import ./scenes {
-  add_hauler, add_route, add_structure, add_zone, admin, declared, enter, enter_thaw, issue,
-  reissued_limits, route_json, settle, structure_json, subjects, tally_now, usual_restriction,
-  with_settings, zone_json,
+  add_hauler, add_route, add_structure, add_zone, admin, days_that_count, declared, enter,
+  enter_thaw, expected_limit, forecast, issue, reissued_limits, route_json, settle, structure_json,
+  subjects, tally_now, usual_restriction, with_settings, zone_json,
 }
 
 with scenarios
@@ -32,7 +32,8 @@ const gate: Sql = """
     declare name text;
     begin
       foreach name in array array[
-        'account', 'zone', 'reading', 'untallied_winter', 'structure', 'route', 'permit'
+        'account', 'zone', 'reading', 'untallied_winter', 'structure', 'route', 'permit',
+        'forecast', 'expected_run'
       ] loop
         execute format(
           'create constraint trigger gate after insert or update or delete on %I
@@ -144,6 +145,47 @@ test "two changes that overlap both reach every permit" {
   })
 }
 
+// South's next tally will only expect its restriction.
+fn Roads.put_off_souths_thaw(self) {
+  enter(@south, "2027-02-25", "0")
+  forecast(@south, [("2027-03-04", "3")])
+}
+
+const forecast_pairs: List<(Change, List<Int?>)> = [
+  (:issue_long, [8000, none, 8000]),
+  (:add_causeway_to_short, [8000, 3000]),
+  (:move_ford_south, [8000, 5000]),
+  (:lower_bridge, [none, none]),
+]
+
+test "a change that overlaps a forecast's tally leaves every permit its expected limit" {
+  set_time_limit(2m)
+  (change, limits) = forecast_pairs[each(0..forecast_pairs.size)]
+  (first, second) = each((change, Change.tally_south), (Change.tally_south, change))
+  with_gate(() => {
+    roads = lay_roads()
+    roads.put_off_souths_thaw()
+    overlap(() => roads.make(first), () => roads.make(second))
+    settle()
+    expect List.filled_by(limits.size, i => expected_limit(i + 1)) == limits
+  })
+}
+
+test "a permit whose review is under way is warned after a forecast's tally" {
+  with_gate(() => {
+    since = checkpoint()
+    roads = lay_roads()
+    roads.put_off_souths_thaw()
+    put("/structures/{roads.bridge}", structure_json(roads.north, "Bridge", 8500))
+    overlap(() => {}, () => roads.make(:tally_south))  // The job's review is the first to commit.
+    wait(30s)
+    expect subjects(since)[1..] == [
+      "Permit 1 for 2027-03-05 is reissued at 8,500 kg",
+      "Warning: permit 1 for 2027-03-05 may drop to 8,000 kg",
+    ]
+  })
+}
+
 test "a permit whose review is under way is reviewed again after a change" {
   change = each(Change.lower_bridge, Change.tally_south)
   with_gate(() => {
@@ -182,6 +224,17 @@ fn reach_fraction(zone: Int, by_new_rule: Bool) {
   }
 }
 
+test "of two forecasts that overlap, the second replaces the first" {
+  with_gate(() => {
+    zone = add_zone("North")
+    overlap(
+      () => forecast(zone, [("2027-03-02", "1"), ("2027-03-03", "1")]),
+      () => forecast(zone, [("2027-03-03", "2"), ("2027-03-04", "2")]),
+    )
+    expect days_that_count(zone) == ["2027-03-03", "2027-03-04"]
+  })
+}
+
 // ## Emails
 
 fn reject_anns_address() {
@@ -207,6 +260,21 @@ test "an address that's corrected during a review isn't sent the old limit last"
     wait(30s)
     expect subjects(since, "ann@haul.example").last()
       == "Permit 1 for 2027-03-05 is reissued at 7,000 kg"
+  })
+}
+
+test "an address that's corrected during a forecast's review is sent the warning last" {
+  with_gate(() => {
+    reject_anns_address()
+    roads = lay_roads()
+    roads.put_off_souths_thaw()
+    wait(5s)
+    since = checkpoint()
+    roads.make(:tally_south)
+    overlap(() => {}, () => roads.correct_address())  // The job's review is the first to commit.
+    wait(30s)
+    expect subjects(since, "ann@haul.example").last()
+      == "Warning: permit 1 for 2027-03-05 may drop to 8,000 kg"
   })
 }
 
