@@ -2,8 +2,8 @@
 """Runs two copies of the built server on one database, through two winters of made-up weather.
 
 Readings arrive out of order. Then they're corrected, zones get new rules, and structures and routes
-change, all while permits are issued. After each round the restrictions, permits, emails and public
-page are compared with a plain model. An argument scales it up.
+change, and a heat wave is forecast, all while permits are issued. After each round the restrictions,
+permits, emails and public page are compared with a plain model. An argument scales it up.
 """
 import collections, http.client, json, math, os, random, re, subprocess, sys, threading, time
 from concurrent.futures import ThreadPoolExecutor
@@ -100,11 +100,11 @@ def all_permits():
     return found
 
 
-def emails():
-    """Returns the address and the limit of each email, by permit."""
+def emails(subject=r"Permit (\d+) for \S+ is reissued at"):
+    """Returns the address and the limit of each email of one kind, by permit."""
     logs = "".join(open(f"{port}.log").read() for port in PORTS)
     found = collections.defaultdict(list)
-    for to, permit, limit in re.findall(r'to "(\S+)": "Permit (\d+) for \S+ is reissued at ([\d,]+) kg', logs):
+    for to, permit, limit in re.findall(rf'to "(\S+)": "{subject} ([\d,]+) kg', logs):
         found[int(permit)].append((to, int(limit.replace(",", ""))))
     return found
 
@@ -137,6 +137,8 @@ class Agency:
         self.readings = collections.defaultdict(dict)  # by zone and winter
         self.periods = {zone: {} for zone in self.zones}  # by zone, and then by winter
         self.untallied = set()
+        self.forecasts = {zone: {} for zone in self.zones}
+        self.expected = {zone: set() for zone in self.zones}
 
     def draw_structure(self, name):
         return {"zone_id": rng.choice(list(self.zones)), "name": name, "kind": "culvert",
@@ -148,6 +150,19 @@ class Agency:
         for zone, day, high, low in readings:
             self.readings[zone, winter_of(day)][day] = (high, low)
             self.untallied.add((zone, winter_of(day)))
+
+    def forecast(self, zones, days):
+        body = {"days": [{"day": str(day), "high": high / 10, "low": low / 10} for day, (high, low) in days.items()]}
+        together("forecasts", lambda zone: call("PUT", f"/zones/{zone}/forecast", body), zones)
+        self.forecasts.update({zone: days for zone in zones})
+
+    def foresee(self, zone):
+        self.expected[zone] = set()
+        for year in {winter_of(day) for day in self.forecasts[zone]}:
+            days = {day: each for day, each in self.forecasts[zone].items() if winter_of(day) == year}
+            for starts, lifts in model_winter(self.zones[zone], days | self.readings.get((zone, year), {}))[2]:
+                covered = (starts + timedelta(n) for n in range((lifts - starts).days))
+                self.expected[zone].update(day for day in covered if not self.is_restricted({"zone_id": zone}, day))
 
     def set_rule(self, zone, thaw_fraction, recovery_days):
         self.zones[zone].update(thaw_fraction=thaw_fraction, recovery_days=recovery_days)
@@ -161,6 +176,8 @@ class Agency:
         for zone, year in self.untallied:
             self.periods[zone][year] = model_winter(self.zones[zone], self.readings[zone, year])[2]
         self.untallied.clear()
+        for zone in self.zones:
+            self.foresee(zone)
 
     def issue(self, count, days):
         routes, haulers = list(self.routes), list(self.haulers)
@@ -191,6 +208,13 @@ class Agency:
         posted = [structure["posted_limit_kg"] for structure in self.restricted_on_route(permit)]
         return min([permit["weight_kg"], *posted]), bool(posted)
 
+    def due_expected_limit(self, permit):
+        on_route = [self.structures[each] for each in self.routes[permit["route_id"]]["structure_ids"]]
+        day, (limit, _) = date.fromisoformat(permit["travel_on"]), self.due_terms(permit)
+        lower = [each["posted_limit_kg"] for each in on_route
+                 if day >= TODAY and day in self.expected[each["zone_id"]] and each["posted_limit_kg"] < limit]
+        return min(lower, default=None)
+
     def compare(self, suits_past_trip=None):
         """Returns each permit's terms. Once routes have changed, the caller says what a past trip may have."""
         for (zone, year), readings in self.readings.items():
@@ -205,6 +229,7 @@ class Agency:
         terms = {id: (permit["limit_kg"], permit["is_restricted"]) for id, permit in saved.items()}
         assert saved.keys() == self.permits.keys()
         for id, permit in self.permits.items():
+            assert saved[id].get("expected_limit_kg") == self.due_expected_limit(permit), saved[id]
             if suits_past_trip and permit["travel_on"] < str(TODAY):
                 assert suits_past_trip(id, terms[id]), saved[id]
             else:
@@ -219,9 +244,12 @@ class Agency:
             assert terms[id][0] in [limit for _, limit in own], saved[id]
 
         [page] = together("public page", lambda _: call("GET", "/"), [0])
-        assert sorted(re.findall(r"(Crossing \d+)<td>culvert<td>([\d,]+) kg", page)) == sorted(
-            (structure["name"], f"{structure['posted_limit_kg']:,}")
-            for structure in self.structures.values() if self.is_restricted(structure, TODAY))
+        in_force, _, foreseen = page.partition("<aside>")
+        for part, is_listed in [(in_force, lambda each: self.is_restricted(each, TODAY)),
+                                (foreseen, lambda each: any(day >= TODAY for day in self.expected[each["zone_id"]]))]:
+            assert sorted(re.findall(r"(Crossing \d+)<td>culvert<td>([\d,]+) kg", part)) == sorted(
+                (structure["name"], f"{structure['posted_limit_kg']:,}")
+                for structure in self.structures.values() if is_listed(structure))
         return terms
 
 
@@ -277,7 +305,26 @@ def run():
         agency.set_rule(zone, 0.1, 300)
     at_once(agency.tally, agency.change_structures, agency.change_routes,
             lambda: agency.issue(100 * SCALE, coming_days))
-    agency.compare(lambda id, terms: terms[0] <= agency.permits[id]["weight_kg"])
+    settled = agency.compare(lambda id, terms: terms[0] <= agency.permits[id]["weight_kg"])
+
+    # A heat wave is forecast, and then called off. Whether it's expected to thaw depends on the season.
+    agency.forecast(zones, {TODAY + timedelta(n): (650, 600) for n in range(8)})
+    at_once(agency.tally, lambda: agency.issue(100 * SCALE, coming_days))
+    agency.compare(lambda id, terms: terms == settled[id])
+    due = {id: limit for id, permit in agency.permits.items() if (limit := agency.due_expected_limit(permit))}
+    wait_until(f"{len(due)} warnings", lambda: not call("GET", "/unsent")["items"])
+    warnings, reissues = emails(r"Warning: permit (\d+) for \S+ may drop to"), emails()
+    assert warnings.keys() <= due.keys()
+    for id, limit in due.items():
+        # A new permit's reissue may have told of it instead.
+        assert limit in [told for _, told in warnings[id]] or (id not in settled and id in reissues), id
+
+    agency.forecast(zones, {})
+    agency.tally()
+    cleared = agency.compare(lambda id, terms: terms == settled[id])
+    wait_until(f"{len(due)} all-clears", lambda: not call("GET", "/unsent")["items"])
+    all_clears = emails(r"All clear: permit (\d+) for \S+ stays at")
+    assert {id: [told for _, told in own] for id, own in all_clears.items()} == {id: [cleared[id][0]] for id in due}
 
 
 settings = {"ADMIN_TOKEN": TOKEN, "SMTP": "log", "MAIL_FROM": "permits@roads.example",
