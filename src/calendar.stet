@@ -18,7 +18,6 @@ pub fn from_settings() -> Calendar {
 
 pub fn get() -> Calendar { settings.Given<Calendar>.get() }
 
-pub fn today(edit tx: Tx) -> Date {
-  now = row.required(tx.one<Moment>("select now()"))
-  get().time_zone.to_local(now).date
-}
+pub fn today(edit tx: Tx) -> Date { day_at(row.required(tx.one<Moment>("select now()"))) }
+
+pub fn day_at(moment: Moment) -> Date { get().time_zone.to_local(moment).date }

@@ -92,7 +92,10 @@ data Permit is Row {
   keeps_terms: Bool,
   reissue_count: Int,
   notice_count: Int,
+  now: Moment,
 }
+
+const reviewed: Sql = "review_at = null, keeps_terms = false"
 
 // Brings the permit's terms and its expected limit up to date, and emails its hauler any change.
 fn review(edit tx: Tx, id: Int) {
@@ -105,25 +108,25 @@ fn review(edit tx: Tx, id: Int) {
     after limits.reissue(_, _, _) returned some(_) { notices.queue(permit_id: id) called }
   }
 
-  permit = row.required(tx.find<Permit>(access.permits_for_job(), id))
-  tx.must_change(
-    "update {access.permits_for_job()} set review_at = null, keeps_terms = false where id = {id}"
-  )
-
-  today = calendar.today(edit tx)
+  permit =
+    row.required(tx.one<Permit>("select *, now() from {access.permits_for_job()} where id = {id}"))
+  today = calendar.day_at(permit.now)
   (declared, foreseen) = postings_for(edit tx, permit)
   Permit { trip, standing, .. } = permit
   reissue = if permit.keeps_terms { none } else { limits.reissue(trip, standing.terms, declared) }
   terms = reissue?.terms else standing.terms
   expected = limits.expected_limit(trip, terms, foreseen, today)
   due = Standing { terms, expected_limit_kg: expected?.limit_kg }
-  if not limits.is_news(trip, standing, due, today) { return }
+  if not limits.is_news(trip, standing, due, today) {
+    tx.must_change("update {access.permits_for_job()} set {reviewed} where id = {id}")
+    return
+  }
 
   reissue_number = if reissue is some(new) { some(add_reissue(edit tx, permit, new)) } else { none }
   number = permit.notice_count + 1
   tx.must_change("""
     update {access.permits_for_job()}
-    set is_restricted = {terms.is_restricted}, limit_kg = {terms.limit_kg},
+    set {reviewed}, is_restricted = {terms.is_restricted}, limit_kg = {terms.limit_kg},
       expected_limit_kg = {due.expected_limit_kg},
       reissue_count = {reissue_number else permit.reissue_count}, notice_count = {number}
     where id = {id}
