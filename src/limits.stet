@@ -111,3 +111,22 @@ pub fn is_news(trip: Trip, before: Standing, after: Standing, today: Date) -> Bo
   before.terms != after.terms
     or (today <= trip.travel_on and before.expected_limit_kg != after.expected_limit_kg)
 }
+
+// Nobody is taken by surprise, or warned for nothing. If a permit's terms are right and its
+// expected days are then declared, it allows just what it was expecting, or what it did if it
+// expected nothing.
+pub proof fn warning_comes_true(
+  trip: Trip,
+  terms: Terms,
+  declared: [Posting],
+  foreseen: [Posting],
+  both: [Posting],
+  today: Date,
+) {
+  require today <= trip.travel_on and reissue(trip, terms, declared) is none
+  require every each in both { declared.has(each) or foreseen.has(each) }
+  require every each in declared { both.has(each) }
+  require every each in foreseen { both.has(each) }
+  claim (reissue(trip, terms, both)?.terms else terms).limit_kg
+    == (expected_limit(trip, terms, foreseen, today)?.limit_kg else terms.limit_kg)
+}

@@ -23,12 +23,34 @@ pub fn expected_runs(foreseen: [Restriction], declared: [Restriction]) -> List<R
   claim every i in 1..result.size { result[i - 1].lifts_on < result[i].starts_on }
 
   expected = thaw.restricted_days(foreseen).difference(thaw.restricted_days(declared))
-  runs_of(expected.keys().sorted())
+  days = expected.keys().sorted()
+  prove every day: Date { expected.keys().has(day) == expected.has(day) }
+  prove every day: Date { days.has(day) == expected.has(day) }
+  runs_of(days)
 }
 
 fn runs_of(days: [Date]) -> List<Restriction> {
+  require every i in 1..days.size { days[i - 1] < days[i] }
+  claim every day: Date {
+    (any run in result { run.covers(day) }) == days.has(day)
+  }
+
+  claim every run in result { run.starts_on < run.lifts_on }
+  claim every i in 1..result.size { result[i - 1].lifts_on < result[i].starts_on }
+
   var runs = List<Restriction>()
-  for day in days {
+  for at, day in days {
+    invariant (at == 0) == (runs.size == 0)
+    invariant if at > 0 {
+      time.days_between(days[at - 1], runs[runs.size - 1].lifts_on) == 1
+    }
+
+    invariant every run in runs { run.starts_on < run.lifts_on }
+    invariant every i in 1..runs.size { runs[i - 1].lifts_on < runs[i].starts_on }
+    invariant every other: Date {
+      (any run in runs { run.covers(other) }) == days[..at].has(other)
+    }
+
     next = day.plus_days(1) else panic("a restriction lifts after each of its days")
     if edit runs.last() is some(latest) and latest.lifts_on == day {
       latest.lifts_on = next

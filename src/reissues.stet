@@ -108,6 +108,9 @@ fn review(edit tx: Tx, id: Int) {
     after limits.reissue(_, _, _) returned some(_) { notices.queue(permit_id: id) called }
   }
 
+  // A review that only a forecast called for never reissues.
+  claim before add_reissue(_, found, _) { not found.keeps_terms }
+
   permit =
     row.required(tx.one<Permit>("select *, now() from {access.permits_for_job()} where id = {id}"))
   today = calendar.day_at(permit.now)
