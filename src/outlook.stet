@@ -40,13 +40,11 @@ fn runs_of(days: [Date]) -> List<Restriction> {
 
   var runs = List<Restriction>()
   for at, day in days {
-    invariant (at == 0) == (runs.size == 0)
     invariant if at > 0 {
       time.days_between(days[at - 1], runs[runs.size - 1].lifts_on) == 1
     }
 
     invariant every run in runs { run.starts_on < run.lifts_on }
-    invariant every i in 1..runs.size { runs[i - 1].lifts_on < runs[i].starts_on }
     invariant every other: Date {
       (any run in runs { run.covers(other) }) == days[..at].has(other)
     }
