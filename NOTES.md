@@ -38,7 +38,8 @@ None.
   index ever falls during a winter.
 - Half a tenth is kept exactly, so a low of 0.1 and a high of 0.2 give 0.15 degree-days.
 - A day with no reading adds nothing, and doesn't hold up the days after it.
-- A reading is refused if its day hasn't come, its low is above its high, or it's outside -95 to 65 °C.
+- A reading is refused if its day hasn't come, its low is above its high, or it's outside -95 to 65
+  °C.
 - A fraction is from 0.001 to 1, and a recovery period is from 1 to 365 days, counting the
   restriction's first day. It lifts at midnight in the agency's time zone.
 - If the thawing index has been under the fraction, and reaches it again on a day that the winter's
@@ -64,9 +65,10 @@ None.
   even if nothing was entered.
 - The public page lists each run of expected days that hasn't ended, from its first day, even if
   that has passed.
-- A permit for today or later has an expected limit if it would allow less than it does now, were its
-  zones' expected days restricted too. The figure is what it would then allow. It follows a tally,
-  or a change to a structure or a route, as a reissue does, and a new permit has it as it's issued.
+- A permit for today or later has an expected limit if it would allow less than it does now, were
+  its zones' expected days restricted too. The figure is what it would then allow. It follows a
+  tally, or a change to a structure or a route, as a reissue does, and a new permit has it as it's
+  issued.
 - A permit is for one day. If that day is restricted already, it's reissued as it's issued.
   Otherwise its reissue follows the tally or the change, usually within seconds.
 - A permit is reissued again, and its hauler emailed, whenever its limit changes or it stops being
@@ -76,8 +78,8 @@ None.
   The permit shows when that happened.
 - A change to a structure or a route only reissues permits for today or later.
 - A reissue's email adds the expected limit, if there is one. Without a reissue, a new or changed
-  expected limit sends a warning, and one that goes sends an all-clear. Nothing is sent if the figure
-  stays as it was, even if another structure now sets it.
+  expected limit sends a warning, and one that goes sends an all-clear. Nothing is sent if the
+  figure stays as it was, even if another structure now sets it.
 - No warning or all-clear is made once the travel day has passed. One that was made in time is still
   sent, or resent, after that day.
 - Permits are numbered in one series, so the gaps in a hauler's numbers count the others'.

@@ -6,6 +6,10 @@ bridges once thawing reaches the set fraction of freezing. Overweight permits th
 covers are reissued at the lower limit, and their haulers are emailed. The public sees the
 restrictions in force at `/`. NOTES.md has the finer rules.
 
+Staff can also enter each zone's forecast. The tally then works out which days it expects to be
+restricted. A permit that would lose weight shows an expected limit, and its hauler gets a warning,
+or an all-clear if that goes. The public page lists those days apart from the restrictions in force.
+
 A finished trip keeps its limit when a structure or a route changes, but the old structures and
 routes aren't kept. So if a later tally restricts or frees its travel day in a zone on its route,
 the permit is reissued by the present ones, which may have been set after the trip.
@@ -31,7 +35,8 @@ Once it's listening:
     sleep 2; api GET /permits/1    # "limit_kg" is now 18000
 
 To deploy it, build it with `stet release`. Any number of copies can share a database. Stop an older
-build before you start a newer one, since its tally may go by older rules.
+build before you start a newer one, since its tally may go by older rules. A build from before
+forecasts can't use the database once a later one has run.
 
 | Setting | |
 |-|-|
@@ -44,21 +49,23 @@ build before you start a newer one, since its tally may go by older rules.
 
 ## Routes
 Temperatures are in °C to a tenth, and weights are gross, in kilograms. A list of accounts, zones,
-structures, routes, permits or unsent reissues has 100 `items` at most, so pass its `next` as
+structures, routes, permits or unsent emails has 100 `items` at most, so pass its `next` as
 `?after=`. A request that repeats an `idempotency-key` header gets the first reply.
 
 | Who | Route | |
 |-|-|-|
-| Anyone | `GET /`, `GET /healthz` | The page of restrictions in force, and a health check |
-| Haulers and staff | `GET /permits`, `/permits/:id`, `/permits/:id/reissues` | A hauler sees only their own. A permit with a `review_at` may be about to change, and a reissue has an `emailed_at` once the relay has taken its email |
+| Anyone | `GET /`, `GET /healthz` | The page of restrictions in force and expected, and a health check |
+| Haulers and staff | `GET /permits`, `/permits/:id`, `/permits/:id/reissues` | A hauler sees only their own. A permit with a `review_at` may be about to change. One for today or later has an `expected_limit_kg` if the forecast would lower it. A reissue has an `emailed_at` once the relay has taken its email |
 | | `GET /routes` | |
 | Staff | `GET` and `POST` on `/zones`, `/structures` and `/accounts`, and `POST /routes` | A kind is `culvert` or `bridge`, and a role is `hauler` or `staff` |
 | | `PUT /zones/:id`, `/structures/:id`, `/routes/:id` | Each takes the same body as its `POST` |
 | | `PUT /zones/:id/readings/:day` | Enters or corrects a day |
 | | `GET /zones/:id/winters/:year` | The running sums, missing days and restrictions of the winter that ends in that year |
+| | `PUT /zones/:id/forecast` | Takes `{"days": [{"day": …, "high": …, "low": …}]}`, for days from today to 7 days ahead. It replaces the zone's forecast from today on |
+| | `GET /zones/:id/forecast` | The forecast `days` that still count, and the last tally's `expected` runs of days, each with its `starts_on` and `lifts_on` |
 | | `POST /zones/:id/tally` | Tallies now, without waiting for the daily run |
 | | `POST /permits`, `DELETE /permits/:id` | Issues or cancels a permit |
-| | `GET /unsent` | The haulers to phone: each permit for today or later whose latest reissue the relay hasn't taken, whether that's waiting or was rejected. They're in order of number, with `permit_id`, `hauler_id`, `hauler`, `email`, `travel_on` and `limit_kg` |
+| | `GET /unsent` | The haulers to phone: each permit for today or later whose latest email, of any kind, the relay hasn't taken, whether that's waiting or was rejected. They're in order of number, with `permit_id`, `hauler_id`, `hauler`, `email`, `travel_on`, `limit_kg` and any `expected_limit_kg` |
 | | `POST /accounts/:id/token` | Returns a new token, which ends the last. The first account gets 409, so change `ADMIN_TOKEN` instead |
 | | `PUT /accounts/:id/email` | Takes `{"email": …}` |
 
@@ -79,6 +86,10 @@ For any list of a winter's readings in date order (src/thaw.stet):
 For any two lists of a zone's restrictions (src/thaw.stet):
 - The days that count as changed are exactly those which one list restricts and the other doesn't.
 
+For any restrictions that a forecast would give, and any that are declared (src/outlook.stet):
+- The expected runs have exactly the days that the first cover and the second don't. They're in date
+  order, and there's a gap between each and the next.
+
 For any date (src/thaw.stet):
 - It's put in the winter that runs from the 1 July on or before it to the next 30 June.
 - A restriction of n days covers it exactly when it's one of the n days from the start.
@@ -92,6 +103,13 @@ For any list of a route's posted limits and their periods (src/limits.stet):
 - Its limit is then the lowest of those that apply and its own weight, so it's never above any of
   them. It's never reissued on the terms that it already has.
 - The structure that a reissue names is restricted that day, and none that is has a lower limit.
+- A permit has an expected limit exactly when its trip hasn't passed, and a structure with a limit
+  under the permit's is expected to be restricted that day. It's the lowest such limit, and the
+  structure that's named has it.
+- If a coming trip's terms are right, and its expected days are then declared, it allows just its
+  expected limit. If it had none, it allows what it did.
+- Until the travel day is over, a review calls for an email exactly when the terms or the expected
+  limit change. After that, it only does when the terms change.
 
 Of the calls that the server makes:
 - Every route that can change something is for staff only. Telling who is staff is only tested.
@@ -99,8 +117,10 @@ Of the calls that the server makes:
   transaction.
 - A winter's tally declares each restriction that's called for and missing, withdraws each that
   isn't called for, and declares or withdraws no other.
-- A review queues one email for its permit if it decides on a reissue, and otherwise none. A try at
-  sending it only reports it sent if the relay took it.
+- A review queues one email for its permit if it decides on a reissue, or otherwise calls for an
+  email, and none if not. A try at sending it only reports it sent if the relay took it.
+- A review that's marked as being for a forecast alone never adds a reissue. Which are marked so is
+  only tested.
 
 ### Checked at run time
 The database refuses any commit that breaks one of these, whichever route, job or person made it
@@ -113,6 +133,8 @@ The database refuses any commit that breaks one of these, whichever route, job o
     a route that's older than this check, that's any trip through the day that the check was added.
 - With no exception, a permit allows no more than its first weight, and has the terms of its latest
   reissue, or its first terms if it has none.
+- Each reissue has one email saved for it. A permit's latest saved email has its limit and its
+  expected limit, and a permit that has had no email expects none.
 - A reading only changes if its winter is listed for a tally. A reading or a restriction is saved
   under its day's winter, and a restriction lifts within 365 days of that winter's end.
 - The first account has no token but `ADMIN_TOKEN`.
@@ -122,13 +144,18 @@ The server also checks that the readings which it sums are in date order.
 ### Only tested
 - That a tally loads the right readings and rule, that the saved restrictions are those that it
   worked out, and which winters a saved rule or an upgrade reaches.
-- That a tally leaves a permit alone unless its travel day is one of those that changed, and which
-  permits `GET /unsent` lists.
+- Which forecasts are accepted, which of their days count, and that a tally sums those with the
+  right winter's readings and saves the runs that it worked out.
+- That a forecast changes no index, no declared restriction and no permit's terms.
+- That each permit's expected limit follows every tally and change. The database doesn't check that,
+  since it depends on what day it is.
+- That a tally doesn't reissue a permit unless its travel day is one of those that changed, and
+  which permits `GET /unsent` lists.
 - That the daily tally and the reviews run, and that each email arrives with the right words at the
   right address, through crashes and outages. test/relay.py tries TLS and `SMTP_LOGIN` on a local
   relay, but a hosted one hasn't been tried.
-- That a permit's last email has its present limit, even if the address changes meanwhile or the
-  relay refuses an earlier email.
+- That the last email to arrive about a permit has its present limit and any expected limit, even if
+  the address changes meanwhile or the relay refuses an earlier email.
 - What day it is for the agency, and so which trips have passed, and the public page's HTML.
 - That a hauler sees only their own permits, and that no reply gives another's away. Permits are
   numbered in one series, though, so the gaps in a hauler's numbers count the others'.
@@ -136,5 +163,5 @@ The server also checks that the readings which it sums are in date order.
   each lock.
 
 src/model.tests compares the server with a plain model, under generated actions. test/season.py does
-so for two copies of the built server, through corrected readings, new rules, and changed structures
-and routes. It has been run with 200 zones and 80,000 permits.
+so for two copies of the built server, through corrected readings, new rules, changed structures and
+routes, and forecasts. It has been run with 200 zones and 80,000 permits.
