@@ -30,6 +30,8 @@ None.
 8. A tally never reissues my permit unless it restricts or frees my travel day in a zone on my
    route. It may warn me, or give me an all-clear.
 9. A forecast never changes a winter's indexes, a declared restriction, or what any permit allows.
+10. A move never changes my permit's number, route or first weight, or any other permit.
+11. A finished trip is never moved, and no trip is moved into the past.
 
 ## Other rules
 - A winter runs from 1 July to 30 June. Thawing counts from 1 January, and only once that winter has
@@ -67,10 +69,16 @@ None.
   that has passed.
 - A permit for today or later has an expected limit if it would allow less than it does now, were
   its zones' expected days restricted too. The figure is what it would then allow. It follows a
-  tally, or a change to a structure or a route, as a reissue does, and a new permit has it as it's
-  issued.
+  tally, or a change to a structure or a route, as a reissue does, and a permit has it as it's
+  issued or moved.
 - A permit is for one day. If that day is restricted already, it's reissued as it's issued.
   Otherwise its reissue follows the tally or the change, usually within seconds.
+- A moved permit has its new day's terms and expected limit at once. No email confirms a move, but
+  if it changes either of those, the hauler gets the usual reissue, warning or all-clear (rule 5).
+- A move gets 400 for a bad body, then 404, then 409 for a finished trip, and then 400 for a day
+  before today. One to the day that the permit has changes nothing, even if a review is waiting.
+- An email that's sent or resent after a move gives the new day. If it was made before the move and
+  the permit has a later one, it says that it's out of date, since its limits were for another day.
 - A permit is reissued again, and its hauler emailed, whenever its limit changes or it stops being
   restricted. So it gets its weight back if a restriction is withdrawn.
 - A permit that's already under the posted limit is reissued too, at its own weight.
