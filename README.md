@@ -65,6 +65,7 @@ structures, routes, permits or unsent emails has 100 `items` at most, so pass it
 | | `GET /zones/:id/forecast` | The forecast `days` that still count, and the last tally's `expected` runs of days, each with its `starts_on` and `lifts_on` |
 | | `POST /zones/:id/tally` | Tallies now, without waiting for the daily run |
 | | `POST /permits`, `DELETE /permits/:id` | Issues or cancels a permit |
+| | `PUT /permits/:id/travel_on` | Takes `{"travel_on": …}`, moves the permit to that day, and returns it with that day's limits. The hauler is only emailed if those differ. A day before today gets 400, and a permit whose day has passed gets 409 |
 | | `GET /unsent` | The haulers to phone: each permit for today or later whose latest email, of any kind, the relay hasn't taken, whether that's waiting or was rejected. They're in order of number, with `permit_id`, `hauler_id`, `hauler`, `email`, `travel_on`, `limit_kg` and any `expected_limit_kg` |
 | | `POST /accounts/:id/token` | Returns a new token, which ends the last. The first account gets 409, so change `ADMIN_TOKEN` instead |
 | | `PUT /accounts/:id/email` | Takes `{"email": …}` |

@@ -2,9 +2,9 @@
 import keys
 import server/scenarios { Checkpoint, checkpoint, day, last_as_reply, move_clock, set_peer, wait }
 import ./scenes {
-  Hauler, add_hauler, add_route, add_structure, admin, days_that_count, declared, enter, expected,
-  expected_limit, forecast, issue, permit_json, public_page_parts, put_forecast, reissued_limits,
-  settle, structure_json, subjects, tally_now, winter, with_server, zone_json,
+  Hauler, add_hauler, add_route, add_structure, admin, days_that_count, declared, emails_of, enter,
+  expected, expected_limit, forecast, issue, permit_json, public_page_parts, put_forecast,
+  reissued_limits, settle, structure_json, subjects, tally_now, winter, with_server, zone_json,
 }
 
 with scenarios
@@ -25,15 +25,6 @@ fn expected_limits(letters: Str) -> List<Int?> {
 
 fn reissues(letters: Str) -> List<List<Int>> {
   letters.bytes.map(letter => reissued_limits(id_of(letter)))
-}
-
-// Returns the subjects of the emails that a step leads to.
-fn emails_of(step: fn()) -> List<Text> {
-  since = checkpoint()
-  step()
-  wait(30s)
-  settle()
-  subjects(since).sorted()
 }
 
 fn letter_has(since: Checkpoint, permit: u8, parts: [Str]) -> Bool {

@@ -844,7 +844,7 @@ fn set_up_hauler(name: Str) -> Customer {
       "/structures/*",
       "/unsent",
       "POST PUT /routes/*",
-      "POST DELETE /permits/*",
+      "POST PUT DELETE /permits/*",
     ],
     refused: [(hauler.client, "POST PUT PATCH DELETE /*")],
   }

@@ -20,6 +20,7 @@ pub fn add_routes(edit router: http.Router<Text>) {
   router.query("GET /permits/:id/reissues", list_reissues)
   router.query("GET /unsent", list_unsent)
   router.change("POST /permits", issue_permit)
+  router.change("PUT /permits/:id/travel_on", move_permit)
   router.change("DELETE /permits/:id", cancel_permit)
 }
 
@@ -115,6 +116,37 @@ fn issue_permit(staff: Staff<Text>, edit tx: Tx, new: NewPermit) -> Created<Perm
 
   reissues.review_new_permit(edit tx, id)
   Created(row.required(tx.find<Permit>(permits, id)))
+}
+
+data Move is Json { travel_on: Date }
+
+fn move_permit(staff: Staff<Text>, edit tx: Tx, id: Int, move: Move) -> Permit {
+  permit = lock_permit(edit tx, staff, id)
+  today = calendar.today(edit tx)
+  if permit.travel_on < today {
+    fail error.conflict("this permit's travel day has passed", code: "trip_finished")
+  }
+
+  error.check(today <= move.travel_on, "the new day is before today")
+  if move.travel_on == permit.travel_on { return permit }
+
+  set_travel_day(edit tx, staff, id, move.travel_on)
+  reissues.review_moved_permit(edit tx, id)
+  row.required(tx.find<Permit>(access.permits_for_staff(staff), id))
+}
+
+// The turn comes first, since a tally that has its own may be about to mark this row.
+fn lock_permit(edit tx: Tx, staff: Staff<Text>, id: Int) -> Permit {
+  reissues.share_turn(edit tx)
+  error.found(tx.find_for_update<Permit>(access.permits_for_staff(staff), id))
+}
+
+// It clears `keeps_terms`, since a review that was waiting is no longer just for a forecast.
+fn set_travel_day(edit tx: Tx, staff: Staff<Text>, id: Int, travel_on: Date) {
+  tx.must_change("""
+    update {access.permits_for_staff(staff)} set travel_on = {travel_on}, keeps_terms = false
+    where id = {id}
+    """)
 }
 
 fn cancel_permit(staff: Staff<Text>, edit tx: Tx, id: Int) {

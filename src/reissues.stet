@@ -17,8 +17,8 @@ fn take_turn(edit tx: Tx) {
   tx.execute("select 1 from pg_advisory_xact_lock(hashtext('reissues'))")
 }
 
-// One new permit can't affect another, so they take their turns together.
-fn share_turn(edit tx: Tx) {
+// One new or moved permit can't affect another, so they take their turns together.
+pub fn share_turn(edit tx: Tx) {
   tx.execute("select 1 from pg_advisory_xact_lock_shared(hashtext('reissues'))")
 }
 
@@ -28,6 +28,10 @@ pub fn review_new_permit(edit tx: Tx, id: Int) {
   share_turn(edit tx)
   review(edit tx, id)
 }
+
+// Call this once a permit has been moved, having called `share_turn` before its row was locked.
+// Nobody ever sees it on its new day with the old day's terms.
+pub fn review_moved_permit(edit tx: Tx, id: Int) { review(edit tx, id) }
 
 // Call this once a tally has restricted or freed `days`, and changed whether `forecast_days` are
 // expected. A reissue goes by the present structures and route, so a trip that has passed mustn't

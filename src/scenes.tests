@@ -5,8 +5,8 @@ import keys { FakeKeys }
 import sql
 import server/db { Schema }
 import server/scenarios {
-  Checkpoint, Reply, TestClient, anonymous, as_user, becomes_true, last_as_reply,
-  mail_relay_address,
+  Checkpoint, Reply, TestClient, anonymous, as_user, becomes_true, checkpoint, last_as_reply,
+  mail_relay_address, wait,
 }
 import server/test_db
 import ./database
@@ -149,6 +149,18 @@ pub fn issue(hauler: Hauler, route: Int, travel_on: Str, weight_kg: Int = 60_000
   admin().post("/permits", permit_json(hauler.id, route, travel_on, weight_kg)).int_at("id")
 }
 
+pub fn put_travel_day(permit: Int, travel_on: Str) -> Reply {
+  admin().put("/permits/{permit}/travel_on", json.object().text("travel_on", travel_on).finish())
+}
+
+// Checks that the reply has the new day, and that the permit is then shown in the same way.
+pub fn move(permit: Int, travel_on: Str) -> ignorable Reply {
+  moved = put_travel_day(permit, travel_on)
+  expect moved.status() == 200 and moved.text_at("travel_on") == travel_on
+  expect admin().get("/permits/{permit}").body == moved.body
+  moved
+}
+
 // Waits until no permit awaits its review.
 pub fn settle() {
   expect becomes_true(
@@ -188,6 +200,15 @@ pub fn about_to_thaw() -> Thawing {
 
 pub fn subjects(since: Checkpoint, address: Str = "ann@example.com") -> List<Text> {
   since.outgoing_calls("MAIL {address}").map(call => last_as_reply([call]).header("subject"))
+}
+
+// Returns the subjects of the emails that a step leads to.
+pub fn emails_of(step: fn()) -> List<Text> {
+  since = checkpoint()
+  step()
+  wait(30s)
+  settle()
+  subjects(since).sorted()
 }
 
 pub fn is_emailed(permit: Int) -> Bool {
