@@ -1,6 +1,5 @@
 // Forecasts, and the notice that they give, tried through the server's routes.
 import keys
-import sql
 import server/scenarios {
   anonymous, Checkpoint, PeerResponse, becomes_true, checkpoint, last_as_reply, set_peer, day,
   move_clock, wait,
@@ -8,9 +7,10 @@ import server/scenarios {
 import server/test_db
 import ./scenes {
   Thawing, subjects, add_hauler, add_route, expected_limit, issue, permit_json, reissued_limits,
-  route_json, settle, structure_json, add_structure, public_page_has, public_page_parts, add_zone,
-  admin, days_that_count, declared, enter, enter_thaw, expected, forecast, put_forecast, tally_now,
-  usual_restriction, winter, zone_json, with_server, with_settings,
+  route_json, settle, slow_reviews, structure_json, add_structure, public_page_has,
+  public_page_parts, add_zone, admin, days_that_count, declared, enter, enter_thaw, expected,
+  forecast, put_forecast, tally_now, usual_restriction, winter, zone_json, with_server,
+  with_settings,
 }
 
 with scenarios
@@ -310,13 +310,6 @@ test "an expected limit is shown through the agency's travel day, and not after"
       and expected_limit(issue(ann, route, "2027-03-05")) is none
   })
 }
-
-// This has each review wait for half an hour, as it might behind a backlog.
-const slow_reviews: Sql = """
-  create function delay() returns trigger language plpgsql as $$
-    begin new.review_at := new.review_at + interval '30 minutes'; return new; end $$;
-  create trigger delay before update of review_at on permit for each row execute function delay()
-  """
 
 test "a forecast's review doesn't reissue a trip that passes, and whose bridge changes, as it waits" {
   with_settings([], inserts: [slow_reviews], () => {

@@ -161,6 +161,13 @@ pub fn move(permit: Int, travel_on: Str) -> ignorable Reply {
   moved
 }
 
+// This has each review wait for half an hour, as it might behind a backlog.
+pub const slow_reviews: Sql = """
+  create function delay() returns trigger language plpgsql as $$
+    begin new.review_at := new.review_at + interval '30 minutes'; return new; end $$;
+  create trigger delay before update of review_at on permit for each row execute function delay()
+  """
+
 // Waits until no permit awaits its review.
 pub fn settle() {
   expect becomes_true(
