@@ -78,7 +78,7 @@ None.
 - A move gets 400 for a bad body, then 404, then 409 for a finished trip, and then 400 for a day
   before today. One to the day that the permit has changes nothing, even if a review is waiting.
 - An email that's sent or resent after a move gives the new day. If it was made before the move and
-  the permit has a later one, it says that it's out of date, since its limits were for another day.
+  the permit has a later one, it says that it's out of date, since its limits may be another day's.
 - A permit is reissued again, and its hauler emailed, whenever its limit changes or it stops being
   restricted. So it gets its weight back if a restriction is withdrawn.
 - A permit that's already under the posted limit is reissued too, at its own weight.

@@ -339,6 +339,12 @@ pub Migrations is db.Schema {
               and notice.expected_limit_kg is not distinct from permit.expected_limit_kg))
         """,
     ),
+
+    // The permit's `notice_count` when it was last moved.
+    db.step(
+      "add_notices_before_move",
+      "alter table permit add notices_before_move integer not null default 0",
+    ),
   ]
 
   plain = access.agency_tables

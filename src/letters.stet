@@ -28,6 +28,19 @@ pub fn write(notice: Notice) -> Letter {
   all_clear(notice)
 }
 
+// For an email that was still waiting when its permit was moved, and that a later one replaces.
+pub fn out_of_date(letter: Letter) -> Letter {
+  Letter {
+    subject: "{letter.subject} (out of date)",
+    text: """
+      This email was held up. Its limits are from before the permit was moved, so don't go by them.
+      A later email has those for the new day.
+
+      {letter.text}
+      """,
+  }
+}
+
 fn reissue(notice: Notice, number: Int) -> Letter {
   reason: Text = match notice.weakest_structure {
     some(name) =>

@@ -1,10 +1,12 @@
 // Moving a permit to another day, tried through the server's routes.
 import keys
-import server/scenarios { anonymous, checkpoint, day, last_as_reply, move_clock }
+import server/scenarios {
+  anonymous, becomes_true, checkpoint, day, last_as_reply, move_clock, set_peer, wait,
+}
 import ./scenes {
   Hauler, Thawing, about_to_thaw, add_hauler, add_route, add_structure, admin, declared, emails_of,
   enter, expected_limit, forecast, issue, move, put_travel_day, reissued_limits, settle,
-  slow_reviews, structure_json, tally_now, with_server, with_settings, zone_json,
+  slow_reviews, structure_json, subjects, tally_now, with_server, with_settings, zone_json,
 }
 
 with scenarios
@@ -173,5 +175,47 @@ test "a move gets its new day's terms, whatever review the permit was waiting fo
     move_clock(30m)
     settle()
     expect reissued_limits(permit) == [9000]
+  })
+}
+
+// ## Emails that haven't gone
+
+test "a waiting or rejected email is listed and sent with the new day" {
+  is_rejected = each(false, true)
+  with_server(() => {
+    Thawing { ann, zone, permit, .. } = about_to_thaw()
+    set_peer("smtp", if is_rejected { :status(550) } else { :down })
+    tally_now(zone)
+    wait(30s)
+    move(permit, "2027-03-08")
+    expect admin().get("/unsent").text_at("items.0.travel_on") == "2027-03-08"
+
+    since = checkpoint()
+    set_peer("smtp", :ok)
+    expect admin().put("/accounts/{ann.id}/email", `{"email":"ann@example.com"}`).status() == 204
+    expect becomes_true(5m, () => admin().get("/unsent").json_at("items") == "[]")
+    expect subjects(since) == ["Permit 1 for 2027-03-08 is reissued at 9,000 kg"]
+  })
+}
+
+test "a waiting email doesn't pass off the old day's limit as the new day's" {
+  with_server(() => {
+    Thawing { zone, bridge, permit, .. } = thawed_and_warming()
+    set_peer("smtp", :down)
+    move(permit, "2027-03-20")
+    move(permit, "2027-03-08")
+    expect admin().put("/structures/{bridge}", structure_json(zone, "Elk", 7000)).status() == 204
+    settle()
+
+    since = checkpoint()
+    set_peer("smtp", :ok)
+    expect becomes_true(15m, () => subjects(since).size == 3)
+    expect subjects(since) == [
+      "Permit 1 for 2027-03-08 is reissued at 60,000 kg (out of date)",
+      "Permit 1 for 2027-03-08 is reissued at 9,000 kg",
+      "Permit 1 for 2027-03-08 is reissued at 7,000 kg",
+    ]
+    letters = since.outgoing_calls("MAIL ann@example.com").map(call => last_as_reply([call]))
+    expect letters.map(letter => letter.contains("don't go by them")) == [true, false, false]
   })
 }

@@ -72,7 +72,7 @@ pub fn send_queued(relay: mail.Relay, sender: smtp.Mailbox) {
   )
 }
 
-data Outgoing is Row { email: Text, is_replaced: Bool, notice: Notice }
+data Outgoing is Row { email: Text, is_replaced: Bool, is_before_move: Bool, notice: Notice }
 
 // Returns false if there's nothing to send, as when the permit has been canceled.
 fn send(relay: mail.Relay, sender: smtp.Mailbox, job: jobs.Job<NoticeKey>) -> Bool {
@@ -84,7 +84,8 @@ fn send(relay: mail.Relay, sender: smtp.Mailbox, job: jobs.Job<NoticeKey>) -> Bo
   outgoing = db.one<Outgoing>("""
     select account.name as hauler, account.email, route.name as route, travel_on, weight_kg,
       notice.permit_id, notice.limit_kg, reissue_number, weakest_structure,
-      notice.expected_limit_kg, expected_structure, notice.number < notice_count as is_replaced
+      notice.expected_limit_kg, expected_structure, notice.number < notice_count as is_replaced,
+      notice.number <= notices_before_move as is_before_move
     from {access.notices_for_job()}
       join {access.permits_for_job()} on permit.id = notice.permit_id
       join {access.accounts_for_job()} on account.id = permit.hauler_id
@@ -97,7 +98,11 @@ fn send(relay: mail.Relay, sender: smtp.Mailbox, job: jobs.Job<NoticeKey>) -> Bo
     else return false
 
   address = smtp.Address.parse(outgoing.email) else panic("an address is checked when it's entered")
-  letter = letters.write(outgoing.notice)
+
+  // Every email gives the permit's present day. The latest has that day's limits, but one from
+  // before a move may not.
+  var letter = letters.write(outgoing.notice)
+  if outgoing.is_before_move and outgoing.is_replaced { letter = letters.out_of_date(letter) }
   email = smtp.Mail {
     sender,
     to: [smtp.Mailbox { name: "", address }],

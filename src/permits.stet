@@ -144,7 +144,8 @@ fn lock_permit(edit tx: Tx, staff: Staff<Text>, id: Int) -> Permit {
 // It clears `keeps_terms`, since a review that was waiting is no longer just for a forecast.
 fn set_travel_day(edit tx: Tx, staff: Staff<Text>, id: Int, travel_on: Date) {
   tx.must_change("""
-    update {access.permits_for_staff(staff)} set travel_on = {travel_on}, keeps_terms = false
+    update {access.permits_for_staff(staff)}
+    set travel_on = {travel_on}, keeps_terms = false, notices_before_move = notice_count
     where id = {id}
     """)
 }
