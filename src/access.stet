@@ -57,6 +57,7 @@ pub type Permits {}
 Permits is tables.OfMember {
   name = "permit"
   member_column = "hauler_id"
+  fixed = ["id", "hauler_id", "route_id", "weight_kg"]  // No update may set these.
 }
 
 pub type Reissues {}
