@@ -20,4 +20,9 @@ pub fn get() -> Calendar { settings.Given<Calendar>.get() }
 
 pub fn today(edit tx: Tx) -> Date { day_at(row.required(tx.one<Moment>("select now()"))) }
 
+// `today` is the day on which the transaction began, but a wait for a lock can pass midnight.
+pub fn today_after_wait(edit tx: Tx) -> Date {
+  day_at(row.required(tx.one<Moment>("select clock_timestamp()")))
+}
+
 pub fn day_at(moment: Moment) -> Date { get().time_zone.to_local(moment).date }

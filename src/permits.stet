@@ -122,7 +122,7 @@ data Move is Json { travel_on: Date }
 
 fn move_permit(staff: Staff<Text>, edit tx: Tx, id: Int, move: Move) -> Permit {
   permit = lock_permit(edit tx, staff, id)
-  today = calendar.today(edit tx)
+  today = calendar.today_after_wait(edit tx)
   if permit.travel_on < today {
     fail error.conflict("this permit's travel day has passed", code: "trip_finished")
   }

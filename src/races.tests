@@ -3,15 +3,17 @@
 import keys
 import sql
 import tasks
+import time
 import server/db { Db }
 import server/scenarios {
-  Behavior, Checkpoint, becomes_true, checkpoint, last_as_reply, set_peer_behavior, wait,
+  Behavior, Checkpoint, becomes_true, checkpoint, last_as_reply, move_clock, set_peer_behavior,
+  wait,
 }
 import server/test_db
 import ./scenes {
   add_hauler, add_route, add_structure, add_zone, admin, days_that_count, declared, enter,
-  enter_thaw, expected_limit, forecast, issue, reissued_limits, route_json, settle, structure_json,
-  subjects, tally_now, usual_restriction, with_settings, zone_json,
+  enter_thaw, expected_limit, forecast, issue, move, put_travel_day, reissued_limits, route_json,
+  settle, structure_json, subjects, tally_now, usual_restriction, with_settings, zone_json,
 }
 
 with scenarios
@@ -99,6 +101,7 @@ fn lay_roads() -> Roads {
 type Change =
   | issue_long
   | issue_short
+  | move_long_to_5_march
   | tally_south
   | lower_bridge
   | lower_culvert
@@ -112,6 +115,7 @@ fn Roads.make(self, change: Change) {
   match change {
     :issue_long => _ = issue(@ann, @long, "2027-03-05")
     :issue_short => _ = issue(@ann, @short, "2027-03-05")
+    :move_long_to_5_march => { expect put_travel_day(1, "2027-03-05").status() == 200 }
     :tally_south => tally_now(@south)
     :lower_bridge => put("/structures/{@bridge}", structure_json(@north, "Bridge", 7000))
     :lower_culvert => put("/structures/{@culvert}", structure_json(@north, "Culvert", 2000))
@@ -194,6 +198,76 @@ test "a permit whose review is under way is reviewed again after a change" {
     overlap(() => {}, () => roads.make(change))  // The job's review is the first to commit.
     settle()
     expect reissued_limits(1) == [9000, 8500, if change == :lower_bridge { 7000 } else { 8000 }]
+  })
+}
+
+// ## Moves
+
+// Each has the limit and the expected limit that the two give together. Only with an expected limit
+// is South's thaw put off.
+const move_pairs: List<(Change, Int, Int?)> = [
+  (:tally_south, 8000, none),
+  (:tally_south, 9000, 8000),
+  (:lower_bridge, 7000, none),
+]
+
+test "a permit that's moved misses no change that overlaps" {
+  set_time_limit(2m)
+  (change, limit_kg, expected_kg) = move_pairs[each(0..move_pairs.size)]
+  (first, second) =
+    each((change, Change.move_long_to_5_march), (Change.move_long_to_5_march, change))
+  with_gate(() => {
+    roads = lay_roads()
+    if expected_kg is not none { roads.put_off_souths_thaw() }
+    move(1, "2027-04-20")
+    overlap(() => roads.make(first), () => roads.make(second))
+    settle()
+    expect reissued_limits(1).last() == limit_kg and expected_limit(1) == expected_kg
+  })
+}
+
+test "a move that overlaps a review or another move goes by what that left" {
+  is_review = each(false, true)
+  with_gate(() => {
+    since = checkpoint()
+    roads = lay_roads()
+    if is_review {
+      roads.make(:lower_bridge)
+      overlap(() => {}, () => move(1, "2027-04-20"))  // The job's review is the first to commit.
+    } else {
+      overlap(
+        () => { expect put_travel_day(1, "2027-04-20").status() == 200 },
+        () => { move(1, "2027-03-05") },
+      )
+    }
+
+    wait(30s)
+    expect reissued_limits(1) == if is_review { [9000, 7000, 60_000] } else { [9000, 60_000, 9000] }
+    expect subjects(since).size == 3
+  })
+}
+
+test "a permit that's being canceled isn't moved" {
+  with_gate(() => {
+    _ = lay_roads()
+    overlap(
+      () => { expect admin().delete("/permits/1").status() == 204 },
+      () => { expect put_travel_day(1, "2027-04-20").status() == 404 },
+    )
+  })
+}
+
+test "a move that waits until after midnight goes by the new day" {
+  (from, to, status) = each(("2027-03-01", "2027-03-09", 409), ("2027-03-09", "2027-03-01", 400))
+  with_gate(() => {
+    roads = lay_roads()
+    move(1, from)
+    move_clock(14h + 58m)
+    wait((time.parse("2027-03-01T23:59:59Z") else panic("not a time")) - Clock.now())
+    overlap(
+      () => roads.make(:lower_culvert),
+      () => { expect put_travel_day(1, to).status() == status },
+    )
   })
 }
 
