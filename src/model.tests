@@ -9,8 +9,8 @@ import server/scenarios {
 import server/test_db
 import ./scenes {
   Hauler, add_hauler, add_route, add_structure, admin, days_that_count, enter, expected, forecast,
-  issue, public_page_parts, route_json, settle, structure_json, tally_now, with_server, zone_json,
-  winter,
+  issue, public_page_parts, put_travel_day, route_json, settle, structure_json, tally_now,
+  with_server, zone_json, winter,
 }
 
 with scenarios
@@ -92,7 +92,13 @@ fn Zone.foresee(edit self, today: Int) {
 data Structure { zone: Int, limit_kg: Int }
 
 // `expected` has the expected limit and the structure that sets it.
-data Email { is_reissue: Bool, limit_kg: Int, weakest: Int?, expected: (Int, Int)? }
+data Email {
+  is_reissue: Bool,
+  travel_day: Int,
+  limit_kg: Int,
+  weakest: Int?,
+  expected: (Int, Int)?,
+}
 
 // `reissues` has the limit of each, and the structure that it named if it was restricted.
 data Permit {
@@ -144,7 +150,13 @@ fn Model.send_emails(edit self) {
     if is_reissue
         or (permit.travel_day >= @today and expected?.0 != permit.emails.last()?.expected?.0) {
       weakest = permit.reissues.last()?.1
-      @permits[at].emails.push(Email { is_reissue, limit_kg: permit.terms().0, weakest, expected })
+      @permits[at].emails.push(Email {
+        is_reissue,
+        travel_day: permit.travel_day,
+        limit_kg: permit.terms().0,
+        weakest,
+        expected,
+      })
     }
   }
 }
@@ -172,7 +184,9 @@ type Two = Int where 0 <= it < 2
 type Three = Int where 0 <= it < 3
 type Four = Int where 0 <= it < 4
 type Eight = Int where 0 <= it < 8
+type Ten = Int where 0 <= it < 10
 type TravelDay = Int where -3 <= it <= 3
+type DaysAhead = Int where -1 <= it <= 3
 
 type Action =
   | enter_and_tally(zone: Two, days_ago: Four, mean: Four)
@@ -185,6 +199,7 @@ type Action =
   | change_structure(structure: Three, zone: Two, limit: Four)
   | change_route(route: Two, crosses: (Bool, Bool, Bool))
   | issue_permit(hauler: Two, route: Two, travel_day: TravelDay, is_light: Bool)
+  | move_permit(permit: Ten, days_ahead: DaysAhead)
   | next_day
   | crash
 
@@ -259,6 +274,30 @@ fn Model.issue(edit self, haulers: [Hauler], take permit: Permit) {
   @review(@permits.size - 1)
 }
 
+fn await_mail() {
+  expect becomes_true(
+    2m,
+    () => test_db.rows("select 1 from notice where emailed_at is null").is_empty(),
+  )
+}
+
+// An email that a move overtakes has other words, which src/moves.tests checks.
+fn Model.move(edit self, at: Int, travel_day: Int) {
+  await_mail()
+  status = if @permits[at].travel_day < @today {
+    409
+  } else if travel_day < @today {
+    400
+  } else {
+    200
+  }
+
+  expect put_travel_day(at + 1, "{date_of(travel_day)}").status() == status
+  if status != 200 { return }
+  @permits[at].travel_day = travel_day
+  @review(at)
+}
+
 fn Model.act(edit self, haulers: [Hauler], action: Action) {
   match action {
     :enter_only(zone, days_ago, mean) => @enter(zone, @today - days_ago, [-10, 0, 3, 9][mean])
@@ -299,6 +338,7 @@ fn Model.act(edit self, haulers: [Hauler], action: Action) {
       travel_day,
       weight_kg: if is_light { 7000 } else { 60_000 },
     })
+    :move_permit(permit, days_ahead) => @move(permit, @today + days_ahead)
     :next_day => {
       // The daily tally would take the zones in any order, so it's left nothing to do but drop old
       // forecast days. Every trip has passed by then.
@@ -393,6 +433,9 @@ fn Model.compare(self, haulers: [Hauler]) {
     listed = hauler.client.get("/permits")
     expect listed.int_at("items.size") == own.size
     for i, permit in own {
+      expect listed.text_at("items.{i}.travel_on") == "{date_of(permit.travel_day)}"
+        and listed.int_at("items.{i}.route_id") == permit.route + 1
+        and listed.int_at("items.{i}.weight_kg") == permit.weight_kg
       shown =
         (listed.int_at("items.{i}.limit_kg"), listed.json_at("items.{i}.is_restricted") == "true")
       expect shown == permit.terms()
@@ -406,10 +449,7 @@ fn Model.compare(self, haulers: [Hauler]) {
 
 // Each email goes to its own hauler, in order. One may come twice in a row after a crash.
 fn Model.compare_mail(self, since: Checkpoint) {
-  expect becomes_true(
-    2m,
-    () => test_db.rows("select 1 from notice where emailed_at is null").is_empty(),
-  )
+  await_mail()
   for hauler in 0..2 {
     letters = since.outgoing_calls("MAIL hauler{hauler}@example.com")
       .map(call => last_as_reply([call]).body.replace("\r", ""))
@@ -420,7 +460,8 @@ fn Model.compare_mail(self, since: Checkpoint) {
       received.dedup()
       expect received.size == if permit.hauler == hauler { permit.emails.size } else { 0 }
       for i, letter in received {
-        Email { is_reissue, limit_kg, weakest, expected: foreseen } = permit.emails[i]
+        Email { is_reissue, travel_day, limit_kg, weakest, expected: foreseen } = permit.emails[i]
+        expect letter.contains("Travel date: {date_of(travel_day)}")
         expect letter.contains("now allowed: {limit_kg.with_commas()} kg")
         expect match foreseen {
           some((figure, structure)) =>
@@ -522,4 +563,19 @@ test "forecasts agree with the model as they come true or don't, and as the road
 test "a forecast that gets no readings runs out as the model says" {
   set_time_limit(2m)
   play([Action.forecast_and_tally(1, (3, 2, 7))] + List.filled(9, Action.next_day))
+}
+
+// On the first route, days -1 to 1 are restricted, and days 1 to 3 are expected to be lower still.
+// The permits that are moved begin on days -1, 0 and 2.
+test "moves agree with the model, from and to each kind of day" {
+  set_time_limit(5m)
+  permit = each<Ten>(1, 2, 4)
+  play([
+    :forecast_and_tally(zone: 1, means: (7, 3, 7)),
+    :move_permit(permit, days_ahead: each<DaysAhead>(-1, 0, 1, 3)),
+    :next_day,
+    :move_permit(permit, days_ahead: 3),
+    :enter_and_tally(zone: 1, days_ago: 0, mean: 2),
+    :move_permit(permit, days_ahead: 0),
+  ])
 }
