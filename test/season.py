@@ -2,8 +2,8 @@
 """Runs two copies of the built server on one database, through two winters of made-up weather.
 
 Readings arrive out of order. Then they're corrected, zones get new rules, and structures and routes
-change, and a heat wave is forecast, all while permits are issued. After each round the restrictions,
-permits, emails and public page are compared with a plain model. An argument scales it up.
+change, and a heat wave is forecast, all while permits are issued or moved. After each round the
+restrictions, permits, emails and public page are compared with a plain model. An argument scales it up.
 """
 import collections, http.client, json, math, os, random, re, subprocess, sys, threading, time
 from concurrent.futures import ThreadPoolExecutor
@@ -185,6 +185,12 @@ class Agency:
             {"hauler_id": rng.choice(haulers), "route_id": rng.choice(routes),
              "travel_on": str(rng.choice(days)), "weight_kg": rng.randrange(30000, 90000)} for _ in range(count)]))
 
+    def move(self, ids, days):
+        def move_one(id):
+            self.permits[id]["travel_on"] = str(rng.choice(days))
+            call("PUT", f"/permits/{id}/travel_on", {"travel_on": self.permits[id]["travel_on"]})
+        together("moves", move_one, ids)
+
     def change_structures(self):
         ids = rng.sample(list(self.structures), 100 * SCALE)
         self.structures.update({id: self.draw_structure(self.structures[id]["name"]) for id in ids})
@@ -229,6 +235,7 @@ class Agency:
         terms = {id: (permit["limit_kg"], permit["is_restricted"]) for id, permit in saved.items()}
         assert saved.keys() == self.permits.keys()
         for id, permit in self.permits.items():
+            assert permit.items() <= saved[id].items(), saved[id]
             assert saved[id].get("expected_limit_kg") == self.due_expected_limit(permit), saved[id]
             if suits_past_trip and permit["travel_on"] < str(TODAY):
                 assert suits_past_trip(id, terms[id]), saved[id]
@@ -303,8 +310,10 @@ def run():
     # With tallies among the changes, a past trip's terms depend on which came first.
     for zone in zones[0::2]:
         agency.set_rule(zone, 0.1, 300)
+    coming_trips = [id for id, permit in agency.permits.items() if permit["travel_on"] >= str(TODAY)]
     at_once(agency.tally, agency.change_structures, agency.change_routes,
-            lambda: agency.issue(100 * SCALE, coming_days))
+            lambda: agency.issue(100 * SCALE, coming_days),
+            lambda: agency.move(coming_trips[::2], [TODAY + timedelta(n) for n in range(0, 400, 5)]))
     settled = agency.compare(lambda id, terms: terms[0] <= agency.permits[id]["weight_kg"])
 
     # A heat wave is forecast, and then called off. Whether it's expected to thaw depends on the season.
