@@ -121,6 +121,33 @@ fn issue_permit(staff: Staff<Text>, edit tx: Tx, new: NewPermit) -> Created<Perm
 data Move is Json { travel_on: Date }
 
 fn move_permit(staff: Staff<Text>, edit tx: Tx, id: Int, move: Move) -> Permit {
+  // A finished trip is never moved, and no trip is moved into the past, by the day that it is once
+  // the permit has been locked.
+  claim before calendar.today_after_wait(_) { lock_permit(id: id) returned _ }
+  claim before set_travel_day(_, _, moved, new_day) {
+    last lock_permit(id: moved) returned found
+      and last calendar.today_after_wait returned current_day
+      and current_day <= found.travel_on
+      and current_day <= new_day
+  }
+
+  // Only this permit is moved, and only to the day that was asked for.
+  claim before set_travel_day(_, _, moved, new_day) { moved == id and new_day == move.travel_on }
+
+  // Any other move is made, unless it's to the day that the permit has.
+  claim if last lock_permit returned found and last calendar.today_after_wait returned current_day {
+    if current_day <= found.travel_on and current_day <= move.travel_on {
+      (set_travel_day called) == (move.travel_on != found.travel_on)
+    }
+  }
+
+  // A moved permit is always reviewed.
+  claim if succeeds {
+    after set_travel_day(_, _, moved, _) returned _ {
+      reissues.review_moved_permit(id: moved) returned _
+    }
+  }
+
   permit = lock_permit(edit tx, staff, id)
   today = calendar.today_after_wait(edit tx)
   if permit.travel_on < today {

@@ -31,7 +31,11 @@ pub fn review_new_permit(edit tx: Tx, id: Int) {
 
 // Call this once a permit has been moved, having called `share_turn` before its row was locked.
 // Nobody ever sees it on its new day with the old day's terms.
-pub fn review_moved_permit(edit tx: Tx, id: Int) { review(edit tx, id) }
+pub fn review_moved_permit(edit tx: Tx, id: Int) {
+  claim if succeeds { review(id: id) returned _ }
+
+  review(edit tx, id)
+}
 
 // Call this once a tally has restricted or freed `days`, and changed whether `forecast_days` are
 // expected. A reissue goes by the present structures and route, so a trip that has passed mustn't
