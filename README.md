@@ -10,6 +10,10 @@ Staff can also enter each zone's forecast. The tally then works out which days i
 restricted. A permit that would lose weight shows an expected limit, and its hauler gets a warning,
 or an all-clear if that goes. The public page lists those days apart from the restrictions in force.
 
+Staff can move a permit to another day, until its trip has passed. It keeps its number and its past
+reissues, and has the new day's limits at once. No email confirms a move, but one that changes those
+limits sends the usual reissue, warning or all-clear.
+
 A finished trip keeps its limit when a structure or a route changes, but the old structures and
 routes aren't kept. So if a later tally restricts or frees its travel day in a zone on its route,
 the permit is reissued by the present ones, which may have been set after the trip.
@@ -122,6 +126,9 @@ Of the calls that the server makes:
   email, and none if not. A try at sending it only reports it sent if the relay took it.
 - A review that's marked as being for a forecast alone never adds a reissue. Which are marked so is
   only tested.
+- A move is made exactly when neither the permit's day nor the new one is before today, and they
+  differ. Today is read after the permit's lock is asked for. Only the permit that was named is
+  given a new day, which is the one asked for, and it's then reviewed.
 
 ### Checked at run time
 The database refuses any commit that breaks one of these, whichever route, job or person made it
@@ -140,7 +147,8 @@ The database refuses any commit that breaks one of these, whichever route, job o
   under its day's winter, and a restriction lifts within 365 days of that winter's end.
 - The first account has no token but `ADMIN_TOKEN`.
 
-The server also checks that the readings which it sums are in date order.
+The server also checks that the readings which it sums are in date order. And `stet test` refuses
+any statement of the server's that would change a permit's number, hauler, route or first weight.
 
 ### Only tested
 - That a tally loads the right readings and rule, that the saved restrictions are those that it
@@ -150,6 +158,8 @@ The server also checks that the readings which it sums are in date order.
 - That a forecast changes no index, no declared restriction and no permit's terms.
 - That each permit's expected limit follows every tally and change. The database doesn't check that,
   since it depends on what day it is.
+- That a move's statements change no other permit, and that an email which is sent after a move
+  gives the new day, and says so if it's out of date.
 - That a tally doesn't reissue a permit unless its travel day is one of those that changed, and
   which permits `GET /unsent` lists.
 - That the daily tally and the reviews run, and that each email arrives with the right words at the
@@ -165,4 +175,4 @@ The server also checks that the readings which it sums are in date order.
 
 src/model.tests compares the server with a plain model, under generated actions. test/season.py does
 so for two copies of the built server, through corrected readings, new rules, changed structures and
-routes, and forecasts. It has been run with 200 zones and 80,000 permits.
+routes, moves and forecasts. It has been run with 200 zones and 80,000 permits.
