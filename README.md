@@ -54,7 +54,8 @@ forecasts can't use the database once a later one has run.
 ## Routes
 Temperatures are in °C to a tenth, and weights are gross, in kilograms. A list of accounts, zones,
 structures, routes, permits or unsent emails has 100 `items` at most, so pass its `next` as
-`?after=`. A request that repeats an `idempotency-key` header gets the first reply.
+`?after=`. A request that repeats an `idempotency-key` header gets the first reply, unless it asks
+for a token, which is new each time.
 
 | Who | Route | |
 |-|-|-|
@@ -75,8 +76,9 @@ structures, routes, permits or unsent emails has 100 `items` at most, so pass it
 | | `PUT /accounts/:id/email` | Takes `{"email": …}` |
 
 ## What's proved, and what's tested
-No proof sees what a SQL statement does, so each stops at the values that go to or come from the
-database.
+The proofs cover the calculations, and some of the steps that the server takes. They don't show that
+a calculation is given the right data, or that its answer is saved, shown or emailed correctly. No
+proof sees what a SQL statement does. Those jobs are checked at run time or only tested, as below.
 
 ### Proved
 For any list of a winter's readings in date order (src/thaw.stet):
@@ -98,16 +100,19 @@ For any restrictions that a forecast would give, and any that are declared (src/
 For any date (src/thaw.stet):
 - It's put in the winter that runs from the 1 July on or before it to the next 30 June.
 - A restriction of n days covers it exactly when it's one of the n days from the start.
-- The winters that the public page asks for include that of any restriction which covers it, so long
-  as that lifts within 365 days of its winter's end. Of the restrictions that are loaded, a zone has
-  a period in force exactly when one covers it, and that period has just the days of those that do.
+- The winters that are searched for restrictions in force that day leave none out, so long as each
+  restriction lifts within 365 days of its winter's end.
+- A zone is restricted that day exactly when one of its restrictions covers it. If several do, they
+  count as one period, with all of their days and no others.
 
-For any list of a route's posted limits and their periods (src/limits.stet):
-- A review decides that a permit is restricted exactly when its travel date is inside one of those
-  periods.
+A review works out a permit's terms, which are its limit and whether it's restricted. For any list of
+a route's posted limits and the periods in which they apply (src/limits.stet):
+- A permit is restricted exactly when its travel date is inside one of those periods.
 - Its limit is then the lowest of those that apply and its own weight, so it's never above any of
   them. It's never reissued on the terms that it already has.
-- The structure that a reissue names is restricted that day, and none that is has a lower limit.
+- When a reissue is made, it names the structure with the lowest limit of those restricted on the
+  travel day, if there are any. That name isn't updated, so after a move an email can name one that
+  isn't restricted on the new day (REVIEWS.md).
 - A permit has an expected limit exactly when its trip hasn't passed, and a structure with a limit
   under the permit's is expected to be restricted that day. It's the lowest such limit, and the
   structure that's named has it.
@@ -118,17 +123,18 @@ For any list of a route's posted limits and their periods (src/limits.stet):
 
 Of the calls that the server makes:
 - Every route that can change something is for staff only. Telling who is staff is only tested.
-- A winter or a saved rule is only listed for a tally after its zone's lock is asked for in the same
-  transaction.
+- The server asks for a zone's lock before it notes that a winter or a new rule needs a tally.
 - A winter's tally declares each restriction that's called for and missing, withdraws each that
   isn't called for, and declares or withdraws no other.
-- A review queues one email for its permit if it decides on a reissue, or otherwise calls for an
-  email, and none if not. A try at sending it only reports it sent if the relay took it.
+- A review queues one email if it reissues the permit or calls for a warning or an all-clear, and
+  otherwise none. A try at sending it only reports success if the relay took it.
 - A review that's marked as being for a forecast alone never adds a reissue. Which are marked so is
   only tested.
-- A move is made exactly when neither the permit's day nor the new one is before today, and they
-  differ. Today is read after the permit's lock is asked for. Only the permit that was named is
-  given a new day, which is the one asked for, and it's then reviewed.
+- A finished trip is never moved, and no trip is moved into the past. That goes by the day that it
+  is once the permit has been locked.
+- A move is for the permit and the day that were asked for, and the permit is then reviewed. A move
+  to a different day that passes the two date checks is always tried. That nothing else refuses it,
+  and which error a refusal gets, are only tested.
 
 ### Checked at run time
 The database refuses any commit that breaks one of these, whichever route, job or person made it
