@@ -63,3 +63,83 @@ Each was seen, and may be what you want. Those that could hurt most come first.
    can't correct that typo, since it gets 409.
 9. **Should a repeated `POST /accounts/:id/token` end the token that it first gave?** With the same
    `idempotency-key` it returns a new token, where every other route returns its first reply.
+
+## 7 January 2027, second review, at 00e2569
+Two bugs, both in emails. The first can leave a hauler with too high a limit, but it needs a rare
+fault. No permit had a wrong limit, and no lost data or leak was found. The last review's bug is
+still there, since the code hasn't changed.
+
+### What was tried
+It looked where the last review didn't, on the built server, with Postgres and a local TLS relay.
+- Upgrades from five older builds, with sent, rejected and waiting emails, and a waiting review.
+  Permits, reissues, tokens and idempotency keys were all kept, and the waiting emails went.
+- Eight callers on two servers, making about 12,000 calls that included forecasts, rules, cancels
+  and new addresses. The database was cut off eleven times, for up to 25 seconds, and each call was
+  repeated with its key. No permit was lost or doubled, and all 446 and their last emails matched a
+  separate calculation. Only nine of them ended with an expected limit.
+- A relay that refuses the connection, TLS, the login, the sender or the recipient, is over its
+  quota, hangs up after taking an email, or is slow. A server that's paused while it sends.
+- 515,000 permits. A tally that reached 15,000 took under a second, and their reissues about 25
+  seconds. Resending them all to one hauler was accepted in a second.
+- Restarts with another `TALLY_HOUR` or `TIME_ZONE`, a replaced token on a second server, a zone
+  renamed to another's name, markup in names, odd forecasts, and readings from the year 1.
+
+A hosted relay, and a crash of Postgres itself, weren't tried.
+
+### Bugs
+**1. An older email, with a higher limit, can arrive after the latest one.**
+
+Input: it's 7 January 2027. North has a fraction of 0.3, 56 days, and a bridge posted at 18,000 kg.
+Enter -10 for 20 December and 5 for 2 January, and tally. Issue Ann a permit over it for 60,000 kg
+on 20 January, so that an email for 18,000 kg starts to go. Then do either of these.
+- **A paused server,** seen in three tries of three. Stop the server with SIGSTOP once it has sent
+  `DATA`, and before the relay answers 354. On a second server, lower the bridge to 9,000 kg. After
+  about 20 seconds that one has sent both emails. Resume the first. A pause at `MAIL` or `RCPT` did
+  no harm.
+- **One server, a slow relay and a database outage,** tried once. The relay spends 60 seconds on the
+  first email after its final dot, and then takes it. Meanwhile lower the bridge to 9,000 kg, and
+  cut the server off from the database for 27 seconds. With no outage, the order was right.
+
+Right answer: Ann's last email gives 9,000 kg. Rule 5 of NOTES.md, which the owner set, says of the
+latest email that "an older one never follows it". NOTES.md allows a second copy, but not a late one.
+
+What it did: the relay took emails for 18,000, 9,000 and 18,000 kg, in that order. The last says
+"This replaces every earlier issue of the permit", and isn't marked as out of date. It has the same
+`Message-ID` as the first, so only a mailbox that hides repeats would spare Ann.
+
+**2. An email that's sent after a route changes can name a structure that isn't on the route.** Its
+limit is right. It's like the last review's bug, but needs no move, and warnings have it too.
+
+Input: North is restricted as above, and has two bridges posted at 18,000 kg, Mill and Elk. The
+route "Mine road" crosses Mill alone. The relay rejects Ann's address with a 550.
+1. Issue Ann a permit for 60,000 kg on 20 January. It's reissued, and the email is rejected.
+2. Save the route as "Lake road", crossing Elk alone.
+3. Give Ann an address that works.
+
+Right answer: an email that gives the route as Lake road names Elk, or at least doesn't name Mill,
+which is no longer on it.
+
+What it did: Ann's only email says "The lowest posted limit is at Mill" and "Route: Lake road". With
+a forecast of 5 for 9 January in place of the second reading, her warning says "Route: Lake road"
+and "18,000 kg, at Mill".
+
+### For the owner to decide
+Each was seen, and may be what you want. Those that could hurt most come first.
+1. **Should anyone be told when a zone's readings stop?** With -20 for 10 January, forecast 8 for
+   1 March and enter nothing more. On 9 March the hauler gets an all-clear, though nothing said that
+   the thaw didn't come. The page says that no restrictions are in force, and `missing_days` is
+   empty, since it ends at the last reading.
+2. **Should correcting an address resend an email that the relay took for the wrong one?** Nothing
+   goes to the new address, and `GET /unsent` doesn't list the permit. So with a relay that takes
+   every email and bounces it later, a hauler with a mistyped address never gets that limit.
+3. **Should a forecast that starts tomorrow drop today's?** Today was forecast to be the thaw, and a
+   new forecast left it out. The next tally sent an all-clear, and the day's reading then cut the
+   permit from 60,000 to 18,000 kg.
+4. **Should a relay's own fault give up everyone's emails?** While it answered every recipient with
+   "550 relay not permitted", each email was given up at its first try. None went once it was
+   mended. They stay in `GET /unsent`, and staff have to set each hauler's address again. With
+   "550 5.7.1 relaying denied", they all went five minutes later.
+5. **How slow may the relay be?** One that took 25 seconds to greet was sent nothing in the two and
+   a half minutes that it was watched. The server waits 20 seconds, and README.md doesn't say so.
+6. **Should `GET /healthz` fail when the database can't be reached?** It gave 200 while the public
+   page gave 503.
