@@ -13,8 +13,8 @@ import ./database
 import ./scenes {
   Thawing, about_to_thaw, add_hauler, add_route, add_structure, add_zone, admin, declared, enter,
   enter_thaw, forecast, hauler_json, is_emailed, issue, permit_json, public_page_has, put_reading,
-  reissued_limits, route_json, settle, structure_json, subjects, tally_now, usual_restriction,
-  winter, with_server, with_settings, with_token, zone_json,
+  reissued_limits, route_json, settle, structure_json, subjects, tally_now, unsent_ids,
+  usual_restriction, winter, with_server, with_settings, with_token, zone_json,
 }
 
 with scenarios
@@ -621,11 +621,6 @@ test "an email that the relay rejected is sent once the address is corrected" {
     expect becomes_true(1m, () => is_emailed(permit))
     expect consistently(30s, () => subjects(since, "ann@haul.example") == [lowered])
   })
-}
-
-fn unsent_ids() -> List<Int> {
-  listed = admin().get("/unsent")
-  List.filled_by(listed.int_at("items.size"), i => listed.int_at("items.{i}.permit_id"))
 }
 
 test "staff see the coming trips whose email is waiting or was rejected, a page at a time" {

@@ -10,6 +10,7 @@ import server/scenarios {
 }
 import server/test_db
 import ./database
+import ./fake_relay
 import ./main
 
 const admin_token: Str = "the admin's token for tests"
@@ -34,6 +35,17 @@ pub fn with_settings(
   test_db.run(main.main, steps, settings: all, inserts: inserts, scene)
 }
 
+// The server sends its mail to src/fake_relay.tests, in place of the usual peer.
+pub fn with_relay(scene: fn()) {
+  test_db.run(
+    main.main,
+    database.Migrations.steps,
+    settings: ["SMTP={fake_relay.address}", "MAIL_FROM=permits@roads.example"],
+    beside: fake_relay.serve,
+    scene,
+  )
+}
+
 pub fn with_token(name: Str, token: Str) -> TestClient {
   as_user(name).with_header("authorization", "Bearer {token}")
 }
@@ -49,6 +61,11 @@ pub fn hauler_json(name: Str, email: Str) -> Text {
 pub fn add_hauler(name: Str) -> Hauler {
   id = admin().post("/accounts", hauler_json(name, "{name}@example.com")).int_at("id")
   Hauler { id, client: with_token(name, admin().post("/accounts/{id}/token", "").text_at("token")) }
+}
+
+pub fn set_address(hauler: Hauler, email: Str) {
+  body = json.object().text("email", email).finish()
+  expect admin().put("/accounts/{hauler.id}/email", body).status() == 204
 }
 
 pub fn zone_json(name: Str, fraction: Str = "0.3", recovery_days: Int = 14) -> Text {
@@ -220,4 +237,9 @@ pub fn emails_of(step: fn()) -> List<Text> {
 
 pub fn is_emailed(permit: Int) -> Bool {
   admin().get("/permits/{permit}/reissues").contains("emailed_at")
+}
+
+pub fn unsent_ids() -> List<Int> {
+  listed = admin().get("/unsent")
+  List.filled_by(listed.int_at("items.size"), i => listed.int_at("items.{i}.permit_id"))
 }
