@@ -47,10 +47,10 @@ pub fn State.add(edit self, take quirk: Quirk) { @quirks.push(quirk) }
 pub fn State.mend(edit self) { @quirks.clear() }
 
 // The emails that the address's mailbox shows. It hides one whose Message-ID it has seen.
-pub fn State.mailbox(self, to: Str) -> List<Text> {
-  var shown = Map<Text, Text>()
+pub fn State.mailbox(self, to: Str) -> List<Email> {
+  var shown = Map<Text, Email>()
   for email in @taken {
-    if email.to == to { _ = shown.get_or_insert(email.message_id(), email.text) }
+    if email.to == to { _ = shown.get_or_insert(email.message_id(), email) }
   }
 
   shown.values()

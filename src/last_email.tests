@@ -1,0 +1,95 @@
+// Whatever happens to Ann's address, her limit, the relay or the server, the last email that she's
+// left with about each permit is the right one.
+import keys
+import server/scenarios { becomes_true, move_clock, wait }
+import ./fake_relay { Quirk, Relay, Stage }
+import ./scenes {
+  Thawing, about_to_thaw, admin, forecast, issue, reissued_limits, set_address, settle,
+  structure_json, tally_now, unsent_ids, with_relay,
+}
+
+with scenarios
+with keys.Keys, keys.KeyChecks = scenes.server_keys()
+with Relay = fake_relay.new()
+
+type Three = Int where 0 <= it < 3
+
+type Step = lower_bridge | save_address(Three) | slow_once(Stage) | pass_seconds(Three)
+
+type Steps = List<Step> where it.size <= 8
+
+// Permit 1's day is restricted and permit 2's is expected to be, so each of the bridge's `limits`
+// has led to a reissue and a warning.
+data World { roads: Thawing, address: Text = "ann@example.com", limits: List<Int> = [9000] }
+
+fn begin() -> World {
+  roads = about_to_thaw()
+  _ = issue(roads.ann, roads.route, "2027-03-15")
+  forecast(roads.zone, [("2027-03-02", "-10"), ("2027-03-03", "3")])
+  tally_now(roads.zone)
+  settle()
+  expect becomes_true(1m, () => unsent_ids() == [])
+  World { roads }
+}
+
+fn World.limit_kg(self) -> Int { @limits.last() else panic("the bridge has a limit") }
+
+fn World.act(edit self, step: Step) {
+  match step {
+    :lower_bridge => {
+      @limits.push(@limit_kg() - 500)
+      lower = structure_json(@roads.zone, "Mill Creek", @limit_kg())
+      expect admin().put("/structures/{@roads.bridge}", lower).status() == 204
+      settle()
+    }
+    :save_address(which) => {
+      @address = ["ann@example.com", "ann@exmaple.com", "ann@haul.example"][which]
+      set_address(@roads.ann, @address)
+    }
+    :slow_once(stage) => Relay.add(Quirk { stage, delay: 15s, is_once: true })
+    :pass_seconds(which) => wait([1s, 10s, 30s][which])
+  }
+}
+
+// Says of each email about the permit, in Ann's mailbox, whether it has the present figure.
+fn World.has_figure(self, permit: Int) -> List<Bool> {
+  Relay.mailbox(@address)
+    .map(email => email.subject())
+    .filter(subject => subject.contains("ermit {permit} for"))
+    .map(subject => subject.ends_with(" {@limit_kg().with_commas()} kg"))
+}
+
+fn play(steps: [Step]) {
+  with_relay(() => {
+    var world = begin()
+    for step in steps {
+      world.act(step)
+
+      // Staff phone the haulers who are listed, so any other has to have been told.
+      unsent = unsent_ids()
+      for permit in [1, 2] {
+        expect unsent.has(permit) or world.has_figure(permit).has(true)
+      }
+    }
+
+    Relay.mend()
+    expect becomes_true(2m, () => unsent_ids() == [])
+    for permit in [1, 2] { expect world.has_figure(permit).last() == true }
+    expect [1, 2].map(reissued_limits) == [copy world.limits, []]
+  })
+}
+
+test "the last email at Ann's present address has her present limits" (steps: Steps) {
+  set_time_limit(5m)
+  play(steps)
+}
+
+test "an address that changes at any point of an email's sending is sent it too" {
+  set_time_limit(2m)
+  play([
+    :slow_once(each(Stage.all)),
+    :lower_bridge,
+    :pass_seconds(each<Three>(0, 2)),
+    :save_address(2),
+  ])
+}
