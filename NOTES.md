@@ -32,6 +32,7 @@ None.
 9. A forecast never changes a winter's indexes, a declared restriction, or what any permit allows.
 10. A move never changes my permit's number, route or first weight, or any other permit.
 11. A finished trip is never moved, and no trip is moved into the past.
+12. Sending an email again never changes what my permit allows, or adds a reissue.
 
 ## Other rules
 - A winter runs from 1 July to 30 June. Thawing counts from 1 January, and only once that winter has
@@ -95,5 +96,7 @@ None.
 - An email is retried until the relay takes it or rejects it for good, and can arrive twice after a
   crash. A refusal that might pass, such as a 554, counts as for good once the permit has a later
   email of any kind, which then isn't held up. One that the relay only defers does hold it up.
-- Setting a hauler's address again resends each permit's latest email, of any kind, if that never
-  went.
+- Setting a hauler's address resends each permit's latest email, of any kind, if that never went. If
+  the address differs at all, even in its capitals, a permit for today or later has its latest sent
+  there even if that went to the old one. It's unsent until the relay takes it.
+- A reissue's `emailed_at` is when the relay first took its email, and stays if that's sent again.

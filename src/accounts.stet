@@ -42,9 +42,11 @@ fn add_account(staff: Staff<Text>, edit tx: Tx, new: NewAccount) -> Created<Adde
 data NewEmail is Json { email: Email }
 
 fn change_email(staff: Staff<Text>, edit tx: Tx, id: Int, new: NewEmail) {
-  tx.must_change(
-    "update {access.accounts_for_staff(staff)} set email = {new.email} where id = {id}"
-  )
+  accounts = access.accounts_for_staff(staff)
+  before =
+    error.found(tx.one<Account>("select * from {accounts} where id = {id} for no key update"))
+  tx.must_change("update {accounts} set email = {new.email} where id = {id}")
+  if before.email != some(new.email) { notices.mark_coming_trips_unsent(edit tx, id) }
   notices.queue_unsent(edit tx, id)
 }
 

@@ -345,6 +345,17 @@ pub Migrations is db.Schema {
       "add_notices_before_move",
       "alter table permit add notices_before_move integer not null default 0",
     ),
+
+    // A notice is unsent while it has a `pending_id`, which is its email's Message-ID. To be sent
+    // again it gets a new one, and keeps the `emailed_at` of the first time.
+    db.step(
+      "add_pending_id",
+      """
+        alter table notice add pending_id uuid;
+        alter table notice alter pending_id set default gen_random_uuid();
+        update notice set pending_id = gen_random_uuid() where emailed_at is null
+        """,
+    ),
   ]
 
   plain = access.agency_tables

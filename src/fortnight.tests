@@ -174,8 +174,13 @@ fn an_all_clear_is_rejected(ann: Hauler) {
   set_peer("smtp", :ok)
   expect admin().put("/accounts/{ann.id}/email", `{"email":"ann@haul.example"}`).status() == 204
   wait(30s)
-  expect subjects(since, "ann@haul.example")
-    == ["All clear: permit 8 for 2027-03-12 stays at 14,000 kg"]
+  expect subjects(since, "ann@haul.example").sorted() == [
+    "All clear: permit 8 for 2027-03-12 stays at 14,000 kg",
+    "Permit 3 for 2027-04-28 is reissued at 14,000 kg",
+    "Permit 4 for 2027-04-29 is reissued at 14,000 kg",
+    "Permit 5 for 2027-03-10 is reissued at 14,000 kg",
+    "Warning: permit 7 for 2027-05-03 may drop to 14,000 kg",
+  ]
   expect admin().get("/unsent").json_at("items") == "[]"
 }
 

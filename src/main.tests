@@ -13,7 +13,7 @@ import ./database
 import ./scenes {
   Thawing, about_to_thaw, add_hauler, add_route, add_structure, add_zone, admin, declared, enter,
   enter_thaw, forecast, hauler_json, is_emailed, issue, permit_json, public_page_has, put_reading,
-  reissued_limits, route_json, settle, structure_json, subjects, tally_now, unsent_ids,
+  reissued_limits, route_json, set_address, settle, structure_json, subjects, tally_now, unsent_ids,
   usual_restriction, winter, with_server, with_settings, with_token, zone_json,
 }
 
@@ -620,6 +620,28 @@ test "an email that the relay rejected is sent once the address is corrected" {
     expect admin().get("/accounts").text_at("items.1.email") == "ann@haul.example"
     expect becomes_true(1m, () => is_emailed(permit))
     expect consistently(30s, () => subjects(since, "ann@haul.example") == [lowered])
+  })
+}
+
+test "a new address is sent the emails of trips from today on, which are unsent until then" {
+  with_server(() => {
+    Thawing { ann, zone, route, permit, .. } = about_to_thaw()
+    (_, today) = (issue(ann, route, "2027-02-28"), issue(ann, route, "2027-03-01"))
+    _ = issue(add_hauler("bo"), route, "2027-03-05")
+    tally_now(zone)
+    wait(30s)
+    history = admin().get("/permits/{permit}/reissues").body
+
+    since = checkpoint()
+    set_peer("smtp", :down)
+    set_address(ann, "ann@haul.example")
+    expect consistently(10s, () => unsent_ids() == [permit, today])
+    set_peer("smtp", :ok)
+    expect becomes_true(5m, () => unsent_ids() == []) and since.outgoing_calls("MAIL").size == 2
+    expect subjects(since, "ann@haul.example").sorted()
+      == [lowered, "Permit 3 for 2027-03-01 is reissued at 9,000 kg"]
+    expect admin().get("/permits/{permit}/reissues").body == history
+    expect admin().put("/accounts/9/email", `{"email":"ann@haul.example"}`).status() == 404
   })
 }
 

@@ -10,6 +10,7 @@ import server/jobs
 import server/jobs_sql
 import server/mail
 import ./access
+import ./calendar
 import ./letters { Notice }
 
 data NoticeKey is Row { permit_id: Int, number: Int }
@@ -38,15 +39,32 @@ pub fn queue(edit tx: Tx, hauler_id: Int, permit_id: Int, number: Int) {
   add_to_line(edit tx, hauler_id, NoticeKey { permit_id, number })
 }
 
-// Queues the latest notice of each of a hauler's permits, unless it has been emailed. If it's
-// still in the queue too, the second job finds that it has been sent.
-pub fn queue_unsent(edit tx: Tx, hauler_id: Int) {
+fn lock_alone(edit tx: Tx, hauler_id: Int) {
   tx.execute("select 1 from pg_advisory_xact_lock(hashtext({lock_name(hauler_id)}))")
+}
+
+// Call this once a hauler has a different address, and then `queue_unsent`. An email that's on its
+// way to the old one has the old id, so it won't count.
+pub fn mark_coming_trips_unsent(edit tx: Tx, hauler_id: Int) {
+  lock_alone(edit tx, hauler_id)
+  today = calendar.today(edit tx)
+  tx.execute("""
+    update {access.notices_for_job()} set pending_id = gen_random_uuid()
+    where (permit_id, number) in (
+      select permit.id, permit.notice_count from {access.permits_for_job()}
+      where permit.hauler_id = {hauler_id} and permit.travel_on >= {today})
+    """)
+}
+
+// Queues the latest notice of each of a hauler's permits, if it's unsent. If it's still in the
+// queue too, the second job finds that it has been sent.
+pub fn queue_unsent(edit tx: Tx, hauler_id: Int) {
+  lock_alone(edit tx, hauler_id)
   unsent = tx.all<NoticeKey>("""
     select permit_id, number
     from {access.permits_for_job()}
       join {access.notices_for_job()} on permit_id = permit.id and number = notice_count
-    where hauler_id = {hauler_id} and emailed_at is null order by permit_id
+    where hauler_id = {hauler_id} and pending_id is not null order by permit_id
     """)
   for key in unsent { add_to_line(edit tx, hauler_id, key) }
 }
@@ -66,24 +84,30 @@ pub fn relay_from_settings() -> mail.Relay {
 pub fn send_queued(relay: mail.Relay, sender: smtp.Mailbox) {
   Notices {}.run(
     :one_peer,
-    (_: Text, job: jobs.Job<NoticeKey>) => send(relay, sender, job),
+    (_: Text, job: jobs.Job<NoticeKey>) => send(relay, sender, job.value),
     mark_emailed,
     jobs.Options { give_up: :not_ever, lines_skip_given_up: true },
   )
 }
 
-data Outgoing is Row { email: Text, is_replaced: Bool, is_before_move: Bool, notice: Notice }
+data Outgoing is Row {
+  email: Text,
+  pending_id: Text,
+  is_replaced: Bool,
+  is_before_move: Bool,
+  notice: Notice,
+}
 
-// Returns false if there's nothing to send, as when the permit has been canceled.
-fn send(relay: mail.Relay, sender: smtp.Mailbox, job: jobs.Job<NoticeKey>) -> Bool {
+// Returns the id of the email that went, or none if there's nothing to send, as when the permit has
+// been canceled.
+fn send(relay: mail.Relay, sender: smtp.Mailbox, key: NoticeKey) -> Text? {
   // It only says that an email was sent if the relay took it, and never hides one that failed.
-  claim if succeeds { result == (mail.send returned :accepted(_)) }
-  claim if succeeds and not result { mail.send never called }
+  claim if succeeds { (result is not none) == (mail.send returned :accepted(_)) }
+  claim if succeeds and result is none { mail.send never called }
 
-  key = job.value
   outgoing = db.one<Outgoing>("""
     select account.name as hauler, account.email, route.name as route, travel_on, weight_kg,
-      notice.permit_id, notice.limit_kg, reissue_number, weakest_structure,
+      notice.permit_id, pending_id, notice.limit_kg, reissue_number, weakest_structure,
       notice.expected_limit_kg, expected_structure, notice.number < notice_count as is_replaced,
       notice.number <= notices_before_move as is_before_move
     from {access.notices_for_job()}
@@ -92,10 +116,10 @@ fn send(relay: mail.Relay, sender: smtp.Mailbox, job: jobs.Job<NoticeKey>) -> Bo
       join route on route.id = permit.route_id
       left join {access.reissues_for_job()}
         on reissue.permit_id = permit.id and reissue.number = reissue_number
-    where notice.permit_id = {key.permit_id} and notice.number = {key.number} and emailed_at is null
-      and account.email is not null
+    where notice.permit_id = {key.permit_id} and notice.number = {key.number}
+      and pending_id is not null and account.email is not null
     """)
-    else return false
+    else return none
 
   address = smtp.Address.parse(outgoing.email) else panic("an address is checked when it's entered")
 
@@ -108,7 +132,7 @@ fn send(relay: mail.Relay, sender: smtp.Mailbox, job: jobs.Job<NoticeKey>) -> Bo
     to: [smtp.Mailbox { name: "", address }],
     subject: letter.subject,
     text: letter.text,
-    message_id: message_id(job, sender),
+    message_id: message_id(outgoing.pending_id, sender),
   }
 
   sent = mail.send(relay, email, mail.Options { command_timeout: 20s })
@@ -120,19 +144,20 @@ fn send(relay: mail.Relay, sender: smtp.Mailbox, job: jobs.Job<NoticeKey>) -> Bo
   }
 
   jobs.require_sent(mail.verdict(sent))
-  true
+  outgoing.pending_id
 }
 
 // It's the same at every try, so that a mailbox can hide a second copy.
-fn message_id(job: jobs.Job<NoticeKey>, sender: smtp.Mailbox) -> Text {
+fn message_id(pending_id: Str, sender: smtp.Mailbox) -> Text {
   domain = sender.address.as_str().cut('@').1 else panic("an address has a domain")
-  "{job.idempotency_key}@{domain}"
+  "{pending_id}@{domain}"
 }
 
-fn mark_emailed(_: Text, edit tx: Tx, key: NoticeKey, was_sent: Bool) {
-  if not was_sent { return }
+fn mark_emailed(_: Text, edit tx: Tx, key: NoticeKey, sent_id: Text?) {
+  id = sent_id else return
   tx.execute("""
-    update {access.notices_for_job()} set emailed_at = now()
+    update {access.notices_for_job()}
+    set emailed_at = coalesce(emailed_at, now()), pending_id = nullif(pending_id, {id}::text::uuid)
     where permit_id = {key.permit_id} and number = {key.number}
     """)
 }

@@ -94,7 +94,7 @@ fn list_unsent(staff: Staff<Text>, edit tx: Tx, paging: Paging) -> Page<Unsent> 
     from {access.permits_for_staff(staff)}
       join {access.notices_for_staff(staff)} on permit_id = permit.id and number = notice_count
       join {access.accounts_for_staff(staff)} on account.id = hauler_id
-    where travel_on >= {today} and emailed_at is null
+    where travel_on >= {today} and pending_id is not null
     """
   tx.page<Unsent>(unsent, "permit_id", paging.page())
 }

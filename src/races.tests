@@ -6,14 +6,14 @@ import tasks
 import time
 import server/db { Db }
 import server/scenarios {
-  Behavior, Checkpoint, becomes_true, checkpoint, last_as_reply, move_clock, set_peer_behavior,
-  wait,
+  Behavior, Checkpoint, becomes_true, checkpoint, move_clock, set_peer_behavior, wait,
 }
 import server/test_db
 import ./scenes {
   add_hauler, add_route, add_structure, add_zone, admin, days_that_count, declared, enter,
   enter_thaw, expected_limit, forecast, issue, move, put_travel_day, reissued_limits, route_json,
-  settle, structure_json, subjects, tally_now, usual_restriction, with_settings, zone_json,
+  set_address, settle, structure_json, subjects, tally_now, usual_restriction, with_settings,
+  zone_json,
 }
 
 with scenarios
@@ -352,15 +352,15 @@ test "an address that's corrected during a forecast's review is sent the warning
   })
 }
 
-// Each permit that has been reissued was last emailed at the limit that it has now.
+// Each permit that has been reissued was last emailed, at Ann's new address, at the limit that it
+// has now.
 fn expect_told_of_limits(since: Checkpoint) {
   permits = admin().get("/permits")
   for i in 0..permits.int_at("items.size") {
     if permits.int_at("items.{i}.reissue_count") == 0 { continue }
     (id, limit_kg) = (permits.int_at("items.{i}.id"), permits.int_at("items.{i}.limit_kg"))
-    told = since.outgoing_calls("MAIL")
-      .map(call => last_as_reply([call]).header("subject"))
-      .filter(subject => subject.starts_with("Permit {id} "))
+    told =
+      subjects(since, "ann@haul.example").filter(subject => subject.starts_with("Permit {id} "))
     expect told.last() == "Permit {id} for 2027-03-05 is reissued at {limit_kg.with_commas()} kg"
   }
 }
@@ -386,5 +386,16 @@ test "whatever overlaps a change of address, a permit's last email has its limit
 
     wait(30s)
     expect_told_of_limits(since)
+  })
+}
+
+test "an address that's put back while it's being changed is sent the latest email again" {
+  with_gate(() => {
+    roads = lay_roads()
+    wait(5s)
+    since = checkpoint()
+    overlap(() => roads.correct_address(), () => set_address(roads.ann, "ann@example.com"))
+    wait(30s)
+    expect subjects(since) == ["Permit 1 for 2027-03-05 is reissued at 9,000 kg"]
   })
 }
