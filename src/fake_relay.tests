@@ -5,7 +5,7 @@ import streams
 import tasks
 import server/scenarios
 
-pub const address: Str = "127.0.0.1:2525"
+pub const setting: Str = "SMTP=server:2525"
 
 pub data Email { to: Text, text: Text }
 
@@ -104,7 +104,7 @@ fn converse(client: net.Conn) {
 
 // Run this beside the server.
 pub fn serve() {
-  listener = net.listen("127.0.0.1", 2525) catch e { panic("the relay can't listen: {e}") }
+  listener = net.listen("0.0.0.0", 2525) catch e { panic("the relay can't listen: {e}") }
   scenarios.each_new(
     () => if listener.next_client() is :ok(client) { some(client) } else { none },
     client => converse(client) catch _ {},  // The server may hang up at any point.

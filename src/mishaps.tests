@@ -1,10 +1,13 @@
 // 7 January 2027 on one database, as one thing after another goes wrong with Ann's emails.
 import keys
-import server/scenarios { day, move_clock, wait }
-import ./fake_relay { Relay }
+import server/scenarios {
+  TestClient, becomes_true, day, host, main_host, move_clock, set_peer, wait,
+}
+import ./fake_relay { Quirk, Relay }
 import ./scenes {
   Hauler, add_hauler, add_route, add_structure, admin, declared, enter, issue, reissued_limits,
-  set_address, tally_now, unsent_ids, with_relay, zone_json,
+  set_address, settle, start_second_server, structure_json, tally_now, unsent_ids, with_relay,
+  zone_json,
 }
 
 with scenarios
@@ -55,11 +58,66 @@ fn an_address_is_corrected(ann: Hauler) {
   expect taken_after(() => set_address(ann, "ann@example.com")) == []
 }
 
+fn post_mill(limit_kg: Int, staff: TestClient = admin()) {
+  expect staff.put("/structures/{mill}", structure_json(north, "Mill", limit_kg)).status() == 204
+}
+
+fn subject_at(limit: Str) -> Text { "Permit 1 for 2027-01-20 is reissued at {limit} kg" }
+
+fn is_last_at(limit: Str) -> Bool { Relay.taken.last()?.subject() == subject_at(limit) }
+
+// It has to be the last within 15 minutes, and from then on.
+fn ends_at(limit: Str) {
+  for _ in 0..2 {
+    wait(15m, jumps: 15)
+    expect is_last_at(limit)
+  }
+}
+
+// Returns once the step has led to an email that meets the quirk.
+fn run_into(quirk: Quirk, step: fn()) {
+  before = Relay.hits
+  Relay.add(quirk)
+  step()
+  expect becomes_true(10s, () => Relay.hits > before)
+}
+
+fn a_server_is_paused() {
+  run_into(Quirk { stage: :go_ahead, delay: 10s, is_once: true }, () => post_mill(12_000))
+  main_host().pause(1m)
+  post_mill(9000, start_second_server())
+  expect becomes_true(50s, () => is_last_at("9,000"))
+  ends_at("9,000")
+  expect reissued_limits(permit_a) == [18_000, 12_000, 9000]
+  host("second").send_sigterm()
+}
+
+fn the_relay_is_slow_in_an_outage() {
+  before = Relay.taken.size
+  run_into(Quirk { stage: :dot, delay: 60s, is_once: true }, () => post_mill(8000))
+  post_mill(7000)
+  settle()
+  set_peer("sql", :down)
+  wait(27s)
+  set_peer("sql", :ok)
+  wait(1m)
+  ends_at("7,000")
+
+  taken = copy Relay.taken
+  ids = taken.map(email => email.message_id())
+  expect taken[before..].map(email => email.subject())
+    == ["8,000", "7,000", "8,000", "7,000"].map(limit => subject_at(limit))
+  expect ids.count(id => id == ids.last()) == 1
+  expect reissued_limits(permit_a) == [18_000, 12_000, 9000, 8000, 7000]
+}
+
 test "Ann is left with the right email after each of a day's mishaps" {
   set_time_limit(5m)
   with_relay(() => {
     move_clock(day * -53)
     ann = add_hauler("ann")
     an_address_is_corrected(ann)
+    a_server_is_paused()
+    the_relay_is_slow_in_an_outage()
   })
 }

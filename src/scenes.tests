@@ -5,7 +5,7 @@ import keys { FakeKeys }
 import sql
 import server/db { Schema }
 import server/scenarios {
-  Checkpoint, Reply, TestClient, anonymous, as_user, becomes_true, checkpoint, last_as_reply,
+  Checkpoint, Reply, TestClient, anonymous, as_user, becomes_true, checkpoint, host, last_as_reply,
   mail_relay_address, wait,
 }
 import server/test_db
@@ -14,6 +14,7 @@ import ./fake_relay
 import ./main
 
 const admin_token: Str = "the admin's token for tests"
+const sender: Str = "MAIL_FROM=permits@roads.example"
 
 // The test database accepts any client, so its password is empty.
 pub fn server_keys() -> FakeKeys {
@@ -30,7 +31,7 @@ pub fn with_settings(
   inserts: [Sql] = [],
 ) {
   relay = "SMTP={mail_relay_address("smtp")}"
-  var all: List<Str> = [relay, "MAIL_FROM=permits@roads.example"]
+  var all: List<Str> = [relay, sender]
   all.extend(given)
   test_db.run(main.main, steps, settings: all, inserts: inserts, scene)
 }
@@ -40,7 +41,7 @@ pub fn with_relay(scene: fn()) {
   test_db.run(
     main.main,
     database.Migrations.steps,
-    settings: ["SMTP={fake_relay.address}", "MAIL_FROM=permits@roads.example"],
+    settings: [fake_relay.setting, sender],
     beside: fake_relay.serve,
     scene,
   )
@@ -51,6 +52,17 @@ pub fn with_token(name: Str, token: Str) -> TestClient {
 }
 
 pub fn admin() -> TestClient { with_token("admin", admin_token) }
+
+// Use this inside `with_relay`. It returns the admin's client for that server.
+pub fn start_second_server() -> TestClient {
+  database_url = test_db.url.replace("127.0.0.1", "server")
+  host("second").start_service(
+    "HOST=0.0.0.0 HOSTS=second PORT=9000 DATABASE_URL={database_url} {fake_relay.setting} {sender}"
+  )
+  staff = admin().with_host("second").with_port(9000)
+  expect becomes_true(5s, () => staff.get("/zones").end is :status(200))
+  staff
+}
 
 pub data Hauler { id: Int, client: TestClient }
 
