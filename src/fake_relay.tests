@@ -40,20 +40,16 @@ pub shared type State {
 
 pub fn new() -> State { State {} }
 
-pub shared port Relay = State { add, mend, mailbox, quirk_for, keep }
+pub shared port Relay = State { add, mend, shown, quirk_for, keep }
 
 pub fn State.add(edit self, take quirk: Quirk) { @quirks.push(quirk) }
 
 pub fn State.mend(edit self) { @quirks.clear() }
 
-// The emails that the address's mailbox shows. It hides one whose Message-ID it has seen.
-pub fn State.mailbox(self, to: Str) -> List<Email> {
-  var shown = Map<Text, Email>()
-  for email in @taken {
-    if email.to == to { _ = shown.get_or_insert(email.message_id(), email) }
-  }
-
-  shown.values()
+// The emails that mailboxes show. Each hides one whose Message-ID it has seen.
+pub fn State.shown(self) -> List<Email> {
+  var seen = Set<(Text, Text)>()
+  @taken.filter(email => seen.add((email.to, email.message_id())))
 }
 
 fn State.quirk_for(edit self, stage: Stage, seen: Str) -> Quirk {

@@ -1,8 +1,8 @@
 // Whatever happens to Ann's address, her limit, the relay or the server, the last email that she's
 // left with about each permit is the right one.
 import keys
-import server/scenarios { becomes_true, move_clock, wait }
-import ./fake_relay { Quirk, Relay, Stage }
+import server/scenarios { becomes_true, kill, main_host, set_peer, start, wait }
+import ./fake_relay { Email, Quirk, Relay, Stage }
 import ./scenes {
   Thawing, about_to_thaw, admin, forecast, issue, reissued_limits, set_address, settle,
   structure_json, tally_now, unsent_ids, with_relay,
@@ -14,7 +14,17 @@ with Relay = fake_relay.new()
 
 type Three = Int where 0 <= it < 3
 
-type Step = lower_bridge | save_address(Three) | slow_once(Stage) | pass_seconds(Three)
+// The relay takes an email late if it spends a minute or nine on it, after its final dot.
+type Step =
+  | lower_bridge
+  | save_address(Three)
+  | slow_once(Stage)
+  | take_late_once(is_very_late: Bool)
+  | hang_up_once
+  | pass_seconds(Three)
+  | cut_off_database
+  | pause
+  | crash
 
 type Steps = List<Step> where it.size <= 8
 
@@ -47,13 +57,31 @@ fn World.act(edit self, step: Step) {
       set_address(@roads.ann, @address)
     }
     :slow_once(stage) => Relay.add(Quirk { stage, delay: 15s, is_once: true })
+    :take_late_once(is_very_late) =>
+      Relay.add(Quirk { stage: :dot, delay: if is_very_late { 9m } else { 1m }, is_once: true })
+    :hang_up_once => Relay.add(Quirk { stage: :dot, reply: "", is_once: true })
     :pass_seconds(which) => wait([1s, 10s, 30s][which])
+    :cut_off_database => {
+      set_peer("sql", :down)
+      wait(27s)
+      set_peer("sql", :ok)
+      expect becomes_true(1m, () => admin().get("/unsent").end is :status(200))
+    }
+    :pause => {
+      main_host().pause(30s)
+      wait(30s)
+    }
+    :crash => {
+      kill()
+      start([])
+    }
   }
 }
 
-// Says of each email about the permit, in Ann's mailbox, whether it has the present figure.
-fn World.has_figure(self, permit: Int) -> List<Bool> {
-  Relay.mailbox(@address)
+// Says of each of the permit's emails to Ann's address whether it has the present figure.
+fn World.has_figure(self, emails: [Email], permit: Int) -> List<Bool> {
+  emails
+    .filter(email => email.to == @address)
     .map(email => email.subject())
     .filter(subject => subject.contains("ermit {permit} for"))
     .map(subject => subject.ends_with(" {@limit_kg().with_commas()} kg"))
@@ -68,13 +96,17 @@ fn play(steps: [Step]) {
       // Staff phone the haulers who are listed, so any other has to have been told.
       unsent = unsent_ids()
       for permit in [1, 2] {
-        expect unsent.has(permit) or world.has_figure(permit).has(true)
+        expect unsent.has(permit) or world.has_figure(Relay.shown(), permit).has(true)
       }
     }
 
     Relay.mend()
-    expect becomes_true(2m, () => unsent_ids() == [])
-    for permit in [1, 2] { expect world.has_figure(permit).last() == true }
+    wait(15m, jumps: 15)
+    expect unsent_ids() == []
+    for emails in [copy Relay.taken, Relay.shown()] {
+      for permit in [1, 2] { expect world.has_figure(emails, permit).last() == true }
+    }
+
     expect [1, 2].map(reissued_limits) == [copy world.limits, []]
   })
 }
@@ -91,5 +123,17 @@ test "an address that changes at any point of an email's sending is sent it too"
     :lower_bridge,
     :pass_seconds(each<Three>(0, 2)),
     :save_address(2),
+  ])
+}
+
+test "whatever the relay does with an email, and however the server loses it, the next is the last" {
+  set_time_limit(5m)
+  play([
+    each<Step>(:slow_once(:go_ahead), :take_late_once(false), :take_late_once(true), :hang_up_once),
+    :lower_bridge,
+    :pass_seconds(0),
+    :lower_bridge,
+    each<Step>(:cut_off_database, :pause, :crash),
+    :pass_seconds(2),
   ])
 }
