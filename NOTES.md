@@ -22,7 +22,7 @@ None.
    permit never allows more than it first did.
 5. I get one email each time that my permit is reissued, or its expected limit changes, or both at
    once, even if the server or the mail relay goes down. Until my travel day is over, my permit's
-   latest email gives its present limit, and any expected limit. An older one never follows it.
+   latest email gives its present limit, and any expected limit. No older one is left as my last.
 6. The public page lists as in force the restrictions that are in force today, and no others.
    Expected days are in a separate part, below them.
 7. Only the agency changes anything, and no other hauler sees my permits. An account has at most
@@ -99,4 +99,7 @@ None.
 - Setting a hauler's address resends each permit's latest email, of any kind, if that never went. If
   the address differs at all, even in its capitals, a permit for today or later has its latest sent
   there even if that went to the old one. It's unsent until the relay takes it.
+- If an older email reaches the relay after the latest, the latest is sent again at once. If the
+  relay may have taken one without saying so, that's done 12 minutes after that try, unless the
+  latest hadn't gone by then. The copy has a new Message-ID, and is unsent until the relay takes it.
 - A reissue's `emailed_at` is when the relay first took its email, and stays if that's sent again.

@@ -76,6 +76,14 @@ Notices is tables.OfParent {
   parent_column = "permit_id"
 }
 
+pub type Handovers {}
+
+Handovers is tables.OfParent {
+  Parent = Permits
+  name = "handover"
+  parent_column = "permit_id"
+}
+
 pub fn accounts_for_staff(staff: Staff<Text>) -> sql.Writable<Accounts, sql.Everyone> {
   Accounts.whole().for_staff(staff)
 }
@@ -121,6 +129,14 @@ pub fn reissues_for_job() -> sql.Writable<Reissues, sql.Everyone> {
 
 pub fn notices_for_job() -> sql.Writable<Notices, sql.Everyone> {
   Notices.whole(Permits.whole()).shared()
+}
+
+pub fn handovers_for_job() -> sql.Writable<Handovers, sql.Everyone> {
+  Handovers.whole(Permits.whole()).shared()
+}
+
+pub fn handover_times() -> jobs_sql.Times<Handovers, auth.MemberMarker> {
+  jobs_sql.times(Handovers.whole(Permits.whole()), "check_at", key: "id")
 }
 
 pub fn review_times() -> jobs_sql.Times<Permits, auth.MemberMarker> {

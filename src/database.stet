@@ -356,6 +356,23 @@ pub Migrations is db.Schema {
         update notice set pending_id = gen_random_uuid() where emailed_at is null
         """,
     ),
+
+    // `handed_at` is when the relay was first about to have all of a notice's email, under its
+    // present id. A handover is a try that got that far, and hasn't been answered.
+    db.step(
+      "create_handover",
+      """
+        alter table notice add handed_at timestamptz;
+        create table handover (
+          id bigserial primary key,
+          permit_id bigint not null,
+          number integer not null,
+          check_at timestamptz not null,
+          foreign key (permit_id, number) references notice on delete cascade);
+        create index handover_by_notice on handover (permit_id, number);
+        create index handover_due on handover (check_at, id)
+        """,
+    ),
   ]
 
   plain = access.agency_tables

@@ -5,7 +5,7 @@ import server/scenarios { becomes_true, kill, main_host, set_peer, start, wait }
 import ./fake_relay { Email, Quirk, Relay, Stage }
 import ./scenes {
   Thawing, about_to_thaw, admin, forecast, issue, reissued_limits, set_address, settle,
-  structure_json, tally_now, unsent_ids, with_relay,
+  start_second_server, structure_json, tally_now, unsent_ids, with_relay,
 }
 
 with scenarios
@@ -136,4 +136,51 @@ test "whatever the relay does with an email, and however the server loses it, th
     each<Step>(:cut_off_database, :pause, :crash),
     :pass_seconds(2),
   ])
+}
+
+// ## When the latest is sent again
+
+// Returns the figure in each of permit 1's emails that a mailbox shows, after the first.
+fn later_figures() -> List<Text> {
+  reissues = Relay.shown().filter(email => email.subject().starts_with("Permit 1 "))
+  reissues[1..].map(email => copy email.subject().last_bytes(8))
+}
+
+// Has the quirk meet the reissue at 8,500 kg, and then lowers the bridge again.
+fn World.overtake(edit self, take quirk: Quirk) {
+  Relay.add(Quirk { ..quirk, about: "is reissued at 8,500" })
+  @act(:lower_bridge)
+  wait(5s)
+  @act(:lower_bridge)
+}
+
+test "the latest email is sent once more if an earlier one got no answer, and otherwise isn't" {
+  set_time_limit(2m)
+  (quirk, is_unanswered) = each(
+    (Quirk { stage: :dot, delay: 90s }, false),
+    (Quirk { stage: :dot, reply: "451 try later" }, false),
+    (Quirk { stage: :dot, reply: "" }, true),
+  )
+  with_relay(() => {
+    var world = begin()
+    world.overtake(quirk)
+    wait(2m)
+    Relay.mend()
+    wait(30m, jumps: 30)
+    expect later_figures() == ["8,500 kg"] + List<Text>.filled(1 + Int(is_unanswered), "8,000 kg")
+  })
+}
+
+// A scene can't pause a server just before its final dot, so the relay holds the email up instead.
+test "a server that wakes long after its handover was checked has the latest sent once more" {
+  set_time_limit(2m)
+  with_relay(() => {
+    var world = begin()
+    world.overtake(Quirk { stage: :dot, delay: 21m, is_once: true })
+    main_host().pause(20m)
+    _ = start_second_server()
+    wait(40m, jumps: 40)
+    expect later_figures() == ["8,500 kg", "8,000 kg", "8,000 kg", "8,000 kg"]
+    expect world.has_figure(copy Relay.taken, 1).last() == true
+  })
 }

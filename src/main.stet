@@ -46,6 +46,7 @@ fn add_routes(edit router: http.Router<Text>) {
   permits.add_routes(edit router)
   public_page.add_routes(edit router)
   router.background(reissues.review_when_due)
+  router.background(notices.check_when_due)
   router.health("/healthz", () => true)
 }
 

@@ -1,4 +1,6 @@
 // Emails each of a permit's notices to its hauler.
+part handovers
+
 import error
 import json { Json }
 import settings
@@ -9,6 +11,7 @@ import server/db { Tx }
 import server/jobs
 import server/jobs_sql
 import server/mail
+import server/row
 import ./access
 import ./calendar
 import ./letters { Notice }
@@ -29,8 +32,8 @@ fn add_to_line(edit tx: Tx, hauler_id: Int, key: NoticeKey) {
   Notices {}.add(edit tx, "{hauler_id}", key, line: "{key.permit_id}")
 }
 
-// A hauler's notices share this lock, and a change of their address takes it alone. So either the
-// change finds a notice, or that's queued after the change's resends and goes to the new address.
+// A hauler's new notices share this lock, and a resend takes it alone. So either the resend finds a
+// notice, or that's queued after it, and goes to any new address.
 fn lock_name(hauler_id: Int) -> Text { "notices for {hauler_id}" }
 
 // Call this once a notice has been added.
@@ -43,13 +46,15 @@ fn lock_alone(edit tx: Tx, hauler_id: Int) {
   tx.execute("select 1 from pg_advisory_xact_lock(hashtext({lock_name(hauler_id)}))")
 }
 
+const as_new_email: Sql = "pending_id = gen_random_uuid(), handed_at = null"
+
 // Call this once a hauler has a different address, and then `queue_unsent`. An email that's on its
 // way to the old one has the old id, so it won't count.
 pub fn mark_coming_trips_unsent(edit tx: Tx, hauler_id: Int) {
   lock_alone(edit tx, hauler_id)
   today = calendar.today(edit tx)
   tx.execute("""
-    update {access.notices_for_job()} set pending_id = gen_random_uuid()
+    update {access.notices_for_job()} set {as_new_email}
     where (permit_id, number) in (
       select permit.id, permit.notice_count from {access.permits_for_job()}
       where permit.hauler_id = {hauler_id} and permit.travel_on >= {today})
@@ -102,8 +107,8 @@ data Outgoing is Row {
 // been canceled.
 fn send(relay: mail.Relay, sender: smtp.Mailbox, key: NoticeKey) -> Text? {
   // It only says that an email was sent if the relay took it, and never hides one that failed.
-  claim if succeeds { (result is not none) == (mail.send returned :accepted(_)) }
-  claim if succeeds and result is none { mail.send never called }
+  claim if succeeds { (result is not none) == (hand_over returned some(:done(_))) }
+  claim if succeeds and result is none { hand_over never called or hand_over returned none }
 
   outgoing = db.one<Outgoing>("""
     select account.name as hauler, account.email, route.name as route, travel_on, weight_kg,
@@ -135,16 +140,21 @@ fn send(relay: mail.Relay, sender: smtp.Mailbox, key: NoticeKey) -> Text? {
     message_id: message_id(outgoing.pending_id, sender),
   }
 
-  sent = mail.send(relay, email, mail.Options { command_timeout: 20s })
+  verdict = try hand_over(relay, email, key, outgoing.pending_id)
 
   // A refusal may only mean a sending limit, so it's usually tried again. But the relay may never
   // take this email, and a later one with the permit's present limit is waiting behind it.
-  if sent is :rejected(_) and outgoing.is_replaced {
+  if is_refusal(verdict) and outgoing.is_replaced {
     fail jobs.give_up(error.other("the relay refused it, and a later email replaces it"))
   }
 
-  jobs.require_sent(mail.verdict(sent))
+  jobs.require_sent(verdict)
   outgoing.pending_id
+}
+
+// A verdict only has its words to tell a refusal that might pass, such as a 554, from a deferral.
+fn is_refusal(verdict: error.Verdict<Text>) -> Bool {
+  verdict is :give_up(_, _) or (verdict is :retry(e) and "{e}".starts_with("the mail was refused"))
 }
 
 // It's the same at every try, so that a mailbox can hide a second copy.
