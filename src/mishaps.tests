@@ -111,6 +111,24 @@ fn the_relay_is_slow_in_an_outage() {
   expect reissued_limits(permit_a) == [18_000, 12_000, 9000, 8000, 7000]
 }
 
+fn the_relay_refuses_everyone() {
+  Relay.add(Quirk { stage: :recipient, reply: "550 relay not permitted" })
+  expect taken_after(() => post_mill(6000)) == [] and unsent_ids() == [permit_a]
+  Relay.mend()
+  expect taken_after(() => wait(59m, jumps: 20)) == ["ann@example.com: {subject_at("6,000")}"]
+  expect unsent_ids() == []
+}
+
+fn one_email_is_refused() {
+  expect taken_after(() => {
+    run_into(Quirk { stage: :dot, about: "5,000 kg", reply: "554 refused" }, () => post_mill(5000))
+    post_mill(4000)
+  }) == ["ann@example.com: {subject_at("4,000")}"]
+
+  Relay.mend()
+  expect taken_after(() => wait(2h, jumps: 20)) == []
+}
+
 test "Ann is left with the right email after each of a day's mishaps" {
   set_time_limit(5m)
   with_relay(() => {
@@ -119,5 +137,7 @@ test "Ann is left with the right email after each of a day's mishaps" {
     an_address_is_corrected(ann)
     a_server_is_paused()
     the_relay_is_slow_in_an_outage()
+    the_relay_refuses_everyone()
+    one_email_is_refused()
   })
 }
