@@ -1,7 +1,9 @@
 // Whatever happens to Ann's address, her limit, the relay or the server, the last email that she's
 // left with about each permit is the right one.
 import keys
-import server/scenarios { becomes_true, kill, main_host, set_peer, start, wait }
+import server/scenarios {
+  becomes_true, consistently, kill, main_host, move_clock, set_peer, start, wait,
+}
 import ./fake_relay { Email, Quirk, Relay, Stage }
 import ./scenes {
   Thawing, about_to_thaw, admin, forecast, issue, reissued_limits, set_address, settle,
@@ -21,6 +23,8 @@ type Step =
   | slow_once(Stage)
   | take_late_once(is_very_late: Bool)
   | hang_up_once
+  | turn_away(Stage, reply: Three)
+  | mend_relay
   | pass_seconds(Three)
   | cut_off_database
   | pause
@@ -60,6 +64,11 @@ fn World.act(edit self, step: Step) {
     :take_late_once(is_very_late) =>
       Relay.add(Quirk { stage: :dot, delay: if is_very_late { 9m } else { 1m }, is_once: true })
     :hang_up_once => Relay.add(Quirk { stage: :dot, reply: "", is_once: true })
+    :turn_away(stage, which) => Relay.add(Quirk {
+      stage,
+      reply: ["550 not permitted", "554 refused", "451 try later"][which],
+    })
+    :mend_relay => Relay.mend()
     :pass_seconds(which) => wait([1s, 10s, 30s][which])
     :cut_off_database => {
       set_peer("sql", :down)
@@ -182,5 +191,37 @@ test "a server that wakes long after its handover was checked has the latest sen
     wait(40m, jumps: 40)
     expect later_figures() == ["8,500 kg", "8,000 kg", "8,000 kg", "8,000 kg"]
     expect world.has_figure(copy Relay.taken, 1).last() == true
+  })
+}
+
+// ## Refusals
+
+const refusals: List<Text> = [
+  "550 relay not permitted",
+  "550 5.7.1 relaying denied",
+  "552 too large",
+  "554 refused",
+]
+
+test "whatever a refusal says, the latest email is tried hourly, and a later one doesn't wait" {
+  set_time_limit(5m)
+  (stage, reply) = (each(Stage.all), refusals[each(0..refusals.size)])
+  with_relay(() => {
+    var world = begin()
+    Relay.add(Quirk { stage, reply })
+    world.act(:lower_bridge)
+    wait(5s)
+    for _ in 0..2 {
+      before = Relay.hits
+      move_clock(1h)
+      expect becomes_true(10s, () => Relay.hits == before + 2)
+    }
+
+    wait(1s)
+    Relay.mend()
+    world.act(:lower_bridge)
+    expect becomes_true(10s, () => unsent_ids() == [])
+    move_clock(1h)
+    expect consistently(5s, () => later_figures() == ["8,000 kg"])
   })
 }
