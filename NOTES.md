@@ -22,7 +22,8 @@ None.
    permit never allows more than it first did.
 5. I get one email each time that my permit is reissued, or its expected limit changes, or both at
    once, even if the server or the mail relay goes down. Until my travel day is over, my permit's
-   latest email gives its present limit, and any expected limit. No older one is left as my last.
+   latest email gives its present limit, and any expected limit, and keeps being tried until the
+   relay takes it for my present address. No older one is left as my last.
 6. The public page lists as in force the restrictions that are in force today, and no others.
    Expected days are in a separate part, below them.
 7. Only the agency changes anything, and no other hauler sees my permits. An account has at most
@@ -93,9 +94,12 @@ None.
   sent, or resent, after that day.
 - Permits are numbered in one series, so the gaps in a hauler's numbers count the others'.
 - Canceling a permit deletes it and its reissues, and sends no email.
-- An email is retried until the relay takes it or rejects it for good, and can arrive twice after a
-  crash. A refusal that might pass, such as a 554, counts as for good once the permit has a later
-  email of any kind, which then isn't held up. One that the relay only defers does hold it up.
+- An email is retried until the relay takes it or refuses it, and can arrive twice after a crash.
+  One that the relay only defers holds up the permit's later emails. So does a relay that turns the
+  server itself away, at its greeting or its login or with a 530, which counts as being down.
+- A refused email is tried again every five minutes, whatever the refusal says, until the permit has
+  a later email of any kind, which doesn't wait. Once the travel day is over, only a refusal that
+  might pass, such as a 554, is tried again.
 - Setting a hauler's address resends each permit's latest email, of any kind, if that never went. If
   the address differs at all, even in its capitals, a permit for today or later has its latest sent
   there even if that went to the old one. It's unsent until the relay takes it.

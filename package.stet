@@ -11,4 +11,5 @@ limits src/main.stet
   only src/reissues, src/notices may use src/access.permits_for_job, src/access.reissues_for_job
   only src/reissues, src/notices may use src/access.notices_for_job
   only src/notices may use src/access.accounts_for_job, src/access.handovers_for_job
+  only src/notices may use src/access.refusals_for_job
   nobody may use db.unchecked

@@ -84,6 +84,14 @@ Handovers is tables.OfParent {
   parent_column = "permit_id"
 }
 
+pub type Refusals {}
+
+Refusals is tables.OfParent {
+  Parent = Permits
+  name = "refusal"
+  parent_column = "permit_id"
+}
+
 pub fn accounts_for_staff(staff: Staff<Text>) -> sql.Writable<Accounts, sql.Everyone> {
   Accounts.whole().for_staff(staff)
 }
@@ -133,6 +141,10 @@ pub fn notices_for_job() -> sql.Writable<Notices, sql.Everyone> {
 
 pub fn handovers_for_job() -> sql.Writable<Handovers, sql.Everyone> {
   Handovers.whole(Permits.whole()).shared()
+}
+
+pub fn refusals_for_job() -> sql.Writable<Refusals, sql.Everyone> {
+  Refusals.whole(Permits.whole()).shared()
 }
 
 pub fn handover_times() -> jobs_sql.Times<Handovers, auth.MemberMarker> {

@@ -373,6 +373,30 @@ pub Migrations is db.Schema {
         create index handover_due on handover (check_at, id)
         """,
     ),
+
+    // A refused email, and when it's next tried. An older build gave these up, so they begin with
+    // each coming trip whose latest is unsent and has nothing left in its line.
+    db.step(
+      "create_refusal",
+      """
+        create table refusal (
+          id bigserial primary key,
+          permit_id bigint not null,
+          number integer not null,
+          is_for_good boolean not null,
+          retry_at timestamptz not null,
+          unique (permit_id, number),
+          foreign key (permit_id, number) references notice on delete cascade);
+        create index refusal_due on refusal (retry_at, id);
+        insert into refusal (permit_id, number, is_for_good, retry_at)
+          select permit_id, number, true, now() + interval '5 minutes'
+          from permit join notice on permit_id = permit.id and number = notice_count
+          where pending_id is not null and travel_on >= current_date - 1
+            and not exists (
+              select 1 from st_jobs
+              where queue = 'reissue notices' and line = permit.id::text and status <> 'given_up')
+        """,
+    ),
   ]
 
   plain = access.agency_tables

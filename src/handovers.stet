@@ -44,7 +44,7 @@ fn hand_over(
 }
 
 // Returns the handover's id, or none if the email mustn't go. While this try was held up, it may
-// have been sent, given a new id or overtaken.
+// have been sent, given a new id or overtaken, or have been refused and then replaced.
 fn begin_handover(edit tx: Tx, key: NoticeKey, pending_id: Str) -> Int? {
   marked = tx.execute_and_count("""
     update {access.notices_for_job()} set handed_at = coalesce(handed_at, now())
@@ -53,6 +53,11 @@ fn begin_handover(edit tx: Tx, key: NoticeKey, pending_id: Str) -> Int? {
         select 1 from {access.notices_for_job()} later
         where later.permit_id = {key.permit_id} and later.number > {key.number}
           and later.handed_at is not null)
+      and not exists (
+        select 1
+        from {access.refusals_for_job()} join {access.permits_for_job()} on permit.id = refusal.permit_id
+        where permit.id = {key.permit_id} and refusal.number = {key.number}
+          and refusal.number < permit.notice_count)
     """)
   if marked == 0 { return none }
 

@@ -88,6 +88,7 @@ fn main() {
         router => {
           add_routes(edit router)
           router.background(() => notices.send_queued(relay, sender))
+          router.background(() => notices.retry_refused(relay, sender))
         },
       )
     }

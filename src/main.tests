@@ -610,7 +610,7 @@ test "an email that the relay rejected is sent once the address is corrected" {
     wait(30s)
     set_peer("smtp", :ok)
     expect consistently(30s, () => not is_emailed(permit))
-    expect test_db.rows("select id from st_jobs where status = 'given_up'").size == 1
+    expect test_db.rows("select id from refusal").size == 1
 
     since = checkpoint()
     for _ in 0..2 {
@@ -738,6 +738,14 @@ const half_emailed: Sql = """
   insert into reissue
     values (1, 1, true, 9000, 'Mill Creek', now(), now()), (1, 2, false, 60000, null, now(), null)
   """
+
+test "an upgrade has a coming trip's email tried again, if an older build gave it up" {
+  with_settings([], steps: database.Migrations.steps[..23], inserts: [half_emailed], () => {
+    since = checkpoint()
+    move_clock(5m)
+    expect becomes_true(1m, () => unsent_ids() == []) and subjects(since) == [restored]
+  })
+}
 
 test "an upgrade keeps track of which reissues have been emailed" {
   with_settings([], steps: database.Migrations.steps[..23], inserts: [half_emailed], () => {

@@ -1,11 +1,12 @@
 // Emails each of a permit's notices to its hauler.
-part handovers
+part handovers, refusals
 
 import error
 import json { Json }
 import settings
 import smtp
 import sql { Row }
+import time { Date }
 import server/config
 import server/db { Tx }
 import server/jobs
@@ -48,23 +49,18 @@ fn lock_alone(edit tx: Tx, hauler_id: Int) {
 
 const as_new_email: Sql = "pending_id = gen_random_uuid(), handed_at = null"
 
-// Call this once a hauler has a different address, and then `queue_unsent`. An email that's on its
-// way to the old one has the old id, so it won't count.
-pub fn mark_coming_trips_unsent(edit tx: Tx, hauler_id: Int) {
+// Call this once a hauler's address has been saved. It queues each permit's latest notice, if
+// that's unsent. If it's still in the queue too, the second job finds that it has been sent.
+pub fn queue_unsent(edit tx: Tx, hauler_id: Int, is_new_address: Bool) {
   lock_alone(edit tx, hauler_id)
-  today = calendar.today(edit tx)
-  tx.execute("""
-    update {access.notices_for_job()} set {as_new_email}
-    where (permit_id, number) in (
-      select permit.id, permit.notice_count from {access.permits_for_job()}
-      where permit.hauler_id = {hauler_id} and permit.travel_on >= {today})
-    """)
-}
 
-// Queues the latest notice of each of a hauler's permits, if it's unsent. If it's still in the
-// queue too, the second job finds that it has been sent.
-pub fn queue_unsent(edit tx: Tx, hauler_id: Int) {
-  lock_alone(edit tx, hauler_id)
+  // The line takes over from any retries.
+  tx.execute("""
+    delete from {access.refusals_for_job()}
+    where permit_id in (
+      select permit.id from {access.permits_for_job()} where permit.hauler_id = {hauler_id})
+    """)
+  if is_new_address { mark_coming_trips_unsent(edit tx, hauler_id) }
   unsent = tx.all<NoticeKey>("""
     select permit_id, number
     from {access.permits_for_job()}
@@ -72,6 +68,17 @@ pub fn queue_unsent(edit tx: Tx, hauler_id: Int) {
     where hauler_id = {hauler_id} and pending_id is not null order by permit_id
     """)
   for key in unsent { add_to_line(edit tx, hauler_id, key) }
+}
+
+// An email that's on its way to the old address has the old id, so it won't count as sent.
+fn mark_coming_trips_unsent(edit tx: Tx, hauler_id: Int) {
+  today = calendar.today(edit tx)
+  tx.execute("""
+    update {access.notices_for_job()} set {as_new_email}
+    where (permit_id, number) in (
+      select permit.id, permit.notice_count from {access.permits_for_job()}
+      where permit.hauler_id = {hauler_id} and permit.travel_on >= {today})
+    """)
 }
 
 pub fn sender_from_settings() -> smtp.Mailbox {
@@ -85,12 +92,13 @@ pub fn relay_from_settings() -> mail.Relay {
   if settings.has("SMTP_LOGIN") { relay.with_login_from_env("SMTP_LOGIN") } else { relay }
 }
 
-// A notice outlasts an outage of any length. It's only given up if the relay rejects it for good.
+// A notice keeps its place through an outage of any length, and until the relay takes or refuses
+// it. Only an older build gave any up.
 pub fn send_queued(relay: mail.Relay, sender: smtp.Mailbox) {
   Notices {}.run(
     :one_peer,
     (_: Text, job: jobs.Job<NoticeKey>) => send(relay, sender, job.value),
-    mark_emailed,
+    end_job,
     jobs.Options { give_up: :not_ever, lines_skip_given_up: true },
   )
 }
@@ -103,12 +111,19 @@ data Outgoing is Row {
   notice: Notice,
 }
 
-// Returns the id of the email that went, or none if there's nothing to send, as when the permit has
-// been canceled.
-fn send(relay: mail.Relay, sender: smtp.Mailbox, key: NoticeKey) -> Text? {
+// There's nothing to send if, say, the permit has been canceled.
+type Answer =
+  | taken(pending_id: Text)
+  | refused(why: error.Error, is_for_good: Bool)
+  | nothing_to_send
+
+// It fails if the relay defers the email, or gives no answer.
+fn send(relay: mail.Relay, sender: smtp.Mailbox, key: NoticeKey) -> Answer {
   // It only says that an email was sent if the relay took it, and never hides one that failed.
-  claim if succeeds { (result is not none) == (hand_over returned some(:done(_))) }
-  claim if succeeds and result is none { hand_over never called or hand_over returned none }
+  claim if succeeds { (result is :taken(_)) == (hand_over returned some(:done(_))) }
+  claim if succeeds and result is :nothing_to_send {
+    hand_over never called or hand_over returned none
+  }
 
   outgoing = db.one<Outgoing>("""
     select account.name as hauler, account.email, route.name as route, travel_on, weight_kg,
@@ -124,7 +139,7 @@ fn send(relay: mail.Relay, sender: smtp.Mailbox, key: NoticeKey) -> Text? {
     where notice.permit_id = {key.permit_id} and notice.number = {key.number}
       and pending_id is not null and account.email is not null
     """)
-    else return none
+    else return :nothing_to_send
 
   address = smtp.Address.parse(outgoing.email) else panic("an address is checked when it's entered")
 
@@ -140,21 +155,14 @@ fn send(relay: mail.Relay, sender: smtp.Mailbox, key: NoticeKey) -> Text? {
     message_id: message_id(outgoing.pending_id, sender),
   }
 
-  verdict = try hand_over(relay, email, key, outgoing.pending_id)
+  match hand_over(relay, email, key, outgoing.pending_id) else return :nothing_to_send {
+    :done(_) => :taken(outgoing.pending_id)
+    :give_up(why, _) => :refused(why, is_for_good: true)
 
-  // A refusal may only mean a sending limit, so it's usually tried again. But the relay may never
-  // take this email, and a later one with the permit's present limit is waiting behind it.
-  if is_refusal(verdict) and outgoing.is_replaced {
-    fail jobs.give_up(error.other("the relay refused it, and a later email replaces it"))
+    // Only the library's words tell a refusal that might pass, such as a 554, from a deferral.
+    :retry(why) if "{why}".starts_with("the mail was refused") => :refused(why, is_for_good: false)
+    :retry(why) | :busy(why) | :outcome_unknown(why) => fail why
   }
-
-  jobs.require_sent(verdict)
-  outgoing.pending_id
-}
-
-// A verdict only has its words to tell a refusal that might pass, such as a 554, from a deferral.
-fn is_refusal(verdict: error.Verdict<Text>) -> Bool {
-  verdict is :give_up(_, _) or (verdict is :retry(e) and "{e}".starts_with("the mail was refused"))
 }
 
 // It's the same at every try, so that a mailbox can hide a second copy.
@@ -163,11 +171,22 @@ fn message_id(pending_id: Str, sender: smtp.Mailbox) -> Text {
   "{pending_id}@{domain}"
 }
 
-fn mark_emailed(_: Text, edit tx: Tx, key: NoticeKey, sent_id: Text?) {
-  id = sent_id else return
-  tx.execute("""
-    update {access.notices_for_job()}
-    set emailed_at = coalesce(emailed_at, now()), pending_id = nullif(pending_id, {id}::text::uuid)
-    where permit_id = {key.permit_id} and number = {key.number}
-    """)
+fn end_job(_: Text, edit tx: Tx, key: NoticeKey, answer: Answer) {
+  if answer is :refused(why, _) {
+    tx.log_after_commit("email about permit {key.permit_id}: {why}")
+  }
+
+  save_answer(edit tx, key, answer)
+}
+
+fn save_answer(edit tx: Tx, key: NoticeKey, answer: Answer) {
+  match answer {
+    :taken(id) => tx.execute("""
+      update {access.notices_for_job()}
+      set emailed_at = coalesce(emailed_at, now()), pending_id = nullif(pending_id, {id}::text::uuid)
+      where permit_id = {key.permit_id} and number = {key.number}
+      """)
+    :refused(_, is_for_good) => save_refusal(edit tx, key, is_for_good)
+    :nothing_to_send => {}
+  }
 }
