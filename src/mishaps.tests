@@ -5,9 +5,9 @@ import server/scenarios {
 }
 import ./fake_relay { Quirk, Relay }
 import ./scenes {
-  Hauler, add_hauler, add_route, add_structure, admin, declared, enter, issue, reissued_limits,
-  set_address, settle, start_second_server, structure_json, tally_now, unsent_ids, with_relay,
-  zone_json,
+  Hauler, add_hauler, add_route, add_structure, admin, days_that_count, declared, enter,
+  expected_limit, forecast, issue, reissued_limits, set_address, settle, start_second_server,
+  structure_json, tally_now, unsent_ids, with_relay, zone_json,
 }
 
 with scenarios
@@ -16,9 +16,11 @@ with Relay = fake_relay.new()
 
 // The ids that these get, in the order that they're added.
 const north = 1
+const south = 2
 const mill = 1
 const mine_road = 1
 const permit_a = 1
+const permit_d = 4
 
 fn add_frozen_zone(name: Str, recovery_days: Int) {
   zone = admin().post("/zones", zone_json(name, "0.3", recovery_days)).int_at("id")
@@ -129,6 +131,25 @@ fn one_email_is_refused() {
   expect taken_after(() => wait(2h, jumps: 20)) == []
 }
 
+fn a_forecast_starts_tomorrow(ann: Hauler) {
+  add_frozen_zone("South", 56)
+  _ = issue(ann, add_route([add_structure(south, "Ash", 18_000)]), "2027-01-08")
+  forecast(south, [("2027-01-07", "5")])
+  expect taken_after(() => tally_now(south))
+    == ["ann@example.com: Warning: permit 4 for 2027-01-08 may drop to 18,000 kg"]
+  expect expected_limit(permit_d) == 18_000
+
+  forecast(south, [("2027-01-08", "-1"), ("2027-01-09", "-1")])
+  expect taken_after(() => tally_now(south)) == []
+  expect days_that_count(south) == ["2027-01-07", "2027-01-08", "2027-01-09"]
+  expect expected_limit(permit_d) == 18_000
+
+  forecast(south, [])
+  expect taken_after(() => tally_now(south))
+    == ["ann@example.com: All clear: permit 4 for 2027-01-08 stays at 60,000 kg"]
+  expect days_that_count(south) == []
+}
+
 test "Ann is left with the right email after each of a day's mishaps" {
   set_time_limit(5m)
   with_relay(() => {
@@ -139,5 +160,6 @@ test "Ann is left with the right email after each of a day's mishaps" {
     the_relay_is_slow_in_an_outage()
     the_relay_refuses_everyone()
     one_email_is_refused()
+    a_forecast_starts_tomorrow(ann)
   })
 }
