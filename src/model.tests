@@ -217,12 +217,14 @@ fn Model.enter(edit self, zone: Int, number: Int, mean: Int) {
 }
 
 // These are for today and the next two days, and a choice past the last mean leaves its day out.
+// Only a forecast with no days at all takes today's away.
 fn Model.forecast(edit self, zone: Int, choices: [Int]) {
-  today = @today
-  @zones[zone].forecast.retain((number, _) => number < today)
+  (today, means) = (@today, [-10, -10, 0, 3, 9, 9])
+  has_days = choices.any(choice => choice < means.size)
+  @zones[zone].forecast.retain((number, _) => number < today or (number == today and has_days))
   var days = List<(Text, Text)>()
   for ahead, choice in choices {
-    mean = [-10, -10, 0, 3, 9, 9].get(choice) else continue
+    mean = means.get(choice) else continue
     @zones[zone].forecast[today + ahead] = mean
     days.push(("{date_of(today + ahead)}", "{mean}"))
   }
@@ -557,6 +559,15 @@ test "forecasts agree with the model as they come true or don't, and as the road
     :enter_and_tally(zone: 1, days_ago: 1, mean: each<Four>(0, 2)),
     :issue_permit(hauler: 0, route: 1, travel_day: 3, is_light: false),
     :forecast_and_tally(zone: 0, means: (7, 7, 7)),
+  ])
+}
+
+// The first forecast has today as the thaw. The second has any of the three days, or none.
+test "a forecast only takes back a warning of today's thaw if it has today, or is empty" {
+  set_time_limit(5m)
+  play([
+    :forecast_and_tally(zone: 1, means: (3, 2, 2)),
+    :forecast_and_tally(zone: 1, means: (each<Eight>(2, 7), each<Eight>(2, 7), each<Eight>(2, 7))),
   ])
 }
 
