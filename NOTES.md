@@ -61,8 +61,9 @@ None.
   its rule had just been saved.
 - A forecast's days run from today to 7 days ahead, in any order, and may have gaps. Each is checked
   like a reading. If one is bad or repeated, nothing is saved.
-- A forecast replaces the zone's last from today on, and earlier days stay. A forecast day counts
-  until it has a reading, or is over 7 days past.
+- A forecast replaces the zone's last from today on, and earlier days stay. But one that has days,
+  and none for today, keeps today's too. A forecast day counts until it has a reading, or is over 7
+  days past.
 - A tally works out the restrictions that the zone's present rule would give if the days that count
   were readings, in the winters that those days fall in. The days which they cover, and the zone's
   declared restrictions don't, are expected. Only a tally changes them, and the daily one does so

@@ -66,7 +66,7 @@ for a token, which is new each time.
 | | `PUT /zones/:id`, `/structures/:id`, `/routes/:id` | Each takes the same body as its `POST` |
 | | `PUT /zones/:id/readings/:day` | Enters or corrects a day |
 | | `GET /zones/:id/winters/:year` | The running sums, missing days and restrictions of the winter that ends in that year |
-| | `PUT /zones/:id/forecast` | Takes `{"days": [{"day": …, "high": …, "low": …}]}`, for days from today to 7 days ahead. It replaces the zone's forecast from today on |
+| | `PUT /zones/:id/forecast` | Takes `{"days": [{"day": …, "high": …, "low": …}]}`, for days from today to 7 days ahead. It replaces the zone's forecast from today on, but keeps today's if it only has later days |
 | | `GET /zones/:id/forecast` | The forecast `days` that still count, and the last tally's `expected` runs of days, each with its `starts_on` and `lifts_on` |
 | | `POST /zones/:id/tally` | Tallies now, without waiting for the daily run |
 | | `POST /permits`, `DELETE /permits/:id` | Issues or cancels a permit |

@@ -68,14 +68,14 @@ test "a forecast's days go by the agency's today" {
   })
 }
 
-test "a forecast replaces the zone's last from today on" {
+test "a forecast replaces the zone's later days, and today's if it has that or is empty" {
   with_server(() => {
     (north, south) = (add_zone("North"), add_zone("South"))
     forecast(north, [("2027-03-01", "1"), ("2027-03-02", "1"), ("2027-03-08", "1")])
     forecast(south, [("2027-03-05", "1")])
     move_clock(day)
     forecast(north, [("2027-03-09", "1")])
-    expect days_that_count(north) == ["2027-03-01", "2027-03-09"]
+    expect days_that_count(north) == ["2027-03-01", "2027-03-02", "2027-03-09"]
     forecast(north, [])
     expect days_that_count(north) == ["2027-03-01"] and days_that_count(south) == ["2027-03-05"]
   })

@@ -33,7 +33,13 @@ fn replace_forecast(_: Staff<Text>, edit tx: Tx, zone_id: Int, new: NewForecast)
   }
 
   error.check(Set.of(new.days.map(each => each.day)).size == new.days.size, "a day is repeated")
-  tx.execute("delete from forecast where zone_id = {zone_id} and day >= {today}")
+
+  // An afternoon's forecast may begin with tomorrow, which doesn't call off a thaw today.
+  keeps_today = not new.days.is_empty() and new.days.all(each => each.day != today)
+  tx.execute("""
+    delete from forecast
+    where zone_id = {zone_id} and (day > {today} or day = {today} and not {keeps_today})
+    """)
   for each in new.days {
     tx.execute("""
       insert into forecast (zone_id, winter, day, high, low)
