@@ -6,8 +6,8 @@ import server/scenarios {
 import ./fake_relay { Quirk, Relay }
 import ./scenes {
   Hauler, add_hauler, add_route, add_structure, admin, days_that_count, declared, enter,
-  expected_limit, forecast, issue, reissued_limits, set_address, settle, start_second_server,
-  structure_json, tally_now, unsent_ids, with_relay, zone_json,
+  expected_limit, forecast, issue, move, reissued_limits, route_json, set_address, settle,
+  start_second_server, structure_json, tally_now, unsent_ids, with_relay, zone_json,
 }
 
 with scenarios
@@ -17,10 +17,15 @@ with Relay = fake_relay.new()
 // The ids that these get, in the order that they're added.
 const north = 1
 const south = 2
+const west = 3
 const mill = 1
+const elk = 2
+const ash = 3
 const mine_road = 1
 const permit_a = 1
 const permit_d = 4
+const permit_e = 5
+const permit_f = 6
 
 fn add_frozen_zone(name: Str, recovery_days: Int) {
   zone = admin().post("/zones", zone_json(name, "0.3", recovery_days)).int_at("id")
@@ -150,6 +155,56 @@ fn a_forecast_starts_tomorrow(ann: Hauler) {
   expect days_that_count(south) == []
 }
 
+fn reject(address: Str) {
+  Relay.add(Quirk { stage: :recipient, about: address, reply: "550 no such user" })
+}
+
+fn last_text(permit: Int) -> Text {
+  Relay.taken.last_where(email => email.subject().starts_with("Permit {permit} "))?.text
+    else panic("it has had no email")
+}
+
+fn a_route_changes(ann: Hauler) {
+  expect taken_after(() => post_mill(18_000)) == ["ann@example.com: {subject_at("18,000")}"]
+  reject("ann@example.com")
+  expect taken_after(() => _ = issue(ann, mine_road, "2027-01-20")) == []
+  expect taken_after(() => {
+    expect admin().put("/routes/{mine_road}", route_json("Lake road", [elk])).status() == 204
+    set_address(ann, "ann@haul.example")
+  })
+    == [
+      "ann@haul.example: All clear: permit 4 for 2027-01-08 stays at 60,000 kg",
+      "ann@haul.example: Permit 1 for 2027-01-20 is reissued at 18,000 kg",
+      "ann@haul.example: Permit 5 for 2027-01-20 is reissued at 18,000 kg",
+    ]
+
+  for text in [permit_a, permit_e].map(last_text) {
+    expect text.contains("Route: Lake road") and not text.contains("Mill")
+  }
+
+  expect reissued_limits(permit_e) == [18_000]
+  expect admin().get("/permits/{permit_e}/reissues").text_at("0.weakest_structure") == "Mill"
+}
+
+fn a_permit_is_moved(ann: Hauler) {
+  add_frozen_zone("West", 5)
+  oak = add_structure(west, "Oak", 18_000)
+  enter(west, "2027-01-05", "5")
+  tally_now(west)
+  expect declared(west) == `[{"starts_on":"2027-01-05","lifts_on":"2027-01-10"}]`
+  reject("ann@haul.example")
+  expect taken_after(() => _ = issue(ann, add_route([oak, ash]), "2027-01-08")) == []
+  expect reissued_limits(permit_f) == [18_000]
+
+  enter(south, "2027-01-07", "5")
+  expect taken_after(() => tally_now(south)) == []
+  move(permit_f, "2027-01-24")
+  expect taken_after(() => set_address(ann, "ann@roads.example"))
+      .filter(each => each.contains("ermit 6 "))
+    == ["ann@roads.example: Permit 6 for 2027-01-24 is reissued at 18,000 kg"]
+  expect not last_text(permit_f).contains("Oak")
+}
+
 test "Ann is left with the right email after each of a day's mishaps" {
   set_time_limit(5m)
   with_relay(() => {
@@ -161,5 +216,7 @@ test "Ann is left with the right email after each of a day's mishaps" {
     the_relay_refuses_everyone()
     one_email_is_refused()
     a_forecast_starts_tomorrow(ann)
+    a_route_changes(ann)
+    a_permit_is_moved(ann)
   })
 }
