@@ -9,8 +9,8 @@ import server/scenarios {
 import server/test_db
 import ./scenes {
   Hauler, add_hauler, add_route, add_structure, admin, days_that_count, enter, expected, forecast,
-  issue, public_page_parts, put_travel_day, route_json, settle, structure_json, tally_now,
-  with_server, zone_json, winter,
+  issue, public_page_parts, put_travel_day, route_json, set_address, settle, structure_json,
+  tally_now, with_server, zone_json, winter,
 }
 
 with scenarios
@@ -161,10 +161,17 @@ fn Model.send_emails(edit self) {
   }
 }
 
+fn Model.restricted(self, permit: Permit) -> List<Int> {
+  @routes[permit.route].filter(each => @is_restricted(each, permit.travel_day))
+}
+
+fn Model.weakest(self, permit: Permit) -> Int? {
+  @restricted(permit).sorted_by(each => @structures[each].limit_kg).first()
+}
+
 fn Model.review(edit self, at: Int) {
   permit = copy @permits[at]
-  restricted = @routes[permit.route].filter(each => @is_restricted(each, permit.travel_day))
-  weakest = restricted.sorted_by(each => @structures[each].limit_kg).first()
+  (restricted, weakest) = (@restricted(permit), @weakest(permit))
   var limit_kg = permit.weight_kg
   for each in restricted { limit_kg = min(limit_kg, @structures[each].limit_kg) }
   if permit.terms() != (limit_kg, not restricted.is_empty()) {
@@ -279,7 +286,7 @@ fn Model.issue(edit self, haulers: [Hauler], take permit: Permit) {
 fn await_mail() {
   expect becomes_true(
     2m,
-    () => test_db.rows("select 1 from notice where emailed_at is null").is_empty(),
+    () => test_db.rows("select 1 from notice where pending_id is not null").is_empty(),
   )
 }
 
@@ -449,16 +456,18 @@ fn Model.compare(self, haulers: [Hauler]) {
   }
 }
 
+fn letters_about(since: Checkpoint, address: Str, at: Int) -> List<Text> {
+  since.outgoing_calls("MAIL {address}")
+    .map(call => last_as_reply([call]).body.replace("\r", ""))
+    .filter(letter => letter.contains("Permit: {at + 1},") or letter.contains("Permit: {at + 1}\n"))
+}
+
 // Each email goes to its own hauler, in order. One may come twice in a row after a crash.
 fn Model.compare_mail(self, since: Checkpoint) {
   await_mail()
   for hauler in 0..2 {
-    letters = since.outgoing_calls("MAIL hauler{hauler}@example.com")
-      .map(call => last_as_reply([call]).body.replace("\r", ""))
     for at, permit in @permits {
-      var received = letters.filter(
-        letter => letter.contains("Permit: {at + 1},") or letter.contains("Permit: {at + 1}\n")
-      )
+      var received = letters_about(since, "hauler{hauler}@example.com", at)
       received.dedup()
       expect received.size == if permit.hauler == hauler { permit.emails.size } else { 0 }
       for i, letter in received {
@@ -482,6 +491,22 @@ fn Model.compare_mail(self, since: Checkpoint) {
   }
 }
 
+// A new address is sent the latest email of each coming trip, however long ago that was made. It
+// has to name the structures that set the permit's limits now.
+fn Model.compare_resent(self, haulers: [Hauler]) {
+  since = checkpoint()
+  for at, hauler in haulers { set_address(hauler, "moved{at}@example.com") }
+  await_mail()
+  for at, permit in @permits {
+    letters = letters_about(since, "moved{permit.hauler}@example.com", at)
+    expect letters.size == Int(permit.travel_day >= @today and not permit.emails.is_empty())
+    letter = letters.first() else continue
+    weakest = if permit.emails.last()?.is_reissue == true { @weakest(permit) } else { none }
+    named = letter.split_text("at Crossing ").list()[1..].map(rest => rest[..1].to_int())
+    expect named == [weakest, @expected(permit)?.1].filter(each => each is not none)
+  }
+}
+
 fn play(actions: [Action]) {
   with_server(() => {
     since = checkpoint()
@@ -493,6 +518,7 @@ fn play(actions: [Action]) {
     }
 
     model.compare_mail(since)
+    model.compare_resent(haulers)
   })
 }
 
@@ -588,5 +614,16 @@ test "moves agree with the model, from and to each kind of day" {
     :move_permit(permit, days_ahead: 3),
     :enter_and_tally(zone: 1, days_ago: 0, mean: 2),
     :move_permit(permit, days_ahead: 0),
+  ])
+}
+
+// The first route's trips are restricted, expected to be, or both. It then trades one of its
+// structures for another, which may have the same zone and limit.
+test "a resent email names the structures that set its limits now" {
+  set_time_limit(5m)
+  play([
+    :change_structure(structure: 1, zone: each<Two>(0, 1), limit: each<Four>(0, 1)),
+    :forecast_and_tally(zone: 1, means: (7, 3, 7)),
+    :change_route(route: 0, crosses: each((false, true, true), (true, true, false))),
   ])
 }
