@@ -82,6 +82,9 @@ None.
   before today. One to the day that the permit has changes nothing, even if a review is waiting.
 - An email that's sent or resent after a move gives the new day. If it was made before the move and
   the permit has a later one, it says that it's out of date, since its limits may be another day's.
+- A permit's latest email names the structures that set its limits as sending begins. If the lowest
+  doesn't give the email's figure, as while a review waits, it names none. An earlier email, and a
+  reissue's record, keep the names that they were made with.
 - A permit is reissued again, and its hauler emailed, whenever its limit changes or it stops being
   restricted. So it gets its weight back if a restriction is withdrawn.
 - A permit that's already under the posted limit is reissued too, at its own weight.

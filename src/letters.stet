@@ -1,8 +1,9 @@
 // The words of a permit's three kinds of email: a reissue, a warning and an all-clear.
 import sql { Row }
 import time { Date }
-import ./limits { Expected, Kilograms }
+import ./limits { Kilograms, Posting, Trip }
 
+// `is_restricted` is only true of a reissue. Either structure may be left out.
 pub data Notice is Row {
   permit_id: Int,
   hauler: Text,
@@ -11,20 +12,29 @@ pub data Notice is Row {
   weight_kg: Kilograms,
   limit_kg: Kilograms,
   reissue_number: Int?,
+  is_restricted: Bool,
   weakest_structure: Text?,
   expected_limit_kg: Kilograms?,
   expected_structure: Text?,
 }
 
-fn Notice.expected(self) -> Expected? {
-  Expected { limit_kg: try @expected_limit_kg, structure: try @expected_structure }
+// Names the structures that set its limits now, in place of those that did when it was made.
+pub fn Notice.update_names(edit self, declared: [Posting], foreseen: [Posting]) {
+  trip = Trip { travel_on: @travel_on, weight_kg: @weight_kg }
+  if @is_restricted {
+    @weakest_structure = limits.structure_behind(trip, @limit_kg, declared)
+  }
+
+  if @expected_limit_kg is some(expected_kg) {
+    @expected_structure = limits.structure_behind(trip, expected_kg, foreseen)
+  }
 }
 
 pub data Letter { subject: Text, text: Text }
 
 pub fn write(notice: Notice) -> Letter {
   if notice.reissue_number is some(number) { return reissue(notice, number) }
-  if notice.expected() is some(expected) { return warning(notice, expected) }
+  if notice.expected_limit_kg is some(expected_kg) { return warning(notice, expected_kg) }
   all_clear(notice)
 }
 
@@ -45,11 +55,12 @@ fn reissue(notice: Notice, number: Int) -> Letter {
   reason: Text = match notice.weakest_structure {
     some(name) =>
       "A spring thaw restriction covers this trip. The lowest posted limit is at {name}."
+    none if notice.is_restricted => "A spring thaw restriction covers this trip."
     none => "No spring thaw restriction covers this trip any more."
   }
 
-  outlook: Text = match notice.expected() {
-    some(expected) => "\n{expected_line(expected)}"
+  outlook: Text = match notice.expected_limit_kg {
+    some(expected_kg) => "\n{expected_line(notice, expected_kg)}"
     none => ""
   }
 
@@ -71,16 +82,16 @@ fn reissue(notice: Notice, number: Int) -> Letter {
   }
 }
 
-fn warning(notice: Notice, expected: Expected) -> Letter {
+fn warning(notice: Notice, expected_kg: Kilograms) -> Letter {
   Letter {
-    subject: "Warning: permit {notice.permit_id} for {notice.travel_on} may drop to {kg(expected.limit_kg)}",
+    subject: "Warning: permit {notice.permit_id} for {notice.travel_on} may drop to {kg(expected_kg)}",
     text: """
       To {notice.hauler},
 
       From the weather forecast, we expect a spring thaw restriction to lower this trip's limit.
 
       {particulars(notice)}
-      {expected_line(expected)}
+      {expected_line(notice, expected_kg)}
 
       Your permit still stands, at the weight that's now allowed. We'll email you if that changes.
       """,
@@ -111,8 +122,9 @@ fn particulars(notice: Notice) -> Text {
     """
 }
 
-fn expected_line(expected: Expected) -> Text {
-  "Expected limit, not yet in force: {kg(expected.limit_kg)}, at {expected.structure}"
+fn expected_line(notice: Notice, expected_kg: Kilograms) -> Text {
+  place = notice.expected_structure.map(name => ", at {name}") else ""
+  "Expected limit, not yet in force: {kg(expected_kg)}{place}"
 }
 
 fn kg(weight: Kilograms) -> Text { "{weight.with_commas()} kg" }

@@ -99,6 +99,32 @@ pub fn expected_limit(trip: Trip, terms: Terms, foreseen: [Posting], today: Date
   Expected { limit_kg: weakest.limit_kg, structure: weakest.structure }
 }
 
+// Returns the structure that an email may name as setting `limit_kg`, out of those that are
+// restricted or those that are expected to be. There may be none while a review is waiting.
+pub fn structure_behind(trip: Trip, limit_kg: Kilograms, postings: [Posting]) -> Text? {
+  // It applies that day, none that does has a lower limit, and it gives the email's figure.
+  claim if result is some(name) {
+    any named in postings {
+      named.structure == name
+        and applies(named, trip)
+        and min(trip.weight_kg, named.limit_kg) == limit_kg
+        and every other in postings {
+          if applies(other, trip) { named.limit_kg <= other.limit_kg }
+        }
+    }
+  }
+
+  // A restricted permit whose terms are right always has one.
+  claim if reissue(trip, Terms { is_restricted: true, limit_kg }, postings) is none {
+    result is not none
+  }
+
+  covering = postings.filter(posting => posting.period.covers(trip.travel_on))
+  weakest = try covering.min_by(posting => posting.limit_kg)
+  if min(trip.weight_kg, weakest.limit_kg) != limit_kg { return none }
+  weakest.structure
+}
+
 // What an email tells a hauler of their permit.
 pub data Standing is Row { terms: Terms, expected_limit_kg: Kilograms? }
 

@@ -249,6 +249,7 @@ fn Model.set_rule(edit self, zone: Int, percent: Int, recovery_days: Int) {
 }
 
 fn Model.tally(edit self, zone: Int) {
+  await_mail()
   tally_now(zone + 1)
   settle()
   before = @zones[zone].periods()
@@ -283,6 +284,7 @@ fn Model.issue(edit self, haulers: [Hauler], take permit: Permit) {
   @review(@permits.size - 1)
 }
 
+// An email names its structures as it's sent, so a step that could change them calls this first.
 fn await_mail() {
   expect becomes_true(
     2m,
@@ -329,6 +331,7 @@ fn Model.act(edit self, haulers: [Hauler], action: Action) {
       @tally(zone)
     }
     :change_structure(structure, zone, limit) => {
+      await_mail()
       limit_kg = [5000, 9000, 20_000, 80_000][limit]
       put("/structures/{structure + 1}", structure_json(zone + 1, "Crossing {structure}", limit_kg))
       @structures[structure] = Structure { zone, limit_kg }
@@ -337,6 +340,7 @@ fn Model.act(edit self, haulers: [Hauler], action: Action) {
       }
     }
     :change_route(route, (a, b, c)) => {
+      await_mail()
       @routes[route] = [0, 1, 2].filter(structure => [a, b, c][structure])
       put("/routes/{route + 1}", route_json("Mine road", @routes[route].map(each => each + 1)))
       @review_coming_trips(route)

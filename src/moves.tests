@@ -219,3 +219,22 @@ test "a waiting email doesn't pass off the old day's limit as the new day's" {
     expect letters.map(letter => letter.contains("don't go by them")) == [true, false, false]
   })
 }
+
+test "a waiting email names no structure if the one that's lowest doesn't give its figure" {
+  with_settings([], inserts: [slow_reviews], () => {
+    Thawing { ann, zone, bridge, route, .. } = about_to_thaw()
+    forecast(zone, [("2027-03-02", "-10"), ("2027-03-03", "3")])
+    tally_now(zone)
+    set_peer("smtp", :down)
+    for travel_on in ["2027-03-06", "2027-03-15"] { _ = issue(ann, route, travel_on) }
+    expect admin().put("/structures/{bridge}", structure_json(zone, "Elk", 7000)).status() == 204
+
+    since = checkpoint()
+    set_peer("smtp", :ok)
+    expect becomes_true(1m, () => subjects(since).size == 2)
+    letters = since.outgoing_calls("MAIL").map(call => call.body.replace("\r", "")).join("")
+    expect letters.contains("A spring thaw restriction covers this trip.\n")
+    expect letters.contains("Expected limit, not yet in force: 9,000 kg\n")
+    expect not letters.contains("Elk") and not letters.contains("Mill Creek")
+  })
+}

@@ -16,6 +16,7 @@ import server/row
 import ./access
 import ./calendar
 import ./letters { Notice }
+import ./postings
 
 data NoticeKey is Row { permit_id: Int, number: Int }
 NoticeKey is Json { is_saved = true }
@@ -106,9 +107,36 @@ pub fn send_queued(relay: mail.Relay, sender: smtp.Mailbox) {
 data Outgoing is Row {
   email: Text,
   pending_id: Text,
+  route_id: Int,
   is_replaced: Bool,
   is_before_move: Bool,
   notice: Notice,
+}
+
+fn load(edit tx: Tx, key: NoticeKey) -> Outgoing? {
+  var outgoing = try tx.one<Outgoing>("""
+    select account.name as hauler, account.email, route.name as route, route_id, travel_on, weight_kg,
+      notice.permit_id, pending_id, notice.limit_kg, reissue_number, weakest_structure,
+      coalesce(reissue.is_restricted, false) as is_restricted, notice.expected_limit_kg,
+      expected_structure, notice.number < notice_count as is_replaced,
+      notice.number <= notices_before_move as is_before_move
+    from {access.notices_for_job()}
+      join {access.permits_for_job()} on permit.id = notice.permit_id
+      join {access.accounts_for_job()} on account.id = permit.hauler_id
+      join route on route.id = permit.route_id
+      left join {access.reissues_for_job()}
+        on reissue.permit_id = permit.id and reissue.number = reissue_number
+    where notice.permit_id = {key.permit_id} and notice.number = {key.number}
+      and pending_id is not null and account.email is not null
+    """)
+
+  // The route, the travel day or the restrictions may have changed with no new email.
+  if not outgoing.is_replaced {
+    (declared, foreseen) = postings.along(edit tx, outgoing.route_id, outgoing.notice.travel_on)
+    outgoing.notice.update_names(declared, foreseen)
+  }
+
+  outgoing
 }
 
 // There's nothing to send if, say, the permit has been canceled.
@@ -125,22 +153,7 @@ fn send(relay: mail.Relay, sender: smtp.Mailbox, key: NoticeKey) -> Answer {
     hand_over never called or hand_over returned none
   }
 
-  outgoing = db.one<Outgoing>("""
-    select account.name as hauler, account.email, route.name as route, travel_on, weight_kg,
-      notice.permit_id, pending_id, notice.limit_kg, reissue_number, weakest_structure,
-      notice.expected_limit_kg, expected_structure, notice.number < notice_count as is_replaced,
-      notice.number <= notices_before_move as is_before_move
-    from {access.notices_for_job()}
-      join {access.permits_for_job()} on permit.id = notice.permit_id
-      join {access.accounts_for_job()} on account.id = permit.hauler_id
-      join route on route.id = permit.route_id
-      left join {access.reissues_for_job()}
-        on reissue.permit_id = permit.id and reissue.number = reissue_number
-    where notice.permit_id = {key.permit_id} and notice.number = {key.number}
-      and pending_id is not null and account.email is not null
-    """)
-    else return :nothing_to_send
-
+  outgoing = db.snapshot(tx => load(edit tx, key)) else return :nothing_to_send
   address = smtp.Address.parse(outgoing.email) else panic("an address is checked when it's entered")
 
   // Every email gives the permit's present day. The latest has that day's limits, but one from

@@ -7,8 +7,9 @@ import server/db { Tx }
 import server/row
 import ./access
 import ./calendar
-import ./limits { Posting, Reissue, Standing, Trip }
+import ./limits { Reissue, Standing, Trip }
 import ./notices
+import ./postings
 
 // A transaction makes its change, takes its turn, and only then looks for the permits or postings
 // that go with it. So of two that overlap, the second sees what the first did. The job needs no
@@ -122,7 +123,7 @@ fn review(edit tx: Tx, id: Int) {
   permit =
     row.required(tx.one<Permit>("select *, now() from {access.permits_for_job()} where id = {id}"))
   today = calendar.day_at(permit.now)
-  (declared, foreseen) = postings_for(edit tx, permit)
+  (declared, foreseen) = postings.along(edit tx, permit.route_id, permit.trip.travel_on)
   Permit { trip, standing, .. } = permit
   reissue = if permit.keeps_terms { none } else { limits.reissue(trip, standing.terms, declared) }
   terms = reissue?.terms else standing.terms
@@ -149,28 +150,6 @@ fn review(edit tx: Tx, id: Int) {
     values ({id}, {number}, {reissue_number}, {terms.limit_kg}, {due.expected_limit_kg}, {expected?.structure})
     """)
   notices.queue(edit tx, permit.hauler_id, id, number)
-}
-
-data RoutePosting is Row { posting: Posting, is_declared: Bool }
-
-// Returns the postings along the permit's route that are declared, and those that are expected.
-// The dates here only save loading other periods. src/limits.stet decides what applies.
-fn postings_for(edit tx: Tx, permit: Permit) -> (List<Posting>, List<Posting>) {
-  found = tx.all<RoutePosting>("""
-    select structure.name as structure, posted_limit_kg as limit_kg, starts_on, lifts_on, is_declared
-    from route_structure
-      join structure on structure.id = route_structure.structure_id
-      join (
-        select zone_id, starts_on, lifts_on, true as is_declared from restriction
-        union all select zone_id, starts_on, lifts_on, false from expected_run
-      ) period on period.zone_id = structure.zone_id
-    where route_id = {permit.route_id} and {permit.trip.travel_on} between starts_on and lifts_on
-    order by structure.name
-    """)
-  (
-    found.filter(each => each.is_declared).map(each => each.posting),
-    found.filter(each => not each.is_declared).map(each => each.posting),
-  )
 }
 
 // Returns the reissue's number.
