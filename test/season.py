@@ -3,7 +3,8 @@
 
 Readings arrive out of order. Then they're corrected, zones get new rules, and structures and routes
 change, and a heat wave is forecast, all while permits are issued or moved. After each round the
-restrictions, permits, emails and public page are compared with a plain model. An argument scales it up.
+restrictions, permits, emails and public page are compared with a plain model. Last, addresses change.
+An argument scales it up.
 """
 import collections, http.client, json, math, os, random, re, subprocess, sys, threading, time
 from concurrent.futures import ThreadPoolExecutor
@@ -334,6 +335,15 @@ def run():
     wait_until(f"{len(due)} all-clears", lambda: not call("GET", "/unsent")["items"])
     all_clears = emails(r"All clear: permit (\d+) for \S+ stays at")
     assert {id: [told for _, told in own] for id, own in all_clears.items()} == {id: [cleared[id][0]] for id in due}
+
+    # Each hauler gets a mistyped address, which is corrected while its emails are going.
+    any_kind = r"(?:Permit|Warning: permit|All clear: permit) (\d+) for \S+ [a-z ]+"
+    told = [id for id in emails(any_kind) if agency.permits[id]["travel_on"] >= str(TODAY)]
+    for domain in ["exmaple.com", "haul.example"]:
+        together("addresses", lambda id: call("PUT", f"/accounts/{id}/email", {"email": f"{id}@{domain}"}), agency.haulers)
+    wait_until(f"{len(told)} resends", lambda: not call("GET", "/unsent")["items"])
+    resent = [(id, to) for id, own in emails(any_kind).items() for to, _ in own if to.endswith("@haul.example")]
+    assert sorted(resent) == sorted((id, f"{agency.permits[id]['hauler_id']}@haul.example") for id in told)
 
 
 settings = {"ADMIN_TOKEN": TOKEN, "SMTP": "log", "MAIL_FROM": "permits@roads.example",
