@@ -18,6 +18,24 @@ A finished trip keeps its limit when a structure or a route changes, but the old
 routes aren't kept. So if a later tally restricts or frees its travel day in a zone on its route,
 the permit is reissued by the present ones, which may have been set after the trip.
 
+A permit's latest email is tried until the relay takes it for the hauler's present address, or the
+travel day is over. So it's sent again when the address changes, and retried every five minutes
+after a refusal. If an older email may have reached the relay after it, it's sent again as a new
+email, within 15 minutes. None of that changes the permit or adds a reissue.
+
+## Limits
+- A spring thaw gets no new restriction if the index never fell back under the fraction.
+- If readings stop, the forecast runs out, and haulers get an all-clear.
+- An email that's already being sent at a move may give the old day.
+- The server waits 20 seconds for a relay's reply, or ten minutes for the one that takes an email.
+- `GET /healthz` doesn't check the database.
+- Retries and resends need a server, the database and the relay to be up, and a backlog delays them.
+- An older email can still be left as the last in three cases:
+  - The relay takes it over 12 minutes after its final dot, and the server never hears that it did.
+  - A server freezes for about that long, between its last check and the final dot. It then sends the
+    dot, but dies or can't reach the database.
+  - The relay takes the emails in the right order, and delivers them in another.
+
 ## Running it
 With Postgres 14 or later installed, this runs it on a development database, and prints mail to the log:
 
@@ -40,7 +58,8 @@ Once it's listening:
 
 To deploy it, build it with `stet release`. Any number of copies can share a database. Stop an older
 build before you start a newer one, since its tally may go by older rules. A build from before
-forecasts can't use the database once a later one has run.
+forecasts can't use the database once a later one has run. Nor should you go back to one from before
+refused emails were retried, since it doesn't keep track of which are unsent in the same way.
 
 | Setting | |
 |-|-|
@@ -60,7 +79,7 @@ for a token, which is new each time.
 | Who | Route | |
 |-|-|-|
 | Anyone | `GET /`, `GET /healthz` | The page of restrictions in force and expected, and a health check |
-| Haulers and staff | `GET /permits`, `/permits/:id`, `/permits/:id/reissues` | A hauler sees only their own. A permit with a `review_at` may be about to change. One for today or later has an `expected_limit_kg` if the forecast would lower it. A reissue has an `emailed_at` once the relay has taken its email |
+| Haulers and staff | `GET /permits`, `/permits/:id`, `/permits/:id/reissues` | A hauler sees only their own. A permit with a `review_at` may be about to change. One for today or later has an `expected_limit_kg` if the forecast would lower it. A reissue has an `emailed_at` once the relay has first taken its email |
 | | `GET /routes` | |
 | Staff | `GET` and `POST` on `/zones`, `/structures` and `/accounts`, and `POST /routes` | A kind is `culvert` or `bridge`, and a role is `hauler` or `staff` |
 | | `PUT /zones/:id`, `/structures/:id`, `/routes/:id` | Each takes the same body as its `POST` |
@@ -71,9 +90,9 @@ for a token, which is new each time.
 | | `POST /zones/:id/tally` | Tallies now, without waiting for the daily run |
 | | `POST /permits`, `DELETE /permits/:id` | Issues or cancels a permit |
 | | `PUT /permits/:id/travel_on` | Takes `{"travel_on": …}`, moves the permit to that day, and returns it with that day's limits. The hauler is only emailed if those differ. A day before today gets 400, and a permit whose day has passed gets 409 |
-| | `GET /unsent` | The haulers to phone: each permit for today or later whose latest email, of any kind, the relay hasn't taken, whether that's waiting or was rejected. They're in order of number, with `permit_id`, `hauler_id`, `hauler`, `email`, `travel_on`, `limit_kg` and any `expected_limit_kg` |
+| | `GET /unsent` | The haulers to phone: each permit for today or later whose latest email, of any kind, the relay hasn't taken, whether that's waiting, was refused or has to go again. They're in order of number, with `permit_id`, `hauler_id`, `hauler`, `email`, `travel_on`, `limit_kg` and any `expected_limit_kg` |
 | | `POST /accounts/:id/token` | Returns a new token, which ends the last. The first account gets 409, so change `ADMIN_TOKEN` instead |
-| | `PUT /accounts/:id/email` | Takes `{"email": …}` |
+| | `PUT /accounts/:id/email` | Takes `{"email": …}`, and resends each permit's latest email if that never went. A different address is also sent the latest of each permit for today or later |
 
 ## What's proved, and what's tested
 The proofs cover the calculations, and some of the steps that the server takes. They don't show that
@@ -111,8 +130,10 @@ a route's posted limits and the periods in which they apply (src/limits.stet):
 - Its limit is then the lowest of those that apply and its own weight, so it's never above any of
   them. It's never reissued on the terms that it already has.
 - When a reissue is made, it names the structure with the lowest limit of those restricted on the
-  travel day, if there are any. That name isn't updated, so after a move an email can name one that
-  isn't restricted on the new day (REVIEWS.md).
+  travel day, if there are any.
+- A structure that's chosen for an email has the lowest limit of those that apply on the travel day,
+  and gives the email's figure. A restricted permit whose terms are right always has one. That the
+  latest email names it, from the route as it then is, is only tested.
 - A permit has an expected limit exactly when its trip hasn't passed, and a structure with a limit
   under the permit's is expected to be restricted that day. It's the lowest such limit, and the
   structure that's named has it.
@@ -127,7 +148,8 @@ Of the calls that the server makes:
 - A winter's tally declares each restriction that's called for and missing, withdraws each that
   isn't called for, and declares or withdraws no other.
 - A review queues one email if it reissues the permit or calls for a warning or an all-clear, and
-  otherwise none. A try at sending it only reports success if the relay took it.
+  otherwise none. A try at sending it only counts it as taken if the mail library says that the
+  relay took it.
 - A review that's marked as being for a forecast alone never adds a reissue. Which are marked so is
   only tested.
 - A finished trip is never moved, and no trip is moved into the past. That goes by the day that it
@@ -170,9 +192,12 @@ any statement of the server's that would change a permit's number, hauler, route
   which permits `GET /unsent` lists.
 - That the daily tally and the reviews run, and that each email arrives with the right words at the
   right address, through crashes and outages. test/relay.py tries TLS and `SMTP_LOGIN` on a local
-  relay, but a hosted one hasn't been tried.
-- That the last email to arrive about a permit has its present limit and any expected limit, even if
-  the address changes meanwhile or the relay refuses an earlier email.
+  relay, and freezes a server as it sends, but a hosted relay hasn't been tried.
+- That the last email at a hauler's present address has the permit's present limit and any expected
+  limit. src/last_email.tests draws new addresses, refusals, late replies, outages, pauses and
+  crashes.
+- That a refused email is tried again, and holds up no other, and that sending an email again adds
+  no reissue.
 - What day it is for the agency, and so which trips have passed, and the public page's HTML.
 - That a hauler sees only their own permits, and that no reply gives another's away. Permits are
   numbered in one series, though, so the gaps in a hauler's numbers count the others'.
@@ -181,4 +206,4 @@ any statement of the server's that would change a permit's number, hauler, route
 
 src/model.tests compares the server with a plain model, under generated actions. test/season.py does
 so for two copies of the built server, through corrected readings, new rules, changed structures and
-routes, moves and forecasts. It has been run with 200 zones and 80,000 permits.
+routes, moves, forecasts and new addresses. It has been run with 200 zones and 80,000 permits.

@@ -1,4 +1,6 @@
 # Reviews
+The bugs below have been fixed, and the owner has settled the questions. README.md and NOTES.md say
+what holds now.
 
 ## 7 January 2027, at 9db40bb
 One small bug, in the words of an email. No wrong limit, lost data or leak was found.

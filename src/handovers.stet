@@ -32,8 +32,8 @@ fn hand_over(
   )
   if is_called_off { return none }
 
-  // A try that has lost its lease is canceled, and its answer isn't saved, so this can't wait for
-  // that. If it fails, the handover is checked when its time comes.
+  // This can't be left to `save_answer`, which isn't run for a try that has lost its lease. If it
+  // fails, the handover is checked when its time comes.
   if handover is some(id) {
     as_cleanup(() => db.transaction(tx => end_handover(edit tx, id, key, verdict))) catch e {
       Log.line("couldn't save how an email about permit {key.permit_id} ended: {e}")
