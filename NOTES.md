@@ -108,6 +108,7 @@ None.
   the address differs at all, even in its capitals, a permit for today or later has its latest sent
   there even if that went to the old one. It's unsent until the relay takes it.
 - If an older email reaches the relay after the latest, the latest is sent again at once. If the
-  relay may have taken one without saying so, that's done 12 minutes after that try, unless the
-  latest hadn't gone by then. The copy has a new Message-ID, and is unsent until the relay takes it.
+  relay may have taken one without saying so, that's done 12 minutes after the last such try,
+  unless the latest hadn't gone by then. The copy has a new Message-ID, and is unsent until the
+  relay takes it.
 - A reissue's `emailed_at` is when the relay first took its email, and stays if that's sent again.

@@ -49,10 +49,7 @@ fn begin_handover(edit tx: Tx, key: NoticeKey, pending_id: Str) -> Int? {
   marked = tx.execute_and_count("""
     update {access.notices_for_job()} set handed_at = coalesce(handed_at, now())
     where permit_id = {key.permit_id} and number = {key.number} and pending_id::text = {pending_id}
-      and not exists (
-        select 1 from {access.notices_for_job()} later
-        where later.permit_id = {key.permit_id} and later.number > {key.number}
-          and later.handed_at is not null)
+      and not exists (select 1 from {overtaking(key)} later)
       and not exists (
         select 1
         from {access.refusals_for_job()} join {access.permits_for_job()} on permit.id = refusal.permit_id
@@ -60,13 +57,15 @@ fn begin_handover(edit tx: Tx, key: NoticeKey, pending_id: Str) -> Int? {
           and refusal.number < permit.notice_count)
     """)
   if marked == 0 { return none }
-
-  // Any tries that got no answer are checked with this one, so that they lead to one resend.
-  tx.execute("""
-    update {access.handovers_for_job()} set check_at = now() + {time_to_take}
-    where permit_id = {key.permit_id} and number = {key.number}
-    """)
   add_handover(edit tx, key)
+}
+
+// The permit's later notices that have been handed over.
+fn overtaking(key: NoticeKey) -> sql.Rows<NoticeKey> {
+  """
+    select permit_id, number from {access.notices_for_job()}
+    where permit_id = {key.permit_id} and number > {key.number} and handed_at is not null
+    """
 }
 
 // Returns none if the permit has been canceled.
@@ -80,8 +79,16 @@ fn add_handover(edit tx: Tx, key: NoticeKey) -> ignorable Int? {
 }
 
 fn end_handover(edit tx: Tx, id: Int, key: NoticeKey, verdict: error.Verdict<Text>) {
-  // The server may have been paused since it saved the handover, so the wait has to start again.
-  if verdict is :outcome_unknown(_) { return add_handover(edit tx, key) }
+  if verdict is :outcome_unknown(_) {
+    // The server may have been paused since it saved the handover, so the wait has to start again.
+    // Until a later email has gone, one wait will do for every try, and leads to one resend.
+    tx.execute("""
+      delete from {access.handovers_for_job()}
+      where permit_id = {key.permit_id} and number = {key.number}
+        and not exists (select 1 from {overtaking(key)} later)
+      """)
+    return add_handover(edit tx, key)
+  }
 
   tx.execute("delete from {access.handovers_for_job()} where id = {id}")
   if verdict is :done(_) { resend_if_overtaken(edit tx, key, none) }

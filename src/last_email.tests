@@ -147,6 +147,19 @@ test "whatever the relay does with an email, and however the server loses it, th
   ])
 }
 
+test "a try that's answered doesn't put off the resend that an unanswered one calls for" {
+  set_time_limit(2m)
+  play([
+    :take_late_once(true),
+    :lower_bridge,
+    :pass_seconds(0),
+    :turn_away(:recipient, reply: 2),
+    :lower_bridge,
+    :crash,
+    :pass_seconds(2),
+  ])
+}
+
 // ## When the latest is sent again
 
 // Returns the figure in each of permit 1's emails that a mailbox shows, after the first.
