@@ -206,4 +206,4 @@ any statement of the server's that would change a permit's number, hauler, route
 
 src/model.tests compares the server with a plain model, under generated actions. test/season.py does
 so for two copies of the built server, through corrected readings, new rules, changed structures and
-routes, moves, forecasts and new addresses. It has been run with 200 zones and 80,000 permits.
+routes, moves, forecasts and new addresses. It has been run with 40 zones and 17,000 permits.
