@@ -14,6 +14,7 @@ import ./calendar
 import ./database
 import ./forecasts
 import ./haul_routes
+import ./mail_settings
 import ./notices
 import ./permits
 import ./public_page
@@ -61,8 +62,8 @@ fn main() {
   }
 
   local = calendar.from_settings()
-  sender = notices.sender_from_settings()
-  relay = notices.relay_from_settings()
+  sender = mail_settings.sender()
+  relay = mail_settings.relay()
   http_config = http.Config { max_body: 65_536, staff_role: Int(Role.staff) }
 
   // Check the settings first, since a migration can't be undone.
