@@ -46,7 +46,7 @@ fn change_email(staff: Staff<Text>, edit tx: Tx, id: Int, new: NewEmail) {
   before =
     error.found(tx.one<Account>("select * from {accounts} where id = {id} for no key update"))
   tx.must_change("update {accounts} set email = {new.email} where id = {id}")
-  notices.queue_unsent(edit tx, id, is_new_address: before.email != some(new.email))
+  notices.resend_for_address(edit tx, id, is_new_address: before.email != some(new.email))
 }
 
 // The account's last token stops working. `must_change` fails with 404 if no row matches.

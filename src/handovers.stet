@@ -110,22 +110,10 @@ fn check_unanswered(_: Text, edit tx: Tx, id: Str) {
 // The relay has taken this notice by `taken_by`, if it ever will. None stands for now.
 fn resend_if_overtaken(edit tx: Tx, key: NoticeKey, taken_by: Moment?) {
   hauler_id = tx.one<Int>("""
-    select hauler_id
-    from {access.permits_for_job()}
-      join {access.notices_for_job()} on permit_id = permit.id and number = notice_count
+    select hauler_id from {access.permits_for_job()} join {access.notices_for_job()} on {is_latest}
     where permit.id = {key.permit_id} and number > {key.number}
       and handed_at <= coalesce({taken_by}, handed_at)
     """)
     else return
-
-  lock_alone(edit tx, hauler_id)
-  latest = tx.execute_one<NoticeKey>("""
-    update {access.notices_for_job()} set {as_new_email}
-    where (permit_id, number) in (
-      select permit.id, permit.notice_count from {access.permits_for_job()}
-      where permit.id = {key.permit_id})
-    returning permit_id, number
-    """)
-    else return
-  add_to_line(edit tx, hauler_id, latest)
+  resend_latest(edit tx, hauler_id, key.permit_id)
 }

@@ -19,6 +19,10 @@ import ./postings
 data NoticeKey is Row { permit_id: Int, number: Int }
 NoticeKey is Json { is_saved = true }
 
+// Conditions for a statement that has the tables `notice` and `permit`.
+pub const is_latest: Sql = "notice.permit_id = permit.id and notice.number = permit.notice_count"
+pub const is_unsent: Sql = "notice.pending_id is not null"
+
 data Notices {}
 
 // It keeps its first name, since the jobs that an older build queued are saved under that.

@@ -12,6 +12,7 @@ import ./api { Paging }
 import ./calendar
 import ./haul_routes
 import ./limits { Kilograms }
+import ./notices
 import ./reissues
 
 pub fn add_routes(edit router: http.Router<Text>) {
@@ -92,9 +93,9 @@ fn list_unsent(staff: Staff<Text>, edit tx: Tx, paging: Paging) -> Page<Unsent> 
     select permit_id, hauler_id, account.name as hauler, email, travel_on, permit.limit_kg,
       permit.expected_limit_kg
     from {access.permits_for_staff(staff)}
-      join {access.notices_for_staff(staff)} on permit_id = permit.id and number = notice_count
+      join {access.notices_for_staff(staff)} on {notices.is_latest}
       join {access.accounts_for_staff(staff)} on account.id = hauler_id
-    where travel_on >= {today} and pending_id is not null
+    where travel_on >= {today} and {notices.is_unsent}
     """
   tx.page<Unsent>(unsent, "permit_id", paging.page())
 }

@@ -39,10 +39,8 @@ fn begin_retry(edit tx: Tx, refusal: Refusal, _was_cut_short: Bool) -> NoticeKey
   Refusal { id, key, is_for_good } = refusal
   today = calendar.today(edit tx)
   travel_on = tx.one<Date>("""
-    select travel_on
-    from {access.permits_for_job()}
-      join {access.notices_for_job()} on permit_id = permit.id and number = notice_count
-    where permit.id = {key.permit_id} and number = {key.number} and pending_id is not null
+    select travel_on from {access.permits_for_job()} join {access.notices_for_job()} on {is_latest}
+    where permit.id = {key.permit_id} and number = {key.number} and {is_unsent}
     """)
   if travel_on is some(day) and (today <= day or not is_for_good) { return key }
   tx.execute("delete from {access.refusals_for_job()} where id = {id}")
@@ -54,5 +52,12 @@ fn end_retry(edit tx: Tx, found: Refusal?, tried: (NoticeKey, Answer)) {
   refusal = found else return
   tx.execute(
     "update {access.refusals_for_job()} set retry_at = now() + {retry_wait} where id = {refusal.id}"
+  )
+}
+
+// Call this when the permits' latest emails go back in their lines.
+fn drop_retries(edit tx: Tx, permits: sql.Rows<access.Permits>) {
+  tx.execute(
+    "delete from {access.refusals_for_job()} where permit_id in (select permit.id from {permits})"
   )
 }

@@ -35,7 +35,7 @@ fn load(edit tx: Tx, key: NoticeKey) -> Outgoing? {
       left join {access.reissues_for_job()}
         on reissue.permit_id = permit.id and reissue.number = reissue_number
     where notice.permit_id = {key.permit_id} and notice.number = {key.number}
-      and pending_id is not null and account.email is not null
+      and {is_unsent} and account.email is not null
     """)
 
   // The route, the travel day or the restrictions may have changed with no new email.
