@@ -43,21 +43,37 @@ fn hand_over(
   verdict
 }
 
-// Returns the handover's id, or none if the email mustn't go. While this try was held up, it may
-// have been sent, given a new id or overtaken, or have been refused and then replaced.
+// Returns the handover's id, or none if the email mustn't go, for any of three things that may have
+// happened while this try was held up. One statement checks them all and marks the notice.
 fn begin_handover(edit tx: Tx, key: NoticeKey, pending_id: Str) -> Int? {
   marked = tx.execute_and_count("""
     update {access.notices_for_job()} set handed_at = coalesce(handed_at, now())
-    where permit_id = {key.permit_id} and number = {key.number} and pending_id::text = {pending_id}
-      and not exists (select 1 from {overtaking(key)} later)
-      and not exists (
-        select 1
-        from {access.refusals_for_job()} join {access.permits_for_job()} on permit.id = refusal.permit_id
-        where permit.id = {key.permit_id} and refusal.number = {key.number}
-          and refusal.number < permit.notice_count)
+    where permit_id = {key.permit_id} and number = {key.number}
+      and not ({was_sent_or_given_new_id(pending_id)})
+      and not ({is_overtaken(key)})
+      and not ({was_refused_and_replaced(key)})
     """)
   if marked == 0 { return none }
   add_handover(edit tx, key)
+}
+
+fn was_sent_or_given_new_id(pending_id: Str) -> sql.Where<access.Notices> {
+  "pending_id::text is distinct from {pending_id}"
+}
+
+fn is_overtaken(key: NoticeKey) -> sql.Where<access.Notices> {
+  "exists (select 1 from {overtaking(key)} later)"
+}
+
+// A later email ends a refused one's retries, even one that's under way.
+fn was_refused_and_replaced(key: NoticeKey) -> sql.Where<access.Notices> {
+  """
+    exists (
+      select 1
+      from {access.refusals_for_job()} join {access.permits_for_job()} on permit.id = refusal.permit_id
+      where permit.id = {key.permit_id} and refusal.number = {key.number}
+        and refusal.number < permit.notice_count)
+    """
 }
 
 // The permit's later notices that have been handed over.
