@@ -1,7 +1,7 @@
 // The words of a permit's three kinds of email: a reissue, a warning and an all-clear.
 import sql { Row }
 import time { Date }
-import ./limits { Kilograms, Posting, Trip }
+import ./limits { Kilograms, Postings, Trip }
 
 // `is_restricted` is only true of a reissue. Either structure may be left out.
 pub data Notice is Row {
@@ -19,14 +19,14 @@ pub data Notice is Row {
 }
 
 // Names the structures that set its limits now, in place of those that did when it was made.
-pub fn Notice.update_names(edit self, declared: [Posting], foreseen: [Posting]) {
+pub fn Notice.update_names(edit self, along: Postings) {
   trip = Trip { travel_on: @travel_on, weight_kg: @weight_kg }
   if @is_restricted {
-    @weakest_structure = limits.structure_behind(trip, @limit_kg, declared)
+    @weakest_structure = limits.structure_behind(trip, @limit_kg, along.declared)
   }
 
   if @expected_limit_kg is some(expected_kg) {
-    @expected_structure = limits.structure_behind(trip, expected_kg, foreseen)
+    @expected_structure = limits.structure_behind(trip, expected_kg, along.foreseen)
   }
 }
 

@@ -9,6 +9,10 @@ pub type Kilograms = Int where 1 <= it <= 100_000_000
 // A structure's posted limit, and one of the periods in which it applies.
 pub data Posting is Row { structure: Text, limit_kg: Kilograms, period: Restriction }
 
+// The postings along a route: those of its zones' declared restrictions, and those of their
+// expected runs.
+pub data Postings { declared: List<Posting>, foreseen: List<Posting> }
+
 // What a permit was issued for.
 pub data Trip is Row { travel_on: Date, weight_kg: Kilograms }
 
@@ -20,6 +24,20 @@ pub data Reissue { terms: Terms, weakest_structure: Text? }
 
 spec fn applies(posting: Posting, trip: Trip) -> Bool {
   posting.period.starts_on <= trip.travel_on and trip.travel_on < posting.period.lifts_on
+}
+
+// Returns the posting with the lowest limit of those that apply on the travel day. Of a tie it's
+// the first, and `postings.along` lists them by name.
+fn weakest_on(trip: Trip, postings: [Posting]) -> Posting? {
+  claim (result is not none) == any posting in postings { applies(posting, trip) }
+  claim if result is some(weakest) {
+    postings.has(weakest) and applies(weakest, trip) and every other in postings {
+      if applies(other, trip) { weakest.limit_kg <= other.limit_kg }
+    }
+  }
+
+  covering = postings.filter(posting => posting.period.covers(trip.travel_on))
+  covering.min_by(posting => posting.limit_kg)
 }
 
 // Returns how to reissue a permit, or none if its current terms are still right. `postings` are
@@ -56,8 +74,7 @@ pub fn reissue(trip: Trip, current: Terms, postings: [Posting]) -> Reissue? {
     }
   }
 
-  in_force = postings.filter(posting => posting.period.covers(trip.travel_on))
-  weakest = in_force.min_by(posting => posting.limit_kg)
+  weakest = weakest_on(trip, postings)
   due = match weakest {
     some(posting) => Terms { is_restricted: true, limit_kg: min(trip.weight_kg, posting.limit_kg) }
     none => Terms { is_restricted: false, limit_kg: trip.weight_kg }
@@ -93,8 +110,7 @@ pub fn expected_limit(trip: Trip, terms: Terms, foreseen: [Posting], today: Date
   }
 
   if trip.travel_on < today { return none }
-  covering = foreseen.filter(posting => posting.period.covers(trip.travel_on))
-  weakest = try covering.min_by(posting => posting.limit_kg)
+  weakest = try weakest_on(trip, foreseen)
   if weakest.limit_kg >= terms.limit_kg { return none }
   Expected { limit_kg: weakest.limit_kg, structure: weakest.structure }
 }
@@ -119,8 +135,7 @@ pub fn structure_behind(trip: Trip, limit_kg: Kilograms, postings: [Posting]) ->
     result is not none
   }
 
-  covering = postings.filter(posting => posting.period.covers(trip.travel_on))
-  weakest = try covering.min_by(posting => posting.limit_kg)
+  weakest = try weakest_on(trip, postings)
   if min(trip.weight_kg, weakest.limit_kg) != limit_kg { return none }
   weakest.structure
 }

@@ -2,13 +2,15 @@
 import sql { Row }
 import time { Date }
 import server/db { Tx }
-import ./limits { Posting }
+import ./limits { Posting, Postings }
 
 data RoutePosting is Row { posting: Posting, is_declared: Bool }
 
-// Returns the postings along a route that are declared, and those that are expected.
 // The dates here only save loading other periods. src/limits.stet decides what applies.
-pub fn along(edit tx: Tx, route_id: Int, travel_on: Date) -> (List<Posting>, List<Posting>) {
+//
+// If structures tie for the lowest limit, the first in the list is named, so this order decides
+// that. It's the database's order of names, which a sort in the server might not match.
+pub fn along(edit tx: Tx, route_id: Int, travel_on: Date) -> Postings {
   found = tx.all<RoutePosting>("""
     select structure.name as structure, posted_limit_kg as limit_kg, starts_on, lifts_on, is_declared
     from route_structure
@@ -20,8 +22,8 @@ pub fn along(edit tx: Tx, route_id: Int, travel_on: Date) -> (List<Posting>, Lis
     where route_id = {route_id} and {travel_on} between starts_on and lifts_on
     order by structure.name
     """)
-  (
-    found.filter(each => each.is_declared).map(each => each.posting),
-    found.filter(each => not each.is_declared).map(each => each.posting),
-  )
+  Postings {
+    declared: found.filter(each => each.is_declared).map(each => each.posting),
+    foreseen: found.filter(each => not each.is_declared).map(each => each.posting),
+  }
 }

@@ -7,7 +7,7 @@ import server/db { Tx }
 import server/row
 import ./access
 import ./calendar
-import ./limits { Reissue, Standing, Trip }
+import ./limits { Postings, Reissue, Standing, Trip }
 import ./notices
 import ./postings
 
@@ -123,7 +123,7 @@ fn review(edit tx: Tx, id: Int) {
   permit =
     row.required(tx.one<Permit>("select *, now() from {access.permits_for_job()} where id = {id}"))
   today = calendar.day_at(permit.now)
-  (declared, foreseen) = postings.along(edit tx, permit.route_id, permit.trip.travel_on)
+  Postings { declared, foreseen } = postings.along(edit tx, permit.route_id, permit.trip.travel_on)
   Permit { trip, standing, .. } = permit
   reissue = if permit.keeps_terms { none } else { limits.reissue(trip, standing.terms, declared) }
   terms = reissue?.terms else standing.terms

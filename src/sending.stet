@@ -40,8 +40,8 @@ fn load(edit tx: Tx, key: NoticeKey) -> Outgoing? {
 
   // The route, the travel day or the restrictions may have changed with no new email.
   if not outgoing.is_replaced {
-    (declared, foreseen) = postings.along(edit tx, outgoing.route_id, outgoing.notice.travel_on)
-    outgoing.notice.update_names(declared, foreseen)
+    along = postings.along(edit tx, outgoing.route_id, outgoing.notice.travel_on)
+    outgoing.notice.update_names(along)
   }
 
   outgoing
