@@ -9,7 +9,6 @@ limits src/main.stet
   // One file says which rows a statement can reach. Plain SQL can reach any (stet doc POSTGRES).
   only src/access may use server/tables
   only src/reissues, src/notices may use src/access.permits_for_job, src/access.reissues_for_job
-  only src/reissues, src/notices may use src/access.notices_for_job
   only src/notices may use src/access.accounts_for_job, src/access.handovers_for_job
-  only src/notices may use src/access.refusals_for_job
+  only src/notices may use src/access.notices_for_job, src/access.refusals_for_job
   nobody may use db.unchecked

@@ -31,6 +31,7 @@ import server/row
 import ./access
 import ./calendar
 import ./letters { Notice }
+import ./limits { Expected, Kilograms }
 import ./postings
 
 data NoticeKey is Row { permit_id: Int, number: Int }
@@ -57,12 +58,24 @@ fn add_to_line(edit tx: Tx, hauler_id: Int, key: NoticeKey) {
 // notice, or that's queued after it, and goes to any new address.
 fn lock_name(hauler_id: Int) -> Text { "notices for {hauler_id}" }
 
+fn lock_shared(edit tx: Tx, hauler_id: Int) {
+  tx.execute("select 1 from pg_advisory_xact_lock_shared(hashtext({lock_name(hauler_id)}))")
+}
+
 fn lock_alone(edit tx: Tx, hauler_id: Int) {
   tx.execute("select 1 from pg_advisory_xact_lock(hashtext({lock_name(hauler_id)}))")
 }
 
-// Call this once a notice has been added.
-pub fn queue(edit tx: Tx, hauler_id: Int, permit_id: Int, number: Int) {
-  tx.execute("select 1 from pg_advisory_xact_lock_shared(hashtext({lock_name(hauler_id)}))")
+pub data NewNotice { number: Int, reissue_number: Int?, limit_kg: Kilograms, expected: Expected? }
+
+// Saves a permit's next notice, and queues its email.
+pub fn add(edit tx: Tx, hauler_id: Int, permit_id: Int, new: NewNotice) {
+  NewNotice { number, reissue_number, limit_kg, expected } = new
+  tx.execute("""
+    insert into {access.notices_for_job()}
+      (permit_id, number, reissue_number, limit_kg, expected_limit_kg, expected_structure)
+    values ({permit_id}, {number}, {reissue_number}, {limit_kg}, {expected?.limit_kg}, {expected?.structure})
+    """)
+  lock_shared(edit tx, hauler_id)
   add_to_line(edit tx, hauler_id, NoticeKey { permit_id, number })
 }

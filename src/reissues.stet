@@ -7,8 +7,8 @@ import server/db { Tx }
 import server/row
 import ./access
 import ./calendar
-import ./limits { Postings, Reissue, Standing, Trip }
-import ./notices
+import ./limits { Expected, Postings, Reissue, Standing, Terms, Trip }
+import ./notices { NewNotice }
 import ./postings
 
 // A transaction makes its change, takes its turn, and only then looks for the permits or postings
@@ -110,11 +110,11 @@ const reviewed: Sql = "review_at = null, keeps_terms = false"
 fn review(edit tx: Tx, id: Int) {
   // A reissue has one email queued, and so has any other news. Nothing else does.
   claim if succeeds {
-    last limits.is_news returned is_news and notices.queue(permit_id: id).calls.size == Int(is_news)
+    last limits.is_news returned is_news and notices.add(permit_id: id).calls.size == Int(is_news)
   }
 
   claim if succeeds {
-    after limits.reissue(_, _, _) returned some(_) { notices.queue(permit_id: id) called }
+    after limits.reissue(_, _, _) returned some(_) { notices.add(permit_id: id) called }
   }
 
   // A review that only a forecast called for never reissues.
@@ -122,34 +122,54 @@ fn review(edit tx: Tx, id: Int) {
 
   permit =
     row.required(tx.one<Permit>("select *, now() from {access.permits_for_job()} where id = {id}"))
-  today = calendar.day_at(permit.now)
-  Postings { declared, foreseen } = postings.along(edit tx, permit.route_id, permit.trip.travel_on)
-  Permit { trip, standing, .. } = permit
-  reissue = if permit.keeps_terms { none } else { limits.reissue(trip, standing.terms, declared) }
-  terms = reissue?.terms else standing.terms
-  expected = limits.expected_limit(trip, terms, foreseen, today)
-  due = Standing { terms, expected_limit_kg: expected?.limit_kg }
-  if not limits.is_news(trip, standing, due, today) {
-    tx.must_change("update {access.permits_for_job()} set {reviewed} where id = {id}")
-    return
+  along = postings.along(edit tx, permit.route_id, permit.trip.travel_on)
+  news = decide(permit, along, calendar.day_at(permit.now))
+    else return tx.must_change("update {access.permits_for_job()} set {reviewed} where id = {id}")
+
+  reissue_number = if news.reissue is some(new) {
+    some(add_reissue(edit tx, permit, new))
+  } else {
+    none
   }
 
-  reissue_number = if reissue is some(new) { some(add_reissue(edit tx, permit, new)) } else { none }
-  number = permit.notice_count + 1
+  notice = NewNotice {
+    number: permit.notice_count + 1,
+    reissue_number,
+    limit_kg: news.terms.limit_kg,
+    expected: news.expected,
+  }
+
+  update_permit(edit tx, permit, news.terms, notice)
+  notices.add(edit tx, permit.hauler_id, id, notice)
+}
+
+// A permit's terms and expected limit after a review, and its reissue if the terms are new.
+data News { terms: Terms, expected: Expected?, reissue: Reissue? }
+
+// Returns none if there's nothing to tell the hauler.
+fn decide(permit: Permit, along: Postings, today: Date) -> News? {
+  Permit { trip, standing, .. } = permit
+  reissue = if permit.keeps_terms {
+    none
+  } else {
+    limits.reissue(trip, standing.terms, along.declared)
+  }
+
+  terms = reissue?.terms else standing.terms
+  expected = limits.expected_limit(trip, terms, along.foreseen, today)
+  due = Standing { terms, expected_limit_kg: expected?.limit_kg }
+  if not limits.is_news(trip, standing, due, today) { return none }
+  News { terms, expected, reissue }
+}
+
+fn update_permit(edit tx: Tx, permit: Permit, terms: Terms, notice: NewNotice) {
   tx.must_change("""
     update {access.permits_for_job()}
     set {reviewed}, is_restricted = {terms.is_restricted}, limit_kg = {terms.limit_kg},
-      expected_limit_kg = {due.expected_limit_kg},
-      reissue_count = {reissue_number else permit.reissue_count}, notice_count = {number}
-    where id = {id}
+      expected_limit_kg = {notice.expected?.limit_kg},
+      reissue_count = {notice.reissue_number else permit.reissue_count}, notice_count = {notice.number}
+    where id = {permit.id}
     """)
-
-  tx.execute("""
-    insert into {access.notices_for_job()}
-      (permit_id, number, reissue_number, limit_kg, expected_limit_kg, expected_structure)
-    values ({id}, {number}, {reissue_number}, {terms.limit_kg}, {due.expected_limit_kg}, {expected?.structure})
-    """)
-  notices.queue(edit tx, permit.hauler_id, id, number)
 }
 
 // Returns the reissue's number.
