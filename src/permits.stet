@@ -169,11 +169,11 @@ fn lock_permit(edit tx: Tx, staff: Staff<Text>, id: Int) -> Permit {
   error.found(tx.find_for_update<Permit>(access.permits_for_staff(staff), id))
 }
 
-// It clears `keeps_terms`, since a review that was waiting is no longer just for a forecast.
+// The move's own review replaces any that was waiting, which may have been forecast only.
 fn set_travel_day(edit tx: Tx, staff: Staff<Text>, id: Int, travel_on: Date) {
   tx.must_change("""
     update {access.permits_for_staff(staff)}
-    set travel_on = {travel_on}, keeps_terms = false, notices_before_move = notice_count
+    set travel_on = {travel_on}, notices_before_move = notice_count, {reissues.unmarked}
     where id = {id}
     """)
 }

@@ -1,6 +1,11 @@
 // Keeps each permit in line with the restrictions on its route, declared and expected. Whatever may
 // affect a permit sets its `review_at` in the same transaction, and a job then reviews it. The
 // database refuses a change that leaves out a permit whose terms it affects.
+//
+// A review that only a forecast has called for is "forecast only". It updates the expected limit,
+// and leaves the terms alone. Otherwise a trip that passed while it waited could be reissued by a
+// structure that has changed since. It's saved in the column `keeps_terms`, which only `mark` and
+// `unmarked` set.
 import sql { Row }
 import time { Date }
 import server/db { Tx }
@@ -23,6 +28,23 @@ pub fn share_turn(edit tx: Tx) {
   tx.execute("select 1 from pg_advisory_xact_lock_shared(hashtext('reissues'))")
 }
 
+// Marks permits for review. That's forecast only for a trip on one of `forecast_only_days`, unless
+// it's already waiting for a full review.
+fn mark(
+  edit tx: Tx,
+  permits: sql.Writable<access.Permits, sql.Everyone>,
+  forecast_only_days: [Date],
+) {
+  tx.execute("""
+    update {permits}
+    set review_at = now(),
+      keeps_terms = (review_at is null or keeps_terms) and travel_on = any({forecast_only_days})
+    """)
+}
+
+// What an update sets to end a permit's wait for a review.
+pub const unmarked: Sql = "review_at = null, keeps_terms = false"
+
 // Call this once a permit has been added. If its trip is restricted already, nobody ever sees it at
 // its full weight.
 pub fn review_new_permit(edit tx: Tx, id: Int) {
@@ -30,8 +52,8 @@ pub fn review_new_permit(edit tx: Tx, id: Int) {
   review(edit tx, id)
 }
 
-// Call this once a permit has been moved, having called `share_turn` before its row was locked.
-// Nobody ever sees it on its new day with the old day's terms.
+// Call this once a permit has been moved and `unmarked`, having called `share_turn` before its row
+// was locked. Nobody ever sees it on its new day with the old day's terms.
 pub fn review_moved_permit(edit tx: Tx, id: Int) {
   claim if succeeds { review(id: id) returned _ }
 
@@ -40,21 +62,21 @@ pub fn review_moved_permit(edit tx: Tx, id: Int) {
 
 // Call this once a tally has restricted or freed `days`, and changed whether `forecast_days` are
 // expected. A reissue goes by the present structures and route, so a trip that has passed mustn't
-// get one for any other reason. It may pass while its review waits, hence `keeps_terms`.
+// get one for any other reason.
 pub fn review_trips_on(edit tx: Tx, zone_id: Int, days: [Date], forecast_days: [Date]) {
   if days.is_empty() and forecast_days.is_empty() { return }
   today = calendar.today(edit tx)
-  all_days = forecast_days.filter(day => day >= today) + days
-  take_turn(edit tx)
-  tx.execute("""
-    update {access.permits_for_job()}
-    set review_at = now(), keeps_terms = (review_at is null or keeps_terms) and travel_on <> all({days})
-    where travel_on = any({all_days})
+  forecast_only_days = forecast_days.filter(day => day >= today and not days.has(day))
+  all_days = forecast_only_days + days
+  trips = access.permits_for_job().where("""
+    travel_on = any({all_days})
       and route_id in (
         select placed.route_id
         from route_structure placed join structure on structure.id = placed.structure_id
         where structure.zone_id = {zone_id})
     """)
+  take_turn(edit tx)
+  mark(edit tx, trips, forecast_only_days)
 }
 
 // Call this once a structure has changed.
@@ -80,10 +102,8 @@ fn review_coming_trips(edit tx: Tx, route_ids: [Int]) {
     select id, {today} from route where id = any({route_ids})
     on conflict (route_id) do update set changed_on = excluded.changed_on
     """)
-  tx.execute("""
-    update {access.permits_for_job()} set review_at = now(), keeps_terms = false
-    where route_id = any({route_ids}) and travel_on >= {today}
-    """)
+  trips = access.permits_for_job().where("route_id = any({route_ids}) and travel_on >= {today}")
+  mark(edit tx, trips, forecast_only_days: [])
 }
 
 pub fn review_when_due() { access.review_times().when_due(review_due) }
@@ -92,19 +112,19 @@ fn review_due(_: Text, edit tx: Tx, id: Str) {
   review(edit tx, id.to_int() else panic("a permit's id is a number"))
 }
 
-data Permit is Row {
+data Permit {
   id: Int,
   hauler_id: Int,
   route_id: Int,
   trip: Trip,
   standing: Standing,
-  keeps_terms: Bool,
+  is_forecast_only: Bool,
   reissue_count: Int,
   notice_count: Int,
   now: Moment,
 }
 
-const reviewed: Sql = "review_at = null, keeps_terms = false"
+Permit is Row { is_forecast_only as "keeps_terms" }
 
 // Brings the permit's terms and its expected limit up to date, and emails its hauler any change.
 fn review(edit tx: Tx, id: Int) {
@@ -118,13 +138,13 @@ fn review(edit tx: Tx, id: Int) {
   }
 
   // A review that only a forecast called for never reissues.
-  claim before add_reissue(_, found, _) { not found.keeps_terms }
+  claim before add_reissue(_, found, _) { not found.is_forecast_only }
 
   permit =
     row.required(tx.one<Permit>("select *, now() from {access.permits_for_job()} where id = {id}"))
   along = postings.along(edit tx, permit.route_id, permit.trip.travel_on)
   news = decide(permit, along, calendar.day_at(permit.now))
-    else return tx.must_change("update {access.permits_for_job()} set {reviewed} where id = {id}")
+    else return tx.must_change("update {access.permits_for_job()} set {unmarked} where id = {id}")
 
   reissue_number = if news.reissue is some(new) {
     some(add_reissue(edit tx, permit, new))
@@ -149,7 +169,7 @@ data News { terms: Terms, expected: Expected?, reissue: Reissue? }
 // Returns none if there's nothing to tell the hauler.
 fn decide(permit: Permit, along: Postings, today: Date) -> News? {
   Permit { trip, standing, .. } = permit
-  reissue = if permit.keeps_terms {
+  reissue = if permit.is_forecast_only {
     none
   } else {
     limits.reissue(trip, standing.terms, along.declared)
@@ -165,7 +185,7 @@ fn decide(permit: Permit, along: Postings, today: Date) -> News? {
 fn update_permit(edit tx: Tx, permit: Permit, terms: Terms, notice: NewNotice) {
   tx.must_change("""
     update {access.permits_for_job()}
-    set {reviewed}, is_restricted = {terms.is_restricted}, limit_kg = {terms.limit_kg},
+    set {unmarked}, is_restricted = {terms.is_restricted}, limit_kg = {terms.limit_kg},
       expected_limit_kg = {notice.expected?.limit_kg},
       reissue_count = {notice.reissue_number else permit.reissue_count}, notice_count = {notice.number}
     where id = {permit.id}
