@@ -12,21 +12,52 @@ pub fn send_queued(relay: mail.Relay, sender: smtp.Mailbox) {
   )
 }
 
-data Outgoing is Row {
+// The columns of a notice, and of its reissue, that say which kind of email it is.
+data SavedKind is Row {
+  reissue_number: Int?,
+  weakest_structure: Text?,
+  expected_limit_kg: Kilograms?,
+  expected_structure: Text?,
+}
+
+fn SavedKind.kind(self) -> letters.Kind {
+  expected = @expected_limit_kg.map(limit_kg => letters.Expectation {
+    limit_kg,
+    structure: @expected_structure,
+  })
+
+  if @reissue_number is some(number) {
+    // A reissue's record names a structure exactly when it's restricted.
+    reason: letters.Reason = if @weakest_structure is none {
+      :freed
+    } else {
+      :restricted(@weakest_structure)
+    }
+
+    return :reissue(number, reason, expected)
+  }
+
+  if expected is some(expectation) { :warning(expectation) } else { :all_clear }
+}
+
+data Unsent is Row {
   email: Text,
   pending_id: Text,
   route_id: Int,
   is_replaced: Bool,
   is_before_move: Bool,
-  notice: Notice,
+  particulars: letters.Particulars,
+  saved: SavedKind,
 }
 
+data Outgoing { email: Text, pending_id: Text, letter: letters.Letter }
+
+// Returns none if the notice has been sent, or is gone.
 fn load(edit tx: Tx, key: NoticeKey) -> Outgoing? {
-  var outgoing = try tx.one<Outgoing>("""
+  unsent = try tx.one<Unsent>("""
     select account.name as hauler, account.email, route.name as route, route_id, travel_on, weight_kg,
       notice.permit_id, pending_id, notice.limit_kg, reissue_number, weakest_structure,
-      coalesce(reissue.is_restricted, false) as is_restricted, notice.expected_limit_kg,
-      expected_structure, notice.number < notice_count as is_replaced,
+      notice.expected_limit_kg, expected_structure, notice.number < notice_count as is_replaced,
       notice.number <= notices_before_move as is_before_move
     from {access.notices_for_job()}
       join {access.permits_for_job()} on permit.id = notice.permit_id
@@ -37,14 +68,18 @@ fn load(edit tx: Tx, key: NoticeKey) -> Outgoing? {
     where notice.permit_id = {key.permit_id} and notice.number = {key.number}
       and {is_unsent} and account.email is not null
     """)
+  var notice = Notice { particulars: unsent.particulars, kind: unsent.saved.kind() }
 
   // The route, the travel day or the restrictions may have changed with no new email.
-  if not outgoing.is_replaced {
-    along = postings.along(edit tx, outgoing.route_id, outgoing.notice.travel_on)
-    outgoing.notice.update_names(along)
+  if not unsent.is_replaced {
+    notice.update_names(postings.along(edit tx, unsent.route_id, unsent.particulars.trip.travel_on))
   }
 
-  outgoing
+  // Every email gives the permit's present day. The latest has that day's limits, but one from
+  // before a move may not.
+  var letter = letters.write(notice)
+  if unsent.is_before_move and unsent.is_replaced { letter = letters.out_of_date(letter) }
+  Outgoing { email: unsent.email, pending_id: unsent.pending_id, letter }
 }
 
 // There's nothing to send if, say, the permit has been canceled.
@@ -63,16 +98,11 @@ fn send(relay: mail.Relay, sender: smtp.Mailbox, key: NoticeKey) -> Answer {
 
   outgoing = db.snapshot(tx => load(edit tx, key)) else return :nothing_to_send
   address = smtp.Address.parse(outgoing.email) else panic("an address is checked when it's entered")
-
-  // Every email gives the permit's present day. The latest has that day's limits, but one from
-  // before a move may not.
-  var letter = letters.write(outgoing.notice)
-  if outgoing.is_before_move and outgoing.is_replaced { letter = letters.out_of_date(letter) }
   email = smtp.Mail {
     sender,
     to: [smtp.Mailbox { name: "", address }],
-    subject: letter.subject,
-    text: letter.text,
+    subject: outgoing.letter.subject,
+    text: outgoing.letter.text,
     message_id: message_id(outgoing.pending_id, sender),
   }
 
