@@ -112,8 +112,8 @@ fn review_due(_: Text, edit tx: Tx, id: Str) {
   review(edit tx, id.to_int() else panic("a permit's id is a number"))
 }
 
+// A permit as its review finds it.
 data Permit {
-  id: Int,
   hauler_id: Int,
   route_id: Int,
   trip: Trip,
@@ -138,29 +138,15 @@ fn review(edit tx: Tx, id: Int) {
   }
 
   // A review that only a forecast called for never reissues.
-  claim before add_reissue(_, found, _) { not found.is_forecast_only }
+  claim before add_reissue(_, _, found, _) { not found.is_forecast_only }
 
   permit =
     row.required(tx.one<Permit>("select *, now() from {access.permits_for_job()} where id = {id}"))
   along = postings.along(edit tx, permit.route_id, permit.trip.travel_on)
-  news = decide(permit, along, calendar.day_at(permit.now))
-    else return tx.must_change("update {access.permits_for_job()} set {unmarked} where id = {id}")
-
-  reissue_number = if news.reissue is some(new) {
-    some(add_reissue(edit tx, permit, new))
-  } else {
-    none
+  match decide(permit, along, calendar.day_at(permit.now)) {
+    some(news) => save_news(edit tx, id, permit, news)
+    none => tx.must_change("update {access.permits_for_job()} set {unmarked} where id = {id}")
   }
-
-  notice = NewNotice {
-    number: permit.notice_count + 1,
-    reissue_number,
-    limit_kg: news.terms.limit_kg,
-    expected: news.expected,
-  }
-
-  update_permit(edit tx, permit, news.terms, notice)
-  notices.add(edit tx, permit.hauler_id, id, notice)
 }
 
 // A permit's terms and expected limit after a review, and its reissue if the terms are new.
@@ -182,23 +168,41 @@ fn decide(permit: Permit, along: Postings, today: Date) -> News? {
   News { terms, expected, reissue }
 }
 
-fn update_permit(edit tx: Tx, permit: Permit, terms: Terms, notice: NewNotice) {
+fn save_news(edit tx: Tx, id: Int, permit: Permit, news: News) {
+  reissue_number = if news.reissue is some(new) {
+    some(add_reissue(edit tx, id, permit, new))
+  } else {
+    none
+  }
+
+  notice = NewNotice {
+    number: permit.notice_count + 1,
+    reissue_number,
+    limit_kg: news.terms.limit_kg,
+    expected: news.expected,
+  }
+
+  update_permit(edit tx, id, permit, news.terms, notice)
+  notices.add(edit tx, permit.hauler_id, id, notice)
+}
+
+fn update_permit(edit tx: Tx, id: Int, permit: Permit, terms: Terms, notice: NewNotice) {
   tx.must_change("""
     update {access.permits_for_job()}
     set {unmarked}, is_restricted = {terms.is_restricted}, limit_kg = {terms.limit_kg},
       expected_limit_kg = {notice.expected?.limit_kg},
       reissue_count = {notice.reissue_number else permit.reissue_count}, notice_count = {notice.number}
-    where id = {permit.id}
+    where id = {id}
     """)
 }
 
 // Returns the reissue's number.
-fn add_reissue(edit tx: Tx, permit: Permit, reissue: Reissue) -> Int {
+fn add_reissue(edit tx: Tx, id: Int, permit: Permit, reissue: Reissue) -> Int {
   Reissue { terms, weakest_structure } = reissue
   number = permit.reissue_count + 1
   tx.execute("""
     insert into {access.reissues_for_job()} (permit_id, number, is_restricted, limit_kg, weakest_structure)
-    values ({permit.id}, {number}, {terms.is_restricted}, {terms.limit_kg}, {weakest_structure})
+    values ({id}, {number}, {terms.is_restricted}, {terms.limit_kg}, {weakest_structure})
     """)
   number
 }
