@@ -13,7 +13,7 @@ pub type DegreeDays = Decimal(2)
 pub data Reading is Json, Row { day: Date, high: Temperature, low: Temperature }
 
 // A day's reading, and the winter's sums up to and including it.
-pub data Tally is Json {
+pub data DaySums is Json {
   day: Date,
   high: Temperature,
   low: Temperature,
@@ -47,7 +47,7 @@ spec fn thawing_of(readings: [Reading]) -> Int {
 }
 
 // Returns the running sums of one winter's readings. A day that has no reading adds nothing.
-pub fn tally(readings: [Reading]) -> List<Tally> {
+pub fn running_sums(readings: [Reading]) -> List<DaySums> {
   require every i in 1..readings.size { readings[i - 1].day < readings[i].day }
   claim result.size == readings.size
   claim every i in 0..readings.size {
@@ -56,7 +56,7 @@ pub fn tally(readings: [Reading]) -> List<Tally> {
       and result[i].thawing_index.units == thawing_of(readings[..i + 1])
   }
 
-  var tallies = List<Tally>(), freezing_index: DegreeDays = 0, thawing_index: DegreeDays = 0
+  var days = List<DaySums>(), freezing_index: DegreeDays = 0, thawing_index: DegreeDays = 0
   for at, reading in readings {
     invariant freezing_index.units == freezing_of(readings[..at])
     invariant thawing_index.units == thawing_of(readings[..at])
@@ -69,10 +69,10 @@ pub fn tally(readings: [Reading]) -> List<Tally> {
       thawing_index += mean
     }
 
-    tallies.push(Tally { day, high, low, freezing_index, thawing_index })
+    days.push(DaySums { day, high, low, freezing_index, thawing_index })
   }
 
-  tallies
+  days
 }
 
 // ## Restrictions
@@ -213,7 +213,7 @@ pub fn restrictions(readings: [Reading], rule: Rule) -> List<Restriction> {
   }
 
   var declared = List<Restriction>(), was_thawed = false
-  for done, sums in tally(readings) {
+  for done, sums in running_sums(readings) {
     invariant was_thawed == is_thawed(readings, done, rule)
 
     // Everything so far began before this reading, so only the latest restriction can cover it.

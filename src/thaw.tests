@@ -10,7 +10,7 @@ fn daily(first: Str, means: [Temperature]) -> List<Reading> {
 }
 
 fn sums(readings: [Reading]) -> Text {
-  tally(readings).map(day => "{day.freezing_index}/{day.thawing_index}").join(" ")
+  running_sums(readings).map(day => "{day.freezing_index}/{day.thawing_index}").join(" ")
 }
 
 expect winter_of(date("2026-07-01")) == 2027 and winter_of(date("2027-06-30")) == 2027

@@ -6,7 +6,7 @@ import server/db { Tx }
 import server/http { Staff }
 import server/verbs { Verbs }
 import ./calendar
-import ./thaw { Reading, Restriction, Rule, Tally, Temperature }
+import ./thaw { DaySums, Reading, Restriction, Rule, Temperature }
 import ./zones
 
 pub fn add_routes(edit router: http.Router<Text>) {
@@ -70,7 +70,7 @@ data WinterReport is Json {
   restrictions: List<Restriction>,
   awaits_tally: Bool,
   missing_days: List<Date>,
-  days: List<Tally>,
+  days: List<DaySums>,
 }
 
 fn show_winter(_: Staff<Text>, edit tx: Tx, zone_id: Int, year: time.Year) -> WinterReport {
@@ -80,7 +80,7 @@ fn show_winter(_: Staff<Text>, edit tx: Tx, zone_id: Int, year: time.Year) -> Wi
     restrictions: restrictions_of(edit tx, zone_id, year),
     awaits_tally: awaiting_tally(edit tx, zone_id, rule).has(year),
     missing_days: missing_days(readings),
-    days: thaw.tally(readings),
+    days: thaw.running_sums(readings),
   }
 }
 
