@@ -1,4 +1,52 @@
-// The tables. `stet test` checks every statement in the program against them.
+// The tables. `stet test` checks every statement in the program against them. This is what each
+// holds today, once all of the migrations below have run. A column with a `?` may be null.
+//
+// ## Zones
+// - zone (id, name, thaw_fraction, recovery_days): a climate zone and its rule.
+// - reading (zone_id, winter, day, high, low): a day's temperatures. A winter goes by the year of
+//   its spring.
+// - forecast (zone_id, winter, day, high, low): the same, for a day that was forecast.
+// - restriction (zone_id, winter, starts_on, lifts_on): a period that a tally has declared.
+// - expected_run (zone_id, starts_on, lifts_on): an unbroken run of expected days, as of the zone's
+//   last tally.
+// - untallied_winter (zone_id, year): a winter whose readings have changed since that tally.
+// - untallied_rule (zone_id, saved_on?): a day on which the zone's rule has been saved since then.
+//   A null stands for the day of the next tally.
+//
+// ## Roads
+// - structure (id, zone_id, name, kind, road, posted_limit_kg): a weak culvert or bridge.
+// - route (id, name), and route_structure (route_id, structure_id): a route, and what it crosses.
+// - route_change (route_id, changed_on): the day on which it, or a structure on it, last changed.
+//
+// ## Permits
+// - account (id, name, role, email?, token_hash?): a hauler, who has an address, or one of the
+//   staff.
+// - permit: one trip, and what it allows.
+//   - id, hauler_id, route_id, weight_kg, travel_on: what it was issued for. Only the day changes.
+//   - is_restricted, limit_kg: its terms.
+//   - expected_limit_kg?: as of its last review. It isn't shown once the day has passed.
+//   - review_at?, keeps_terms: when it's to be reviewed, and whether that's forecast only
+//     (src/reissues.stet).
+//   - reissue_count, notice_count: the numbers of its latest reissue and notice, or 0.
+//   - notices_before_move: its notice_count when it was last moved.
+// - reissue (permit_id, number, is_restricted, limit_kg, weakest_structure?, issued_at): a change
+//   of a permit's terms. It names a structure exactly when it's restricted.
+//
+// ## Emails
+// src/notices.stet follows an email through these.
+// - notice: one of a permit's emails.
+//   - permit_id, number: its place in the permit's order.
+//   - reissue_number?, limit_kg, expected_limit_kg?, expected_structure?: what it says. With no
+//     reissue, it's a warning if it has an expected limit, and otherwise an all-clear.
+//   - pending_id?: its Message-ID, while it's unsent.
+//   - handed_at?: when the relay was first about to have all of it, under its present id.
+//   - emailed_at?: when the relay first took it, under any id.
+// - handover (id, permit_id, number, check_at): a try that got as far as its final dot and hasn't
+//   been answered, and when to check whether it may have followed a later email.
+// - refusal (id, permit_id, number, is_for_good, retry_at): a notice that the relay refused,
+//   whether it said that was for good, and when it's next tried.
+//
+// The libraries keep jobs, idempotency keys and the list of migrations in tables named st_*.
 import server/db
 import server/db_rules
 import server/idempotency_sql
@@ -8,8 +56,8 @@ import ./access
 pub type Migrations {}
 
 // At startup the server runs any of these that it hasn't run before. To change a table, add a step
-// at the end, and never edit one that has run. For a rule that spans rows, such as a total, add a
-// step from server/db_rules (`stet doc SQL-RULES.checked`).
+// at the end, never edit one that has run, and update the account above. For a rule that spans
+// rows, such as a total, add a step from server/db_rules (`stet doc SQL-RULES.checked`).
 pub Migrations is db.Schema {
   steps = [
     // Another app has another id, so neither starts on the other's database. Only change it if you
@@ -239,9 +287,6 @@ pub Migrations is db.Schema {
             check (lifts_on - make_date(winter, 6, 30) <= 365)
         """,
     ),
-
-    // The agency's days on which a zone's rule has been saved since its last tally. A null stands
-    // for the day of the next tally.
     db.step(
       "create_untallied_rule",
       """
@@ -266,8 +311,6 @@ pub Migrations is db.Schema {
           primary key (zone_id, day))
         """,
     ),
-
-    // The unbroken runs of a zone's expected days, as of its last tally.
     db.step(
       "create_expected_run",
       """
@@ -299,9 +342,6 @@ pub Migrations is db.Schema {
         update permit set notice_count = reissue_count where reissue_count > 0
         """,
     ),
-
-    // `expected_limit_kg` is as of the permit's last review, and isn't shown once its day has
-    // passed. `keeps_terms` says that only a forecast has called for the review that it awaits.
     db.step(
       "add_expected_limit",
       """
@@ -310,9 +350,6 @@ pub Migrations is db.Schema {
           add keeps_terms boolean not null default false check (review_at is not null or not keeps_terms)
         """,
     ),
-
-    // A notice with no reissue is a warning if it has an expected limit, and otherwise an
-    // all-clear.
     db.step(
       "add_warnings",
       """
@@ -339,15 +376,10 @@ pub Migrations is db.Schema {
               and notice.expected_limit_kg is not distinct from permit.expected_limit_kg))
         """,
     ),
-
-    // The permit's `notice_count` when it was last moved.
     db.step(
       "add_notices_before_move",
       "alter table permit add notices_before_move integer not null default 0",
     ),
-
-    // A notice is unsent while it has a `pending_id`, which is its email's Message-ID. To be sent
-    // again it gets a new one, and keeps the `emailed_at` of the first time.
     db.step(
       "add_pending_id",
       """
@@ -356,9 +388,6 @@ pub Migrations is db.Schema {
         update notice set pending_id = gen_random_uuid() where emailed_at is null
         """,
     ),
-
-    // `handed_at` is when the relay was first about to have all of a notice's email, under its
-    // present id. A handover is a try that got that far, and hasn't been answered.
     db.step(
       "create_handover",
       """
