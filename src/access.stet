@@ -5,7 +5,7 @@ import json { Json }
 import keys
 import sql { Row }
 import server/auth
-import server/http { MaybeStaff, SignedIn, Staff }
+import server/http { MaybeStaff, Staff }
 import server/jobs_sql
 import server/tables
 

@@ -4,7 +4,7 @@ import server/scenarios { Checkpoint, checkpoint, day, last_as_reply, move_clock
 import ./scenes {
   Hauler, add_hauler, add_route, add_structure, admin, days_that_count, declared, emails_of, enter,
   expected, expected_limit, forecast, issue, permit_json, public_page_parts, put_forecast,
-  reissued_limits, settle, structure_json, subjects, tally_now, winter, with_server, zone_json,
+  reissued_limits, structure_json, subjects, tally_now, winter, with_server, zone_json,
 }
 
 with scenarios

@@ -1,7 +1,7 @@
 // 7 January 2027 on one database, with repeated requests, a tie between two bridges, and a relay
 // that refuses Ann.
 import keys
-import server/scenarios { TestClient, becomes_true, day, move_clock, wait }
+import server/scenarios { TestClient, day, move_clock, wait }
 import ./fake_relay { Email, Quirk, Relay }
 import ./scenes {
   Hauler, add_hauler, add_route, add_structure, admin, enter, issue, move, permit_json,
