@@ -1,15 +1,15 @@
 // Forecasts, and the notice that they give, tried through the server's routes.
 import keys
 import server/scenarios {
-  anonymous, Checkpoint, PeerResponse, becomes_true, checkpoint, last_as_reply, set_peer, day,
-  move_clock, wait,
+  Checkpoint, PeerResponse, anonymous, becomes_true, checkpoint, day, last_as_reply, move_clock,
+  set_peer, wait,
 }
 import server/test_db
 import ./scenes {
-  Thawing, subjects, add_hauler, add_route, expected_limit, issue, permit_json, reissued_limits,
-  route_json, settle, slow_reviews, structure_json, add_structure, public_page_has,
-  public_page_parts, add_zone, admin, days_that_count, declared, enter, enter_thaw, expected,
-  forecast, put_forecast, tally_now, usual_restriction, winter, zone_json, with_server,
+  Thawing, add_hauler, add_route, add_structure, add_zone, admin, change_route, change_structure,
+  change_zone, days_that_count, declared, enter, enter_thaw, expected, expected_limit, forecast,
+  issue, permit_json, public_page_has, public_page_parts, put_forecast, reissued_limits,
+  set_address, settle, slow_reviews, subjects, tally_now, usual_restriction, winter, with_server,
   with_settings,
 }
 
@@ -113,7 +113,7 @@ test "only a tally changes the expected days, which go by the zone's present rul
     tally_now(south)
     expect expected(north) == usual_run and expected(south) == []
 
-    expect admin().put("/zones/{north}", zone_json("North", "0.3", 2)).status() == 204
+    change_zone(north, "North", "0.3", 2)
     expect expected(north) == usual_run
     tally_now(north)
     expect expected(north) == [("2027-03-04", "2027-03-06")]
@@ -180,7 +180,7 @@ test "forecast days on each side of 1 July count in their own winters" {
 
 test "a day isn't expected if last winter's restriction covers it" {
   with_server(() => {
-    zone = admin().post("/zones", zone_json("North", "0.3", 250)).int_at("id")
+    zone = add_zone("North", 250)
     enter(zone, "2026-01-15", "-10")
     enter(zone, "2026-06-30", "3")
     forecast_thaw(zone)
@@ -215,7 +215,7 @@ test "the page lists an expected run apart from the restrictions in force, until
 
     // A late reading keeps the run until its last day is over.
     move_clock(day * 3)
-    expect admin().put("/zones/{north}", zone_json("North", "0.3", 2)).status() == 204
+    change_zone(north, "North", "0.3", 2)
     tally_now(north)
     move_clock(day + 14h + 58m)
     expect public_page_has("Expected from 4 March 2027 through 5 March 2027")
@@ -226,7 +226,7 @@ test "the page lists an expected run apart from the restrictions in force, until
 
 test "the page lists a zone once, with each of its expected runs" {
   with_server(() => {
-    zone = admin().post("/zones", zone_json("North", "0.3", 1)).int_at("id")
+    zone = add_zone("North", 1)
     _ = add_structure(zone, "Mill Creek", 18_000)
     enter(zone, "2027-01-15", "-10")
     forecast(zone, [("2027-03-01", "3"), ("2027-03-02", "-10"), ("2027-03-03", "3")])
@@ -253,11 +253,6 @@ fn about_to_warn() -> Thawing {
 fn tally(zone: Int) {
   tally_now(zone)
   settle()
-}
-
-fn post_limit(zone: Int, bridge: Int, limit_kg: Int) {
-  expect admin().put("/structures/{bridge}", structure_json(zone, "Mill Creek", limit_kg)).status()
-    == 204
 }
 
 test "a permit expects a limit exactly when an expected day on its route would lower it" {
@@ -289,11 +284,11 @@ test "an expected limit follows its structure and its route" {
   with_server(() => {
     Thawing { zone, bridge, route, permit, .. } = about_to_warn()
     tally(zone)
-    post_limit(zone, bridge, 7000)
+    change_structure(bridge, zone, "Mill Creek", 7000)
     settle()
     expect expected_limit(permit) == 7000
 
-    expect admin().put("/routes/{route}", route_json("Mine road", [])).status() == 204
+    change_route(route, "Mine road", [])
     settle()
     expect expected_limit(permit) is none and reissued_limits(permit) == []
   })
@@ -325,7 +320,7 @@ test "a forecast's review doesn't reissue a trip that passes, and whose bridge c
     tally_now(south)
 
     move_clock(15m)
-    post_limit(north, bridge, 7000)
+    change_structure(bridge, north, "Mill Creek", 7000)
     expect admin().get("/permits/{permit}").contains("review_at")
     move_clock(15m)
     settle()
@@ -339,15 +334,19 @@ test "a reissue isn't lost if a forecast calls for a review too, before it or af
     Thawing { zone, bridge, route, permit, .. } = about_to_warn()
     south = add_zone("South")
     culvert = add_structure(if is_by_tally { south } else { zone }, "Mill Creek", 20_000)
-    expect admin().put("/routes/{route}", route_json("Mine road", [bridge, culvert])).status()
-      == 204
+    change_route(route, "Mine road", [bridge, culvert])
     enter_thaw(south)
     if not is_by_tally { tally_now(south) }
     move_clock(30m)
     settle()
 
     if is_forecast_first { tally_now(zone) }
-    if is_by_tally { tally_now(south) } else { post_limit(south, culvert, 20_000) }
+    if is_by_tally {
+      tally_now(south)
+    } else {
+      change_structure(culvert, south, "Mill Creek", 20_000)
+    }
+
     tally_now(zone)
     move_clock(30m)
     settle()
@@ -390,8 +389,7 @@ test "nothing is sent while the figure stays, even if the run moves or another s
     tally(zone)
     forecast(zone, [("2027-03-02", "3")])
     tally(zone)
-    other = route_json("Mine road", [add_structure(zone, "Elk", 9000)])
-    expect admin().put("/routes/{route}", other).status() == 204
+    change_route(route, "Mine road", [add_structure(zone, "Elk", 9000)])
     wait(30s)
     expect subjects(since) == [warned]
   })
@@ -497,7 +495,7 @@ test "a rejected warning is listed as unsent, and is resent when the address is 
 
     since = checkpoint()
     set_peer("smtp", :ok)
-    expect admin().put("/accounts/{ann.id}/email", `{"email":"ann@haul.example"}`).status() == 204
+    set_address(ann.id, "ann@haul.example")
     wait(30s)
     expect subjects(since, "ann@haul.example") == [warned]
     expect admin().get("/unsent").json_at("items") == "[]"
@@ -516,10 +514,10 @@ test "a rejected reissue is neither listed nor resent once a later warning has g
     wait(30s)
     since = checkpoint()
     set_peer("smtp", :ok)
-    post_limit(zone, bridge, 7000)
+    change_structure(bridge, zone, "Mill Creek", 7000)
     wait(30s)
     expect admin().get("/unsent").json_at("items") == "[]"
-    expect admin().put("/accounts/{ann.id}/email", `{"email":"ann@example.com"}`).status() == 204
+    set_address(ann.id, "ann@example.com")
     wait(30s)
     expect subjects(since) == ["Warning: permit 1 for 2027-03-05 may drop to 7,000 kg"]
   })

@@ -2,9 +2,10 @@
 import keys
 import server/scenarios { Checkpoint, checkpoint, day, last_as_reply, move_clock, set_peer, wait }
 import ./scenes {
-  Hauler, add_hauler, add_route, add_structure, admin, days_that_count, declared, emails_of, enter,
-  expected, expected_limit, forecast, issue, permit_json, public_page_parts, put_forecast,
-  reissued_limits, structure_json, subjects, tally_now, winter, with_server, zone_json,
+  Hauler, add_frozen_zone, add_hauler, add_route, add_structure, admin, change_structure,
+  days_that_count, declared, emails_of, enter, expected, expected_limit, forecast, issue,
+  permit_json, public_page_parts, put_forecast, reissued_limits, set_address, subjects, tally_now,
+  winter, with_server,
 }
 
 with scenarios
@@ -35,17 +36,8 @@ fn letter_has(since: Checkpoint, permit: u8, parts: [Str]) -> Bool {
   parts.all(part => letter.contains(part))
 }
 
-fn add_frozen_zone(name: Str) {
-  enter(admin().post("/zones", zone_json(name, "0.3", 56)).int_at("id"), "2027-01-10", "-20")
-}
-
-fn post_bridge(limit_kg: Int) {
-  expect admin().put("/structures/{bridge}", structure_json(north, "Mill Creek", limit_kg)).status()
-    == 204
-}
-
 fn a_thaw_is_forecast(ann: Hauler) {
-  add_frozen_zone("North")
+  add_frozen_zone("North", 56, "2027-01-10", "-20")
   _ = add_route([add_structure(north, "Mill Creek", 18_000)])
   for travel_on in ["2027-03-03", "2027-03-04", "2027-04-28", "2027-04-29"] {
     _ = issue(ann, over_bridge, travel_on)
@@ -91,7 +83,7 @@ fn the_forecast_changes(ann: Hauler) {
 }
 
 fn the_bridge_is_lowered(ann: Hauler) {
-  expect emails_of(() => post_bridge(12_000)) == [
+  expect emails_of(() => change_structure(bridge, north, "Mill Creek", 12_000)) == [
     "Warning: permit 3 for 2027-04-28 may drop to 12,000 kg",
     "Warning: permit 4 for 2027-04-29 may drop to 12,000 kg",
     "Warning: permit 5 for 2027-03-10 may drop to 12,000 kg",
@@ -129,7 +121,7 @@ fn is_north_as_declared() -> Bool {
 }
 
 fn an_extension_and_another_zone_are_forecast(ann: Hauler) {
-  add_frozen_zone("South")
+  add_frozen_zone("South", 56, "2027-01-10", "-20")
   over_both = add_route([bridge, add_structure(south, "Beaver Dam", 9000)])
   expect emails_of(() => {
     _ = issue(ann, over_bridge, "2027-05-03")
@@ -152,7 +144,7 @@ fn an_extension_and_another_zone_are_forecast(ann: Hauler) {
 
 fn the_bridge_is_raised() {
   since = checkpoint()
-  expect emails_of(() => post_bridge(14_000)) == [
+  expect emails_of(() => change_structure(bridge, north, "Mill Creek", 14_000)) == [
     "Permit 3 for 2027-04-28 is reissued at 14,000 kg",
     "Permit 4 for 2027-04-29 is reissued at 14,000 kg",
     "Permit 5 for 2027-03-10 is reissued at 14,000 kg",
@@ -172,7 +164,7 @@ fn an_all_clear_is_rejected(ann: Hauler) {
 
   since = checkpoint()
   set_peer("smtp", :ok)
-  expect admin().put("/accounts/{ann.id}/email", `{"email":"ann@haul.example"}`).status() == 204
+  set_address(ann.id, "ann@haul.example")
   wait(30s)
   expect subjects(since, "ann@haul.example").sorted() == [
     "All clear: permit 8 for 2027-03-12 stays at 14,000 kg",

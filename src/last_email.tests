@@ -6,8 +6,8 @@ import server/scenarios {
 }
 import ./fake_relay { Email, Quirk, Relay, Stage }
 import ./scenes {
-  Thawing, about_to_thaw, admin, forecast, issue, reissued_limits, set_address, settle,
-  start_second_server, structure_json, tally_now, unsent_ids, with_relay,
+  Thawing, about_to_thaw, admin, change_structure, forecast, issue, reissued_limits, set_address,
+  settle, start_second_server, tally_now, unsent_ids, with_relay,
 }
 
 with scenarios
@@ -52,13 +52,12 @@ fn World.act(edit self, step: Step) {
   match step {
     :lower_bridge => {
       @limits.push(@limit_kg() - 500)
-      lower = structure_json(@roads.zone, "Mill Creek", @limit_kg())
-      expect admin().put("/structures/{@roads.bridge}", lower).status() == 204
+      change_structure(@roads.bridge, @roads.zone, "Mill Creek", @limit_kg())
       settle()
     }
     :save_address(which) => {
       @address = ["ann@example.com", "ann@exmaple.com", "ann@haul.example"][which]
-      set_address(@roads.ann, @address)
+      set_address(@roads.ann.id, @address)
     }
     :slow_once(stage) => Relay.add(Quirk { stage, delay: 15s, is_once: true })
     :take_late_once(is_very_late) =>

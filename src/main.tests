@@ -11,8 +11,9 @@ import server/test_db
 import server/two_worlds
 import ./database
 import ./scenes {
-  Thawing, about_to_thaw, add_hauler, add_route, add_structure, add_zone, admin, declared, enter,
-  enter_thaw, forecast, hauler_json, is_emailed, issue, permit_json, public_page_has, put_reading,
+  Thawing, about_to_thaw, add_hauler, add_route, add_structure, add_zone, admin, change_route,
+  change_structure, change_zone, declared, enter, enter_thaw, forecast, hauler_json, is_emailed,
+  issue, permit_json, public_page_has, put_address, put_reading, put_route, put_structure, put_zone,
   reissued_limits, route_json, set_address, settle, structure_json, subjects, tally_now, unsent_ids,
   usual_restriction, winter, with_server, with_settings, with_token, zone_json,
 }
@@ -191,7 +192,7 @@ test "a late or corrected reading moves or withdraws a restriction" {
 
 test "the real thaw gets its full period, though an early one has restricted the zone" {
   with_server(() => {
-    zone = admin().post("/zones", zone_json("North", "0.3", 56)).int_at("id")
+    zone = add_zone("North", 56)
     enter(zone, "2026-12-20", "-10")
     enter(zone, "2027-01-05", "3")
     tally_now(zone)
@@ -212,13 +213,13 @@ test "a new rule changes this winter's restriction, and not one that's over" {
     enter_thaw(zone)
     tally_now(zone)
 
-    expect admin().put("/zones/{zone}", zone_json("North", "0.29", 20)).status() == 204
+    change_zone(zone, "North", "0.29", 20)
     tally_now(zone)
     expect declared(zone) == `[{"starts_on":"2027-02-24","lifts_on":"2027-03-16"}]`
     expect declared(zone, 2026) == `[{"starts_on":"2026-03-01","lifts_on":"2026-03-15"}]`
 
-    expect admin().put("/zones/{zone + 1}", zone_json("South")).status() == 404
-    expect admin().put("/zones/{add_zone("South")}", zone_json("North")).status() == 409
+    expect put_zone(zone + 1, "South").status() == 404
+    expect put_zone(add_zone("South"), "North").status() == 409
   })
 }
 
@@ -232,12 +233,12 @@ test "a new rule changes last winter's restriction if either rule has that in fo
     (5, 244, "2026-07-05"),
   )
   with_server(() => {
-    zone = admin().post("/zones", zone_json("North", "0.3", declared_days)).int_at("id")
+    zone = add_zone("North", declared_days)
     enter(zone, "2026-01-15", "-10")
     enter(zone, "2026-06-30", "3")
     tally_now(zone)
 
-    expect admin().put("/zones/{zone}", zone_json("North", "0.3", saved_days)).status() == 204
+    change_zone(zone, "North", "0.3", saved_days)
     tally_now(zone)
     expect winter(zone, 2026).text_at("restrictions.0.lifts_on") == lifts_on
   })
@@ -250,12 +251,12 @@ test "the daily tally applies a rule by the day that it was saved, and not by it
   with_server(() => {
     move_clock(day * days_ahead + 2h)
     wait(30s)  // Today's tally has run.
-    zone = admin().post("/zones", zone_json("North", "0.3", 5)).int_at("id")
+    zone = add_zone("North", 5)
     enter(zone, "2027-01-10", "-10")
     enter(zone, "2027-06-01", "3")
     tally_now(zone)
 
-    expect admin().put("/zones/{zone}", zone_json("North", "0.3", saved_days)).status() == 204
+    change_zone(zone, "North", "0.3", saved_days)
     move_clock(day)
     wait(30s)
     expect winter(zone).text_at("restrictions.0.lifts_on") == lifts_on
@@ -266,7 +267,7 @@ test "the daily tally applies a rule by the day that it was saved, and not by it
 test "correcting a mistyped rule brings last winter's restriction back" {
   with_server(() => {
     move_clock(day * 131)  // 10 July
-    zone = admin().post("/zones", zone_json("Far North", "0.3", 56)).int_at("id")
+    zone = add_zone("Far North", 56)
     route = add_route([add_structure(zone, "Mill Creek", 18_000)])
     permit = issue(add_hauler("ann"), route, "2027-07-20")
     enter(zone, "2027-01-10", "-10")
@@ -275,8 +276,7 @@ test "correcting a mistyped rule brings last winter's restriction back" {
     settle()
 
     for (recovery_days, lifts_on) in [(5, "2027-06-06"), (56, "2027-07-27")] {
-      expect admin().put("/zones/{zone}", zone_json("Far North", "0.3", recovery_days)).status()
-        == 204
+      change_zone(zone, "Far North", "0.3", recovery_days)
       tally_now(zone)
       settle()
       expect winter(zone).text_at("restrictions.0.lifts_on") == lifts_on
@@ -365,7 +365,7 @@ test "the public page lists a restriction from its first day through its last" {
 
 test "a restriction is listed into the next winter, and once if that has its own" {
   with_server(() => {
-    zone = admin().post("/zones", zone_json("North", "0.3", 365)).int_at("id")
+    zone = add_zone("North", 365)
     _ = add_structure(zone, "Mill Creek", 9000)
     enter(zone, "2026-01-15", "-10")
     enter(zone, "2026-06-30", "3")
@@ -386,7 +386,7 @@ test "a restriction is listed into the next winter, and once if that has its own
 
 test "an extended restriction can last over a year, and is listed through its last day" {
   with_server(() => {
-    zone = admin().post("/zones", zone_json("Long", "0.3", 365)).int_at("id")
+    zone = add_zone("Long", 365)
     _ = add_structure(zone, "Mill Creek", 9000)
     move_clock(day * 184)
     enter(zone, "2026-12-20", "-10")
@@ -613,9 +613,7 @@ test "an email that the relay rejected is sent once the address is corrected" {
     expect test_db.rows("select id from refusal").size == 1
 
     since = checkpoint()
-    for _ in 0..2 {
-      expect admin().put("/accounts/{ann.id}/email", `{"email":"ann@haul.example"}`).status() == 204
-    }
+    for _ in 0..2 { set_address(ann.id, "ann@haul.example") }
 
     expect admin().get("/accounts").text_at("items.1.email") == "ann@haul.example"
     expect becomes_true(1m, () => is_emailed(permit))
@@ -634,14 +632,14 @@ test "a new address is sent the emails of trips from today on, which are unsent 
 
     since = checkpoint()
     set_peer("smtp", :down)
-    set_address(ann, "ann@haul.example")
+    set_address(ann.id, "ann@haul.example")
     expect consistently(10s, () => unsent_ids() == [permit, today])
     set_peer("smtp", :ok)
     expect becomes_true(5m, () => unsent_ids() == []) and since.outgoing_calls("MAIL").size == 2
     expect subjects(since, "ann@haul.example").sorted()
       == [lowered, "Permit 3 for 2027-03-01 is reissued at 9,000 kg"]
     expect admin().get("/permits/{permit}/reissues").body == history
-    expect admin().put("/accounts/9/email", `{"email":"ann@haul.example"}`).status() == 404
+    expect put_address(9, "ann@haul.example").status() == 404
   })
 }
 
@@ -677,10 +675,7 @@ test "only a permit's latest reissue decides whether it's listed as unsent" {
     expect becomes_true(1m, () => is_emailed(permit))
     for (answer, limit_kg, listed) in [(PeerResponse.status(550), 7000, 1), (:ok, 4000, 0)] {
       set_peer("smtp", answer)
-      expect admin()
-          .put("/structures/{bridge}", structure_json(zone, "Mill Creek", limit_kg))
-          .status()
-        == 204
+      change_structure(bridge, zone, "Mill Creek", limit_kg)
       wait(30s)
       expect unsent_ids().size == listed
     }
@@ -705,10 +700,7 @@ test "whatever the relay answers, it's offered a permit's latest email" {
     set_peer("smtp", answer)
     tally_now(zone)
     for limit_kg in limits {
-      expect admin()
-          .put("/structures/{bridge}", structure_json(zone, "Mill Creek", limit_kg))
-          .status()
-        == 204
+      change_structure(bridge, zone, "Mill Creek", limit_kg)
       settle()
     }
 
@@ -755,7 +747,7 @@ test "an upgrade keeps track of which reissues have been emailed" {
     expect reissued_limits(1) == [9000, 60_000] and unsent_ids() == [1]
 
     since = checkpoint()
-    expect admin().put("/accounts/2/email", `{"email":"ann@example.com"}`).status() == 204
+    set_address(2, "ann@example.com")
     expect becomes_true(1m, () => unsent_ids() == []) and subjects(since) == [restored]
   })
 }
@@ -785,15 +777,14 @@ test "a new posted limit reaches the trips from today on" {
     tally_now(zone)
     settle()
 
-    expect admin().put("/structures/{bridge}", structure_json(zone, "Mill Creek", 7000)).status()
-      == 204
+    change_structure(bridge, zone, "Mill Creek", 7000)
     settle()
     expect [past, today, permit].map(reissued_limits) == [[9000], [9000, 7000], [9000, 7000]]
     expect public_page_has("7,000 kg")
 
-    moved = structure_json(add_zone("South"), "Mill Creek", 7000)
-    expect admin().put("/structures/{bridge}", moved).status() == 204
-    expect admin().put("/structures/{bridge + 1}", moved).status() == 404
+    south = add_zone("South")
+    change_structure(bridge, south, "Mill Creek", 7000)
+    expect put_structure(bridge + 1, south, "Mill Creek", 7000).status() == 404
     settle()
     expect reissued_limits(permit) == [9000, 7000, 60_000]
   })
@@ -805,10 +796,9 @@ test "a finished trip keeps its limit when the recovery period is lengthened" {
     (finished, on_added_day) = (issue(ann, route, "2027-02-28"), issue(ann, route, "2027-03-11"))
     tally_now(zone)
     settle()
-    expect admin().put("/structures/{bridge}", structure_json(zone, "Mill Creek", 7000)).status()
-      == 204
+    change_structure(bridge, zone, "Mill Creek", 7000)
 
-    expect admin().put("/zones/{zone}", zone_json("North", "0.3", 15)).status() == 204
+    change_zone(zone, "North", "0.3", 15)
     tally_now(zone)
     settle()
     expect [finished, on_added_day].map(reissued_limits) == [[9000], [7000]]
@@ -822,12 +812,11 @@ test "a weak structure that's added to a route lowers its permits" {
     settle()
 
     culvert = add_structure(zone, "Beaver Dam", 4000)
-    expect admin().put("/routes/{route}", route_json("Mine road", [culvert + 1])).status() == 404
-    expect admin().put("/routes/{route + 1}", route_json("Mine road", [culvert])).status() == 404
-    expect admin().put("/routes/{route}", route_json("Mine road", [bridge, culvert])).status()
-      == 204
+    expect put_route(route, "Mine road", [culvert + 1]).status() == 404
+    expect put_route(route + 1, "Mine road", [culvert]).status() == 404
+    change_route(route, "Mine road", [bridge, culvert])
     settle()
-    expect admin().put("/routes/{route}", route_json("Mine road", [bridge])).status() == 204
+    change_route(route, "Mine road", [bridge])
     settle()
     expect reissued_limits(permit) == [9000, 4000, 9000]
   })
@@ -837,9 +826,8 @@ test "a limit that's lowered during the tally isn't missed" {
   set_time_limit(2m)
   with_server(() => {
     Thawing { zone, bridge, permit, .. } = about_to_thaw()
-    weaker = structure_json(zone, "Mill Creek", 7000)
     _ = simulate(only: [], () => {
-      tasks.all(() => admin().put("/structures/{bridge}", weaker), () => tally_now(zone))
+      tasks.all(() => put_structure(bridge, zone, "Mill Creek", 7000), () => tally_now(zone))
     })
 
     settle()

@@ -1,13 +1,11 @@
 // 7 January 2027 on one database, as one thing after another goes wrong with Ann's emails.
 import keys
-import server/scenarios {
-  TestClient, becomes_true, day, host, main_host, move_clock, set_peer, wait,
-}
+import server/scenarios { becomes_true, day, host, main_host, move_clock, set_peer, wait }
 import ./fake_relay { Quirk, Relay }
 import ./scenes {
-  Hauler, add_hauler, add_route, add_structure, admin, days_that_count, declared, enter,
-  expected_limit, forecast, issue, move, reissued_limits, route_json, set_address, settle,
-  start_second_server, structure_json, tally_now, unsent_ids, with_relay, zone_json,
+  Hauler, add_frozen_zone, add_hauler, add_route, add_structure, admin, change_route,
+  change_structure, days_that_count, declared, enter, expected_limit, forecast, issue, move,
+  reissued_limits, set_address, settle, start_second_server, tally_now, unsent_ids, with_relay,
 }
 
 with scenarios
@@ -27,11 +25,6 @@ const permit_d = 4
 const permit_e = 5
 const permit_f = 6
 
-fn add_frozen_zone(name: Str, recovery_days: Int) {
-  zone = admin().post("/zones", zone_json(name, "0.3", recovery_days)).int_at("id")
-  enter(zone, "2026-12-20", "-10")
-}
-
 // Returns the address and the subject of each email that the relay takes because of a step.
 fn taken_after(step: fn()) -> List<Text> {
   before = Relay.taken.size
@@ -42,13 +35,13 @@ fn taken_after(step: fn()) -> List<Text> {
 }
 
 fn an_address_is_corrected(ann: Hauler) {
-  add_frozen_zone("North", 56)
+  add_frozen_zone("North", 56, "2026-12-20", "-10")
   _ = (add_structure(north, "Mill", 18_000), add_structure(north, "Elk", 18_000))
   enter(north, "2027-01-02", "5")
   tally_now(north)
   expect declared(north) == `[{"starts_on":"2027-01-02","lifts_on":"2027-02-27"}]`
   _ = add_route([mill])
-  set_address(ann, "ann@exmaple.com")
+  set_address(ann.id, "ann@exmaple.com")
   expect taken_after(() => {
     for travel_on in ["2027-01-20", "2027-04-01", "2027-01-05"] {
       _ = issue(ann, mine_road, travel_on)
@@ -59,14 +52,10 @@ fn an_address_is_corrected(ann: Hauler) {
       "ann@exmaple.com: Permit 3 for 2027-01-05 is reissued at 18,000 kg",
     ]
 
-  expect taken_after(() => set_address(ann, "ann@example.com"))
+  expect taken_after(() => set_address(ann.id, "ann@example.com"))
     == ["ann@example.com: Permit 1 for 2027-01-20 is reissued at 18,000 kg"]
   expect reissued_limits(permit_a) == [18_000] and unsent_ids() == []
-  expect taken_after(() => set_address(ann, "ann@example.com")) == []
-}
-
-fn post_mill(limit_kg: Int, staff: TestClient = admin()) {
-  expect staff.put("/structures/{mill}", structure_json(north, "Mill", limit_kg)).status() == 204
+  expect taken_after(() => set_address(ann.id, "ann@example.com")) == []
 }
 
 fn subject_at(limit: Str) -> Text { "Permit 1 for 2027-01-20 is reissued at {limit} kg" }
@@ -90,9 +79,12 @@ fn run_into(quirk: Quirk, step: fn()) {
 }
 
 fn a_server_is_paused() {
-  run_into(Quirk { stage: :go_ahead, delay: 10s, is_once: true }, () => post_mill(12_000))
+  run_into(
+    Quirk { stage: :go_ahead, delay: 10s, is_once: true },
+    () => change_structure(mill, north, "Mill", 12_000),
+  )
   main_host().pause(1m)
-  post_mill(9000, start_second_server())
+  change_structure(mill, north, "Mill", 9000, start_second_server())
   expect becomes_true(50s, () => is_last_at("9,000"))
   ends_at("9,000")
   expect reissued_limits(permit_a) == [18_000, 12_000, 9000]
@@ -101,8 +93,11 @@ fn a_server_is_paused() {
 
 fn the_relay_is_slow_in_an_outage() {
   before = Relay.taken.size
-  run_into(Quirk { stage: :dot, delay: 60s, is_once: true }, () => post_mill(8000))
-  post_mill(7000)
+  run_into(
+    Quirk { stage: :dot, delay: 60s, is_once: true },
+    () => change_structure(mill, north, "Mill", 8000),
+  )
+  change_structure(mill, north, "Mill", 7000)
   settle()
   set_peer("sql", :down)
   wait(27s)
@@ -120,7 +115,8 @@ fn the_relay_is_slow_in_an_outage() {
 
 fn the_relay_refuses_everyone() {
   Relay.add(Quirk { stage: :recipient, reply: "550 relay not permitted" })
-  expect taken_after(() => post_mill(6000)) == [] and unsent_ids() == [permit_a]
+  expect taken_after(() => change_structure(mill, north, "Mill", 6000)) == []
+    and unsent_ids() == [permit_a]
   Relay.mend()
   expect taken_after(() => wait(59m, jumps: 20)) == ["ann@example.com: {subject_at("6,000")}"]
   expect unsent_ids() == []
@@ -128,8 +124,11 @@ fn the_relay_refuses_everyone() {
 
 fn one_email_is_refused() {
   expect taken_after(() => {
-    run_into(Quirk { stage: :dot, about: "5,000 kg", reply: "554 refused" }, () => post_mill(5000))
-    post_mill(4000)
+    run_into(
+      Quirk { stage: :dot, about: "5,000 kg", reply: "554 refused" },
+      () => change_structure(mill, north, "Mill", 5000),
+    )
+    change_structure(mill, north, "Mill", 4000)
   }) == ["ann@example.com: {subject_at("4,000")}"]
 
   Relay.mend()
@@ -137,7 +136,7 @@ fn one_email_is_refused() {
 }
 
 fn a_forecast_starts_tomorrow(ann: Hauler) {
-  add_frozen_zone("South", 56)
+  add_frozen_zone("South", 56, "2026-12-20", "-10")
   _ = issue(ann, add_route([add_structure(south, "Ash", 18_000)]), "2027-01-08")
   forecast(south, [("2027-01-07", "5")])
   expect taken_after(() => tally_now(south))
@@ -165,12 +164,13 @@ fn last_text(permit: Int) -> Text {
 }
 
 fn a_route_changes(ann: Hauler) {
-  expect taken_after(() => post_mill(18_000)) == ["ann@example.com: {subject_at("18,000")}"]
+  expect taken_after(() => change_structure(mill, north, "Mill", 18_000))
+    == ["ann@example.com: {subject_at("18,000")}"]
   reject("ann@example.com")
   expect taken_after(() => _ = issue(ann, mine_road, "2027-01-20")) == []
   expect taken_after(() => {
-    expect admin().put("/routes/{mine_road}", route_json("Lake road", [elk])).status() == 204
-    set_address(ann, "ann@haul.example")
+    change_route(mine_road, "Lake road", [elk])
+    set_address(ann.id, "ann@haul.example")
   })
     == [
       "ann@haul.example: All clear: permit 4 for 2027-01-08 stays at 60,000 kg",
@@ -187,7 +187,7 @@ fn a_route_changes(ann: Hauler) {
 }
 
 fn a_permit_is_moved(ann: Hauler) {
-  add_frozen_zone("West", 5)
+  add_frozen_zone("West", 5, "2026-12-20", "-10")
   oak = add_structure(west, "Oak", 18_000)
   enter(west, "2027-01-05", "5")
   tally_now(west)
@@ -199,7 +199,7 @@ fn a_permit_is_moved(ann: Hauler) {
   enter(south, "2027-01-07", "5")
   expect taken_after(() => tally_now(south)) == []
   move(permit_f, "2027-01-24")
-  expect taken_after(() => set_address(ann, "ann@roads.example"))
+  expect taken_after(() => set_address(ann.id, "ann@roads.example"))
       .filter(each => each.contains("ermit 6 "))
     == ["ann@roads.example: Permit 6 for 2027-01-24 is reissued at 18,000 kg"]
   expect not last_text(permit_f).contains("Oak")

@@ -8,9 +8,9 @@ import server/scenarios {
 }
 import server/test_db
 import ./scenes {
-  Hauler, add_hauler, add_route, add_structure, admin, days_that_count, enter, expected, forecast,
-  issue, public_page_parts, put_travel_day, route_json, set_address, settle, structure_json,
-  tally_now, with_server, zone_json, winter,
+  Hauler, add_hauler, add_route, add_structure, add_zone, change_route, change_structure,
+  change_zone, days_that_count, enter, expected, forecast, issue, public_page_parts, put_travel_day,
+  set_address, settle, tally_now, winter, with_server,
 }
 
 with scenarios
@@ -212,8 +212,6 @@ type Action =
 
 type Actions = List<Action> where it.size <= 12
 
-fn put(path: Str, body: Str) { expect admin().put(path, body).status() == 204 }
-
 // Each of these takes one step on the server, and the same one in the model.
 
 fn Model.enter(edit self, zone: Int, number: Int, mean: Int) {
@@ -240,7 +238,7 @@ fn Model.forecast(edit self, zone: Int, choices: [Int]) {
 }
 
 fn Model.set_rule(edit self, zone: Int, percent: Int, recovery_days: Int) {
-  put("/zones/{zone + 1}", zone_json("Zone {zone}", "0.{percent}", recovery_days))
+  change_zone(zone + 1, "Zone {zone}", "0.{percent}", recovery_days)
   @zones[zone].percent = percent
   @zones[zone].recovery_days = recovery_days
   either = @zones[zone].winters[0].periods + @zones[zone].called_for(0)
@@ -333,7 +331,7 @@ fn Model.act(edit self, haulers: [Hauler], action: Action) {
     :change_structure(structure, zone, limit) => {
       await_mail()
       limit_kg = [5000, 9000, 20_000, 80_000][limit]
-      put("/structures/{structure + 1}", structure_json(zone + 1, "Crossing {structure}", limit_kg))
+      change_structure(structure + 1, zone + 1, "Crossing {structure}", limit_kg)
       @structures[structure] = Structure { zone, limit_kg }
       for route in 0..2 {
         if @routes[route].has(structure) { @review_coming_trips(route) }
@@ -342,7 +340,7 @@ fn Model.act(edit self, haulers: [Hauler], action: Action) {
     :change_route(route, (a, b, c)) => {
       await_mail()
       @routes[route] = [0, 1, 2].filter(structure => [a, b, c][structure])
-      put("/routes/{route + 1}", route_json("Mine road", @routes[route].map(each => each + 1)))
+      change_route(route + 1, "Mine road", @routes[route].map(each => each + 1))
       @review_coming_trips(route)
     }
     :issue_permit(hauler, route, travel_day, is_light) => @issue(haulers, Permit {
@@ -389,7 +387,7 @@ fn begin(haulers: [Hauler]) -> Model {
   }
 
   for zone in 0..2 {
-    expect admin().post("/zones", zone_json("Zone {zone}", "0.3", 3)).status() == 201
+    _ = add_zone("Zone {zone}", 3)
     model.enter(zone, -400, -10)
     model.enter(zone, end_of_last_winter, 3)
     model.enter(zone, -40, -10)
@@ -499,7 +497,7 @@ fn Model.compare_mail(self, since: Checkpoint) {
 // has to name the structures that set the permit's limits now.
 fn Model.compare_resent(self, haulers: [Hauler]) {
   since = checkpoint()
-  for at, hauler in haulers { set_address(hauler, "moved{at}@example.com") }
+  for at, hauler in haulers { set_address(hauler.id, "moved{at}@example.com") }
   await_mail()
   for at, permit in @permits {
     letters = letters_about(since, "moved{permit.hauler}@example.com", at)

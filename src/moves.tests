@@ -4,9 +4,10 @@ import server/scenarios {
   anonymous, becomes_true, checkpoint, day, last_as_reply, move_clock, set_peer, wait,
 }
 import ./scenes {
-  Hauler, Thawing, about_to_thaw, add_hauler, add_route, add_structure, admin, declared, emails_of,
-  enter, expected_limit, forecast, issue, move, put_travel_day, reissued_limits, settle,
-  slow_reviews, structure_json, subjects, tally_now, with_server, with_settings, zone_json,
+  Hauler, Thawing, about_to_thaw, add_frozen_zone, add_hauler, add_route, add_structure, admin,
+  change_structure, declared, emails_of, enter, expected_limit, forecast, issue, move,
+  put_travel_day, reissued_limits, set_address, settle, slow_reviews, subjects, tally_now,
+  with_server, with_settings,
 }
 
 with scenarios
@@ -26,7 +27,7 @@ fn travel_days(hauler: Hauler) -> List<Text> {
 }
 
 fn permits_are_moved(ann: Hauler) {
-  enter(admin().post("/zones", zone_json("North", "0.3", 56)).int_at("id"), "2027-01-10", "-20")
+  add_frozen_zone("North", 56, "2027-01-10", "-20")
   _ = add_route([add_structure(north, "Mill Creek", 18_000)])
   for _ in 0..2 { _ = issue(ann, over_bridge, "2027-03-03") }
 
@@ -164,7 +165,7 @@ test "a move gets its new day's terms, whatever review the permit was waiting fo
       forecast(zone, [("2027-03-02", "-10"), ("2027-03-03", "3")])
       tally_now(zone)
     } else {
-      expect admin().put("/structures/{bridge}", structure_json(zone, "Elk", 9000)).status() == 204
+      change_structure(bridge, zone, "Elk", 9000)
     }
 
     waiting = admin().get("/permits/{permit}")
@@ -192,7 +193,7 @@ test "a waiting or rejected email is listed and sent with the new day" {
 
     since = checkpoint()
     set_peer("smtp", :ok)
-    expect admin().put("/accounts/{ann.id}/email", `{"email":"ann@example.com"}`).status() == 204
+    set_address(ann.id, "ann@example.com")
     expect becomes_true(5m, () => admin().get("/unsent").json_at("items") == "[]")
     expect subjects(since) == ["Permit 1 for 2027-03-08 is reissued at 9,000 kg"]
   })
@@ -204,7 +205,7 @@ test "a waiting email doesn't pass off the old day's limit as the new day's" {
     set_peer("smtp", :down)
     move(permit, "2027-03-20")
     move(permit, "2027-03-08")
-    expect admin().put("/structures/{bridge}", structure_json(zone, "Elk", 7000)).status() == 204
+    change_structure(bridge, zone, "Elk", 7000)
     settle()
 
     since = checkpoint()
@@ -227,7 +228,7 @@ test "a waiting email names no structure if the one that's lowest doesn't give i
     tally_now(zone)
     set_peer("smtp", :down)
     for travel_on in ["2027-03-06", "2027-03-15"] { _ = issue(ann, route, travel_on) }
-    expect admin().put("/structures/{bridge}", structure_json(zone, "Elk", 7000)).status() == 204
+    change_structure(bridge, zone, "Elk", 7000)
 
     since = checkpoint()
     set_peer("smtp", :ok)

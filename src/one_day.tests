@@ -4,9 +4,9 @@ import keys
 import server/scenarios { TestClient, day, move_clock, wait }
 import ./fake_relay { Email, Quirk, Relay }
 import ./scenes {
-  Hauler, add_hauler, add_route, add_structure, admin, enter, issue, move, permit_json,
-  public_page_parts, reissued_limits, set_address, structure_json, tally_now, unsent_ids,
-  with_relay, with_token, zone_json,
+  Hauler, add_frozen_zone, add_hauler, add_route, add_structure, admin, change_structure, enter,
+  issue, move, permit_json, public_page_parts, reissued_limits, set_address, tally_now, unsent_ids,
+  with_relay, with_token,
 }
 
 with scenarios
@@ -20,8 +20,7 @@ const elk = 2
 const mine_road = 1
 
 fn add_thawed_zone(name: Str) {
-  zone = admin().post("/zones", zone_json(name, "0.3", 56)).int_at("id")
-  enter(zone, "2026-12-20", "-10")
+  zone = add_frozen_zone(name, 56, "2026-12-20", "-10")
   enter(zone, "2027-01-02", "5")
   tally_now(zone)
 }
@@ -72,22 +71,20 @@ fn a_token_is_asked_for_twice(ann: Hauler) {
 }
 
 fn an_address_gains_a_capital(ann: Hauler) {
-  [email] =
-    taken_after(() => set_address(ann, "Ann@example.com")) else panic("there should be one email")
+  [email] = taken_after(() => set_address(ann.id, "Ann@example.com"))
+    else panic("there should be one email")
   expect email.to == "Ann@example.com" and email.message_id() != Relay.taken[0].message_id()
   expect email.subject() == "Permit 1 for 2027-01-20 is reissued at 18,000 kg"
   expect reissued_limits(1) == [18_000]
 }
 
 fn a_bridge_is_renamed(ann: Hauler) {
-  expect taken_after(() => {
-    expect admin().put("/structures/{elk}", structure_json(north, "Pine", 18_000)).status() == 204
-  }) == []
+  expect taken_after(() => change_structure(elk, north, "Pine", 18_000)) == []
 
   expect recorded_weakest() == "Elk"
 
-  [email] =
-    taken_after(() => set_address(ann, "ann@example.com")) else panic("there should be one email")
+  [email] = taken_after(() => set_address(ann.id, "ann@example.com"))
+    else panic("there should be one email")
   expect email.to == "ann@example.com"
     and email.text.contains("The lowest posted limit is at Mill.")
 }

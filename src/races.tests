@@ -10,10 +10,10 @@ import server/scenarios {
 }
 import server/test_db
 import ./scenes {
-  add_hauler, add_route, add_structure, add_zone, admin, days_that_count, declared, enter,
-  enter_thaw, expected_limit, forecast, issue, move, put_travel_day, reissued_limits, route_json,
-  set_address, settle, structure_json, subjects, tally_now, usual_restriction, with_settings,
-  zone_json,
+  add_hauler, add_route, add_structure, add_zone, admin, change_route, change_structure,
+  change_zone, days_that_count, declared, enter, enter_thaw, expected_limit, forecast, issue, move,
+  put_travel_day, reissued_limits, set_address, settle, subjects, tally_now, usual_restriction,
+  with_settings,
 }
 
 with scenarios
@@ -109,19 +109,17 @@ type Change =
   | add_culvert_to_short
   | add_causeway_to_short
 
-fn put(path: Str, body: Str) { expect admin().put(path, body).status() == 204 }
-
 fn Roads.make(self, change: Change) {
   match change {
     :issue_long => _ = issue(@ann, @long, "2027-03-05")
     :issue_short => _ = issue(@ann, @short, "2027-03-05")
     :move_long_to_5_march => { expect put_travel_day(1, "2027-03-05").status() == 200 }
     :tally_south => tally_now(@south)
-    :lower_bridge => put("/structures/{@bridge}", structure_json(@north, "Bridge", 7000))
-    :lower_culvert => put("/structures/{@culvert}", structure_json(@north, "Culvert", 2000))
-    :move_ford_south => put("/structures/{@ford}", structure_json(@south, "Ford", 5000))
-    :add_culvert_to_short => put("/routes/{@short}", route_json("Short", [@ford, @culvert]))
-    :add_causeway_to_short => put("/routes/{@short}", route_json("Short", [@ford, @causeway]))
+    :lower_bridge => change_structure(@bridge, @north, "Bridge", 7000)
+    :lower_culvert => change_structure(@culvert, @north, "Culvert", 2000)
+    :move_ford_south => change_structure(@ford, @south, "Ford", 5000)
+    :add_culvert_to_short => change_route(@short, "Short", [@ford, @culvert])
+    :add_causeway_to_short => change_route(@short, "Short", [@ford, @causeway])
   }
 }
 
@@ -180,7 +178,7 @@ test "a permit whose review is under way is warned after a forecast's tally" {
     since = checkpoint()
     roads = lay_roads()
     roads.put_off_souths_thaw()
-    put("/structures/{roads.bridge}", structure_json(roads.north, "Bridge", 8500))
+    change_structure(roads.bridge, roads.north, "Bridge", 8500)
     overlap(() => {}, () => roads.make(:tally_south))  // The job's review is the first to commit.
     wait(30s)
     expect subjects(since)[1..] == [
@@ -194,7 +192,7 @@ test "a permit whose review is under way is reviewed again after a change" {
   change = each(Change.lower_bridge, Change.tally_south)
   with_gate(() => {
     roads = lay_roads()
-    put("/structures/{roads.bridge}", structure_json(roads.north, "Bridge", 8500))
+    change_structure(roads.bridge, roads.north, "Bridge", 8500)
     overlap(() => {}, () => roads.make(change))  // The job's review is the first to commit.
     settle()
     expect reissued_limits(1) == [9000, 8500, if change == :lower_bridge { 7000 } else { 8000 }]
@@ -291,11 +289,7 @@ test "a reading or a rule that overlaps a tally isn't missed by the next" {
 }
 
 fn reach_fraction(zone: Int, by_new_rule: Bool) {
-  if by_new_rule {
-    put("/zones/{zone}", zone_json("North", "0.29"))
-  } else {
-    enter(zone, "2027-02-25", "3")
-  }
+  if by_new_rule { change_zone(zone, "North", "0.29") } else { enter(zone, "2027-02-25", "3") }
 }
 
 test "of two forecasts that overlap, the second replaces the first" {
@@ -319,10 +313,6 @@ fn reject_anns_address() {
   )
 }
 
-fn Roads.correct_address(self) {
-  put("/accounts/{@ann.id}/email", `{"email":"ann@haul.example"}`)
-}
-
 test "an address that's corrected during a review isn't sent the old limit last" {
   with_gate(() => {
     reject_anns_address()
@@ -330,7 +320,9 @@ test "an address that's corrected during a review isn't sent the old limit last"
     wait(5s)
     since = checkpoint()
     roads.make(:lower_bridge)
-    overlap(() => {}, () => roads.correct_address())  // The job's review is the first to commit.
+
+    // The job's review is the first to commit.
+    overlap(() => {}, () => set_address(roads.ann.id, "ann@haul.example"))
     wait(30s)
     expect subjects(since, "ann@haul.example").last()
       == "Permit 1 for 2027-03-05 is reissued at 7,000 kg"
@@ -345,7 +337,9 @@ test "an address that's corrected during a forecast's review is sent the warning
     wait(5s)
     since = checkpoint()
     roads.make(:tally_south)
-    overlap(() => {}, () => roads.correct_address())  // The job's review is the first to commit.
+
+    // The job's review is the first to commit.
+    overlap(() => {}, () => set_address(roads.ann.id, "ann@haul.example"))
     wait(30s)
     expect subjects(since, "ann@haul.example").last()
       == "Warning: permit 1 for 2027-03-05 may drop to 8,000 kg"
@@ -376,12 +370,14 @@ test "whatever overlaps a change of address, a permit's last email has its limit
     wait(5s)
     reject_anns_address()
     if is_address_first {
-      overlap(() => roads.correct_address(), () => roads.make(change))
+      overlap(() => set_address(roads.ann.id, "ann@haul.example"), () => roads.make(change))
     } else if change == :issue_long {
-      overlap(() => roads.make(change), () => roads.correct_address())
+      overlap(() => roads.make(change), () => set_address(roads.ann.id, "ann@haul.example"))
     } else {
       roads.make(change)
-      overlap(() => {}, () => roads.correct_address())  // The job's review is the first to commit.
+
+      // The job's review is the first to commit.
+      overlap(() => {}, () => set_address(roads.ann.id, "ann@haul.example"))
     }
 
     wait(30s)
@@ -394,7 +390,10 @@ test "an address that's put back while it's being changed is sent the latest ema
     roads = lay_roads()
     wait(5s)
     since = checkpoint()
-    overlap(() => roads.correct_address(), () => set_address(roads.ann, "ann@example.com"))
+    overlap(
+      () => set_address(roads.ann.id, "ann@haul.example"),
+      () => set_address(roads.ann.id, "ann@example.com"),
+    )
     wait(30s)
     expect subjects(since) == ["Permit 1 for 2027-03-05 is reissued at 9,000 kg"]
   })

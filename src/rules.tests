@@ -3,12 +3,12 @@
 import keys
 import sql
 import server/db { Db, Schema }
-import server/scenarios { move_clock, day }
+import server/scenarios { day, move_clock }
 import server/test_db
 import ./database
 import ./scenes {
-  Thawing, about_to_thaw, add_structure, add_zone, admin, enter, forecast, issue, reissued_limits,
-  settle, structure_json, tally_now, with_server, with_settings,
+  Thawing, about_to_thaw, add_structure, add_zone, change_structure, enter, forecast, issue,
+  reissued_limits, settle, tally_now, with_server, with_settings,
 }
 
 with scenarios
@@ -103,15 +103,13 @@ test "only a trip from before its route's last change is let off" {
     tally_now(zone)
     settle()
     move_clock(day * 4)
-    expect admin().put("/structures/{bridge}", structure_json(zone, "Mill Creek", 7000)).status()
-      == 204
+    change_structure(bridge, zone, "Mill Creek", 7000)
     settle()
     expect breaks(follows, "update structure set posted_limit_kg = 6000")
 
     move_clock(day)
     expect breaks(follows, "update structure set posted_limit_kg = 6000")
-    expect admin().put("/structures/{bridge}", structure_json(zone, "Mill Creek", 6000)).status()
-      == 204
+    change_structure(bridge, zone, "Mill Creek", 6000)
     settle()
     expect reissued_limits(permit) == [9000, 7000]
   })

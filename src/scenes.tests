@@ -75,17 +75,37 @@ pub fn add_hauler(name: Str) -> Hauler {
   Hauler { id, client: with_token(name, admin().post("/accounts/{id}/token", "").text_at("token")) }
 }
 
-pub fn set_address(hauler: Hauler, email: Str) {
-  body = json.object().text("email", email).finish()
-  expect admin().put("/accounts/{hauler.id}/email", body).status() == 204
+pub fn put_address(account: Int, email: Str) -> Reply {
+  admin().put("/accounts/{account}/email", json.object().text("email", email).finish())
 }
+
+pub fn set_address(account: Int, email: Str) { expect put_address(account, email).status() == 204 }
 
 pub fn zone_json(name: Str, fraction: Str = "0.3", recovery_days: Int = 14) -> Text {
   "\{\"name\":{json.quote(name)},\"thaw_fraction\":{fraction},\"recovery_days\":{recovery_days}}"
 }
 
-// Its restrictions start at 0.3 of the freezing index, and last for 14 days.
-pub fn add_zone(name: Str) -> Int { admin().post("/zones", zone_json(name)).int_at("id") }
+// Its restrictions start at 0.3 of the freezing index.
+pub fn add_zone(name: Str, recovery_days: Int = 14) -> Int {
+  added = admin().post("/zones", zone_json(name, "0.3", recovery_days))
+  expect added.status() == 201
+  added.int_at("id")
+}
+
+// Adds a zone with one reading, which is under zero.
+pub fn add_frozen_zone(name: Str, recovery_days: Int, frozen_on: Str, mean: Str) -> ignorable Int {
+  zone = add_zone(name, recovery_days)
+  enter(zone, frozen_on, mean)
+  zone
+}
+
+pub fn put_zone(zone: Int, name: Str, fraction: Str = "0.3", recovery_days: Int = 14) -> Reply {
+  admin().put("/zones/{zone}", zone_json(name, fraction, recovery_days))
+}
+
+pub fn change_zone(zone: Int, name: Str, fraction: Str, recovery_days: Int = 14) {
+  expect put_zone(zone, name, fraction, recovery_days).status() == 204
+}
 
 pub fn put_reading(zone: Int, on_day: Str, high: Str, low: Str) -> Reply {
   admin().put("/zones/{zone}/readings/{on_day}", "\{\"high\":{high},\"low\":{low}}")
@@ -148,6 +168,20 @@ pub fn add_structure(zone: Int, name: Str, limit_kg: Int) -> Int {
   admin().post("/structures", structure_json(zone, name, limit_kg)).int_at("id")
 }
 
+pub fn put_structure(
+  id: Int,
+  zone: Int,
+  name: Str,
+  limit_kg: Int,
+  staff: TestClient = admin(),
+) -> Reply {
+  staff.put("/structures/{id}", structure_json(zone, name, limit_kg))
+}
+
+pub fn change_structure(id: Int, zone: Int, name: Str, limit_kg: Int, staff: TestClient = admin()) {
+  expect put_structure(id, zone, name, limit_kg, staff).status() == 204
+}
+
 pub fn public_page_has(text: Str) -> Bool { anonymous().get("/").body.contains(text) }
 
 // Returns the public page's part on the restrictions in force, and its part on those expected.
@@ -163,6 +197,14 @@ pub fn route_json(name: Str, structures: List<Int>) -> Text {
 
 pub fn add_route(structures: List<Int>) -> Int {
   admin().post("/routes", route_json("Mine road", structures)).int_at("id")
+}
+
+pub fn put_route(route: Int, name: Str, structures: List<Int>) -> Reply {
+  admin().put("/routes/{route}", route_json(name, structures))
+}
+
+pub fn change_route(route: Int, name: Str, structures: List<Int>) {
+  expect put_route(route, name, structures).status() == 204
 }
 
 pub fn permit_json(hauler: Int, route: Int, travel_on: Str, weight_kg: Int = 60_000) -> Text {

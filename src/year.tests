@@ -3,8 +3,9 @@ import keys
 import time { Date }
 import server/scenarios { checkpoint, day, move_clock, set_peer, wait }
 import ./scenes {
-  Hauler, add_hauler, add_route, add_structure, admin, declared, enter, issue, public_page_has,
-  reissued_limits, settle, structure_json, subjects, tally_now, with_server, zone_json,
+  Hauler, add_hauler, add_route, add_structure, add_zone, admin, change_structure, change_zone,
+  declared, enter, issue, public_page_has, reissued_limits, set_address, settle, subjects,
+  tally_now, with_server,
 }
 
 with scenarios
@@ -14,14 +15,6 @@ fn go_to(text: Str) {
   target = Date.parse(text) else panic("not a date")
   move_clock(day * time.days_between(time.date(Clock.now()), target))
   wait(15s)
-}
-
-fn add_zone(name: Str, recovery_days: Int) -> Int {
-  admin().post("/zones", zone_json(name, "0.3", recovery_days)).int_at("id")
-}
-
-fn save_rule(zone: Int, name: Str, recovery_days: Int) {
-  expect admin().put("/zones/{zone}", zone_json(name, "0.3", recovery_days)).status() == 204
 }
 
 // Tallies, and returns the subjects of the emails that follow.
@@ -55,8 +48,7 @@ fn spring_in_the_north(ann: Hauler) {
   expect permits.map(reissued_limits) == [[18_000], [18_000], [], []]
 
   go_to("2027-02-28")
-  expect admin().put("/structures/{bridge}", structure_json(north, "Mill Creek", 12_000)).status()
-    == 204
+  change_structure(bridge, north, "Mill Creek", 12_000)
   wait(15s)
   expect permits.map(reissued_limits) == [[18_000], [18_000, 12_000], [], []]
   enter(north, "2027-01-20", "-20")
@@ -66,7 +58,7 @@ fn spring_in_the_north(ann: Hauler) {
   expect public_page_has("From 5 January 2027 through 24 April 2027")
   expect permits.map(reissued_limits) == [[18_000], [18_000, 12_000], [12_000], []]
 
-  save_rule(north, "North", 57)
+  change_zone(north, "North", "0.3", 57)
   expect tally(north) == ["Permit 4 for 2027-04-25 is reissued at 12,000 kg"]
   expect lifts(north, "2027-01-05", "2027-04-26")
   expect permits.map(reissued_limits) == [[18_000], [18_000, 12_000], [12_000], [12_000]]
@@ -92,7 +84,7 @@ fn spring_in_the_north(ann: Hauler) {
 
   since = checkpoint()
   set_peer("smtp", :ok)
-  expect admin().put("/accounts/{ann.id}/email", `{"email":"ann@haul.example"}`).status() == 204
+  set_address(ann.id, "ann@haul.example")
   wait(30s)
   expect subjects(since, "ann@haul.example").size == 2
   expect admin().get("/unsent").json_at("items") == "[]"
@@ -107,17 +99,17 @@ fn summer_in_the_far_north(ann: Hauler) {
   _ = tally(far)
   expect lifts(far, "2027-06-01", "2027-07-27") and reissued_limits(permit) == [18_000]
 
-  save_rule(far, "Far North", 5)
+  change_zone(far, "Far North", "0.3", 5)
   _ = tally(far)
   expect lifts(far, "2027-06-01", "2027-06-06") and reissued_limits(permit) == [18_000, 60_000]
 
-  save_rule(far, "Far North", 56)
+  change_zone(far, "Far North", "0.3", 56)
   _ = tally(far)
   expect lifts(far, "2027-06-01", "2027-07-27") and public_page_has("Otter Run")
   expect reissued_limits(permit) == [18_000, 60_000, 18_000]
 
   go_to("2027-09-01")
-  save_rule(far, "Far North", 60)
+  change_zone(far, "Far North", "0.3", 60)
   _ = tally(far)
   expect lifts(far, "2027-06-01", "2027-07-27")
 }
