@@ -3,7 +3,7 @@
 import net
 import streams
 import tasks
-import server/scenarios
+import server/scenarios { wait }
 
 pub const setting: Str = "SMTP=server:2525"
 
@@ -40,11 +40,13 @@ pub shared type State {
 
 pub fn new() -> State { State {} }
 
-pub shared port Relay = State { add, mend, shown, quirk_for, keep }
+pub shared port Relay = State { add, mend, all_taken, shown, quirk_for, keep }
 
 pub fn State.add(edit self, take quirk: Quirk) { @quirks.push(quirk) }
 
 pub fn State.mend(edit self) { @quirks.clear() }
+
+fn State.all_taken(self) -> List<Email> { @taken }
 
 // The emails that mailboxes show. Each hides one whose Message-ID it has seen.
 pub fn State.shown(self) -> List<Email> {
@@ -105,4 +107,12 @@ pub fn serve() {
     () => if listener.next_client() is :ok(client) { some(client) } else { none },
     client => converse(client) catch _ {},  // The server may hang up at any point.
   )
+}
+
+// Returns the emails that the relay takes because of a step.
+pub fn taken_after(step: fn()) -> List<Email> {
+  before = Relay.all_taken().size
+  step()
+  wait(30s)
+  copy Relay.all_taken()[before..]
 }

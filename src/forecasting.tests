@@ -1,16 +1,16 @@
 // Forecasts, and the notice that they give, tried through the server's routes.
 import keys
 import server/scenarios {
-  Checkpoint, PeerResponse, anonymous, becomes_true, checkpoint, day, last_as_reply, move_clock,
-  set_peer, wait,
+  PeerResponse, anonymous, becomes_true, checkpoint, day, move_clock, set_peer, wait,
 }
 import server/test_db
+import ./mailbox { last_letter, subjects }
 import ./scenes {
   Thawing, add_hauler, add_route, add_structure, add_zone, admin, change_route, change_structure,
   change_zone, days_that_count, declared, enter, enter_thaw, expected, expected_limit, forecast,
   issue, permit_json, public_page_has, public_page_parts, put_forecast, reissued_limits,
-  set_address, settle, slow_reviews, subjects, tally_now, usual_restriction, winter, with_server,
-  with_settings,
+  set_address, settle, slow_reviews, tally_and_settle, tally_now, usual_restriction, winter,
+  with_server, with_settings,
 }
 
 with scenarios
@@ -250,11 +250,6 @@ fn about_to_warn() -> Thawing {
   Thawing { ann, zone, bridge, route, permit }
 }
 
-fn tally(zone: Int) {
-  tally_now(zone)
-  settle()
-}
-
 test "a permit expects a limit exactly when an expected day on its route would lower it" {
   with_server(() => {
     Thawing { ann, zone, route, .. } = about_to_warn()
@@ -266,7 +261,7 @@ test "a permit expects a limit exactly when an expected day on its route would l
       issue(ann, add_route([add_structure(add_zone("South"), "Otter Run", 5000)]), "2027-03-05"),
     ]
 
-    tally(zone)
+    tally_and_settle(zone)
     for permit in inside {
       expect expected_limit(permit) == 9000 and reissued_limits(permit) == []
     }
@@ -283,7 +278,7 @@ test "a permit expects a limit exactly when an expected day on its route would l
 test "an expected limit follows its structure and its route" {
   with_server(() => {
     Thawing { zone, bridge, route, permit, .. } = about_to_warn()
-    tally(zone)
+    tally_and_settle(zone)
     change_structure(bridge, zone, "Mill Creek", 7000)
     settle()
     expect expected_limit(permit) == 7000
@@ -297,7 +292,7 @@ test "an expected limit follows its structure and its route" {
 test "an expected limit is shown through the agency's travel day, and not after" {
   with_settings(["TIME_ZONE=America/Chicago"], () => {
     Thawing { ann, zone, route, permit, .. } = about_to_warn()
-    tally(zone)
+    tally_and_settle(zone)
     move_clock(day * 4 + 20h + 58m)
     expect expected_limit(permit) == 9000
     move_clock(2m)
@@ -359,25 +354,20 @@ test "a reissue isn't lost if a forecast calls for a review too, before it or af
 const warned: Str = "Warning: permit 1 for 2027-03-05 may drop to 9,000 kg"
 const cleared: Str = "All clear: permit 1 for 2027-03-05 stays at 60,000 kg"
 
-fn last_letter(since: Checkpoint) -> Text {
-  wait(15s)
-  last_as_reply(since.outgoing_calls("MAIL ann@example.com")).body.replace("\r", "")
-}
-
 test "a warning and an all-clear each give the trip and its present limit, and aren't reissues" {
   with_server(() => {
     Thawing { zone, permit, .. } = about_to_warn()
     trip =
       "Permit: 1\nRoute: Mine road\nTravel date: 2027-03-05\nGross weight now allowed: 60,000 kg\n"
     since = checkpoint()
-    tally(zone)
-    warning = last_letter(since)
+    tally_and_settle(zone)
+    warning = last_letter(since, permit)
     expect warning.contains("{trip}Expected limit, not yet in force: 9,000 kg, at Mill Creek\n")
     expect warning.contains("Your permit still stands")
 
     forecast(zone, [])
-    tally(zone)
-    expect last_letter(since).contains("{trip}\n")
+    tally_and_settle(zone)
+    expect last_letter(since, permit).contains("{trip}\n")
     expect subjects(since) == [warned, cleared] and reissued_limits(permit) == []
   })
 }
@@ -386,9 +376,9 @@ test "nothing is sent while the figure stays, even if the run moves or another s
   with_server(() => {
     Thawing { zone, route, .. } = about_to_warn()
     since = checkpoint()
-    tally(zone)
+    tally_and_settle(zone)
     forecast(zone, [("2027-03-02", "3")])
-    tally(zone)
+    tally_and_settle(zone)
     change_route(route, "Mine road", [add_structure(zone, "Elk", 9000)])
     wait(30s)
     expect subjects(since) == [warned]
@@ -399,17 +389,17 @@ test "no warning or all-clear is made for a trip that has passed, but it's still
   with_server(() => {
     Thawing { ann, zone, route, permit, .. } = about_to_warn()
     since = checkpoint()
-    tally(zone)
+    tally_and_settle(zone)
     move_clock(day * 5)
     _ = issue(ann, route, "2027-03-04")
     enter(zone, "2027-03-04", "0")
-    tally(zone)
+    tally_and_settle(zone)
     wait(30s)
     expect subjects(since) == [warned]
 
     enter(zone, "2027-03-05", "3")
-    tally(zone)
-    letter = last_letter(since)
+    tally_and_settle(zone)
+    letter = last_letter(since, permit)
     expect letter.contains("Permit: 1, reissue 1") and not letter.contains("Expected")
     expect subjects(since).size == 2 and reissued_limits(permit) == [9000]
   })
@@ -417,14 +407,14 @@ test "no warning or all-clear is made for a trip that has passed, but it's still
 
 test "a restriction that turns into an expectation is one email, which gives both limits" {
   with_server(() => {
-    Thawing { zone, .. } = about_to_warn()
+    Thawing { zone, permit, .. } = about_to_warn()
     enter(zone, "2027-03-01", "3")
-    tally(zone)
+    tally_and_settle(zone)
     wait(15s)
     since = checkpoint()
     enter(zone, "2027-03-01", "0")
-    tally(zone)
-    expect last_letter(since)
+    tally_and_settle(zone)
+    expect last_letter(since, permit)
       .contains("allowed: 60,000 kg\nExpected limit, not yet in force: 9,000 kg")
     expect subjects(since) == ["Permit 1 for 2027-03-05 is reissued at 60,000 kg"]
   })
@@ -438,14 +428,14 @@ test "a permit's emails of every kind wait in one line, unless the relay refuses
     Thawing { zone, permit, .. } = about_to_warn()
     since = checkpoint()
     set_peer("smtp", answer)
-    tally(zone)
+    tally_and_settle(zone)
     for mean in ["3", "0"] {
       enter(zone, "2027-03-01", mean)
-      tally(zone)
+      tally_and_settle(zone)
     }
 
     forecast(zone, [])
-    tally(zone)
+    tally_and_settle(zone)
     for is_mended in [false, true] {
       if is_mended { set_peer("smtp", :ok, optional: true) }
       for _ in 0..4 {
@@ -488,7 +478,7 @@ test "a rejected warning is listed as unsent, and is resent when the address is 
   with_server(() => {
     Thawing { ann, zone, .. } = about_to_warn()
     set_peer("smtp", :status(550))
-    tally(zone)
+    tally_and_settle(zone)
     wait(30s)
     expect admin().get("/unsent").json_at("items")
       == `[{"permit_id":1,"hauler_id":2,"hauler":"ann","email":"ann@example.com","travel_on":"2027-03-05","limit_kg":60000,"expected_limit_kg":9000}]`
@@ -508,7 +498,7 @@ test "a rejected reissue is neither listed nor resent once a later warning has g
     set_peer("smtp", :status(550))
     for mean in ["3", "0"] {
       enter(zone, "2027-03-01", mean)
-      tally(zone)
+      tally_and_settle(zone)
     }
 
     wait(30s)

@@ -1,11 +1,11 @@
 // The first half of March on one server, as forecasts come, change, come true and run out.
 import keys
-import server/scenarios { Checkpoint, checkpoint, day, last_as_reply, move_clock, set_peer, wait }
+import server/scenarios { checkpoint, day, move_clock, set_peer, wait }
+import ./mailbox { emails_of, last_letter, subjects }
 import ./scenes {
   Hauler, add_frozen_zone, add_hauler, add_route, add_structure, admin, change_structure,
-  days_that_count, declared, emails_of, enter, expected, expected_limit, forecast, issue,
-  permit_json, public_page_parts, put_forecast, reissued_limits, set_address, subjects, tally_now,
-  winter, with_server,
+  days_that_count, declared, enter, expected, expected_limit, forecast, issue, permit_json,
+  public_page_parts, put_forecast, reissued_limits, set_address, tally_now, winter, with_server,
 }
 
 with scenarios
@@ -26,14 +26,6 @@ fn expected_limits(letters: Str) -> List<Int?> {
 
 fn reissues(letters: Str) -> List<List<Int>> {
   letters.bytes.map(letter => reissued_limits(id_of(letter)))
-}
-
-fn letter_has(since: Checkpoint, permit: u8, parts: [Str]) -> Bool {
-  letter = since.outgoing_calls("MAIL")
-      .map(call => last_as_reply([call]).body)
-      .last_where(body => body.contains("Permit: {id_of(permit)}"))
-    else return false
-  parts.all(part => letter.contains(part))
 }
 
 fn a_thaw_is_forecast(ann: Hauler) {
@@ -139,7 +131,8 @@ fn an_extension_and_another_zone_are_forecast(ann: Hauler) {
   expect is_north_as_declared() and expected(north) == [("2027-05-01", "2027-05-07")]
   expect expected(south) == [("2027-03-11", "2027-05-06")]
   expect reissues("GH") == [[], [12_000]] and expected_limits("GH") == [12_000, 9000]
-  expect letter_has(since, 'H', ["now allowed: 12,000 kg", "9,000 kg, at Beaver Dam"])
+  warning = last_letter(since, id_of('H'))
+  expect warning.contains("now allowed: 12,000 kg") and warning.contains("9,000 kg, at Beaver Dam")
 }
 
 fn the_bridge_is_raised() {
@@ -151,7 +144,9 @@ fn the_bridge_is_raised() {
     "Permit 8 for 2027-03-12 is reissued at 14,000 kg",
     "Warning: permit 7 for 2027-05-03 may drop to 14,000 kg",
   ]
-  expect letter_has(since, 'H', ["now allowed: 14,000 kg", "not yet in force: 9,000 kg"])
+  reissue = last_letter(since, id_of('H'))
+  expect reissue.contains("now allowed: 14,000 kg")
+    and reissue.contains("not yet in force: 9,000 kg")
   expect reissues("F") == [[12_000]]
 }
 

@@ -5,9 +5,10 @@ import server/scenarios {
   becomes_true, consistently, day, kill, main_host, move_clock, set_peer, start, wait,
 }
 import ./fake_relay { Email, Quirk, Relay, Stage }
+import ./mailbox { unsent_ids }
 import ./scenes {
   Thawing, about_to_thaw, admin, change_structure, forecast, issue, reissued_limits, set_address,
-  settle, start_second_server, tally_now, unsent_ids, with_relay,
+  settle, start_second_server, tally_now, with_relay,
 }
 
 with scenarios

@@ -5,16 +5,17 @@ import server/access_test { Customer }
 import server/db { Schema }
 import server/scenarios {
   PeerResponse, TestClient, anonymous, becomes_true, checkpoint, consistently, day, kill,
-  last_as_reply, move_clock, set_peer, start, wait,
+  move_clock, set_peer, start, wait,
 }
 import server/test_db
 import server/two_worlds
 import ./database
+import ./mailbox { is_emailed, last_letter, subjects, unsent_ids }
 import ./scenes {
   Thawing, about_to_thaw, add_hauler, add_route, add_structure, add_zone, admin, change_route,
-  change_structure, change_zone, declared, enter, enter_thaw, forecast, hauler_json, is_emailed,
-  issue, permit_json, public_page_has, put_address, put_reading, put_route, put_structure, put_zone,
-  reissued_limits, route_json, set_address, settle, structure_json, subjects, tally_now, unsent_ids,
+  change_structure, change_zone, declared, enter, enter_thaw, forecast, hauler_json, issue,
+  permit_json, public_page_has, put_address, put_reading, put_route, put_structure, put_zone,
+  reissued_limits, route_json, set_address, settle, structure_json, tally_and_settle, tally_now,
   usual_restriction, winter, with_server, with_settings, with_token, zone_json,
 }
 
@@ -272,13 +273,11 @@ test "correcting a mistyped rule brings last winter's restriction back" {
     permit = issue(add_hauler("ann"), route, "2027-07-20")
     enter(zone, "2027-01-10", "-10")
     enter(zone, "2027-06-01", "3")
-    tally_now(zone)
-    settle()
+    tally_and_settle(zone)
 
     for (recovery_days, lifts_on) in [(5, "2027-06-06"), (56, "2027-07-27")] {
       change_zone(zone, "Far North", "0.3", recovery_days)
-      tally_now(zone)
-      settle()
+      tally_and_settle(zone)
       expect winter(zone).text_at("restrictions.0.lifts_on") == lifts_on
     }
 
@@ -475,8 +474,7 @@ test "a permit is reissued exactly when its trip falls inside a restriction on i
     ]
 
     enter_thaw(north)
-    tally_now(north)
-    settle()
+    tally_and_settle(north)
     for permit in inside { expect reissued_limits(permit) == [9000] }
     for permit in outside { expect reissued_limits(permit) == [] }
     expect reissued_limits(light) == [8000]
@@ -484,8 +482,7 @@ test "a permit is reissued exactly when its trip falls inside a restriction on i
       == "Mill Creek"
 
     enter_thaw(south)
-    tally_now(south)
-    settle()
+    tally_and_settle(south)
     for permit in inside { expect reissued_limits(permit) == [9000, 5000] }
   })
 }
@@ -510,12 +507,10 @@ test "when a correction moves a restriction, only the permits at its edges chang
     permits =
       ["2027-03-05", "2027-03-10", "2027-02-24"].map(travel_on => issue(ann, route, travel_on))
     enter_thaw(zone)
-    tally_now(zone)
-    settle()
+    tally_and_settle(zone)
 
     enter(zone, "2027-02-24", "3")
-    tally_now(zone)
-    settle()
+    tally_and_settle(zone)
     expect permits.map(reissued_limits) == [[9000], [9000, 60_000], [9000]]
   })
 }
@@ -552,7 +547,7 @@ test "the daily tally leads to one email, to the hauler whose permit is reissued
     since = checkpoint()
     move_clock(1h)
     expect becomes_true(1m, () => is_emailed(permit))
-    letter = last_as_reply(since.outgoing_calls("MAIL ann@example.com"))
+    letter = last_letter(since, permit)
     for part in ["Mill Creek", "Route: Mine road", "Gross weight now allowed: 9,000 kg"] {
       expect letter.contains(part)
     }
@@ -570,11 +565,9 @@ test "a permit's emails outlast a long outage and a crash, and arrive in order" 
   with_server(() => {
     Thawing { zone, permit, .. } = about_to_thaw()
     set_peer("smtp", :down)
-    tally_now(zone)
-    settle()
+    tally_and_settle(zone)
     enter(zone, "2027-02-25", "-0.1")
-    tally_now(zone)
-    settle()
+    tally_and_settle(zone)
     expect not is_emailed(permit)
 
     kill()
@@ -592,8 +585,7 @@ test "a canceled permit's email isn't sent" {
     Thawing { ann, zone, route, permit, .. } = about_to_thaw()
     other = issue(ann, route, "2027-03-06")
     set_peer("smtp", :down)
-    tally_now(zone)
-    settle()
+    tally_and_settle(zone)
     expect admin().delete("/permits/{other}").status() == 204
     since = checkpoint()
     set_peer("smtp", :ok)
@@ -774,8 +766,7 @@ test "a new posted limit reaches the trips from today on" {
   with_server(() => {
     Thawing { ann, zone, bridge, route, permit } = about_to_thaw()
     (past, today) = (issue(ann, route, "2027-02-28"), issue(ann, route, "2027-03-01"))
-    tally_now(zone)
-    settle()
+    tally_and_settle(zone)
 
     change_structure(bridge, zone, "Mill Creek", 7000)
     settle()
@@ -794,13 +785,11 @@ test "a finished trip keeps its limit when the recovery period is lengthened" {
   with_server(() => {
     Thawing { ann, zone, bridge, route, .. } = about_to_thaw()
     (finished, on_added_day) = (issue(ann, route, "2027-02-28"), issue(ann, route, "2027-03-11"))
-    tally_now(zone)
-    settle()
+    tally_and_settle(zone)
     change_structure(bridge, zone, "Mill Creek", 7000)
 
     change_zone(zone, "North", "0.3", 15)
-    tally_now(zone)
-    settle()
+    tally_and_settle(zone)
     expect [finished, on_added_day].map(reissued_limits) == [[9000], [7000]]
   })
 }
@@ -808,8 +797,7 @@ test "a finished trip keeps its limit when the recovery period is lengthened" {
 test "a weak structure that's added to a route lowers its permits" {
   with_server(() => {
     Thawing { zone, bridge, route, permit, .. } = about_to_thaw()
-    tally_now(zone)
-    settle()
+    tally_and_settle(zone)
 
     culvert = add_structure(zone, "Beaver Dam", 4000)
     expect put_route(route, "Mine road", [culvert + 1]).status() == 404
@@ -879,8 +867,7 @@ test "nothing that Bo or the public can ask shows that Ann has a permit" {
     Thawing { ann, zone, route, .. } = about_to_thaw()
     bo = add_hauler("bo")
     _ = issue(bo, route, "2027-03-05")
-    tally_now(zone)
-    settle()
+    tally_and_settle(zone)
     secret = worlds.secretly(
       owner: ann.client,
       outsiders: [bo.client, anonymous()],

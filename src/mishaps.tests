@@ -1,11 +1,12 @@
 // 7 January 2027 on one database, as one thing after another goes wrong with Ann's emails.
 import keys
 import server/scenarios { becomes_true, day, host, main_host, move_clock, set_peer, wait }
-import ./fake_relay { Quirk, Relay }
+import ./fake_relay { Quirk, Relay, taken_after }
+import ./mailbox { unsent_ids }
 import ./scenes {
   Hauler, add_frozen_zone, add_hauler, add_route, add_structure, admin, change_route,
   change_structure, days_that_count, declared, enter, expected_limit, forecast, issue, move,
-  reissued_limits, set_address, settle, start_second_server, tally_now, unsent_ids, with_relay,
+  reissued_limits, set_address, settle, start_second_server, tally_now, with_relay,
 }
 
 with scenarios
@@ -25,13 +26,9 @@ const permit_d = 4
 const permit_e = 5
 const permit_f = 6
 
-// Returns the address and the subject of each email that the relay takes because of a step.
-fn taken_after(step: fn()) -> List<Text> {
-  before = Relay.taken.size
-  step()
-  wait(30s)
-  taken = copy Relay.taken
-  taken[before..].map(email => "{email.to}: {email.subject()}").sorted()
+// Returns the address and the subject of each email that a step leads to.
+fn sent_after(step: fn()) -> List<Text> {
+  taken_after(step).map(email => "{email.to}: {email.subject()}").sorted()
 }
 
 fn an_address_is_corrected(ann: Hauler) {
@@ -42,7 +39,7 @@ fn an_address_is_corrected(ann: Hauler) {
   expect declared(north) == `[{"starts_on":"2027-01-02","lifts_on":"2027-02-27"}]`
   _ = add_route([mill])
   set_address(ann.id, "ann@exmaple.com")
-  expect taken_after(() => {
+  expect sent_after(() => {
     for travel_on in ["2027-01-20", "2027-04-01", "2027-01-05"] {
       _ = issue(ann, mine_road, travel_on)
     }
@@ -52,10 +49,10 @@ fn an_address_is_corrected(ann: Hauler) {
       "ann@exmaple.com: Permit 3 for 2027-01-05 is reissued at 18,000 kg",
     ]
 
-  expect taken_after(() => set_address(ann.id, "ann@example.com"))
+  expect sent_after(() => set_address(ann.id, "ann@example.com"))
     == ["ann@example.com: Permit 1 for 2027-01-20 is reissued at 18,000 kg"]
   expect reissued_limits(permit_a) == [18_000] and unsent_ids() == []
-  expect taken_after(() => set_address(ann.id, "ann@example.com")) == []
+  expect sent_after(() => set_address(ann.id, "ann@example.com")) == []
 }
 
 fn subject_at(limit: Str) -> Text { "Permit 1 for 2027-01-20 is reissued at {limit} kg" }
@@ -115,15 +112,15 @@ fn the_relay_is_slow_in_an_outage() {
 
 fn the_relay_refuses_everyone() {
   Relay.add(Quirk { stage: :recipient, reply: "550 relay not permitted" })
-  expect taken_after(() => change_structure(mill, north, "Mill", 6000)) == []
+  expect sent_after(() => change_structure(mill, north, "Mill", 6000)) == []
     and unsent_ids() == [permit_a]
   Relay.mend()
-  expect taken_after(() => wait(59m, jumps: 20)) == ["ann@example.com: {subject_at("6,000")}"]
+  expect sent_after(() => wait(59m, jumps: 20)) == ["ann@example.com: {subject_at("6,000")}"]
   expect unsent_ids() == []
 }
 
 fn one_email_is_refused() {
-  expect taken_after(() => {
+  expect sent_after(() => {
     run_into(
       Quirk { stage: :dot, about: "5,000 kg", reply: "554 refused" },
       () => change_structure(mill, north, "Mill", 5000),
@@ -132,24 +129,24 @@ fn one_email_is_refused() {
   }) == ["ann@example.com: {subject_at("4,000")}"]
 
   Relay.mend()
-  expect taken_after(() => wait(2h, jumps: 20)) == []
+  expect sent_after(() => wait(2h, jumps: 20)) == []
 }
 
 fn a_forecast_starts_tomorrow(ann: Hauler) {
   add_frozen_zone("South", 56, "2026-12-20", "-10")
   _ = issue(ann, add_route([add_structure(south, "Ash", 18_000)]), "2027-01-08")
   forecast(south, [("2027-01-07", "5")])
-  expect taken_after(() => tally_now(south))
+  expect sent_after(() => tally_now(south))
     == ["ann@example.com: Warning: permit 4 for 2027-01-08 may drop to 18,000 kg"]
   expect expected_limit(permit_d) == 18_000
 
   forecast(south, [("2027-01-08", "-1"), ("2027-01-09", "-1")])
-  expect taken_after(() => tally_now(south)) == []
+  expect sent_after(() => tally_now(south)) == []
   expect days_that_count(south) == ["2027-01-07", "2027-01-08", "2027-01-09"]
   expect expected_limit(permit_d) == 18_000
 
   forecast(south, [])
-  expect taken_after(() => tally_now(south))
+  expect sent_after(() => tally_now(south))
     == ["ann@example.com: All clear: permit 4 for 2027-01-08 stays at 60,000 kg"]
   expect days_that_count(south) == []
 }
@@ -164,11 +161,11 @@ fn last_text(permit: Int) -> Text {
 }
 
 fn a_route_changes(ann: Hauler) {
-  expect taken_after(() => change_structure(mill, north, "Mill", 18_000))
+  expect sent_after(() => change_structure(mill, north, "Mill", 18_000))
     == ["ann@example.com: {subject_at("18,000")}"]
   reject("ann@example.com")
-  expect taken_after(() => _ = issue(ann, mine_road, "2027-01-20")) == []
-  expect taken_after(() => {
+  expect sent_after(() => _ = issue(ann, mine_road, "2027-01-20")) == []
+  expect sent_after(() => {
     change_route(mine_road, "Lake road", [elk])
     set_address(ann.id, "ann@haul.example")
   })
@@ -193,13 +190,13 @@ fn a_permit_is_moved(ann: Hauler) {
   tally_now(west)
   expect declared(west) == `[{"starts_on":"2027-01-05","lifts_on":"2027-01-10"}]`
   reject("ann@haul.example")
-  expect taken_after(() => _ = issue(ann, add_route([oak, ash]), "2027-01-08")) == []
+  expect sent_after(() => _ = issue(ann, add_route([oak, ash]), "2027-01-08")) == []
   expect reissued_limits(permit_f) == [18_000]
 
   enter(south, "2027-01-07", "5")
-  expect taken_after(() => tally_now(south)) == []
+  expect sent_after(() => tally_now(south)) == []
   move(permit_f, "2027-01-24")
-  expect taken_after(() => set_address(ann.id, "ann@roads.example"))
+  expect sent_after(() => set_address(ann.id, "ann@roads.example"))
       .filter(each => each.contains("ermit 6 "))
     == ["ann@roads.example: Permit 6 for 2027-01-24 is reissued at 18,000 kg"]
   expect not last_text(permit_f).contains("Oak")

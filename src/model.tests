@@ -3,14 +3,13 @@
 import json
 import keys
 import time { Date }
-import server/scenarios {
-  Checkpoint, becomes_true, checkpoint, day, kill, last_as_reply, move_clock, start, wait,
-}
+import server/scenarios { Checkpoint, becomes_true, checkpoint, day, kill, move_clock, start, wait }
 import server/test_db
+import ./mailbox { letters_about }
 import ./scenes {
   Hauler, add_hauler, add_route, add_structure, add_zone, change_route, change_structure,
   change_zone, days_that_count, enter, expected, forecast, issue, public_page_parts, put_travel_day,
-  set_address, settle, tally_now, winter, with_server,
+  set_address, settle, tally_and_settle, winter, with_server,
 }
 
 with scenarios
@@ -248,8 +247,7 @@ fn Model.set_rule(edit self, zone: Int, percent: Int, recovery_days: Int) {
 
 fn Model.tally(edit self, zone: Int) {
   await_mail()
-  tally_now(zone + 1)
-  settle()
+  tally_and_settle(zone + 1)
   before = @zones[zone].periods()
   for at in 0..2 {
     Winter { means, is_due, is_reached, .. } = copy @zones[zone].winters[at]
@@ -458,18 +456,12 @@ fn Model.compare(self, haulers: [Hauler]) {
   }
 }
 
-fn letters_about(since: Checkpoint, address: Str, at: Int) -> List<Text> {
-  since.outgoing_calls("MAIL {address}")
-    .map(call => last_as_reply([call]).body.replace("\r", ""))
-    .filter(letter => letter.contains("Permit: {at + 1},") or letter.contains("Permit: {at + 1}\n"))
-}
-
 // Each email goes to its own hauler, in order. One may come twice in a row after a crash.
 fn Model.compare_mail(self, since: Checkpoint) {
   await_mail()
   for hauler in 0..2 {
     for at, permit in @permits {
-      var received = letters_about(since, "hauler{hauler}@example.com", at)
+      var received = letters_about(since, at + 1, "hauler{hauler}@example.com")
       received.dedup()
       expect received.size == if permit.hauler == hauler { permit.emails.size } else { 0 }
       for i, letter in received {
@@ -500,7 +492,7 @@ fn Model.compare_resent(self, haulers: [Hauler]) {
   for at, hauler in haulers { set_address(hauler.id, "moved{at}@example.com") }
   await_mail()
   for at, permit in @permits {
-    letters = letters_about(since, "moved{permit.hauler}@example.com", at)
+    letters = letters_about(since, at + 1, "moved{permit.hauler}@example.com")
     expect letters.size == Int(permit.travel_day >= @today and not permit.emails.is_empty())
     letter = letters.first() else continue
     weakest = if permit.emails.last()?.is_reissue == true { @weakest(permit) } else { none }

@@ -1,13 +1,11 @@
 // Moving a permit to another day, tried through the server's routes.
 import keys
-import server/scenarios {
-  anonymous, becomes_true, checkpoint, day, last_as_reply, move_clock, set_peer, wait,
-}
+import server/scenarios { anonymous, becomes_true, checkpoint, day, move_clock, set_peer, wait }
+import ./mailbox { emails_of, last_letter, letters, subjects }
 import ./scenes {
   Hauler, Thawing, about_to_thaw, add_frozen_zone, add_hauler, add_route, add_structure, admin,
-  change_structure, declared, emails_of, enter, expected_limit, forecast, issue, move,
-  put_travel_day, reissued_limits, set_address, settle, slow_reviews, subjects, tally_now,
-  with_server, with_settings,
+  change_structure, declared, enter, expected_limit, forecast, issue, move, put_travel_day,
+  reissued_limits, set_address, settle, slow_reviews, tally_now, with_server, with_settings,
 }
 
 with scenarios
@@ -71,7 +69,7 @@ fn a_thaw_covers_the_new_day() {
   since = checkpoint()
   enter(north, "2027-03-10", "6")
   expect emails_of(() => tally_now(north)) == ["Permit 1 for 2027-03-20 is reissued at 18,000 kg"]
-  expect last_as_reply(since.outgoing_calls("MAIL")).contains("Travel date: 2027-03-20")
+  expect last_letter(since, permit_a).contains("Travel date: 2027-03-20")
   expect declared(north) == `[{"starts_on":"2027-03-10","lifts_on":"2027-05-05"}]`
   expect [permit_a, permit_b].map(reissued_limits) == [[18_000], []]
 }
@@ -216,8 +214,7 @@ test "a waiting email doesn't pass off the old day's limit as the new day's" {
       "Permit 1 for 2027-03-08 is reissued at 9,000 kg",
       "Permit 1 for 2027-03-08 is reissued at 7,000 kg",
     ]
-    letters = since.outgoing_calls("MAIL ann@example.com").map(call => last_as_reply([call]))
-    expect letters.map(letter => letter.contains("don't go by them")) == [true, false, false]
+    expect letters(since).map(letter => letter.contains("don't go by them")) == [true, false, false]
   })
 }
 
@@ -233,9 +230,9 @@ test "a waiting email names no structure if the one that's lowest doesn't give i
     since = checkpoint()
     set_peer("smtp", :ok)
     expect becomes_true(1m, () => subjects(since).size == 2)
-    letters = since.outgoing_calls("MAIL").map(call => call.body.replace("\r", "")).join("")
-    expect letters.contains("A spring thaw restriction covers this trip.\n")
-    expect letters.contains("Expected limit, not yet in force: 9,000 kg\n")
-    expect not letters.contains("Elk") and not letters.contains("Mill Creek")
+    both = letters(since).join("")
+    expect both.contains("A spring thaw restriction covers this trip.\n")
+    expect both.contains("Expected limit, not yet in force: 9,000 kg\n")
+    expect not both.contains("Elk") and not both.contains("Mill Creek")
   })
 }

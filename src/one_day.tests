@@ -2,11 +2,12 @@
 // that refuses Ann.
 import keys
 import server/scenarios { TestClient, day, move_clock, wait }
-import ./fake_relay { Email, Quirk, Relay }
+import ./fake_relay { Quirk, Relay, taken_after }
+import ./mailbox { unsent_ids }
 import ./scenes {
   Hauler, add_frozen_zone, add_hauler, add_route, add_structure, admin, change_structure, enter,
-  issue, move, permit_json, public_page_parts, reissued_limits, set_address, tally_now, unsent_ids,
-  with_relay, with_token,
+  issue, move, permit_json, public_page_parts, reissued_limits, set_address, tally_now, with_relay,
+  with_token,
 }
 
 with scenarios
@@ -32,14 +33,6 @@ fn lay_roads() {
     `{"zone_id":1,"name":"Otter","kind":"culvert","road":"County Road 2","posted_limit_kg":9000}`
   expect admin().post("/structures", otter).status() == 201
   _ = add_route([mill, elk])
-}
-
-fn taken_after(step: fn()) -> List<Email> {
-  before = Relay.taken.size
-  step()
-  wait(30s)
-  taken = copy Relay.taken
-  copy taken[before..]
 }
 
 fn with_key(key: Str) -> TestClient { admin().with_header("idempotency-key", key) }

@@ -8,7 +8,7 @@ import server/test_db
 import ./database
 import ./scenes {
   Thawing, about_to_thaw, add_structure, add_zone, change_structure, enter, forecast, issue,
-  reissued_limits, settle, tally_now, with_server, with_settings,
+  reissued_limits, settle, tally_and_settle, tally_now, with_server, with_settings,
 }
 
 with scenarios
@@ -68,8 +68,7 @@ test "nothing that a permit depends on can change behind its back" {
   with_server(() => {
     Thawing { zone, .. } = about_to_thaw()
     _ = (add_structure(zone, "Beaver Dam", 4000), add_zone("South"))
-    tally_now(zone)
-    settle()
+    tally_and_settle(zone)
     expect breaks(follows, "delete from restriction")
     expect breaks(follows, "update restriction set lifts_on = '2027-03-05'")
     expect breaks(follows, "update structure set posted_limit_kg = 8999 where id = 1")
@@ -100,8 +99,7 @@ test "a review can't end with the permit as it was" {
 test "only a trip from before its route's last change is let off" {
   with_server(() => {
     Thawing { zone, bridge, permit, .. } = about_to_thaw()
-    tally_now(zone)
-    settle()
+    tally_and_settle(zone)
     move_clock(day * 4)
     change_structure(bridge, zone, "Mill Creek", 7000)
     settle()
@@ -119,8 +117,7 @@ test "a permit's terms can't change without a reissue" {
   with_server(() => {
     Thawing { ann, zone, route, .. } = about_to_thaw()
     _ = issue(ann, route, "2027-03-11")
-    tally_now(zone)
-    settle()
+    tally_and_settle(zone)
     shows = "permit_shows_last_reissue"
     expect breaks(shows, "update permit set limit_kg = 5000, review_at = now() where id = 1")
     expect breaks(shows, "update permit set limit_kg = 5000, review_at = now() where id = 2")
@@ -143,8 +140,7 @@ test "an expected limit can't change without an email, and no reissue can go wit
     Thawing { zone, .. } = about_to_thaw()
     enter(zone, "2027-02-25", "0")
     forecast(zone, [("2027-03-04", "3")])
-    tally_now(zone)
-    settle()
+    tally_and_settle(zone)
     told = "permit_was_last_told_its_limits"
     expect breaks(told, "update permit set expected_limit_kg = 5000, review_at = now()")
     expect breaks(told, "update permit set expected_limit_kg = null, review_at = now()")

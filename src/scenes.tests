@@ -5,8 +5,7 @@ import keys { FakeKeys }
 import sql
 import server/db { Schema }
 import server/scenarios {
-  Checkpoint, Reply, TestClient, anonymous, as_user, becomes_true, checkpoint, host, last_as_reply,
-  mail_relay_address, wait,
+  Reply, TestClient, anonymous, as_user, becomes_true, host, mail_relay_address,
 }
 import server/test_db
 import ./database
@@ -247,6 +246,11 @@ pub fn settle() {
   )
 }
 
+pub fn tally_and_settle(zone: Int) {
+  tally_now(zone)
+  settle()
+}
+
 // Returns the limit of each of the permit's reissues, and checks that the last is the permit's own.
 pub fn reissued_limits(permit: Int) -> List<Int> {
   history = admin().get("/permits/{permit}/reissues")
@@ -274,26 +278,4 @@ pub fn about_to_thaw() -> Thawing {
   permit = issue(ann, route, "2027-03-05")
   enter_thaw(zone)
   Thawing { ann, zone, bridge, route, permit }
-}
-
-pub fn subjects(since: Checkpoint, address: Str = "ann@example.com") -> List<Text> {
-  since.outgoing_calls("MAIL {address}").map(call => last_as_reply([call]).header("subject"))
-}
-
-// Returns the subjects of the emails that a step leads to.
-pub fn emails_of(step: fn()) -> List<Text> {
-  since = checkpoint()
-  step()
-  wait(30s)
-  settle()
-  subjects(since).sorted()
-}
-
-pub fn is_emailed(permit: Int) -> Bool {
-  admin().get("/permits/{permit}/reissues").contains("emailed_at")
-}
-
-pub fn unsent_ids() -> List<Int> {
-  listed = admin().get("/unsent")
-  List.filled_by(listed.int_at("items.size"), i => listed.int_at("items.{i}.permit_id"))
 }

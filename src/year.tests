@@ -2,10 +2,10 @@
 import keys
 import time { Date }
 import server/scenarios { checkpoint, day, move_clock, set_peer, wait }
+import ./mailbox { emails_of, subjects }
 import ./scenes {
   Hauler, add_hauler, add_route, add_structure, add_zone, admin, change_structure, change_zone,
-  declared, enter, issue, public_page_has, reissued_limits, set_address, settle, subjects,
-  tally_now, with_server,
+  declared, enter, issue, public_page_has, reissued_limits, set_address, tally_now, with_server,
 }
 
 with scenarios
@@ -15,15 +15,6 @@ fn go_to(text: Str) {
   target = Date.parse(text) else panic("not a date")
   move_clock(day * time.days_between(time.date(Clock.now()), target))
   wait(15s)
-}
-
-// Tallies, and returns the subjects of the emails that follow.
-fn tally(zone: Int) -> List<Text> {
-  since = checkpoint()
-  tally_now(zone)
-  settle()
-  wait(15s)
-  subjects(since).sorted()
 }
 
 fn period(starts_on: Str, lifts_on: Str) -> Text {
@@ -44,7 +35,7 @@ fn spring_in_the_north(ann: Hauler) {
   )
   enter(north, "2026-12-20", "-10")
   enter(north, "2027-01-05", "3")
-  expect tally(north).size == 2 and lifts(north, "2027-01-05", "2027-03-02")
+  expect emails_of(() => tally_now(north)).size == 2 and lifts(north, "2027-01-05", "2027-03-02")
   expect permits.map(reissued_limits) == [[18_000], [18_000], [], []]
 
   go_to("2027-02-28")
@@ -53,18 +44,18 @@ fn spring_in_the_north(ann: Hauler) {
   expect permits.map(reissued_limits) == [[18_000], [18_000, 12_000], [], []]
   enter(north, "2027-01-20", "-20")
   enter(north, "2027-02-28", "6")
-  expect tally(north) == ["Permit 3 for 2027-04-24 is reissued at 12,000 kg"]
+  expect emails_of(() => tally_now(north)) == ["Permit 3 for 2027-04-24 is reissued at 12,000 kg"]
   expect lifts(north, "2027-01-05", "2027-04-25")
   expect public_page_has("From 5 January 2027 through 24 April 2027")
   expect permits.map(reissued_limits) == [[18_000], [18_000, 12_000], [12_000], []]
 
   change_zone(north, "North", "0.3", 57)
-  expect tally(north) == ["Permit 4 for 2027-04-25 is reissued at 12,000 kg"]
+  expect emails_of(() => tally_now(north)) == ["Permit 4 for 2027-04-25 is reissued at 12,000 kg"]
   expect lifts(north, "2027-01-05", "2027-04-26")
   expect permits.map(reissued_limits) == [[18_000], [18_000, 12_000], [12_000], [12_000]]
 
   enter(north, "2027-02-28", "5.9")
-  expect tally(north) == [
+  expect emails_of(() => tally_now(north)) == [
     "Permit 3 for 2027-04-24 is reissued at 60,000 kg",
     "Permit 4 for 2027-04-25 is reissued at 60,000 kg",
   ]
@@ -74,7 +65,7 @@ fn spring_in_the_north(ann: Hauler) {
   go_to("2027-03-03")
   set_peer("smtp", :status(550))
   enter(north, "2027-03-03", "0.1")
-  _ = tally(north)
+  _ = emails_of(() => tally_now(north))
   expect declared(north)
     == "[{period("2027-01-05", "2027-03-03")},{period("2027-03-03", "2027-04-29")}]"
   expect admin().get("/unsent").json_at("items")
@@ -96,21 +87,21 @@ fn summer_in_the_far_north(ann: Hauler) {
   permit = issue(ann, add_route([add_structure(far, "Otter Run", 18_000)]), "2027-07-20")
   enter(far, "2027-01-10", "-10")
   enter(far, "2027-06-01", "3")
-  _ = tally(far)
+  _ = emails_of(() => tally_now(far))
   expect lifts(far, "2027-06-01", "2027-07-27") and reissued_limits(permit) == [18_000]
 
   change_zone(far, "Far North", "0.3", 5)
-  _ = tally(far)
+  _ = emails_of(() => tally_now(far))
   expect lifts(far, "2027-06-01", "2027-06-06") and reissued_limits(permit) == [18_000, 60_000]
 
   change_zone(far, "Far North", "0.3", 56)
-  _ = tally(far)
+  _ = emails_of(() => tally_now(far))
   expect lifts(far, "2027-06-01", "2027-07-27") and public_page_has("Otter Run")
   expect reissued_limits(permit) == [18_000, 60_000, 18_000]
 
   go_to("2027-09-01")
   change_zone(far, "Far North", "0.3", 60)
-  _ = tally(far)
+  _ = emails_of(() => tally_now(far))
   expect lifts(far, "2027-06-01", "2027-07-27")
 }
 
@@ -121,7 +112,7 @@ fn restriction_of_over_a_year() {
   enter(long, "2027-01-05", "3")
   enter(long, "2027-01-20", "-20")
   enter(long, "2027-06-30", "6")
-  _ = tally(long)
+  _ = emails_of(() => tally_now(long))
   expect lifts(long, "2027-01-05", "2028-06-29")
 
   go_to("2028-06-28")
