@@ -10,8 +10,8 @@ import server/scenarios {
 import server/test_db
 import server/two_worlds
 import ./database
-import ./mailbox { is_emailed, last_letter, subjects, unsent_ids }
-import ./scenes {
+import ./tests/support/mailbox { is_emailed, last_letter, subjects, unsent_ids }
+import ./tests/support/scenes {
   Thawing, about_to_thaw, add_hauler, add_route, add_structure, add_zone, admin, change_route,
   change_structure, change_zone, declared, enter, enter_thaw, forecast, hauler_json, issue,
   permit_json, public_page_has, put_address, put_reading, put_route, put_structure, put_zone,

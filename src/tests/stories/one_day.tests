@@ -2,9 +2,9 @@
 // that refuses Ann.
 import keys
 import server/scenarios { TestClient, day, move_clock, wait }
-import ./fake_relay { Quirk, Relay, taken_after }
-import ./mailbox { unsent_ids }
-import ./scenes {
+import ../support/fake_relay { Quirk, Relay, taken_after }
+import ../support/mailbox { unsent_ids }
+import ../support/scenes {
   Hauler, add_frozen_zone, add_hauler, add_route, add_structure, admin, change_structure, enter,
   issue, move, permit_json, public_page_parts, reissued_limits, set_address, tally_now, with_relay,
   with_token,

@@ -5,11 +5,11 @@ import sql
 import server/db { Db, Schema }
 import server/scenarios { day, move_clock }
 import server/test_db
-import ./database
-import ./scenes {
+import ./support/scenes {
   Thawing, about_to_thaw, add_structure, add_zone, change_structure, enter, forecast, issue,
   reissued_limits, settle, tally_and_settle, tally_now, with_server, with_settings,
 }
+import /src/database
 
 with scenarios
 with keys.Keys, keys.KeyChecks = scenes.server_keys()

@@ -1,8 +1,8 @@
 // The first half of March on one server, as forecasts come, change, come true and run out.
 import keys
 import server/scenarios { checkpoint, day, move_clock, set_peer, wait }
-import ./mailbox { emails_of, last_letter, subjects }
-import ./scenes {
+import ../support/mailbox { emails_of, last_letter, subjects }
+import ../support/scenes {
   Hauler, add_frozen_zone, add_hauler, add_route, add_structure, admin, change_structure,
   days_that_count, declared, enter, expected, expected_limit, forecast, issue, permit_json,
   public_page_parts, put_forecast, reissued_limits, set_address, tally_now, winter, with_server,

@@ -8,9 +8,9 @@ import server/scenarios {
   Reply, TestClient, anonymous, as_user, becomes_true, host, mail_relay_address,
 }
 import server/test_db
-import ./database
 import ./fake_relay
-import ./main
+import /src/database
+import /src/main
 
 const admin_token: Str = "the admin's token for tests"
 const sender: Str = "MAIL_FROM=permits@roads.example"
@@ -35,7 +35,7 @@ pub fn with_settings(
   test_db.run(main.main, steps, settings: all, inserts: inserts, scene)
 }
 
-// The server sends its mail to src/fake_relay.tests, in place of the usual peer.
+// The server sends its mail to fake_relay.tests, in place of the usual peer.
 pub fn with_relay(scene: fn()) {
   test_db.run(
     main.main,

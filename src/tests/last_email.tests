@@ -4,9 +4,9 @@ import keys
 import server/scenarios {
   becomes_true, consistently, day, kill, main_host, move_clock, set_peer, start, wait,
 }
-import ./fake_relay { Email, Quirk, Relay, Stage }
-import ./mailbox { unsent_ids }
-import ./scenes {
+import ./support/fake_relay { Email, Quirk, Relay, Stage }
+import ./support/mailbox { unsent_ids }
+import ./support/scenes {
   Thawing, about_to_thaw, admin, change_structure, forecast, issue, reissued_limits, set_address,
   settle, start_second_server, tally_now, with_relay,
 }

@@ -9,8 +9,8 @@ import server/scenarios {
   Behavior, Checkpoint, becomes_true, checkpoint, move_clock, set_peer_behavior, wait,
 }
 import server/test_db
-import ./mailbox { subjects }
-import ./scenes {
+import ./support/mailbox { subjects }
+import ./support/scenes {
   add_hauler, add_route, add_structure, add_zone, admin, change_route, change_structure,
   change_zone, days_that_count, declared, enter, enter_thaw, expected_limit, forecast, issue, move,
   put_travel_day, reissued_limits, set_address, settle, tally_now, usual_restriction, with_settings,

@@ -3,9 +3,9 @@ import keys { FakeKeys }
 import server/db { Schema }
 import server/scenarios { mail_relay_address, run_command, set_peer }
 import server/test_db
-import ./database
-import ./main
-import ./scenes
+import ./support/scenes
+import /src/database
+import /src/main
 
 with scenarios
 

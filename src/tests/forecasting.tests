@@ -4,8 +4,8 @@ import server/scenarios {
   PeerResponse, anonymous, becomes_true, checkpoint, day, move_clock, set_peer, wait,
 }
 import server/test_db
-import ./mailbox { last_letter, subjects }
-import ./scenes {
+import ./support/mailbox { last_letter, subjects }
+import ./support/scenes {
   Thawing, add_hauler, add_route, add_structure, add_zone, admin, change_route, change_structure,
   change_zone, days_that_count, declared, enter, enter_thaw, expected, expected_limit, forecast,
   issue, permit_json, public_page_has, public_page_parts, put_forecast, reissued_limits,

@@ -2,8 +2,8 @@
 import keys
 import time { Date }
 import server/scenarios { checkpoint, day, move_clock, set_peer, wait }
-import ./mailbox { emails_of, subjects }
-import ./scenes {
+import ../support/mailbox { emails_of, subjects }
+import ../support/scenes {
   Hauler, add_hauler, add_route, add_structure, add_zone, admin, change_structure, change_zone,
   declared, enter, issue, public_page_has, reissued_limits, set_address, tally_now, with_server,
 }

@@ -5,8 +5,8 @@ import keys
 import time { Date }
 import server/scenarios { Checkpoint, becomes_true, checkpoint, day, kill, move_clock, start, wait }
 import server/test_db
-import ./mailbox { letters_about }
-import ./scenes {
+import ./support/mailbox { letters_about }
+import ./support/scenes {
   Hauler, add_hauler, add_route, add_structure, add_zone, change_route, change_structure,
   change_zone, days_that_count, enter, expected, forecast, issue, public_page_parts, put_travel_day,
   set_address, settle, tally_and_settle, winter, with_server,

@@ -1,8 +1,8 @@
 // Moving a permit to another day, tried through the server's routes.
 import keys
 import server/scenarios { anonymous, becomes_true, checkpoint, day, move_clock, set_peer, wait }
-import ./mailbox { emails_of, last_letter, letters, subjects }
-import ./scenes {
+import ./support/mailbox { emails_of, last_letter, letters, subjects }
+import ./support/scenes {
   Hauler, Thawing, about_to_thaw, add_frozen_zone, add_hauler, add_route, add_structure, admin,
   change_structure, declared, enter, expected_limit, forecast, issue, move, put_travel_day,
   reissued_limits, set_address, settle, slow_reviews, tally_now, with_server, with_settings,

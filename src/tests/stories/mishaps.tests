@@ -1,9 +1,9 @@
 // 7 January 2027 on one database, as one thing after another goes wrong with Ann's emails.
 import keys
 import server/scenarios { becomes_true, day, host, main_host, move_clock, set_peer, wait }
-import ./fake_relay { Quirk, Relay, taken_after }
-import ./mailbox { unsent_ids }
-import ./scenes {
+import ../support/fake_relay { Quirk, Relay, taken_after }
+import ../support/mailbox { unsent_ids }
+import ../support/scenes {
   Hauler, add_frozen_zone, add_hauler, add_route, add_structure, admin, change_route,
   change_structure, days_that_count, declared, enter, expected_limit, forecast, issue, move,
   reissued_limits, set_address, settle, start_second_server, tally_now, with_relay,
