@@ -1,22 +1,19 @@
 // Each feature of the server, tried through its routes.
-import sql
 import tasks
 import server/access_test { Customer }
-import server/db { Schema }
 import server/scenarios {
   PeerResponse, TestClient, anonymous, becomes_true, checkpoint, consistently, day, kill,
   move_clock, set_peer, start, wait,
 }
 import server/test_db
 import server/two_worlds
-import ./database
 import ./tests/support/mailbox { is_emailed, last_letter, subjects, unsent_ids }
 import ./tests/support/scenes {
   Thawing, about_to_thaw, add_hauler, add_route, add_structure, add_zone, admin, change_route,
-  change_structure, change_zone, declared, enter, enter_thaw, forecast, hauler_json, issue,
+  change_structure, change_zone, declared, enter, enter_thaw, forecast, hauler_json, issue, lowered,
   permit_json, public_page_has, put_address, put_reading, put_route, put_structure, put_zone,
-  reissued_limits, route_json, set_address, settle, structure_json, tally_and_settle, tally_now,
-  usual_restriction, winter, with_server, with_settings, with_token, zone_json,
+  reissued_limits, restored, route_json, set_address, settle, structure_json, tally_and_settle,
+  tally_now, usual_restriction, winter, with_server, with_settings, with_token, zone_json,
 }
 
 with scenarios
@@ -285,35 +282,6 @@ test "correcting a mistyped rule brings last winter's restriction back" {
   })
 }
 
-// An older build ignored each second thaw here. Once it's extended, Long's restriction from last
-// winter is in force today.
-const tallied_without_extensions: Sql = """
-  insert into zone (name, thaw_fraction, recovery_days) values ('North', 0.3, 56), ('Long', 0.3, 365);
-  insert into untallied_winter values (1, 2026), (1, 2027), (2, 2026);
-  insert into reading
-    select zone_id, year, make_date(year, 1, day), mean, mean
-    from untallied_winter, (values (1, -10), (5, 3), (20, -20)) january (day, mean);
-  insert into reading
-    values (1, 2026, '2026-02-28', 6, 6), (1, 2027, '2027-02-28', 6, 6), (2, 2026, '2026-03-02', 6, 6);
-  insert into restriction values (1, 2026, '2026-01-05', '2026-03-02'),
-    (1, 2027, '2027-01-05', '2027-03-02'), (2, 2026, '2026-01-05', '2027-01-05')
-  """
-
-test "after an upgrade, the next tally extends restrictions as if each rule had just been saved" {
-  with_settings(
-    [],
-    steps: database.Migrations.steps[..20],
-    inserts: [tallied_without_extensions, "delete from untallied_winter"],
-    () => {
-      move_clock(1h)
-      expect becomes_true(30s, () => test_db.rows("select 1 from untallied_rule").is_empty())
-      expect declared(1) == `[{"starts_on":"2027-01-05","lifts_on":"2027-04-25"}]`
-      expect declared(1, 2026) == `[{"starts_on":"2026-01-05","lifts_on":"2026-03-02"}]`
-      expect declared(2, 2026) == `[{"starts_on":"2026-01-05","lifts_on":"2027-03-02"}]`
-    },
-  )
-}
-
 test "a reading that's entered during a tally isn't missed by the next" {
   set_time_limit(2m)
   with_server(() => {
@@ -537,9 +505,6 @@ test "a permit that's issued while two zones are tallied misses neither" {
 
 // ## Mail
 
-const lowered: Str = "Permit 1 for 2027-03-05 is reissued at 9,000 kg"
-const restored: Str = "Permit 1 for 2027-03-05 is reissued at 60,000 kg"
-
 test "the daily tally leads to one email, to the hauler whose permit is reissued" {
   with_server(() => {
     Thawing { zone, route, permit, .. } = about_to_thaw()
@@ -709,38 +674,6 @@ test "whatever the relay answers, it's offered a permit's latest email" {
       due.map(limit_kg => "Permit 1 for 2027-03-05 is reissued at {limit_kg.with_commas()} kg")
     expect becomes_true(15m, () => subjects(since).last() == expected.last())
     expect subjects(since) == expected
-  })
-}
-
-// An older build reissued permit 1 twice, and only the first email went.
-const half_emailed: Sql = """
-  insert into account (name, role, email) values ('ann', 'hauler', 'ann@example.com');
-  insert into route (name) values ('Mine road');
-  with added as (
-    insert into permit (hauler_id, route_id, travel_on, weight_kg, limit_kg, reissue_count)
-    values (2, 1, '2027-03-05', 60000, 60000, 2))
-  insert into reissue
-    values (1, 1, true, 9000, 'Mill Creek', now(), now()), (1, 2, false, 60000, null, now(), null)
-  """
-
-test "an upgrade has a coming trip's email tried again, if an older build gave it up" {
-  with_settings([], steps: database.Migrations.steps[..23], inserts: [half_emailed], () => {
-    since = checkpoint()
-    move_clock(5m)
-    expect becomes_true(1m, () => unsent_ids() == []) and subjects(since) == [restored]
-  })
-}
-
-test "an upgrade keeps track of which reissues have been emailed" {
-  with_settings([], steps: database.Migrations.steps[..23], inserts: [half_emailed], () => {
-    history = admin().get("/permits/1/reissues")
-    expect history.json_at("0").contains("emailed_at")
-      and not history.json_at("1").contains("emailed_at")
-    expect reissued_limits(1) == [9000, 60_000] and unsent_ids() == [1]
-
-    since = checkpoint()
-    set_address(2, "ann@example.com")
-    expect becomes_true(1m, () => unsent_ids() == []) and subjects(since) == [restored]
   })
 }
 

@@ -2,14 +2,14 @@
 // statements that a faulty route might.
 import keys
 import sql
-import server/db { Db, Schema }
+import server/db { Db }
 import server/scenarios { day, move_clock }
 import server/test_db
+import ./support/older_builds { with_upgrade }
 import ./support/scenes {
   Thawing, about_to_thaw, add_structure, add_zone, change_structure, enter, forecast, issue,
-  reissued_limits, settle, tally_and_settle, tally_now, with_server, with_settings,
+  reissued_limits, settle, tally_and_settle, tally_now, with_server,
 }
-import /src/database
 
 with scenarios
 with keys.Keys, keys.KeyChecks = scenes.server_keys()
@@ -33,10 +33,9 @@ const invalid: Str = "a value is invalid"
 // ## Accounts
 
 test "the first account has no token but ADMIN_TOKEN, even if an older build gave it one" {
-  with_settings(
-    [],
-    steps: database.Migrations.steps[..12],
-    inserts: ["update account set token_hash = 'old' where id = 1"],
+  with_upgrade(
+    :before_database_rules,
+    ["update account set token_hash = 'old' where id = 1"],
     () => {
       expect test_db.rows("select id from account where token_hash is not null").is_empty()
       expect refusal("update account set token_hash = 'new' where id = 1") == invalid
@@ -169,15 +168,10 @@ const saved_before_the_rules: Sql = """
   """
 
 test "the rules can be added to a database in which a past trip has kept an old limit" {
-  with_settings(
-    [],
-    steps: database.Migrations.steps[..12],
-    inserts: [saved_before_the_rules],
-    () => {
-      expect [1, 2].map(reissued_limits) == [[9000], [7000]]
-      expect breaks(follows, "update structure set posted_limit_kg = 6000")
-    },
-  )
+  with_upgrade(:before_database_rules, [saved_before_the_rules], () => {
+    expect [1, 2].map(reissued_limits) == [[9000], [7000]]
+    expect breaks(follows, "update structure set posted_limit_kg = 6000")
+  })
 }
 
 // ## Readings and restrictions

@@ -279,3 +279,7 @@ pub fn about_to_thaw() -> Thawing {
   enter_thaw(zone)
   Thawing { ann, zone, bridge, route, permit }
 }
+
+// The subjects of that permit's emails, as it's restricted and then freed.
+pub const lowered: Str = "Permit 1 for 2027-03-05 is reissued at 9,000 kg"
+pub const restored: Str = "Permit 1 for 2027-03-05 is reissued at 60,000 kg"
