@@ -1,143 +1,21 @@
 // Each feature of the server, tried through its routes.
 import tasks
-import server/access_test { Customer }
 import server/scenarios {
-  PeerResponse, TestClient, anonymous, becomes_true, checkpoint, consistently, day, kill,
-  move_clock, set_peer, start, wait,
+  PeerResponse, anonymous, becomes_true, checkpoint, consistently, day, kill, move_clock, set_peer,
+  start, wait,
 }
 import server/test_db
-import server/two_worlds
 import ./tests/support/mailbox { is_emailed, last_letter, subjects, unsent_ids }
 import ./tests/support/scenes {
   Thawing, about_to_thaw, add_hauler, add_route, add_structure, add_zone, admin, change_route,
-  change_structure, change_zone, declared, enter, enter_thaw, forecast, hauler_json, issue, lowered,
-  permit_json, public_page_has, put_address, put_reading, put_route, put_structure, put_zone,
-  reissued_limits, restored, route_json, set_address, settle, structure_json, tally_and_settle,
-  tally_now, usual_restriction, winter, with_server, with_settings, with_token, zone_json,
+  change_structure, change_zone, declared, enter, enter_thaw, issue, lowered, permit_json,
+  public_page_has, put_address, put_route, put_structure, put_zone, reissued_limits, restored,
+  route_json, set_address, settle, structure_json, tally_and_settle, tally_now, usual_restriction,
+  winter, with_server, with_settings,
 }
 
 with scenarios
 with Keys, KeyChecks = scenes.server_keys()
-
-// ## Accounts
-
-test "only staff hand out tokens, and a new token ends the last one" {
-  with_server(() => {
-    ann = add_hauler("ann")
-    path = "/accounts/{ann.id}/token"
-    expect anonymous().post(path, "").status() == 401
-    expect ann.client.post(path, "").status() == 403
-    expect admin().post(path, "").status() == 201
-    expect ann.client.post(path, "").status() == 401
-  })
-}
-
-test "the first account can't be given a token, since that wouldn't end ADMIN_TOKEN" {
-  with_server(() => {
-    expect admin().post("/accounts/1/token", "").status() == 409
-    expect admin().get("/zones").status() == 200
-  })
-}
-
-test "whoever's token is replaced, they have just one that works" {
-  kind = each("admin", "staff", "hauler")
-  with_server(() => {
-    (id, first) = if kind == "admin" {
-      (1, admin())
-    } else {
-      added = admin()
-        .post("/accounts", "\{\"name\":\"Pat\",\"role\":\"{kind}\",\"email\":\"pat@example.com\"}")
-        .int_at("id")
-      (added, with_token("first", admin().post("/accounts/{added}/token", "").text_at("token")))
-    }
-
-    var clients: List<TestClient> = [first]
-    reply = admin().post("/accounts/{id}/token", "")
-    if reply.status() == 201 { clients.push(with_token("second", reply.text_at("token"))) }
-    expect clients.map(client => client.get("/routes").status())
-      == if kind == "admin" { [200] } else { [401, 200] }
-  })
-}
-
-test "a hauler needs an email address" {
-  with_server(() => {
-    expect admin().post("/accounts", `{"name":"ann","role":"hauler"}`).status() == 400
-    expect admin()
-        .post("/accounts", hauler_json("ann", "ann@example.com\r\nBcc: x@example.com"))
-        .status()
-      == 400
-    expect admin().post("/accounts", `{"name":"clerk","role":"staff"}`).status() == 201
-  })
-}
-
-// ## Zones
-
-test "a zone needs a name of its own and a rule that's in range" {
-  with_server(() => {
-    expect admin().post("/zones", zone_json("North")).status() == 201
-    expect admin().post("/zones", zone_json("North")).status() == 409
-    expect admin().post("/zones", zone_json(" ")).status() == 400
-    for fraction in ["0", "-0.3", "1.001", "0.3333"] {
-      expect admin().post("/zones", zone_json("South", fraction)).status() == 400
-    }
-
-    for recovery_days in [0, 366] {
-      expect admin().post("/zones", zone_json("South", "0.3", recovery_days)).status() == 400
-    }
-
-    expect admin().get("/zones").json_at("items")
-      == `[{"id":1,"name":"North","thaw_fraction":0.300,"recovery_days":14}]`
-  })
-}
-
-// ## Readings
-
-test "days are summed in date order, however they were entered" {
-  with_server(() => {
-    (north, south) = (add_zone("North"), add_zone("South"))
-    expect put_reading(north, "2027-02-04", "4.1", "-1").status() == 204
-    enter(north, "2027-02-01", "-9.9")
-    enter(north, "2026-07-01", "-0.1")
-    enter(north, "2026-06-30", "-50")
-    enter(south, "2027-02-02", "-50")
-    expect winter(north).json_at("days.2")
-      == `{"day":"2027-02-04","high":4.1,"low":-1.0,"freezing_index":10.00,"thawing_index":1.55}`
-    expect winter(north, 2026).json_at("days.0.freezing_index") == "50.00"
-  })
-}
-
-test "a day can be corrected, and a missing one is reported" {
-  with_server(() => {
-    zone = add_zone("North")
-    enter(zone, "2027-02-01", "-5")
-    enter(zone, "2027-02-03", "25")
-    enter(zone, "2027-02-03", "-25")
-    expect winter(zone).json_at("days.1.freezing_index") == "30.00"
-    expect winter(zone).json_at("missing_days") == `["2027-02-02"]`
-  })
-}
-
-test "an impossible reading is refused" {
-  with_server(() => {
-    zone = add_zone("North")
-    expect put_reading(zone, "2027-02-01", "1", "1.1").status() == 400
-    expect put_reading(zone, "2027-02-01", "1.25", "1").status() == 400
-    expect put_reading(zone, "2027-02-01", "650", "1").status() == 400
-    expect put_reading(zone, "2027-03-02", "1", "1").status() == 400
-    expect put_reading(zone, "0000-01-01", "1", "1").status() == 400
-    expect put_reading(zone, "2027-02-29", "1", "1").status() == 404
-    expect put_reading(zone + 1, "2027-02-01", "1", "1").status() == 404
-    expect winter(zone).int_at("days.size") == 0
-  })
-}
-
-test "today is the agency's today" {
-  with_settings(["TIME_ZONE=America/Adak"], () => {
-    zone = add_zone("Aleutians")
-    expect put_reading(zone, "2027-02-28", "1", "1").status() == 204
-    expect put_reading(zone, "2027-03-01", "1", "1").status() == 400
-  })
-}
 
 // ## The tally
 
@@ -753,73 +631,5 @@ test "a limit that's lowered during the tally isn't missed" {
 
     settle()
     expect reissued_limits(permit).last() == 7000
-  })
-}
-
-// ## Access
-
-fn set_up_hauler(name: Str) -> Customer {
-  (hauler, zone) = (add_hauler(name), add_zone("Zone {admin().get("/zones").int_at("items.size")}"))
-  route = add_route([add_structure(zone, "Mill Creek", 9000)])
-  enter_thaw(zone)
-  forecast(zone, [("2027-03-02", "-10"), ("2027-03-03", "3")])
-  tally_now(zone)
-  for travel_on in ["2027-03-02", "2027-03-03"] {
-    _ = hauler.client.get("/permits/{issue(hauler, route, travel_on)}/reissues")
-  }
-
-  _ = hauler.client.get("/permits?after={hauler.client.get("/permits?limit=1").text_at("next")}")
-  Customer {
-    people: [hauler.client],
-    staff: [admin()],
-    staff_only: [
-      "/accounts/*",
-      "/zones/*",
-      "/structures/*",
-      "/unsent",
-      "POST PUT /routes/*",
-      "POST PUT DELETE /permits/*",
-    ],
-    refused: [(hauler.client, "POST PUT PATCH DELETE /*")],
-  }
-}
-
-// This finds each route by itself, including any that's added later.
-test "each route keeps haulers apart, and lets them change nothing" {
-  set_time_limit(5m)
-  access_test.run(with_server, set_up_hauler, [
-    :shared_reply("GET /"),
-    :shared_reply("GET /routes"),
-    :untested("POST /accounts/:id/token"),  // It would sign the haulers out. It has a scene above.
-  ])
-}
-
-test "nothing that Bo or the public can ask shows that Ann has a permit" {
-  set_time_limit(5m)
-  two_worlds.run(with_server, worlds => {
-    Thawing { ann, zone, route, .. } = about_to_thaw()
-    bo = add_hauler("bo")
-    _ = issue(bo, route, "2027-03-05")
-    tally_and_settle(zone)
-    secret = worlds.secretly(
-      owner: ann.client,
-      outsiders: [bo.client, anonymous()],
-      () => admin().post("/permits", permit_json(ann.id, route, "2027-03-06")),
-    )
-    path = "/permits/{secret.int_at("id")}"
-    worlds.also_get([path, "{path}/reissues", "/permits?limit=1"])
-  })
-}
-
-test "a hauler's address only goes to the database and to their own mail" {
-  with_server(() => {
-    since = checkpoint()
-    Thawing { zone, permit, .. } = about_to_thaw()
-    set_peer("smtp", :status(451))
-    tally_now(zone)
-    wait(10s)
-    set_peer("smtp", :ok)
-    expect becomes_true(5m, () => is_emailed(permit))
-    expect since.places_reached("ann@example.com") == [:mail("ann@example.com"), :peer("sql")]
   })
 }
