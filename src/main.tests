@@ -8,92 +8,13 @@ import server/test_db
 import ./tests/support/mailbox { is_emailed, last_letter, subjects, unsent_ids }
 import ./tests/support/scenes {
   Thawing, about_to_thaw, add_hauler, add_route, add_structure, add_zone, admin, change_route,
-  change_structure, change_zone, declared, enter, enter_thaw, issue, lowered, permit_json,
-  public_page_has, put_address, put_route, put_structure, reissued_limits, restored, set_address,
-  settle, tally_and_settle, tally_now, winter, with_server,
+  change_structure, change_zone, enter, enter_thaw, issue, lowered, permit_json, public_page_has,
+  put_address, put_route, put_structure, reissued_limits, restored, set_address, settle,
+  tally_and_settle, tally_now, winter, with_server,
 }
 
 with scenarios
 with Keys, KeyChecks = scenes.server_keys()
-
-// ## Structures, and the public page
-
-test "the public page lists a restriction from its first day through its last" {
-  with_server(() => {
-    (north, south) = (add_zone("North"), add_zone("South"))
-    _ = add_structure(north, "<b>Mill</b> Creek", 18_000)
-    _ = add_structure(south, "Otter Run", 9000)
-    enter(north, "2027-01-15", "-10")
-    enter(north, "2027-03-01", "3")
-    expect public_page_has("No restrictions are in force")
-
-    tally_now(north)
-    expect public_page_has("From 1 March 2027 through 14 March 2027")
-    expect public_page_has("<td>Highway 6<td>&lt;b&gt;Mill&lt;/b&gt; Creek<td>bridge<td>18,000 kg")
-    expect not public_page_has("Otter Run") and not public_page_has("No restrictions")
-
-    move_clock(day * 13 + 14h + 58m)
-    expect public_page_has("Creek")
-    move_clock(2m)
-    expect public_page_has("No restrictions are in force") and not public_page_has("Creek")
-  })
-}
-
-test "a restriction is listed into the next winter, and once if that has its own" {
-  with_server(() => {
-    zone = add_zone("North", 365)
-    _ = add_structure(zone, "Mill Creek", 9000)
-    enter(zone, "2026-01-15", "-10")
-    enter(zone, "2026-06-30", "3")
-    enter(zone, "2026-07-01", "-10")
-    tally_now(zone)
-    expect public_page_has("From 30 June 2026 through 29 June 2027")
-
-    enter(zone, "2027-01-01", "3")
-    tally_now(zone)
-    expect public_page_has("From 30 June 2026 through 31 December 2027")
-    expect anonymous().get("/").body.count("Mill Creek") == 1
-
-    move_clock(day * 121)
-    expect public_page_has("in force on 30 June 2027")
-    expect public_page_has("From 1 January 2027 through 31 December 2027")
-  })
-}
-
-test "an extended restriction can last over a year, and is listed through its last day" {
-  with_server(() => {
-    zone = add_zone("Long", 365)
-    _ = add_structure(zone, "Mill Creek", 9000)
-    move_clock(day * 184)
-    enter(zone, "2026-12-20", "-10")
-    enter(zone, "2027-01-05", "3")
-    enter(zone, "2027-01-20", "-20")
-    enter(zone, "2027-06-30", "6")
-    tally_now(zone)
-    expect declared(zone) == `[{"starts_on":"2027-01-05","lifts_on":"2028-06-29"}]`
-
-    move_clock(day * 301)
-    expect public_page_has("in force on 28 June 2028") and public_page_has("Mill Creek")
-    move_clock(day)
-    expect not public_page_has("Mill Creek")
-  })
-}
-
-test "the public page goes by the agency's day, and not by a restriction that's still to come" {
-  with_server(() => {
-    zone = add_zone("Aleutians")
-    enter(zone, "2027-01-15", "-10")
-    enter(zone, "2027-03-01", "3")
-    tally_now(zone)
-    expect public_page_has("Aleutians")
-
-    kill()
-    start(["TIME_ZONE=America/Adak"])
-    expect public_page_has("in force on 28 February 2027") and not public_page_has("Aleutians")
-    move_clock(1h)
-    expect public_page_has("Aleutians")
-  })
-}
 
 // ## Reissues
 

@@ -6,10 +6,10 @@ import server/scenarios {
 import server/test_db
 import ./support/mailbox { last_letter, subjects }
 import ./support/scenes {
-  Thawing, add_hauler, add_route, add_structure, add_zone, admin, change_route, change_structure,
-  change_zone, days_that_count, declared, enter, enter_thaw, expected, expected_limit, forecast,
-  issue, permit_json, public_page_has, public_page_parts, put_forecast, reissued_limits,
-  set_address, settle, slow_reviews, tally_and_settle, tally_now, usual_restriction, winter,
+  Thawing, about_to_warn, add_hauler, add_route, add_structure, add_zone, admin, change_route,
+  change_structure, change_zone, cleared, days_that_count, declared, enter, enter_thaw, expected,
+  expected_limit, forecast, forecast_thaw, issue, permit_json, put_forecast, reissued_limits,
+  set_address, settle, slow_reviews, tally_and_settle, tally_now, usual_restriction, warned, winter,
   with_server, with_settings,
 }
 
@@ -95,12 +95,6 @@ test "a forecast day counts until it has a reading, or is over 7 days past" {
 }
 
 // ## Expected days
-
-// Has the next tally expect a restriction from 4 March through 17 March.
-fn forecast_thaw(zone: Int) {
-  enter(zone, "2027-01-15", "-10")
-  forecast(zone, [("2027-03-04", "3")])
-}
 
 const usual_run: List<(Text, Text)> = [("2027-03-04", "2027-03-18")]
 
@@ -189,66 +183,7 @@ test "a day isn't expected if last winter's restriction covers it" {
   })
 }
 
-// ## The public page
-
-test "the page lists an expected run apart from the restrictions in force, until it has ended" {
-  with_server(() => {
-    (north, south) = (add_zone("<b>North</b>"), add_zone("South"))
-    _ = (add_structure(north, "Mill Creek", 18_000), add_structure(south, "Otter Run", 9000))
-    enter_thaw(south)
-    tally_now(south)
-    (in_force, _) = public_page_parts()
-    expect not public_page_has("xpected")
-
-    forecast_thaw(north)
-    tally_now(north)
-    (above, some(below)) = public_page_parts() else panic("nothing is expected")
-    expect above == in_force.trim_suffix("\n</html>") and not below.contains("Otter Run")
-    for part in [
-      "not in force",
-      "&lt;b&gt;North&lt;/b&gt;",
-      "Expected from 4 March 2027 through 17 March 2027",
-      "<td>Highway 6<td>Mill Creek<td>bridge<td>18,000 kg",
-    ] {
-      expect below.contains(part)
-    }
-
-    // A late reading keeps the run until its last day is over.
-    move_clock(day * 3)
-    change_zone(north, "North", "0.3", 2)
-    tally_now(north)
-    move_clock(day + 14h + 58m)
-    expect public_page_has("Expected from 4 March 2027 through 5 March 2027")
-    move_clock(2m)
-    expect not public_page_has("xpected") and expected(north).size == 1
-  })
-}
-
-test "the page lists a zone once, with each of its expected runs" {
-  with_server(() => {
-    zone = add_zone("North", 1)
-    _ = add_structure(zone, "Mill Creek", 18_000)
-    enter(zone, "2027-01-15", "-10")
-    forecast(zone, [("2027-03-01", "3"), ("2027-03-02", "-10"), ("2027-03-03", "3")])
-    tally_now(zone)
-    (above, some(below)) = public_page_parts() else panic("nothing is expected")
-    expect above.contains("No restrictions are in force") and not above.contains("Mill Creek")
-    expect below.contains("1 March 2027 through 1 March 2027</p>\n<p>Expected from 3 March 2027")
-    expect below.count("Mill Creek") == 1
-  })
-}
-
 // ## Expected limits
-
-// Ann has a permit for 5 March over a 9,000 kg bridge, and the next tally will expect that limit.
-fn about_to_warn() -> Thawing {
-  (ann, zone) = (add_hauler("ann"), add_zone("North"))
-  bridge = add_structure(zone, "Mill Creek", 9000)
-  route = add_route([bridge])
-  permit = issue(ann, route, "2027-03-05")
-  forecast_thaw(zone)
-  Thawing { ann, zone, bridge, route, permit }
-}
 
 test "a permit expects a limit exactly when an expected day on its route would lower it" {
   with_server(() => {
@@ -350,9 +285,6 @@ test "a reissue isn't lost if a forecast calls for a review too, before it or af
 }
 
 // ## Warnings and all-clears
-
-const warned: Str = "Warning: permit 1 for 2027-03-05 may drop to 9,000 kg"
-const cleared: Str = "All clear: permit 1 for 2027-03-05 stays at 60,000 kg"
 
 test "a warning and an all-clear each give the trip and its present limit, and aren't reissues" {
   with_server(() => {

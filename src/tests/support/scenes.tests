@@ -283,3 +283,23 @@ pub fn about_to_thaw() -> Thawing {
 // The subjects of that permit's emails, as it's restricted and then freed.
 pub const lowered: Str = "Permit 1 for 2027-03-05 is reissued at 9,000 kg"
 pub const restored: Str = "Permit 1 for 2027-03-05 is reissued at 60,000 kg"
+
+// Has the next tally expect a restriction from 4 March through 17 March.
+pub fn forecast_thaw(zone: Int) {
+  enter(zone, "2027-01-15", "-10")
+  forecast(zone, [("2027-03-04", "3")])
+}
+
+// Ann has a permit for 5 March over a 9,000 kg bridge, and the next tally will expect that limit.
+pub fn about_to_warn() -> Thawing {
+  (ann, zone) = (add_hauler("ann"), add_zone("North"))
+  bridge = add_structure(zone, "Mill Creek", 9000)
+  route = add_route([bridge])
+  permit = issue(ann, route, "2027-03-05")
+  forecast_thaw(zone)
+  Thawing { ann, zone, bridge, route, permit }
+}
+
+// The subjects of that permit's emails, as it's warned and then given an all-clear.
+pub const warned: Str = "Warning: permit 1 for 2027-03-05 may drop to 9,000 kg"
+pub const cleared: Str = "All clear: permit 1 for 2027-03-05 stays at 60,000 kg"
