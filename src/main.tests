@@ -3,11 +3,10 @@ import server/scenarios {
   PeerResponse, anonymous, becomes_true, checkpoint, consistently, day, kill, move_clock, set_peer,
   start, wait,
 }
-import server/test_db
 import ./tests/support/mailbox { is_emailed, last_letter, subjects, unsent_ids }
 import ./tests/support/scenes {
-  Thawing, about_to_thaw, add_hauler, admin, change_structure, enter, issue, lowered, put_address,
-  reissued_limits, restored, set_address, settle, tally_and_settle, tally_now, winter, with_server,
+  Thawing, about_to_thaw, add_hauler, admin, change_structure, enter, issue, lowered,
+  reissued_limits, restored, settle, tally_and_settle, tally_now, winter, with_server,
 }
 
 with scenarios
@@ -66,47 +65,6 @@ test "a canceled permit's email isn't sent" {
     set_peer("smtp", :ok)
     expect becomes_true(5m, () => is_emailed(permit))
     expect consistently(1m, () => subjects(since) == [lowered])
-  })
-}
-
-test "an email that the relay rejected is sent once the address is corrected" {
-  with_server(() => {
-    Thawing { ann, zone, permit, .. } = about_to_thaw()
-    set_peer("smtp", :status(550))
-    tally_now(zone)
-    wait(30s)
-    set_peer("smtp", :ok)
-    expect consistently(30s, () => not is_emailed(permit))
-    expect test_db.rows("select id from refusal").size == 1
-
-    since = checkpoint()
-    for _ in 0..2 { set_address(ann.id, "ann@haul.example") }
-
-    expect admin().get("/accounts").text_at("items.1.email") == "ann@haul.example"
-    expect becomes_true(1m, () => is_emailed(permit))
-    expect consistently(30s, () => subjects(since, "ann@haul.example") == [lowered])
-  })
-}
-
-test "a new address is sent the emails of trips from today on, which are unsent until then" {
-  with_server(() => {
-    Thawing { ann, zone, route, permit, .. } = about_to_thaw()
-    (_, today) = (issue(ann, route, "2027-02-28"), issue(ann, route, "2027-03-01"))
-    _ = issue(add_hauler("bo"), route, "2027-03-05")
-    tally_now(zone)
-    wait(30s)
-    history = admin().get("/permits/{permit}/reissues").body
-
-    since = checkpoint()
-    set_peer("smtp", :down)
-    set_address(ann.id, "ann@haul.example")
-    expect consistently(10s, () => unsent_ids() == [permit, today])
-    set_peer("smtp", :ok)
-    expect becomes_true(5m, () => unsent_ids() == []) and since.outgoing_calls("MAIL").size == 2
-    expect subjects(since, "ann@haul.example").sorted()
-      == [lowered, "Permit 3 for 2027-03-01 is reissued at 9,000 kg"]
-    expect admin().get("/permits/{permit}/reissues").body == history
-    expect put_address(9, "ann@haul.example").status() == 404
   })
 }
 

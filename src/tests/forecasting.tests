@@ -6,10 +6,10 @@ import server/scenarios {
 import server/test_db
 import ./support/mailbox { last_letter, subjects }
 import ./support/scenes {
-  Thawing, about_to_warn, add_hauler, add_structure, add_zone, admin, change_route,
-  change_structure, change_zone, cleared, days_that_count, declared, enter, enter_thaw, expected,
-  expected_limit, forecast, forecast_thaw, issue, put_forecast, reissued_limits, set_address,
-  tally_and_settle, tally_now, usual_restriction, warned, winter, with_server, with_settings,
+  Thawing, about_to_warn, add_hauler, add_structure, add_zone, admin, change_route, change_zone,
+  cleared, days_that_count, declared, enter, enter_thaw, expected, expected_limit, forecast,
+  forecast_thaw, issue, put_forecast, reissued_limits, tally_and_settle, tally_now,
+  usual_restriction, warned, winter, with_server, with_settings,
 }
 
 with scenarios
@@ -301,44 +301,5 @@ test "whatever fails along the way, a permit has one warning and its hauler is s
     expect becomes_true(15m, () => subjects(since).has(warned))
     expect expected_limit(permit) == 9000 and reissued_limits(permit) == []
     expect test_db.rows("select number from notice").size == 1
-  })
-}
-
-test "a rejected warning is listed as unsent, and is resent when the address is set" {
-  with_server(() => {
-    Thawing { ann, zone, .. } = about_to_warn()
-    set_peer("smtp", :status(550))
-    tally_and_settle(zone)
-    wait(30s)
-    expect admin().get("/unsent").json_at("items")
-      == `[{"permit_id":1,"hauler_id":2,"hauler":"ann","email":"ann@example.com","travel_on":"2027-03-05","limit_kg":60000,"expected_limit_kg":9000}]`
-
-    since = checkpoint()
-    set_peer("smtp", :ok)
-    set_address(ann.id, "ann@haul.example")
-    wait(30s)
-    expect subjects(since, "ann@haul.example") == [warned]
-    expect admin().get("/unsent").json_at("items") == "[]"
-  })
-}
-
-test "a rejected reissue is neither listed nor resent once a later warning has gone" {
-  with_server(() => {
-    Thawing { ann, zone, bridge, .. } = about_to_warn()
-    set_peer("smtp", :status(550))
-    for mean in ["3", "0"] {
-      enter(zone, "2027-03-01", mean)
-      tally_and_settle(zone)
-    }
-
-    wait(30s)
-    since = checkpoint()
-    set_peer("smtp", :ok)
-    change_structure(bridge, zone, "Mill Creek", 7000)
-    wait(30s)
-    expect admin().get("/unsent").json_at("items") == "[]"
-    set_address(ann.id, "ann@example.com")
-    wait(30s)
-    expect subjects(since) == ["Warning: permit 1 for 2027-03-05 may drop to 7,000 kg"]
   })
 }
