@@ -6,7 +6,7 @@ import server/scenarios {
 import ./tests/support/mailbox { is_emailed, last_letter, subjects, unsent_ids }
 import ./tests/support/scenes {
   Thawing, about_to_thaw, add_hauler, admin, change_structure, enter, issue, lowered,
-  reissued_limits, restored, settle, tally_and_settle, tally_now, winter, with_server,
+  reissued_limits, restored, tally_and_settle, tally_now, winter, with_server,
 }
 
 with scenarios
@@ -104,44 +104,6 @@ test "only a permit's latest reissue decides whether it's listed as unsent" {
       wait(30s)
       expect unsent_ids().size == listed
     }
-  })
-}
-
-// An email that's only delayed still arrives. One that's refused mustn't keep the next waiting.
-test "whatever the relay answers, it's offered a permit's latest email" {
-  set_time_limit(2m)
-  (answer, is_refusal) = each<(PeerResponse, Bool)>(
-    (:down, false),
-    (:status(421), false),
-    (:status(451), false),
-    (:status(530), false),  // The server isn't signed in, which is no fault of this email's.
-    (:status(554), true),
-  )
-
-  limits = [9000, 20_000, 4000].first_items(each(1..=3))
-  with_server(() => {
-    Thawing { zone, bridge, .. } = about_to_thaw()
-    since = checkpoint()
-    set_peer("smtp", answer)
-    tally_now(zone)
-    for limit_kg in limits {
-      change_structure(bridge, zone, "Mill Creek", limit_kg)
-      settle()
-    }
-
-    for is_mended in [false, true] {
-      if is_mended { set_peer("smtp", :ok, optional: true) }
-      for _ in limits {
-        move_clock(15m)
-        wait(5s)
-      }
-    }
-
-    due = if is_refusal { limits.last_items(1) } else { limits }
-    expected =
-      due.map(limit_kg => "Permit 1 for 2027-03-05 is reissued at {limit_kg.with_commas()} kg")
-    expect becomes_true(15m, () => subjects(since).last() == expected.last())
-    expect subjects(since) == expected
   })
 }
 

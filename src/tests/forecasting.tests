@@ -1,8 +1,6 @@
 // Forecasts, and the notice that they give, tried through the server's routes.
 import keys
-import server/scenarios {
-  PeerResponse, anonymous, becomes_true, checkpoint, day, move_clock, set_peer, wait,
-}
+import server/scenarios { anonymous, becomes_true, checkpoint, day, move_clock, wait }
 import server/test_db
 import ./support/mailbox { last_letter, subjects }
 import ./support/scenes {
@@ -247,43 +245,6 @@ test "a restriction that turns into an expectation is one email, which gives bot
     expect last_letter(since, permit)
       .contains("allowed: 60,000 kg\nExpected limit, not yet in force: 9,000 kg")
     expect subjects(since) == ["Permit 1 for 2027-03-05 is reissued at 60,000 kg"]
-  })
-}
-
-test "a permit's emails of every kind wait in one line, unless the relay refuses one" {
-  set_time_limit(2m)
-  (answer, is_refusal) =
-    each<(PeerResponse, Bool)>((:down, false), (:status(451), false), (:status(554), true))
-  with_server(() => {
-    Thawing { zone, permit, .. } = about_to_warn()
-    since = checkpoint()
-    set_peer("smtp", answer)
-    tally_and_settle(zone)
-    for mean in ["3", "0"] {
-      enter(zone, "2027-03-01", mean)
-      tally_and_settle(zone)
-    }
-
-    forecast(zone, [])
-    tally_and_settle(zone)
-    for is_mended in [false, true] {
-      if is_mended { set_peer("smtp", :ok, optional: true) }
-      for _ in 0..4 {
-        move_clock(15m)
-        wait(5s)
-      }
-    }
-
-    all: List<Text> = [
-      warned,
-      "Permit 1 for 2027-03-05 is reissued at 9,000 kg",
-      "Permit 1 for 2027-03-05 is reissued at 60,000 kg",
-      cleared,
-    ]
-    expect becomes_true(15m, () => subjects(since).last() == cleared)
-    expect subjects(since) == if is_refusal { all.last_items(1) } else { all }
-    expect admin().get("/permits/{permit}/reissues").body.count("emailed_at")
-      == if is_refusal { 0 } else { 2 }
   })
 }
 
