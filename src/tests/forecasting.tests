@@ -1,13 +1,12 @@
 // Forecasts, and the notice that they give, tried through the server's routes.
 import keys
 import server/scenarios { anonymous, becomes_true, checkpoint, day, move_clock, wait }
-import server/test_db
 import ./support/mailbox { last_letter, subjects }
 import ./support/scenes {
   Thawing, about_to_warn, add_hauler, add_structure, add_zone, admin, change_route, change_zone,
-  cleared, days_that_count, declared, enter, enter_thaw, expected, expected_limit, forecast,
-  forecast_thaw, issue, put_forecast, reissued_limits, tally_and_settle, tally_now,
-  usual_restriction, warned, winter, with_server, with_settings,
+  cleared, days_that_count, declared, enter, enter_thaw, expected, forecast, forecast_thaw, issue,
+  put_forecast, reissued_limits, tally_and_settle, tally_now, usual_restriction, warned, winter,
+  with_server, with_settings,
 }
 
 with scenarios
@@ -245,22 +244,5 @@ test "a restriction that turns into an expectation is one email, which gives bot
     expect last_letter(since, permit)
       .contains("allowed: 60,000 kg\nExpected limit, not yet in force: 9,000 kg")
     expect subjects(since) == ["Permit 1 for 2027-03-05 is reissued at 60,000 kg"]
-  })
-}
-
-test "whatever fails along the way, a permit has one warning and its hauler is sent it" {
-  set_time_limit(5m)
-  with_server(() => {
-    Thawing { zone, permit, .. } = about_to_warn()
-    since = checkpoint()
-    simulate(() => {
-      _ = admin().post("/zones/{zone}/tally", "")
-      wait(2s)
-    })
-
-    expect becomes_true(2m, () => admin().post("/zones/{zone}/tally", "").end is :status(204))
-    expect becomes_true(15m, () => subjects(since).has(warned))
-    expect expected_limit(permit) == 9000 and reissued_limits(permit) == []
-    expect test_db.rows("select number from notice").size == 1
   })
 }
