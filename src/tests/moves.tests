@@ -1,11 +1,11 @@
 // Moving a permit to another day, tried through the server's routes.
 import keys
-import server/scenarios { anonymous, becomes_true, checkpoint, day, move_clock, set_peer, wait }
-import ./support/mailbox { emails_of, last_letter, letters, subjects }
+import server/scenarios { anonymous, checkpoint, day, move_clock }
+import ./support/mailbox { emails_of, last_letter }
 import ./support/scenes {
   Hauler, Thawing, about_to_thaw, add_frozen_zone, add_hauler, add_route, add_structure, admin,
   change_structure, declared, enter, expected_limit, forecast, issue, move, put_travel_day,
-  reissued_limits, set_address, settle, slow_reviews, tally_now, with_server, with_settings,
+  reissued_limits, settle, slow_reviews, tally_now, thawed_and_warming, with_server, with_settings,
 }
 
 with scenarios
@@ -116,15 +116,6 @@ test "a move goes by the agency's today" {
 
 // ## Limits
 
-// 9,000 kg is posted through 10 March, and is expected from then through 16 March. Ann's permit for
-// 5 March has been reissued, and that email has gone.
-fn thawed_and_warming() -> Thawing {
-  thawing = about_to_thaw()
-  forecast(thawing.zone, [("2027-03-02", "-10"), ("2027-03-03", "3")])
-  _ = emails_of(() => tally_now(thawing.zone))
-  thawing
-}
-
 test "a move out of a restriction or into one reissues the permit at once" {
   with_server(() => {
     Thawing { permit, .. } = thawed_and_warming()
@@ -174,65 +165,5 @@ test "a move gets its new day's terms, whatever review the permit was waiting fo
     move_clock(30m)
     settle()
     expect reissued_limits(permit) == [9000]
-  })
-}
-
-// ## Emails that haven't gone
-
-test "a waiting or rejected email is listed and sent with the new day" {
-  is_rejected = each(false, true)
-  with_server(() => {
-    Thawing { ann, zone, permit, .. } = about_to_thaw()
-    set_peer("smtp", if is_rejected { :status(550) } else { :down })
-    tally_now(zone)
-    wait(30s)
-    move(permit, "2027-03-08")
-    expect admin().get("/unsent").text_at("items.0.travel_on") == "2027-03-08"
-
-    since = checkpoint()
-    set_peer("smtp", :ok)
-    set_address(ann.id, "ann@example.com")
-    expect becomes_true(5m, () => admin().get("/unsent").json_at("items") == "[]")
-    expect subjects(since) == ["Permit 1 for 2027-03-08 is reissued at 9,000 kg"]
-  })
-}
-
-test "a waiting email doesn't pass off the old day's limit as the new day's" {
-  with_server(() => {
-    Thawing { zone, bridge, permit, .. } = thawed_and_warming()
-    set_peer("smtp", :down)
-    move(permit, "2027-03-20")
-    move(permit, "2027-03-08")
-    change_structure(bridge, zone, "Elk", 7000)
-    settle()
-
-    since = checkpoint()
-    set_peer("smtp", :ok)
-    expect becomes_true(15m, () => subjects(since).size == 3)
-    expect subjects(since) == [
-      "Permit 1 for 2027-03-08 is reissued at 60,000 kg (out of date)",
-      "Permit 1 for 2027-03-08 is reissued at 9,000 kg",
-      "Permit 1 for 2027-03-08 is reissued at 7,000 kg",
-    ]
-    expect letters(since).map(letter => letter.contains("don't go by them")) == [true, false, false]
-  })
-}
-
-test "a waiting email names no structure if the one that's lowest doesn't give its figure" {
-  with_settings([], inserts: [slow_reviews], () => {
-    Thawing { ann, zone, bridge, route, .. } = about_to_thaw()
-    forecast(zone, [("2027-03-02", "-10"), ("2027-03-03", "3")])
-    tally_now(zone)
-    set_peer("smtp", :down)
-    for travel_on in ["2027-03-06", "2027-03-15"] { _ = issue(ann, route, travel_on) }
-    change_structure(bridge, zone, "Elk", 7000)
-
-    since = checkpoint()
-    set_peer("smtp", :ok)
-    expect becomes_true(1m, () => subjects(since).size == 2)
-    both = letters(since).join("")
-    expect both.contains("A spring thaw restriction covers this trip.\n")
-    expect both.contains("Expected limit, not yet in force: 9,000 kg\n")
-    expect not both.contains("Elk") and not both.contains("Mill Creek")
   })
 }

@@ -5,7 +5,7 @@ import keys { FakeKeys }
 import sql
 import server/db { Schema }
 import server/scenarios {
-  Reply, TestClient, anonymous, as_user, becomes_true, host, mail_relay_address,
+  Reply, TestClient, anonymous, as_user, becomes_true, host, mail_relay_address, wait,
 }
 import server/test_db
 import ./fake_relay
@@ -303,3 +303,14 @@ pub fn about_to_warn() -> Thawing {
 // The subjects of that permit's emails, as it's warned and then given an all-clear.
 pub const warned: Str = "Warning: permit 1 for 2027-03-05 may drop to 9,000 kg"
 pub const cleared: Str = "All clear: permit 1 for 2027-03-05 stays at 60,000 kg"
+
+// 9,000 kg is posted through 10 March, and is expected from then through 16 March. Ann's permit for
+// 5 March has been reissued, and that email has gone.
+pub fn thawed_and_warming() -> Thawing {
+  thawing = about_to_thaw()
+  forecast(thawing.zone, [("2027-03-02", "-10"), ("2027-03-03", "3")])
+  tally_now(thawing.zone)
+  wait(30s)
+  settle()
+  thawing
+}

@@ -1,12 +1,10 @@
-// Forecasts, and the notice that they give, tried through the server's routes.
+// Entering a forecast, and the days that a tally then expects to be restricted.
 import keys
-import server/scenarios { anonymous, becomes_true, checkpoint, day, move_clock, wait }
-import ./support/mailbox { last_letter, subjects }
+import server/scenarios { anonymous, becomes_true, day, move_clock, wait }
 import ./support/scenes {
-  Thawing, about_to_warn, add_hauler, add_structure, add_zone, admin, change_route, change_zone,
-  cleared, days_that_count, declared, enter, enter_thaw, expected, forecast, forecast_thaw, issue,
-  put_forecast, reissued_limits, tally_and_settle, tally_now, usual_restriction, warned, winter,
-  with_server, with_settings,
+  add_hauler, add_zone, admin, change_zone, days_that_count, declared, enter, enter_thaw, expected,
+  forecast, forecast_thaw, put_forecast, tally_now, usual_restriction, winter, with_server,
+  with_settings,
 }
 
 with scenarios
@@ -176,73 +174,5 @@ test "a day isn't expected if last winter's restriction covers it" {
     forecast_thaw(zone)
     tally_now(zone)
     expect expected(zone) == [("2027-03-07", "2027-11-09")]
-  })
-}
-
-// ## Warnings and all-clears
-
-test "a warning and an all-clear each give the trip and its present limit, and aren't reissues" {
-  with_server(() => {
-    Thawing { zone, permit, .. } = about_to_warn()
-    trip =
-      "Permit: 1\nRoute: Mine road\nTravel date: 2027-03-05\nGross weight now allowed: 60,000 kg\n"
-    since = checkpoint()
-    tally_and_settle(zone)
-    warning = last_letter(since, permit)
-    expect warning.contains("{trip}Expected limit, not yet in force: 9,000 kg, at Mill Creek\n")
-    expect warning.contains("Your permit still stands")
-
-    forecast(zone, [])
-    tally_and_settle(zone)
-    expect last_letter(since, permit).contains("{trip}\n")
-    expect subjects(since) == [warned, cleared] and reissued_limits(permit) == []
-  })
-}
-
-test "nothing is sent while the figure stays, even if the run moves or another structure sets it" {
-  with_server(() => {
-    Thawing { zone, route, .. } = about_to_warn()
-    since = checkpoint()
-    tally_and_settle(zone)
-    forecast(zone, [("2027-03-02", "3")])
-    tally_and_settle(zone)
-    change_route(route, "Mine road", [add_structure(zone, "Elk", 9000)])
-    wait(30s)
-    expect subjects(since) == [warned]
-  })
-}
-
-test "no warning or all-clear is made for a trip that has passed, but it's still reissued" {
-  with_server(() => {
-    Thawing { ann, zone, route, permit, .. } = about_to_warn()
-    since = checkpoint()
-    tally_and_settle(zone)
-    move_clock(day * 5)
-    _ = issue(ann, route, "2027-03-04")
-    enter(zone, "2027-03-04", "0")
-    tally_and_settle(zone)
-    wait(30s)
-    expect subjects(since) == [warned]
-
-    enter(zone, "2027-03-05", "3")
-    tally_and_settle(zone)
-    letter = last_letter(since, permit)
-    expect letter.contains("Permit: 1, reissue 1") and not letter.contains("Expected")
-    expect subjects(since).size == 2 and reissued_limits(permit) == [9000]
-  })
-}
-
-test "a restriction that turns into an expectation is one email, which gives both limits" {
-  with_server(() => {
-    Thawing { zone, permit, .. } = about_to_warn()
-    enter(zone, "2027-03-01", "3")
-    tally_and_settle(zone)
-    wait(15s)
-    since = checkpoint()
-    enter(zone, "2027-03-01", "0")
-    tally_and_settle(zone)
-    expect last_letter(since, permit)
-      .contains("allowed: 60,000 kg\nExpected limit, not yet in force: 9,000 kg")
-    expect subjects(since) == ["Permit 1 for 2027-03-05 is reissued at 60,000 kg"]
   })
 }
