@@ -288,7 +288,7 @@ fn await_mail() {
   )
 }
 
-// An email that a move overtakes has other words, which src/moves.tests checks.
+// An email that a move overtakes has other words, which emails.tests checks.
 fn Model.move(edit self, at: Int, travel_day: Int) {
   await_mail()
   status = if @permits[at].travel_day < @today {

@@ -17,16 +17,16 @@ const south = 2
 const bridge = 1
 const over_bridge = 1
 
-// Permits A to H are numbered from 1.
-fn id_of(letter: u8) -> Int { Int(letter - 'A') + 1 }
-
-fn expected_limits(letters: Str) -> List<Int?> {
-  letters.bytes.map(letter => expected_limit(id_of(letter)))
-}
-
-fn reissues(letters: Str) -> List<List<Int>> {
-  letters.bytes.map(letter => reissued_limits(id_of(letter)))
-}
+// Ann's permits. Most go by their travel day. The light load is for 10 March, and the trip through
+// two zones is for 12 March.
+const march_3 = 1
+const march_4 = 2
+const april_28 = 3
+const april_29 = 4
+const light_load = 5
+const march_7 = 6
+const may_3 = 7
+const two_zones = 8
 
 fn a_thaw_is_forecast(ann: Hauler) {
   add_frozen_zone("North", 56, "2027-01-10", "-20")
@@ -37,15 +37,17 @@ fn a_thaw_is_forecast(ann: Hauler) {
 
   _ = issue(ann, over_bridge, "2027-03-10", 15_000)
   forecast(north, [("2027-03-04", "4"), ("2027-03-03", "2")])
-  expect expected(north) == [] and expected_limits("B") == [none]
+  expect expected(north) == [] and expected_limit(march_4) is none
 
   expect emails_of(() => tally_now(north)) == [
     "Warning: permit 2 for 2027-03-04 may drop to 18,000 kg",
     "Warning: permit 3 for 2027-04-28 may drop to 18,000 kg",
   ]
   expect expected(north) == [("2027-03-04", "2027-04-29")]
-  expect expected_limits("ABCDE") == [none, 18_000, 18_000, none, none]
-  expect reissues("ABCDE") == [[], [], [], [], []]
+  expect [march_3, march_4, april_28, april_29, light_load].map(expected_limit)
+    == [none, 18_000, 18_000, none, none]
+  expect [march_3, march_4, april_28, april_29, light_load].map(reissued_limits)
+    == [[], [], [], [], []]
   expect winter(north).int_at("days.size") == 1 and declared(north) == "[]"
 
   (above, some(below)) = public_page_parts() else panic("nothing is expected")
@@ -80,7 +82,8 @@ fn the_bridge_is_lowered(ann: Hauler) {
     "Warning: permit 4 for 2027-04-29 may drop to 12,000 kg",
     "Warning: permit 5 for 2027-03-10 may drop to 12,000 kg",
   ]
-  expect expected_limits("CDE") == [12_000, 12_000, 12_000] and reissues("CDE") == [[], [], []]
+  expect [april_28, april_29, light_load].map(expected_limit) == [12_000, 12_000, 12_000]
+    and [april_28, april_29, light_load].map(reissued_limits) == [[], [], []]
 
   expect emails_of(() => {
     issued = admin().post("/permits", permit_json(ann.id, over_bridge, "2027-03-07"))
@@ -92,7 +95,7 @@ fn late_readings_bear_it_out() {
   expect emails_of(() => move_clock(day * 7 + 1h)) == []
   expect days_that_count(north) == ["2027-03-03", "2027-03-04", "2027-03-06"]
   expect expected(north) == [("2027-03-06", "2027-05-01")] and declared(north) == "[]"
-  expect expected_limits("F") == [none]
+  expect expected_limit(march_7) is none
 
   enter(north, "2027-03-03", "2")
   enter(north, "2027-03-04", "3.9")
@@ -105,7 +108,7 @@ fn late_readings_bear_it_out() {
   ]
   expect is_north_as_declared() and public_page_parts().1 is none
   expect admin().get("/zones/{north}/forecast").body == `{"days":[],"expected":[]}`
-  expect expected_limits("CDEF") == [none, none, none, none]
+  expect [april_28, april_29, light_load, march_7].map(expected_limit) == [none, none, none, none]
 }
 
 fn is_north_as_declared() -> Bool {
@@ -118,7 +121,7 @@ fn an_extension_and_another_zone_are_forecast(ann: Hauler) {
   expect emails_of(() => {
     _ = issue(ann, over_bridge, "2027-05-03")
     _ = issue(ann, over_both, "2027-03-12")
-    expect reissues("GH") == [[], [12_000]]
+    expect [may_3, two_zones].map(reissued_limits) == [[], [12_000]]
   }) == ["Permit 8 for 2027-03-12 is reissued at 12,000 kg"]
 
   since = checkpoint()
@@ -130,8 +133,9 @@ fn an_extension_and_another_zone_are_forecast(ann: Hauler) {
   ]
   expect is_north_as_declared() and expected(north) == [("2027-05-01", "2027-05-07")]
   expect expected(south) == [("2027-03-11", "2027-05-06")]
-  expect reissues("GH") == [[], [12_000]] and expected_limits("GH") == [12_000, 9000]
-  warning = last_letter(since, id_of('H'))
+  expect [may_3, two_zones].map(reissued_limits) == [[], [12_000]]
+    and [may_3, two_zones].map(expected_limit) == [12_000, 9000]
+  warning = last_letter(since, two_zones)
   expect warning.contains("now allowed: 12,000 kg") and warning.contains("9,000 kg, at Beaver Dam")
 }
 
@@ -144,10 +148,10 @@ fn the_bridge_is_raised() {
     "Permit 8 for 2027-03-12 is reissued at 14,000 kg",
     "Warning: permit 7 for 2027-05-03 may drop to 14,000 kg",
   ]
-  reissue = last_letter(since, id_of('H'))
+  reissue = last_letter(since, two_zones)
   expect reissue.contains("now allowed: 14,000 kg")
     and reissue.contains("not yet in force: 9,000 kg")
-  expect reissues("F") == [[12_000]]
+  expect reissued_limits(march_7) == [12_000]
 }
 
 fn an_all_clear_is_rejected(ann: Hauler) {
@@ -175,14 +179,14 @@ fn the_forecast_runs_out() {
   since = checkpoint()
   move_clock(day * 8)
   wait(30s)
-  expect expected_limits("G") == [14_000]
+  expect expected_limit(may_3) == 14_000
 
   move_clock(day)
   wait(30s)
   expect days_that_count(north) == ["2027-03-12"] and expected(north) == []
   expect subjects(since, "ann@haul.example")
     == ["All clear: permit 7 for 2027-05-03 stays at 60,000 kg"]
-  expect expected_limits("G") == [none] and is_north_as_declared()
+  expect expected_limit(may_3) is none and is_north_as_declared()
 }
 
 test "expected days, permits and emails are right at each step of a fortnight" {

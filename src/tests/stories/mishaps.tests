@@ -21,10 +21,12 @@ const mill = 1
 const elk = 2
 const ash = 3
 const mine_road = 1
-const permit_a = 1
-const permit_d = 4
-const permit_e = 5
-const permit_f = 6
+
+// Ann's permits. The second is never restricted, and the third has passed, so they need no names.
+const mill_trip = 1
+const ash_trip = 4
+const refused_trip = 5
+const moved_trip = 6
 
 // Returns the address and the subject of each email that a step leads to.
 fn sent_after(step: fn()) -> List<Text> {
@@ -51,7 +53,7 @@ fn an_address_is_corrected(ann: Hauler) {
 
   expect sent_after(() => set_address(ann.id, "ann@example.com"))
     == ["ann@example.com: Permit 1 for 2027-01-20 is reissued at 18,000 kg"]
-  expect reissued_limits(permit_a) == [18_000] and unsent_ids() == []
+  expect reissued_limits(mill_trip) == [18_000] and unsent_ids() == []
   expect sent_after(() => set_address(ann.id, "ann@example.com")) == []
 }
 
@@ -84,7 +86,7 @@ fn a_server_is_paused() {
   change_structure(mill, north, "Mill", 9000, start_second_server())
   expect becomes_true(50s, () => is_last_at("9,000"))
   ends_at("9,000")
-  expect reissued_limits(permit_a) == [18_000, 12_000, 9000]
+  expect reissued_limits(mill_trip) == [18_000, 12_000, 9000]
   host("second").send_sigterm()
 }
 
@@ -107,13 +109,13 @@ fn the_relay_is_slow_in_an_outage() {
   expect taken[before..].map(email => email.subject())
     == ["8,000", "7,000", "8,000", "7,000"].map(limit => subject_at(limit))
   expect ids.count(id => id == ids.last()) == 1
-  expect reissued_limits(permit_a) == [18_000, 12_000, 9000, 8000, 7000]
+  expect reissued_limits(mill_trip) == [18_000, 12_000, 9000, 8000, 7000]
 }
 
 fn the_relay_refuses_everyone() {
   Relay.add(Quirk { stage: :recipient, reply: "550 relay not permitted" })
   expect sent_after(() => change_structure(mill, north, "Mill", 6000)) == []
-    and unsent_ids() == [permit_a]
+    and unsent_ids() == [mill_trip]
   Relay.mend()
   expect sent_after(() => wait(59m, jumps: 20)) == ["ann@example.com: {subject_at("6,000")}"]
   expect unsent_ids() == []
@@ -138,12 +140,12 @@ fn a_forecast_starts_tomorrow(ann: Hauler) {
   forecast(south, [("2027-01-07", "5")])
   expect sent_after(() => tally_now(south))
     == ["ann@example.com: Warning: permit 4 for 2027-01-08 may drop to 18,000 kg"]
-  expect expected_limit(permit_d) == 18_000
+  expect expected_limit(ash_trip) == 18_000
 
   forecast(south, [("2027-01-08", "-1"), ("2027-01-09", "-1")])
   expect sent_after(() => tally_now(south)) == []
   expect days_that_count(south) == ["2027-01-07", "2027-01-08", "2027-01-09"]
-  expect expected_limit(permit_d) == 18_000
+  expect expected_limit(ash_trip) == 18_000
 
   forecast(south, [])
   expect sent_after(() => tally_now(south))
@@ -175,12 +177,12 @@ fn a_route_changes(ann: Hauler) {
       "ann@haul.example: Permit 5 for 2027-01-20 is reissued at 18,000 kg",
     ]
 
-  for text in [permit_a, permit_e].map(last_text) {
+  for text in [mill_trip, refused_trip].map(last_text) {
     expect text.contains("Route: Lake road") and not text.contains("Mill")
   }
 
-  expect reissued_limits(permit_e) == [18_000]
-  expect admin().get("/permits/{permit_e}/reissues").text_at("0.weakest_structure") == "Mill"
+  expect reissued_limits(refused_trip) == [18_000]
+  expect admin().get("/permits/{refused_trip}/reissues").text_at("0.weakest_structure") == "Mill"
 }
 
 fn a_permit_is_moved(ann: Hauler) {
@@ -191,15 +193,15 @@ fn a_permit_is_moved(ann: Hauler) {
   expect declared(west) == `[{"starts_on":"2027-01-05","lifts_on":"2027-01-10"}]`
   reject("ann@haul.example")
   expect sent_after(() => _ = issue(ann, add_route([oak, ash]), "2027-01-08")) == []
-  expect reissued_limits(permit_f) == [18_000]
+  expect reissued_limits(moved_trip) == [18_000]
 
   enter(south, "2027-01-07", "5")
   expect sent_after(() => tally_now(south)) == []
-  move(permit_f, "2027-01-24")
+  move(moved_trip, "2027-01-24")
   expect sent_after(() => set_address(ann.id, "ann@roads.example"))
       .filter(each => each.contains("ermit 6 "))
     == ["ann@roads.example: Permit 6 for 2027-01-24 is reissued at 18,000 kg"]
-  expect not last_text(permit_f).contains("Oak")
+  expect not last_text(moved_trip).contains("Oak")
 }
 
 test "Ann is left with the right email after each of a day's mishaps" {
