@@ -270,14 +270,19 @@ pub fn expected_limit(permit: Int) -> Int? {
 
 pub data Thawing { ann: Hauler, zone: Int, bridge: Int, route: Int, permit: Int }
 
-// Ann has a permit for 5 March over a 9,000 kg bridge, which the next tally will restrict.
-pub fn about_to_thaw() -> Thawing {
+fn permit_over_bridge() -> Thawing {
   (ann, zone) = (add_hauler("ann"), add_zone("North"))
   bridge = add_structure(zone, "Mill Creek", 9000)
   route = add_route([bridge])
   permit = issue(ann, route, "2027-03-05")
-  enter_thaw(zone)
   Thawing { ann, zone, bridge, route, permit }
+}
+
+// Ann has a permit for 5 March over a 9,000 kg bridge, which the next tally will restrict.
+pub fn about_to_thaw() -> Thawing {
+  thawing = permit_over_bridge()
+  enter_thaw(thawing.zone)
+  thawing
 }
 
 // The subjects of that permit's emails, as it's restricted and then freed.
@@ -292,12 +297,9 @@ pub fn forecast_thaw(zone: Int) {
 
 // Ann has a permit for 5 March over a 9,000 kg bridge, and the next tally will expect that limit.
 pub fn about_to_warn() -> Thawing {
-  (ann, zone) = (add_hauler("ann"), add_zone("North"))
-  bridge = add_structure(zone, "Mill Creek", 9000)
-  route = add_route([bridge])
-  permit = issue(ann, route, "2027-03-05")
-  forecast_thaw(zone)
-  Thawing { ann, zone, bridge, route, permit }
+  thawing = permit_over_bridge()
+  forecast_thaw(thawing.zone)
+  thawing
 }
 
 // The subjects of that permit's emails, as it's warned and then given an all-clear.
