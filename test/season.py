@@ -16,6 +16,7 @@ TOKEN = "a token for this test alone"
 PORTS = [int(os.environ["PORT"]), int(os.environ["PORT"]) + 1]
 NOW = datetime.now(timezone.utc)
 TODAY = NOW.date()
+COMING_DAYS = [TODAY + timedelta(n) for n in range(30)]
 HOURS_AHEAD = 12 - NOW.hour  # It's noon for the agency, so neither midnight nor a daily tally comes.
 rng = random.Random(1)
 local = threading.local()
@@ -267,21 +268,23 @@ def expect_both_ways(before, after):
     assert min(changes) < 0 < max(changes)
 
 
-def run():
-    wait_until("start", lambda: all(map(is_up, PORTS)))
-    agency = Agency()
-    zones = list(agency.zones)
-    coming_days = [TODAY + timedelta(n) for n in range(30)]
+# The rounds. In these, `before` has each permit's terms from an earlier round.
+
+def enter_two_winters(agency):
+    """Readings arrive in any order, and permits are issued before, during and after the first tally."""
     readings = [(zone, day, *weather(day)) for zone in agency.zones for day in agency.days]
     rng.shuffle(readings)
     agency.enter(readings)
     agency.issue(700 * SCALE, agency.days)
     at_once(agency.tally, lambda: agency.issue(300 * SCALE, agency.days))
-    to_be_withdrawn = agency.periods[zones[1]][winter_of(TODAY) - 1]
+    to_be_withdrawn = agency.periods[list(agency.zones)[1]][winter_of(TODAY) - 1]
     agency.issue(200, [day for day in agency.days if covers(to_be_withdrawn, day)])
-    first = agency.compare()
+    return agency.compare()
 
-    # Of each four zones, one turns out never to have thawed last winter, and two get new rules.
+
+def correct_readings_and_rules(agency, before):
+    """Of each four zones, one turns out never to have thawed last winter, and two get new rules."""
+    zones = list(agency.zones)
     last_spring = [day for day in agency.days if day.year == winter_of(day) == winter_of(TODAY) - 1]
     agency.enter([(zone, day, -10, -50) for zone in zones[1::4] for day in last_spring])
     agency.enter([(zone, day, *weather(day)) for zone in zones[2::4] + zones[3::4]
@@ -290,53 +293,70 @@ def run():
         agency.set_rule(zone, 0.2, 365)
     for zone in zones[3::4]:
         agency.set_rule(zone, 0.005, 150)
-    at_once(agency.tally, lambda: agency.issue(400 * SCALE, coming_days))
-    corrected = agency.compare()
+    at_once(agency.tally, lambda: agency.issue(400 * SCALE, COMING_DAYS))
+    after = agency.compare()
     assert not any(agency.periods[zone][winter_of(TODAY) - 1] for zone in zones[1::4])
-    expect_both_ways(first, corrected)
+    expect_both_ways(before, after)
+    return after
 
-    at_once(agency.change_structures, agency.change_routes, lambda: agency.issue(100 * SCALE, coming_days))
-    changed = agency.compare(lambda id, terms: terms == corrected[id])
-    expect_both_ways(corrected, changed)
 
-    # A past trip now keeps its terms, unless a tally restricts or frees its day in a zone on its route.
-    before = {id: agency.restricted_on_route(permit) for id, permit in agency.permits.items()}
-    for zone in zones:
-        agency.set_rule(zone, agency.zones[zone]["thaw_fraction"], agency.zones[zone]["recovery_days"] - 1)
+def change_roads(agency, before):
+    """Structures and routes change, which leaves past trips as they were."""
+    at_once(agency.change_structures, agency.change_routes, lambda: agency.issue(100 * SCALE, COMING_DAYS))
+    after = agency.compare(lambda id, terms: terms == before[id])
+    expect_both_ways(before, after)
+    return after
+
+
+def shorten_recovery(agency, before):
+    """A past trip now keeps its terms, unless a tally restricts or frees its day in a zone on its route."""
+    restricted = {id: agency.restricted_on_route(permit) for id, permit in agency.permits.items()}
+    for zone, rule in agency.zones.items():
+        agency.set_rule(zone, rule["thaw_fraction"], rule["recovery_days"] - 1)
     agency.tally()
     agency.compare(lambda id, terms: terms == (
-        changed[id] if agency.restricted_on_route(agency.permits[id]) == before[id]
+        before[id] if agency.restricted_on_route(agency.permits[id]) == restricted[id]
         else agency.due_terms(agency.permits[id])))
 
-    # With tallies among the changes, a past trip's terms depend on which came first.
-    for zone in zones[0::2]:
+
+def change_everything_at_once(agency):
+    """With tallies among the changes, a past trip's terms depend on which came first."""
+    for zone in list(agency.zones)[0::2]:
         agency.set_rule(zone, 0.1, 300)
     coming_trips = [id for id, permit in agency.permits.items() if permit["travel_on"] >= str(TODAY)]
     at_once(agency.tally, agency.change_structures, agency.change_routes,
-            lambda: agency.issue(100 * SCALE, coming_days),
+            lambda: agency.issue(100 * SCALE, COMING_DAYS),
             lambda: agency.move(coming_trips[::2], [TODAY + timedelta(n) for n in range(0, 400, 5)]))
-    settled = agency.compare(lambda id, terms: terms[0] <= agency.permits[id]["weight_kg"])
+    return agency.compare(lambda id, terms: terms[0] <= agency.permits[id]["weight_kg"])
 
-    # A heat wave is forecast, and then called off. Whether it's expected to thaw depends on the season.
-    agency.forecast(zones, {TODAY + timedelta(n): (650, 600) for n in range(8)})
-    at_once(agency.tally, lambda: agency.issue(100 * SCALE, coming_days))
-    agency.compare(lambda id, terms: terms == settled[id])
+
+def forecast_a_heat_wave(agency, before):
+    """Returns the expected limits. Whether it's expected to thaw depends on the season."""
+    agency.forecast(agency.zones, {TODAY + timedelta(n): (650, 600) for n in range(8)})
+    at_once(agency.tally, lambda: agency.issue(100 * SCALE, COMING_DAYS))
+    agency.compare(lambda id, terms: terms == before[id])
     due = {id: limit for id, permit in agency.permits.items() if (limit := agency.due_expected_limit(permit))}
     wait_until(f"{len(due)} warnings", lambda: not call("GET", "/unsent")["items"])
     warnings, reissues = emails(r"Warning: permit (\d+) for \S+ may drop to"), emails()
     assert warnings.keys() <= due.keys()
     for id, limit in due.items():
         # A new permit's reissue may have told of it instead.
-        assert limit in [told for _, told in warnings[id]] or (id not in settled and id in reissues), id
+        assert limit in [told for _, told in warnings[id]] or (id not in before and id in reissues), id
+    return due
 
-    agency.forecast(zones, {})
+
+def call_off_the_heat_wave(agency, before, warned):
+    """Each permit that had an expected limit gets one all-clear, and no other does."""
+    agency.forecast(agency.zones, {})
     agency.tally()
-    cleared = agency.compare(lambda id, terms: terms == settled[id])
-    wait_until(f"{len(due)} all-clears", lambda: not call("GET", "/unsent")["items"])
+    after = agency.compare(lambda id, terms: terms == before[id])
+    wait_until(f"{len(warned)} all-clears", lambda: not call("GET", "/unsent")["items"])
     all_clears = emails(r"All clear: permit (\d+) for \S+ stays at")
-    assert {id: [told for _, told in own] for id, own in all_clears.items()} == {id: [cleared[id][0]] for id in due}
+    assert {id: [told for _, told in own] for id, own in all_clears.items()} == {id: [after[id][0]] for id in warned}
 
-    # Each hauler gets a mistyped address, which is corrected while its emails are going.
+
+def correct_addresses(agency):
+    """Each hauler gets a mistyped address, which is corrected while its emails are going."""
     any_kind = r"(?:Permit|Warning: permit|All clear: permit) (\d+) for \S+ [a-z ]+"
     told = [id for id in emails(any_kind) if agency.permits[id]["travel_on"] >= str(TODAY)]
     for domain in ["exmaple.com", "haul.example"]:
@@ -344,6 +364,19 @@ def run():
     wait_until(f"{len(told)} resends", lambda: not call("GET", "/unsent")["items"])
     resent = [(id, to) for id, own in emails(any_kind).items() for to, _ in own if to.endswith("@haul.example")]
     assert sorted(resent) == sorted((id, f"{agency.permits[id]['hauler_id']}@haul.example") for id in told)
+
+
+def run():
+    wait_until("start", lambda: all(map(is_up, PORTS)))
+    agency = Agency()
+    terms = enter_two_winters(agency)
+    terms = correct_readings_and_rules(agency, terms)
+    terms = change_roads(agency, terms)
+    shorten_recovery(agency, terms)
+    terms = change_everything_at_once(agency)
+    warned = forecast_a_heat_wave(agency, terms)
+    call_off_the_heat_wave(agency, terms, warned)
+    correct_addresses(agency)
 
 
 settings = {"ADMIN_TOKEN": TOKEN, "SMTP": "log", "MAIL_FROM": "permits@roads.example",
