@@ -81,7 +81,7 @@ None.
 - A finished trip keeps its terms when a structure or a route changes. It's reissued, and its hauler
   emailed, only if a tally restricts or frees its day. That goes by the present structures and
   route, which may have been set after the trip, since the old ones aren't kept. No warning or
-  all-clear is made for it, though one that was made in time is still sent.
+  all-clear is made for it, though one that was made in time is still sent, or resent.
 - A permit can be moved until its travel day is over, even if the truck has crossed, and nothing
   records the earlier day. A move to the day that it has changes nothing, even if a review is
   waiting.

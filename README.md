@@ -1,67 +1,74 @@
 # Spring Thaw Limits
 
-An HTTP service on Postgres for a road agency. Staff enter each climate zone's daily high and low.
-A daily tally sums the freezing and thawing degree-days, and restricts the zone's weak culverts and
-bridges once thawing reaches the set fraction of freezing. Overweight permits that a restriction
-covers are reissued at the lower limit, and their haulers are emailed. The public sees the
-restrictions in force at `/`. NOTES.md has the finer rules.
+Roads lose strength when the ground thaws in spring, so a road agency has to post lower weight
+limits on its weak culverts and bridges. This service works out when those limits apply, lowers the
+overweight permits that they affect, and emails the haulers who hold them. It's an HTTP service that
+keeps its data in Postgres, and it has one public page, which lists the restrictions in force.
 
-Staff can also enter each zone's forecast. The tally then works out which days it expects to be
-restricted. A permit that would lose weight shows an expected limit, and its hauler gets a warning,
-or an all-clear if that goes. The public page lists those days apart from the restrictions in force.
+## How it works
+Staff enter each climate zone's daily high and low. Once a day, a job called the **tally** adds
+those up into the winter's freezing index and thawing index, in degree-days. When thawing reaches
+the zone's set fraction of freezing, the tally declares a **restriction**, which lasts for the
+zone's recovery period. The fraction and the period are the zone's **rule**. During a restriction,
+each of the zone's **structures**, which are its weak culverts and bridges, has its posted limit.
 
-Staff can move a permit to another day, until its trip has passed. It keeps its number and its past
-reissues, and has the new day's limits at once. No email confirms a move, but one that changes those
-limits sends the usual reissue, warning or all-clear.
+A **permit** lets a hauler take a given weight along one route on one day. Its **terms** are the
+weight that it allows now, and whether a restriction covers the trip. Whenever something may have
+changed those, the server works them out again, which is called a **review**. If they have changed,
+the permit is **reissued** and its hauler is emailed. Once its day has passed, it's a **finished
+trip**.
 
-A finished trip keeps its limit when a structure or a route changes, but the old structures and
-routes aren't kept. So if a later tally restricts or frees its travel day in a zone on its route,
-the permit is reissued by the present ones, which may have been set after the trip.
+Staff can also enter a zone's forecast, and the tally then works out which days it expects to be
+restricted. A permit for today or later has an **expected limit** if restricting those days would
+lower it, and the figure is what it would then allow. Unless the permit is reissued at the same
+time, its hauler is emailed a **warning** when that figure appears or changes, and an **all-clear**
+when it goes.
 
-A permit's latest email is tried until the relay takes it for the hauler's present address, or the
-travel day is over. So it's sent again when the address changes, and retried every five minutes
-after a refusal. If an older email may have reached the relay after it, it's sent again as a new
-email, within 15 minutes. None of that changes the permit or adds a reissue.
+Emails go through a mail **relay**. A permit's latest email is tried until the relay takes it for
+the hauler's present address, or the travel day is over. NOTES.md has the finer rules.
 
-## Limits
-- A spring thaw gets no new restriction if the index never fell back under the fraction.
-- If readings stop, the forecast runs out, and haulers get an all-clear.
-- An email that's already being sent at a move may give the old day.
-- The server waits 20 seconds for a relay's reply, or ten minutes for the one that takes an email.
-- `GET /healthz` doesn't check the database.
-- Retries and resends need a server, the database and the relay to be up, and a backlog delays them.
-- An older email can still be left as the last in three cases:
-  - The relay takes it over 12 minutes after its final dot, and the server never hears that it did.
-  - A server freezes for about that long, between its last check and the final dot. It then sends the
-    dot, but dies or can't reach the database.
-  - The relay takes the emails in the right order, and delivers them in another.
-
-## Running it
-With Postgres 14 or later installed, this runs it on a development database, and prints mail to the log:
+## Trying it
+You need Stet, Postgres 14 or later, openssl and curl 7.82 or later. Run these in bash, from the top
+of the project. They build the server and start it on a new development database, with its emails
+going to its log.
 
     stet build
     export ADMIN_TOKEN=$(openssl rand -hex 16) SMTP=log MAIL_FROM=permits@roads.example
-    kit/bin/with-database tmp/main &
+    DATA=$(mktemp -d) kit/bin/with-database tmp/main &
+    curl -s --retry 30 --retry-delay 1 --retry-connrefused 127.0.0.1:8080/healthz
 
-Once it's listening:
+Next, add a zone, a bridge, a route and a hauler, and issue her a permit for 60,000 kg. Each reply
+has the new id. Ann's is 2, since the first account is the one that `ADMIN_TOKEN` signs in to.
 
-    api() { curl -sS -X "$1" "127.0.0.1:8080$2" -H "Authorization: Bearer $ADMIN_TOKEN" ${3:+--json "$3"}; }
+    api() { curl -sS -X "$1" "127.0.0.1:8080$2" -H "Authorization: Bearer $ADMIN_TOKEN" ${3:+--json "$3"}; echo; }
     api POST /zones '{"name": "North", "thaw_fraction": 0.3, "recovery_days": 56}'
     api POST /structures '{"zone_id": 1, "name": "Mill Creek", "kind": "bridge", "road": "Highway 6", "posted_limit_kg": 18000}'
     api POST /routes '{"name": "Mine road", "structure_ids": [1]}'
     api POST /accounts '{"name": "Ann", "role": "hauler", "email": "ann@example.com"}'
     api POST /permits '{"hauler_id": 2, "route_id": 1, "travel_on": "2027-01-20", "weight_kg": 60000}'
+
+Now enter a day with 10 degree-days of freezing and one with 3 of thawing, which reaches the
+fraction. Then run the tally, and give the permit's review a moment.
+
     api PUT /zones/1/readings/2026-12-20 '{"high": -5.5, "low": -14.5}'
     api PUT /zones/1/readings/2027-01-05 '{"high": 7.2, "low": -1.2}'
     api POST /zones/1/tally
-    sleep 2; api GET /permits/1    # "limit_kg" is now 18000
+    sleep 3; api GET /permits/1
 
-To deploy it, build it with `stet release`. Any number of copies can share a database. Stop an older
-build before you start a newer one, since its tally may go by older rules. A build from before
-forecasts can't use the database once a later one has run. Nor should you go back to one from before
-refused emails were retried, since it doesn't keep track of which are unsent in the same way.
+The log shows Ann's email, and the permit now allows 18,000 kg:
 
-| Setting | |
+```json
+{"id":1,"hauler_id":2,"route_id":1,"travel_on":"2027-01-20","weight_kg":60000,"limit_kg":18000,"is_restricted":true,"reissue_count":1}
+```
+
+The page at http://127.0.0.1:8080/ lists the bridge while the restriction is in force, from
+5 January through 1 March 2027. To stop the server, run `kill $!`.
+
+## Deploying it
+Build it with `stet release`, and give it these settings as environment variables. Any number of
+copies can share a database. If a setting is bad, the server names it and exits with status 2.
+
+| Setting | What it is |
 |-|-|
 | `DATABASE_URL` | The Postgres database |
 | `ADMIN_TOKEN` | The first staff account's token, of 16 bytes or more |
@@ -70,29 +77,62 @@ refused emails were retried, since it doesn't keep track of which are unsent in 
 | `TIME_ZONE`, `TALLY_HOUR` | The agency's time zone (UTC), and the hour of the daily tally there (10) |
 | `HOST`, `PORT`, `HOSTS` | Where it listens (127.0.0.1 and 8080), and the names that it answers to |
 
-## Routes
-Temperatures are in °C to a tenth, and weights are gross, in kilograms. A list of accounts, zones,
-structures, routes, permits or unsent emails has 100 `items` at most, so pass its `next` as
-`?after=`. A request that repeats an `idempotency-key` header gets the first reply, unless it asks
-for a token, which is new each time.
+## Upgrading
+Stop every copy of the older build before you start a newer one, since its tally may go by older
+rules. The new build updates the database as it starts, and you shouldn't go back after that. A
+build from before forecasts can't use the updated database, and one from before refused emails were
+retried doesn't keep track of which are unsent in the same way.
 
-| Who | Route | |
+- If the older build didn't extend a restriction for a second thaw, each zone's next tally goes as
+  if its rule had just been saved.
+- If the older build gave up a refused email, and that's the latest of a coming trip, it's tried
+  again five minutes after the upgrade.
+- An address that was corrected under an older build gets no resend of what went to the wrong one,
+  since those builds didn't record where an email went. Phone the hauler, or change the address to
+  another that works and then back.
+
+## Routes
+Callers send their token as `Authorization: Bearer TOKEN`, and bodies are JSON. Temperatures are in
+°C to a tenth, and weights are gross, in kilograms. A list of accounts, zones, structures, routes,
+permits or unsent emails has 100 `items` at most, so pass its `next` as `?after=`. A request that
+repeats an `idempotency-key` header gets the first reply, or 409 if its body differs. A request for
+a token is the exception, and gets a new one each time.
+
+| Who | Route | What it does |
 |-|-|-|
-| Anyone | `GET /`, `GET /healthz` | The page of restrictions in force and expected, and a health check |
-| Haulers and staff | `GET /permits`, `/permits/:id`, `/permits/:id/reissues` | A hauler sees only their own. A permit with a `review_at` may be about to change. One for today or later has an `expected_limit_kg` if the forecast would lower it. A reissue has an `emailed_at` once the relay has first taken its email |
-| | `GET /routes` | |
-| Staff | `GET` and `POST` on `/zones`, `/structures` and `/accounts`, and `POST /routes` | A kind is `culvert` or `bridge`, and a role is `hauler` or `staff` |
-| | `PUT /zones/:id`, `/structures/:id`, `/routes/:id` | Each takes the same body as its `POST` |
-| | `PUT /zones/:id/readings/:day` | Enters or corrects a day |
-| | `GET /zones/:id/winters/:year` | The running sums, missing days and restrictions of the winter that ends in that year |
-| | `PUT /zones/:id/forecast` | Takes `{"days": [{"day": …, "high": …, "low": …}]}`, for days from today to 7 days ahead. It replaces the zone's forecast from today on, but keeps today's if it only has later days |
-| | `GET /zones/:id/forecast` | The forecast `days` that still count, and the last tally's `expected` runs of days, each with its `starts_on` and `lifts_on` |
-| | `POST /zones/:id/tally` | Tallies now, without waiting for the daily run |
-| | `POST /permits`, `DELETE /permits/:id` | Issues or cancels a permit |
-| | `PUT /permits/:id/travel_on` | Takes `{"travel_on": …}`, moves the permit to that day, and returns it with that day's limits. The hauler is only emailed if those differ. A day before today gets 400, and a permit whose day has passed gets 409 |
-| | `GET /unsent` | The haulers to phone: each permit for today or later whose latest email, of any kind, the relay hasn't taken, whether that's waiting, was refused or has to go again. They're in order of number, with `permit_id`, `hauler_id`, `hauler`, `email`, `travel_on`, `limit_kg` and any `expected_limit_kg` |
-| | `POST /accounts/:id/token` | Returns a new token, which ends the last. The first account gets 409, so change `ADMIN_TOKEN` instead |
-| | `PUT /accounts/:id/email` | Takes `{"email": …}`, and resends each permit's latest email if that never went. A different address is also sent the latest of each permit for today or later |
+| Anyone | `GET /` | Shows the page of restrictions in force, and of those that are expected. |
+| | `GET /healthz` | Says that the server is running. |
+| Haulers and staff | `GET /permits`, `/permits/:id` | Shows permits, and a hauler sees only their own. One with a `review_at` is waiting for a review, so it may be about to change. One with an expected limit has an `expected_limit_kg`. |
+| | `GET /permits/:id/reissues` | Lists a permit's reissues, each with its `issued_at`. One has an `emailed_at` from when the relay first took its email, which stays if that's sent again. |
+| | `GET /routes` | Lists the routes, and the structures on each. |
+| Staff | `GET` and `POST` on `/zones`, `/structures` and `/accounts`, and `POST /routes` | Lists or adds them, with bodies as in the example above. A kind is `culvert` or `bridge`, and a role is `hauler` or `staff`. |
+| | `PUT /zones/:id`, `/structures/:id`, `/routes/:id` | Changes one, and takes the same body as its `POST`. |
+| | `PUT /zones/:id/readings/:day` | Enters or corrects a day's `high` and `low`. |
+| | `GET /zones/:id/winters/:year` | Shows the running sums, missing days and restrictions of the winter that ends in that year. |
+| | `PUT /zones/:id/forecast` | Takes `{"days": [{"day": …, "high": …, "low": …}]}`, for days from today to 7 days ahead. It replaces the zone's forecast from today on, but keeps today's if it has days and they're all later. |
+| | `GET /zones/:id/forecast` | Shows the forecast `days` that still count, and the last tally's `expected` runs of days, each with its `starts_on` and `lifts_on`. |
+| | `POST /zones/:id/tally` | Tallies the zone now, without waiting for the daily run. |
+| | `POST /permits`, `DELETE /permits/:id` | Issues or cancels a permit. |
+| | `PUT /permits/:id/travel_on` | Takes `{"travel_on": …}`, moves the permit to that day, and returns it with that day's limits. It keeps its number and its past reissues. No email confirms the move, but if the limits differ, the hauler gets the usual reissue, warning or all-clear. A day before today gets 400, and a finished trip gets 409. |
+| | `GET /unsent` | Lists the haulers to phone: each permit for today or later whose latest email, of any kind, the relay hasn't taken, whether that's waiting, was refused or has to go again. They're in order of number, with `permit_id`, `hauler_id`, `hauler`, `email`, `travel_on`, `limit_kg` and any `expected_limit_kg`. |
+| | `POST /accounts/:id/token` | Returns a new token, which ends the last. The first account gets 409, so change `ADMIN_TOKEN` instead. |
+| | `PUT /accounts/:id/email` | Takes `{"email": …}` and saves it. That can resend the hauler's latest emails, as NOTES.md says. |
+
+## Limits
+- A spring thaw gets no new restriction if the index never fell back under the fraction.
+- If readings stop, the forecast runs out, and haulers get an all-clear.
+- An email that's already being sent at a move may give the old day.
+- The server waits 20 seconds for a relay's reply, or ten minutes for the one that takes an email.
+- `GET /healthz` doesn't check the database.
+- Retries and resends need a server, the database and the relay to be up, and a backlog delays them.
+- Permits are numbered in one series, so the gaps in a hauler's numbers count the others'.
+- If an older email may have reached the relay after a permit's latest, the latest is sent again
+  within 15 minutes. The older one can still be left as the last in three cases, where the "final
+  dot" is the line that ends an email as it's sent:
+  - The relay takes it over 12 minutes after its final dot, and the server never hears that it did.
+  - A server freezes for about that long, between its last check and the final dot. It then sends the
+    dot, but dies or can't reach the database.
+  - The relay takes the emails in the right order, and delivers them in another.
 
 ## What's proved, and what's tested
 The proofs cover the calculations, and some of the steps that the server takes. They don't show that
@@ -124,8 +164,7 @@ For any date (src/thaw.stet):
 - A zone is restricted that day exactly when one of its restrictions covers it. If several do, they
   count as one period, with all of their days and no others.
 
-A review works out a permit's terms, which are its limit and whether it's restricted. For any list of
-a route's posted limits and the periods in which they apply (src/limits.stet):
+For any list of a route's posted limits and the periods in which they apply (src/limits.stet):
 - A permit is restricted exactly when its travel date is inside one of those periods.
 - Its limit is then the lowest of those that apply and its own weight, so it's never above any of
   them. It's never reissued on the terms that it already has.
@@ -179,6 +218,7 @@ The server also checks that the readings which it sums are in date order. And `s
 any statement of the server's that would change a permit's number, hauler, route or first weight.
 
 ### Only tested
+Tests check the following, and no proof does.
 - That a tally loads the right readings and rule, that the saved restrictions are those that it
   worked out, and which winters a saved rule or an upgrade reaches.
 - Which forecasts are accepted, which of their days count, and that a tally sums those with the
@@ -192,18 +232,25 @@ any statement of the server's that would change a permit's number, hauler, route
   which permits `GET /unsent` lists.
 - That the daily tally and the reviews run, and that each email arrives with the right words at the
   right address, through crashes and outages. test/relay.py tries TLS and `SMTP_LOGIN` on a local
-  relay, and freezes a server as it sends, but a hosted relay hasn't been tried.
+  relay, and freezes a server as it sends, but neither a hosted relay nor a crash of Postgres itself
+  has been tried.
 - That the last email at a hauler's present address has the permit's present limit and any expected
-  limit. src/last_email.tests draws new addresses, refusals, late replies, outages, pauses and
+  limit. src/tests/last_email.tests draws new addresses, refusals, late replies, outages, pauses and
   crashes.
 - That a refused email is tried again, and holds up no other, and that sending an email again adds
   no reissue.
+- Which structure is named when several tie, that a repeated request gets its first reply, and that
+  a bad setting stops the server.
 - What day it is for the agency, and so which trips have passed, and the public page's HTML.
-- That a hauler sees only their own permits, and that no reply gives another's away. Permits are
-  numbered in one series, though, so the gaps in a hauler's numbers count the others'.
-- That overlapping changes all succeed and miss nothing. src/races.tests forces the worst order for
-  each lock.
+- That a hauler sees only their own permits, and that no reply gives another's away, apart from the
+  gaps in their numbers.
+- That overlapping changes all succeed and miss nothing. src/tests/races.tests forces the worst
+  order for each lock.
 
-src/model.tests compares the server with a plain model, under generated actions. test/season.py does
-so for two copies of the built server, through corrected readings, new rules, changed structures and
-routes, moves, forecasts and new addresses. It has been run with 40 zones and 17,000 permits.
+src/tests/model.tests compares the server with a plain model, under generated actions.
+test/season.py does so for two copies of the built server, through corrected readings, new rules,
+changed structures and routes, moves, forecasts and new addresses. It has been run with 40 zones and
+17,000 permits.
+
+To check all of this, run `stet prove --thorough` and then `stet test --thorough --scripts`.
+AGENTS.md says where each rule is tested.
