@@ -130,8 +130,8 @@ a token is the exception, and gets a new one each time.
   within 15 minutes. The older one can still be left as the last in three cases, where the "final
   dot" is the line that ends an email as it's sent:
   - The relay takes it over 12 minutes after its final dot, and the server never hears that it did.
-  - A server freezes for about that long, between its last check and the final dot. It then sends the
-    dot, but dies or can't reach the database.
+  - A server freezes for about that long, between its last check and the final dot. It then sends
+    the dot, but dies or can't reach the database.
   - The relay takes the emails in the right order, and delivers them in another.
 
 ## What's proved, and what's tested
